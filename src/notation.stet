@@ -1,0 +1,98 @@
+// How numbers and ranges are written, in a board's file, on the command line and in reports.
+
+// The number of addresses that 64 bits can name.
+pub const address_count: i128 = 0x1_0000_0000_0000_0000
+
+// At least one address, starting at `start`. A range can hold 2^64, so these need more than a u64.
+pub data Range { start: i128, size: i128 }
+
+pub fn Range.end(self) -> i128 { @start + @size }
+
+pub Range is Shown {
+  fn text(self) -> Text { "{hex(@start)}..{hex(@end() - 1)}" }
+}
+
+// A mistake in what the user wrote.
+pub data Mistake { message: Text }
+
+// Each is 1,024 times the one before.
+const units = "KMGTPE"
+
+// Reads a number from 0 to 2^64, such as 4096, 0x1000, 0x4000_0000 or 4K.
+fn parse_number(text: Str) -> i128 {
+  var digits = text, radix = 10, scale: i128 = 1
+  if text.strip_prefix("0x") is some(rest) {
+    digits = rest
+    radix = 16
+  } else if text.bytes.last() is some(last) and units.find(last) is some(unit) {
+    digits = text[..text.size - 1]
+    scale = 1 << (10 * (unit + 1))
+  }
+
+  if digits.is_empty() or digits.starts_with("_") or digits.ends_with("_") {
+    fail not_a_number(text)
+  }
+
+  var number: i128 = 0
+  for byte in digits.bytes {
+    if byte == '_' { continue }
+    digit = byte.to_digit(radix) else fail not_a_number(text)
+    number = number * radix + scale * digit
+    if number > address_count { fail Mistake { message: "{text} doesn't fit in 64 bits" } }
+  }
+
+  number
+}
+
+fn not_a_number(text: Str) -> Mistake {
+  Mistake { message: "expected a number such as 4096, 0x1000 or 4K, but found '{text}'" }
+}
+
+pub fn parse_address(text: Str) -> i128 {
+  address = parse_number(text)
+  if address == address_count { fail Mistake { message: "{text} doesn't fit in 64 bits" } }
+  address
+}
+
+pub fn parse_size(text: Str) -> i128 {
+  size = parse_number(text)
+  if size == 0 { fail Mistake { message: "a size can't be 0" } }
+  size
+}
+
+// Reads START+SIZE or FIRST..LAST. The caller checks that the range fits where it's used.
+pub fn parse_range(text: Str) -> Range {
+  if text.cut('+') is (start, some(size)) {
+    return Range { start: parse_address(start), size: parse_size(size) }
+  }
+
+  (first, some(last)) = text.cut_text("..")
+    else fail Mistake { message: "expected START+SIZE or FIRST..LAST, but found '{text}'" }
+
+  start = parse_address(first)
+  size = parse_address(last) + 1 - start
+  if size <= 0 { fail Mistake { message: "{text} ends before it starts" } }
+  Range { start, size }
+}
+
+// Writes an address in groups of four digits, with at least two groups.
+pub fn hex(address: i128) -> Text {
+  bits = u64(address)
+  var text = "0x"
+  for group in reverse 0..max(2, bits.bit_width().ceil_div(16)) {
+    text.add(((bits >> (16 * group)) & 0xffff).hex(4))
+    if group > 0 { text.push('_') }
+  }
+
+  text
+}
+
+// Writes a size in the largest unit that divides it, or else as a plain number.
+pub fn size_text(size: i128) -> Text {
+  for unit in reverse 0..units.size {
+    scale = 1 << (10 * (unit + 1))
+    if size % scale == 0 { return "{size / scale}{units[unit..unit + 1]}" }
+  }
+
+  "{size}"
+}
