@@ -1,0 +1,55 @@
+// A board's named parts, and where their addresses are on the wiring's line.
+import ./notation { Mistake, Range, address_count, hex, parse_address, parse_range }
+import ./wiring { Wiring }
+
+pub type Kind = core | bridge | device
+
+// Its addresses are `0..size`. In a device, each of them is a physical byte.
+pub data Part { name: Text, kind: Kind, size: i128 }
+
+// Each part starts this far along the line from the one before. That's twice the room it needs, so
+// that a run of consecutive positions never leads from one part into the next.
+const spacing: i128 = 2 * address_count
+
+pub fn position_of(part: Int, address: i128) -> i128 { spacing * part + address }
+pub fn part_of(position: i128) -> Int { Int(position / spacing) }
+pub fn address_of(position: i128) -> i128 { position % spacing }
+
+pub data Board { parts: List<Part>, part_named: Map<Text, Int>, wiring: Wiring }
+
+pub fn Board.part_at(self, position: i128) -> read Part { @parts[part_of(position)] }
+
+// Returns the positions of all of a part's addresses.
+pub fn Board.space(self, part: Int) -> Range {
+  Range { start: position_of(part, 0), size: @parts[part].size }
+}
+
+pub fn Board.find(self, name: Str) -> Int {
+  @part_named.get(name) else fail Mistake { message: "the board has nothing named '{name}'" }
+}
+
+// Reads NAME:ADDRESS, and returns its position.
+pub fn Board.parse_pointer(self, text: Str) -> i128 {
+  (name, some(address)) = text.cut(':')
+    else fail Mistake { message: "expected NAME:ADDRESS, but found '{text}'" }
+
+  @place(@find(name), Range { start: parse_address(address), size: 1 }).start
+}
+
+// Reads NAME:START+SIZE or NAME:FIRST..LAST, and returns its positions.
+pub fn Board.parse_buffer(self, text: Str) -> Range {
+  (name, some(range)) = text.cut(':')
+    else fail Mistake { message: "expected NAME:START+SIZE, but found '{text}'" }
+
+  @place(@find(name), parse_range(range))
+}
+
+// Returns the positions of some of a part's addresses, and fails if it doesn't have them all.
+pub fn Board.place(self, part: Int, addresses: Range) -> Range {
+  owner = @parts[part]
+  if addresses.end() > owner.size {
+    fail Mistake { message: "{owner.name} has no addresses above {hex(owner.size - 1)}" }
+  }
+
+  Range { start: position_of(part, addresses.start), size: addresses.size }
+}

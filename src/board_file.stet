@@ -1,0 +1,106 @@
+// Reads a board's description:
+//
+//     core main 4G                        # a part, and how many addresses it has
+//       0x2000_0000+256K -> axi:0x8000    # a window of the part above
+//     bridge axi                          # with no size, it has all 2^64
+//       0x8000..0x4_7fff -> sram:0
+//     device sram 256K
+import ./board { Board, Kind, Part, position_of }
+import ./notation { Mistake, address_count, parse_address, parse_range, parse_size }
+import ./wiring { Window, Wiring }
+
+pub data BadLine { number: Int, message: Text }
+
+// A window's line is kept until every part is declared, since it may name a later one.
+data WindowLine { number: Int, owner: Int, range: Str, target: Str }
+
+const name_bytes = ascii_set_where(c => c is 'a'..='z' | 'A'..='Z' | '0'..='9' | '_' | '-' | '.')
+
+pub fn parse(text: Str) -> Board fails BadLine {
+  var board = Board { parts: [], part_named: Map(), wiring: Wiring.new([]) }
+  var window_lines = List<WindowLine>()
+  for index, line in text.trim_prefix("\u{feff}").lines() {
+    content = line.cut('#').0.trim()
+    if content.is_empty() { continue }
+
+    number = index + 1
+    if content.cut_text("->") is (range, some(target)) {
+      owner = board.parts.size - 1
+      window_lines.push(WindowLine { number, owner, range: range.trim(), target: target.trim() })
+    } else {
+      declare(edit board, content) catch e { fail BadLine { number, message: e.message } }
+    }
+  }
+
+  board.wiring = wire(board, window_lines)
+  board
+}
+
+fn declare(edit board: Board, line: Str) {
+  words = line.words().list()
+  kind = Kind.from_name(words[0])
+    else fail Mistake { message: "expected core, bridge, device or RANGE -> NAME:ADDRESS" }
+
+  (name, size) = match words[1..] {
+    [name, size] => (name, parse_size(size))
+    [name] if kind != :device => (name, address_count)
+    else => fail Mistake { message: "expected {kind.name} NAME SIZE" }
+  }
+
+  if not name.bytes.all(byte => name_bytes.has(byte)) or name.starts_with("-") {
+    fail Mistake { message: "a name has only letters, digits, _, . and -, and can't start with -" }
+  }
+
+  if board.part_named.has(name) { fail Mistake { message: "{name} is already declared" } }
+  board.part_named[name] = board.parts.size
+  board.parts.push(Part { name, kind, size })
+}
+
+fn wire(board: Board, lines: [WindowLine]) -> Wiring {
+  var numbered = List<(Window, Int)>()
+  for line in lines {
+    window = parse_window(board, line) catch e {
+      fail BadLine { number: line.number, message: e.message }
+    }
+
+    numbered.push((window, line.number))
+  }
+
+  numbered.sort_by(((window, _)) => window.start)
+  for i in 1..numbered.size {
+    (lower, a) = numbered[i - 1]
+    (upper, b) = numbered[i]
+    if lower.end > upper.start {
+      fail BadLine {
+        number: max(a, b),
+        message: "this window overlaps the one on line {min(a, b)}",
+      }
+    }
+  }
+
+  Wiring.new(numbered.map(((window, _)) => window))
+}
+
+// A window may run past the end of its target. That's a hole in the board, and not a mistake in its
+// description.
+fn parse_window(board: Board, line: WindowLine) -> Window {
+  if line.owner < 0 or board.parts[line.owner].kind == :device {
+    fail Mistake { message: "a window has to be under a core or a bridge" }
+  }
+
+  range = board.place(line.owner, parse_range(line.range))
+  (name, some(address_text)) = line.target.cut(':')
+    else fail Mistake { message: "expected NAME:ADDRESS, but found '{line.target}'" }
+
+  target = board.find(name)
+  if board.parts[target].kind == :core {
+    fail Mistake { message: "{name} is a core, and a window has to lead to a bridge or a device" }
+  }
+
+  address = parse_address(address_text)
+  if address + range.size > address_count {
+    fail Mistake { message: "this window shifts addresses beyond 64 bits" }
+  }
+
+  Window { start: range.start, end: range.end(), shift: position_of(target, address) - range.start }
+}

@@ -1,0 +1,57 @@
+import ./notation { Range }
+
+const sample = """
+  # Parts may be named before they're declared.
+  core main 4G
+    0x3000..0x3fff -> sram:0x10  # out of order
+    0x1000+4K->axi:0
+
+  bridge axi
+  device sram 256K
+  """
+
+test "a board is read into parts and sorted windows" {
+  board = parse(each(sample, "\u{feff}" + sample.replace("\n", "\r\n")))
+  expect board.parts == [
+    Part { name: "main", kind: :core, size: 1 << 32 },
+    Part { name: "axi", kind: :bridge, size: address_count },
+    Part { name: "sram", kind: :device, size: 1 << 18 },
+  ]
+  expect board.wiring.windows == [
+    Window { start: 0x1000, end: 0x2000, shift: position_of(1, 0) - 0x1000 },
+    Window { start: 0x3000, end: 0x4000, shift: position_of(2, 0x10) - 0x3000 },
+  ]
+}
+
+test "a pointer or a buffer has to be among its owner's addresses" {
+  board = parse(sample)
+  expect board.parse_pointer("sram:0x3_ffff") == position_of(2, 0x3_ffff)
+  expect board.parse_buffer("axi:0+16E") == Range { start: position_of(1, 0), size: address_count }
+  expect board.parse_pointer(each("sram:256K", "sram", "rom:0")) fails Mistake { .. }
+  expect board.parse_buffer(each("main:1+4G", "axi:1+16E", "0+1")) fails Mistake { .. }
+}
+
+fn complaint(lines: Str) -> Text {
+  _ = parse(lines.replace("; ", "\n")) catch e { return "{e.number}: {e.message}" }
+  "none"
+}
+
+test complaint {
+  ""                                 => "none"
+  "cpu a"                            => "1: expected core, bridge, device or RANGE -> NAME:ADDRESS"
+  "device a"                         => "1: expected device NAME SIZE"
+  "core a 1 2"                       => "1: expected core NAME SIZE"
+  "device a 0"                       => "1: a size can't be 0"
+  "core a:b"                         => "1: a name has only letters, digits, _, . and -, and can't start with -"
+  "core a; bridge a"                 => "2: a is already declared"
+  "0+1 -> a:0; bridge a"             => "1: a window has to be under a core or a bridge"
+  "device a 1; 0+1 -> a:0"           => "2: a window has to be under a core or a bridge"
+  "bridge a; 0+1 -> b:0"             => "2: the board has nothing named 'b'"
+  "bridge a; 0+1 -> a"               => "2: expected NAME:ADDRESS, but found 'a'"
+  "core a; 0+1 -> a:0"               => "2: a is a core, and a window has to lead to a bridge or a device"
+  "bridge a 16; 8+9 -> a:0"          => "2: a has no addresses above 0x0000_000f"
+  "bridge a; 0+16E -> a:0"           => "none"
+  "bridge a; 0+16E -> a:1"           => "2: this window shifts addresses beyond 64 bits"
+  "bridge a; 4+4 -> a:0; 0+4 -> a:0" => "none"
+  "bridge a; 4+4 -> a:0; 0+5 -> a:0" => "3: this window overlaps the one on line 2"
+}
