@@ -1,0 +1,54 @@
+import ./board { position_of }
+import ./board_file
+import ./model { Access, random_model, sizes }
+
+pub fn fate_of(access: Access) -> Fate {
+  (part, address) = access.stop else return :loops
+  at = position_of(part, address)
+  if access.byte() is none { :hole(at) } else { :byte(at) }
+}
+
+test "every address on a route has the model's fate and bridges" (seed: u64) {
+  model = random_model(seed)
+  board = board_file.parse(model.description())
+  patience = each(0, 1, usual_patience)
+  for part, size in sizes {
+    accesses = model.accesses(part)
+    for address in 0..size {
+      rest = Range { start: position_of(part, address), size: size - address }
+      route = follow(board, rest, patience)
+      expect 1 <= route.size <= rest.size
+      for i in 0..Int(route.size) {
+        expect route.fate.shifted(i) == fate_of(accesses[address + i])
+        expect route.bridges(board) == accesses[address + i].bridges
+      }
+    }
+  }
+}
+
+fn route_of(description: Str, pointer: Str) -> (Fate, List<Int>) {
+  board = board_file.parse(description.replace("; ", "\n"))
+  route = follow(board, Range { start: board.parse_pointer(pointer), size: 1 })
+  (route.fate, route.bridges(board))
+}
+
+test "an address that goes round 2^63 times and then gets out isn't a loop" {
+  board = "bridge a; 0+8E -> b:1; 8E+1 -> ram:5; bridge b; 0+16E -> a:0; device ram 8"
+  expect route_of(board, "a:0") == (:byte(position_of(2, 5)), [0, 1])
+}
+
+test "a loop that takes 2^64 steps to close has a bridge that it passes only once" {
+  board = "bridge a; 0..0xffff_ffff_ffff_fffe -> a:1; 0xffff_ffff_ffff_ffff+1 -> b:0; "
+    + "bridge b; 0+1 -> a:0; bridge unused; 0+1 -> a:0"
+  expect route_of(board, "a:7") == (:loops, [0, 1])
+}
+
+// The sizes are twice two Fibonacci numbers, so the two windows alternate with no short period.
+// Each even address gets to address 0 in the end, and no odd one does.
+test "two windows that take turns irregularly are followed exactly" {
+  (left, right) = (2 * 1100087778366101931, 2 * 1779979416004714189)
+  board =
+    "bridge a; 0+1 -> ram:0; 1+{left - 1} -> a:{right + 1}; {left}+{right} -> a:0; device ram 1"
+  expect route_of(board, "a:123456").0 == :byte(position_of(1, 0))
+  expect route_of(board, "a:123457").0 == :loops
+}
