@@ -1,1 +1,46 @@
-fn main() -> u8 { 0 }
+// The command line: reads the board's file, asks one question of it, and prints the answer.
+import cli
+import io
+import system
+import ./board { Board }
+import ./board_file { BadLine }
+import ./commands { Answer }
+import ./notation { Mistake }
+
+// Composes a board's address windows, and finds who sees which address.
+// A POINTER is NAME:ADDRESS, as in main:0x2000_0000.
+data Options { board: cli.File, command: Command }
+
+type Command =
+  | trace(pointer: Text)  // show each window that a pointer passes through
+
+Options is cli.Cli { board as "BOARD", command as "COMMAND" }
+
+fn answer(board: Board, command: Command) -> Answer {
+  match command {
+    :trace(pointer) => commands.trace_pointer(board, pointer)
+  }
+}
+
+// Returns whether the answer is a good one.
+fn run(options: Options) -> Bool {
+  board = board_file.parse(io.read_text(options.board.path()))
+  found = answer(board, options.command)
+  io.with_stdout(add => add(found.text))
+  found.is_good
+}
+
+fn main() -> u8 {
+  options = cli.read<Options>("whosees") catch e { return cli.report(e) }
+  is_good = run(options) catch e {
+    message = match e {
+      BadLine(line) => "{options.board.text()}:{line.number}: {line.message}"
+      Mistake(mistake) => mistake.message
+      io.Error(reason) => reason.unquoted()
+    }
+
+    return io.report(2, "whosees: {system.unquoted_line(message)}")
+  }
+
+  if is_good { 0 } else { 1 }
+}

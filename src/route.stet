@@ -16,6 +16,13 @@ pub fn Fate.shifted(self, offset: i128) -> Fate {
   }
 }
 
+pub fn Fate.stop(self) -> i128? {
+  match self {
+    :byte(at) | :hole(at) => at
+    :loops => none
+  }
+}
+
 // A window on a route, and the position at which the route's first address first entered it.
 pub data Hop { window: Window, at: i128 }
 

@@ -1,0 +1,66 @@
+// These tests run the real main on a simulated machine.
+import server/scenarios { CommandResult, run_command }
+
+const kestrel: [u8] = embed "../examples/kestrel.board"
+
+// The bridge steps an address down by 4K until it's low enough, so 4K of RAM fills all 64 bits.
+const mirrored = """
+  core cpu
+    0+16E -> bus:0
+  bridge bus
+    0+4K -> ram:0
+    4K..0xffff_ffff_ffff_ffff -> bus:0
+  device ram 4K
+  """
+
+fn with_boards(scene: fn()) {
+  files: List<(Str, [u8])> = [
+    ("kestrel", kestrel),
+    ("mirrored", mirrored.bytes),
+    ("broken", "core a\n  0+1 -> b:0\n".bytes),
+  ]
+  scenarios.run(main, autostart: false, files: files, scene)
+}
+
+fn prints(exit_code: u8, lines: Str) -> CommandResult {
+  CommandResult { exit_code, stdout: "{lines}\n" }
+}
+
+fn complains(message: Str) -> CommandResult {
+  CommandResult { exit_code: 2, stderr: "whosees: {message}\n" }
+}
+
+test "a mistake in the board or the question exits with 2" with scenarios {
+  with_boards(() => {
+    expect run_command("absent trace a:0") == complains("absent: no such file or folder")
+    expect run_command("broken trace a:0") == complains("broken:2: the board has nothing named 'b'")
+    expect run_command("kestrel trace main:4G")
+      == complains("main has no addresses above 0xffff_ffff")
+    expect run_command("kestrel").exit_code == 2
+  })
+}
+
+test "trace shows a pointer's windows, and where it ends" with scenarios {
+  with_boards(() => {
+    expect run_command("kestrel trace sensor:0x8_0010") == prints(0, """
+      sensor:0x0008_0010      -> sensor_bus:0x0008_0010  by the window 0x0000_0000..0x000f_ffff
+      sensor_bus:0x0008_0010  -> axi:0x8001_0010         by the window 0x0008_0000..0x000a_ffff
+      axi:0x8001_0010         -> sram:0x0001_0010        by the window 0x8000_0000..0x8003_ffff
+      sensor:0x0008_0010 reaches sram:0x0001_0010 through sensor_bus, axi
+      """)
+    expect run_command("kestrel trace main:0x2800_0000") == prints(1, """
+      main:0x2800_0000        -> axi:0x8800_0000         by the window 0x2000_0000..0x3fff_ffff
+      axi:0x8800_0000         -> sensor_bus:0x000f_0000  by the window 0x8800_0000..0x8800_ffff
+      sensor_bus:0x000f_0000  -> axi:0x8800_0000         by the window 0x000f_0000..0x000f_ffff
+      main:0x2800_0000 loops forever through axi, sensor_bus
+      """)
+    expect run_command("kestrel trace main:1M")
+      == prints(1, "main:0x0010_0000 falls into a hole at main:0x0010_0000")
+    expect run_command("mirrored trace bus:0x1234_5678") == prints(0, """
+      bus:0x1234_5678  -> bus:0x1234_4678  by the window 0x0000_1000..0xffff_ffff_ffff_ffff
+      ...              -> bus:0x0000_0678  by windows above, again
+      bus:0x0000_0678  -> ram:0x0000_0678  by the window 0x0000_0000..0x0000_0fff
+      bus:0x1234_5678 reaches ram:0x0000_0678 through bus
+      """)
+  })
+}
