@@ -107,3 +107,10 @@ pub fn Aliases.lowest_goals(self, range: Range) -> Range? {
   found = @lowest(range)
   if found.start < 0 { Range { ..found, start: found.start + line_size } } else { none }
 }
+
+// Returns the folds that lead from one goal to a lower one, from lowest to highest.
+pub fn Aliases.folds_among_goals(self) -> List<Fold> {
+  copies = @folds[@folds.partition_point(fold => fold.start >= 0)..]
+  copies.reversed()
+    .map(fold => Fold { ..fold, start: fold.start + line_size, end: fold.end + line_size })
+}

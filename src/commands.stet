@@ -3,6 +3,7 @@ import unicode
 import ./board { Board, address_of }
 import ./notation { Range, hex }
 import ./route { Route, follow }
+import ./view { View }
 
 // `is_good` is false if the answer is a no, or shows a fault.
 pub data Answer { text: Text, is_good: Bool }
@@ -53,4 +54,27 @@ pub fn trace_pointer(board: Board, pointer: Str) -> Answer {
 
   text = unicode.format_table(rows, []) + route_sentence(board, start, route) + "\n"
   Answer { text, is_good: route.fate is :byte(_) }
+}
+
+// A byte can have up to 2^64 addresses, so only the lowest few are listed.
+const aliases_listed = 8
+
+// The first line is the translated pointer alone, for scripts to read.
+pub fn translate(board: Board, pointer: Str, party: Str) -> Answer {
+  start = board.parse_pointer(pointer)
+  view = View.new(board, board.find(party))
+  found = view.translate(board, start, aliases_listed + 1)
+  if found.is_empty() {
+    route = follow(board, Range { start, size: 1 })
+    reason = if route.fate is :byte(_) { ", but {party} doesn't see that byte" } else { "" }
+    return Answer { text: "{route_sentence(board, start, route)}{reason}\n", is_good: false }
+  }
+
+  var text = "{pointer_text(board, found[0])}\n"
+  for alias in found.first_items(aliases_listed)[1..] {
+    text.add("also {pointer_text(board, alias)}\n")
+  }
+
+  if found.size > aliases_listed { text.add("and at higher addresses too\n") }
+  Answer { text, is_good: true }
 }

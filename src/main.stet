@@ -12,13 +12,15 @@ import ./notation { Mistake }
 data Options { board: cli.File, command: Command }
 
 type Command =
-  | trace(pointer: Text)  // show each window that a pointer passes through
+  | trace(pointer: Text)                   // show each window that a pointer passes through
+  | translate(pointer: Text, party: Text)  // give the address at which PARTY sees the same byte
 
 Options is cli.Cli { board as "BOARD", command as "COMMAND" }
 
 fn answer(board: Board, command: Command) -> Answer {
   match command {
     :trace(pointer) => commands.trace_pointer(board, pointer)
+    :translate(pointer, party) => commands.translate(board, pointer, party)
   }
 }
 

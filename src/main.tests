@@ -64,3 +64,24 @@ test "trace shows a pointer's windows, and where it ends" with scenarios {
       """)
   })
 }
+
+test "translate gives a byte's addresses, or says why there are none" with scenarios {
+  with_boards(() => {
+    expect run_command("kestrel translate main:0x2001_0040 copy") == prints(0, "copy:0x0003_0040")
+    expect run_command("kestrel translate copy:0x40 main") == prints(0, """
+      main:0x2002_0040
+      also main:0x4009_0040
+      also main:0x6002_0040
+      """)
+    expect run_command("kestrel translate main:0x2000_0000 sensor") == prints(
+      1,
+      "main:0x2000_0000 reaches sram:0x0000_0000 through axi, but sensor doesn't see that byte",
+    )
+    expect run_command("kestrel translate sensor:0xf_0000 main")
+      == prints(1, "sensor:0x000f_0000 loops forever through sensor_bus, axi")
+    expect run_command("kestrel translate main:0 gpu")
+      == complains("the board has nothing named 'gpu'")
+    expect run_command("mirrored translate ram:5 cpu").stdout
+      .ends_with("also cpu:0x0000_7005\nand at higher addresses too\n")
+  })
+}

@@ -1,0 +1,53 @@
+// The board as one part sees it: which of that part's addresses reach a given byte.
+import ./aliases { Aliases, Fold }
+import ./board { Board, part_of }
+import ./notation { Range }
+import ./route { follow }
+import ./wiring { Window }
+
+// `space` has the positions of the part's addresses. Each of the `mirrors` says that some of them
+// end as lower ones do. They're in order, and an address in none is the lowest with its fate.
+pub type View { pub readonly space: Range, pub readonly mirrors: List<Fold>, aliases: Aliases }
+
+pub fn View.new(board: Board, part: Int) -> View {
+  space = board.space(part)
+  aliases = Aliases.new(windows_in_reach(board, part), [space])
+  View { space, mirrors: aliases.folds_among_goals(), aliases }
+}
+
+fn windows_in_reach(board: Board, part: Int) -> List<Window> {
+  var windows = List<Window>(), seen = Set.of([part]), waiting: List<Int> = [part]
+  while waiting.pop() is some(owner) {
+    space = board.space(owner)
+    for index in board.wiring.index_from(space.start)..board.wiring.index_from(space.end()) {
+      window = board.wiring.windows[index]
+      windows.push(window)
+      target = part_of(window.start + window.shift)
+      if seen.add(target) { waiting.push(target) }
+    }
+  }
+
+  windows
+}
+
+// Returns the lowest of this view's positions that share the fates of `range`, or of its front.
+pub fn View.lowest(self, range: Range) -> Range? { @aliases.lowest_goals(range) }
+
+// Returns this view's lowest positions that reach the same byte as `pointer`, up to `most` of them.
+// It's empty if `pointer` reaches no byte, or this view doesn't see that byte.
+pub fn View.translate(self, board: Board, pointer: i128, most: Size) -> List<i128> {
+  :byte(byte) = follow(board, Range { start: pointer, size: 1 }).fate else return []
+  lowest = @lowest(Range { start: byte, size: 1 }) else return []
+
+  // Every other alias is in exactly one mirror, which leads to a lower alias. So none comes twice.
+  var found = List<i128>(), waiting = Heap.of([lowest.start], (a, b) => a < b)
+  while found.size < most and waiting.pop((a, b) => a < b) is some(alias) {
+    found.push(alias)
+    for mirror in @mirrors {
+      higher = alias + mirror.drop
+      if mirror.start <= higher < mirror.end { waiting.push(higher, (a, b) => a < b) }
+    }
+  }
+
+  found
+}
