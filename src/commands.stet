@@ -1,7 +1,8 @@
 // Each command's answer, in words.
 import unicode
+import ./address_map { Row }
 import ./board { Board, address_of }
-import ./notation { Range, hex }
+import ./notation { Range, hex, size_text }
 import ./route { Route, follow }
 import ./view { View }
 
@@ -16,8 +17,16 @@ fn addresses(positions: Range) -> Range {
   Range { ..positions, start: address_of(positions.start) }
 }
 
+fn range_text(board: Board, positions: Range) -> Text {
+  "{board.part_at(positions.start).name}:{addresses(positions)}"
+}
+
 fn names(board: Board, parts: [Int]) -> Text {
   parts.map(part => board.parts[part].name).join(", ")
+}
+
+fn through(board: Board, bridges: [Int]) -> Text {
+  if bridges.is_empty() { "" } else { " through {names(board, bridges)}" }
 }
 
 // Says where the route that begins at `start` ends, and by which bridges.
@@ -28,9 +37,7 @@ fn route_sentence(board: Board, start: i128, route: Route) -> Text {
     :loops => "loops forever"
   }
 
-  bridges = route.bridges(board)
-  through = if bridges.is_empty() { "" } else { " through {names(board, bridges)}" }
-  "{pointer_text(board, start)} {ending}{through}"
+  "{pointer_text(board, start)} {ending}{through(board, route.bridges(board))}"
 }
 
 pub fn trace_pointer(board: Board, pointer: Str) -> Answer {
@@ -77,4 +84,45 @@ pub fn translate(board: Board, pointer: Str, party: Str) -> Answer {
 
   if found.size > aliases_listed { text.add("and at higher addresses too\n") }
   Answer { text, is_good: true }
+}
+
+// Holes and aliases are normal, so only a loop makes the answer a bad one.
+pub fn map(board: Board, parties: [Text], unfold: Size) -> Answer {
+  parts = if parties.is_empty() { board.cores() } else { parties.map(party => board.find(party)) }
+  var text = "", is_good = true
+  for i, part in parts {
+    rows = address_map.rows_of(board, View.new(board, part), unfold)
+    if rows.any(row => row.content is :path(path) and path.fate == :loops) { is_good = false }
+    if i > 0 { text.add("\n") }
+    text.add("{board.parts[part].kind.name} {board.parts[part].name}\n")
+    text.add(unicode.format_table(rows.map(row => row_cells(board, row)), [:left, :right]))
+  }
+
+  Answer { text, is_good }
+}
+
+fn row_cells(board: Board, row: Row) -> List<Text> {
+  size = row.range.size
+  (kind, details) = match row.content {
+    :path(path) => path_cells(board, path, size)
+    :mirror(drop) => {
+      source = Range { start: row.range.start - drop, size: min(size, drop) }
+      ("mirror", "of {addresses(source)}{if size > drop { ", over and over" } else { "" }}")
+    }
+  }
+
+  ["  {addresses(row.range)}", size_text(size), kind, details]
+}
+
+fn path_cells(board: Board, path: address_map.Path, size: i128) -> (Text, Text) {
+  bridges = through(board, path.bridges)
+  match path.fate {
+    :loops => ("loop", "forever{bridges}")
+    :hole(start) => ("hole", "at {range_text(board, Range { start, size })}{bridges}")
+    :byte(start) => {
+      bytes = "{range_text(board, Range { start, size })}{bridges}"
+      lowest = path.alias_of else return ("device", bytes)
+      ("alias", "{bytes}, first seen at {hex(address_of(lowest))}")
+    }
+  }
 }

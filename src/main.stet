@@ -12,13 +12,21 @@ import ./notation { Mistake }
 data Options { board: cli.File, command: Command }
 
 type Command =
+  // list what each address reaches, for these parts or every core
+  | map(parties: List<Text>, MapOptions)
   | trace(pointer: Text)                   // show each window that a pointer passes through
   | translate(pointer: Text, party: Text)  // give the address at which PARTY sees the same byte
 
+data MapOptions {
+  unfold: Size = 16,  // spell out a mirror that takes up to this many routes
+}
+
+MapOptions is cli.Cli { unfold as "--unfold N" }
 Options is cli.Cli { board as "BOARD", command as "COMMAND" }
 
 fn answer(board: Board, command: Command) -> Answer {
   match command {
+    :map(parties, options) => commands.map(board, parties, options.unfold)
     :trace(pointer) => commands.trace_pointer(board, pointer)
     :translate(pointer, party) => commands.translate(board, pointer, party)
   }

@@ -85,3 +85,38 @@ test "translate gives a byte's addresses, or says why there are none" with scena
       .ends_with("also cpu:0x0000_7005\nand at higher addresses too\n")
   })
 }
+
+test "map shows aliases, holes and loops, and exits with 1 for a loop" with scenarios {
+  with_boards(() => {
+    expect run_command("kestrel map sensor sram") == prints(1, """
+      core sensor
+        0x0000_0000..0x0000_7fff   32K  device  scratch:0x0000_0000..0x0000_7fff through sensor_bus
+        0x0000_8000..0x0007_ffff  480K  hole    at sensor_bus:0x0000_8000..0x0007_ffff
+        0x0008_0000..0x000a_ffff  192K  device  sram:0x0001_0000..0x0003_ffff through sensor_bus, axi
+        0x000b_0000..0x000e_ffff  256K  hole    at sensor_bus:0x000b_0000..0x000e_ffff
+        0x000f_0000..0x000f_ffff   64K  loop    forever through sensor_bus, axi
+        0x0010_0000..0x00ff_ffff   15M  hole    at sensor:0x0010_0000..0x00ff_ffff
+
+      device sram
+        0x0000_0000..0x0003_ffff  256K  device  sram:0x0000_0000..0x0003_ffff
+      """)
+    every_core = run_command("kestrel map").stdout
+    expect every_core == run_command("kestrel map main sensor copy").stdout
+    expect every_core.contains(
+      "alias   sram:0x0000_0000..0x0003_ffff through axi, first seen at 0x2000_0000\n"
+    )
+    expect run_command("kestrel map copy").exit_code == 0
+  })
+}
+
+test "map folds a mirror that's too long to spell out" with scenarios {
+  with_boards(() => {
+    expect run_command("mirrored map") == prints(0, """
+      core cpu
+        0x0000_0000..0x0000_0fff                            4K  device  ram:0x0000_0000..0x0000_0fff through bus
+        0x0000_1000..0xffff_ffff_ffff_ffff  18014398509481980K  mirror  of 0x0000_0000..0x0000_0fff, over and over
+      """)
+    expect run_command("kestrel map main --unfold 0").stdout
+      .contains("0x6000_0000..0x6003_ffff      256K  mirror  of 0x2000_0000..0x2003_ffff\n")
+  })
+}
