@@ -24,9 +24,9 @@ pub fn Board.space(self, part: Int) -> Range {
   Range { start: position_of(part, 0), size: @parts[part].size }
 }
 
-pub fn Board.cores(self) -> List<Int> {
-  List.filled_by(@parts.size, part => part).filter(part => @parts[part].kind == :core)
-}
+pub fn Board.every_part(self) -> List<Int> { List.filled_by(@parts.size, part => part) }
+
+pub fn Board.cores(self) -> List<Int> { @every_part().filter(part => @parts[part].kind == :core) }
 
 pub fn Board.find(self, name: Str) -> Int {
   @part_named.get(name) else fail Mistake { message: "the board has nothing named '{name}'" }

@@ -52,8 +52,27 @@ fn run_below(run_from: SortedMap<i128, Run>, limit: i128) -> Run? {
   none
 }
 
+// A part sees a buffer whole from some position, or sees it in pieces, or misses the byte at one of
+// the buffer's positions.
+pub type Sighting = whole(start: i128) | scattered | misses(at: i128)
+
+// Returns how each of `parts` sees the buffer.
+pub fn Buffer.sightings(self, board: Board, parts: [Int]) -> List<Sighting> {
+  parts.map(part => @sighting(board, part))
+}
+
+fn Buffer.sighting(self, board: Board, part: Int) -> Sighting {
+  view = View.new(board, part)
+  if @first_unseen(view) is some(at) { return :misses(at) }
+  if @find_in(board, view) is some(start) { :whole(start) } else { :scattered }
+}
+
+pub fn is_shareable(sightings: [Sighting]) -> Bool {
+  sightings.all(sighting => sighting is :whole(_))
+}
+
 // Returns the lowest position from which `view` sees the whole buffer in order.
-pub fn Buffer.find_in(self, board: Board, view: View) -> i128? {
+fn Buffer.find_in(self, board: Board, view: View) -> i128? {
   for start in @likely_starts(board, view) {
     fits = view.space.start <= start and start + @range.size <= view.space.end()
     if fits and reach_same_bytes(board, @range, start) { return start }
@@ -95,7 +114,7 @@ fn reach_same_bytes(board: Board, range: Range, start: i128) -> Bool {
 }
 
 // Returns the buffer's first position whose byte `view` doesn't see at any address.
-pub fn Buffer.first_unseen(self, view: View) -> i128? {
+fn Buffer.first_unseen(self, view: View) -> i128? {
   for run in @runs {
     var byte = run.bytes.start
     while byte < run.bytes.end() {

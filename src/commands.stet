@@ -2,6 +2,7 @@
 import unicode
 import ./address_map { Row }
 import ./board { Board, address_of }
+import ./buffer { Buffer, Flaw, Sighting, is_shareable }
 import ./notation { Range, hex, size_text }
 import ./route { Route, follow }
 import ./view { View }
@@ -125,4 +126,53 @@ fn path_cells(board: Board, path: address_map.Path, size: i128) -> (Text, Text) 
       ("alias", "{bytes}, first seen at {hex(address_of(lowest))}")
     }
   }
+}
+
+pub fn locate(board: Board, buffer_text: Str) -> Answer {
+  range = board.parse_buffer(buffer_text)
+  buffer = Buffer.new(board, range) catch flaw {
+    return Answer { text: "{flaw_sentence(board, flaw)}\n", is_good: false }
+  }
+
+  parts = board.every_part()
+  Answer {
+    text: sightings_text(board, buffer, parts, buffer.sightings(board, parts)),
+    is_good: true,
+  }
+}
+
+pub fn share(board: Board, buffer_text: Str, parties: [Text]) -> Answer {
+  range = board.parse_buffer(buffer_text)
+  parts = parties.map(party => board.find(party))
+  buffer = Buffer.new(board, range) catch flaw {
+    return Answer { text: "not shareable: {flaw_sentence(board, flaw)}\n", is_good: false }
+  }
+
+  sightings = buffer.sightings(board, parts)
+  is_good = is_shareable(sightings)
+  verdict = if is_good { "shareable" } else { "not shareable" }
+  Answer { text: "{sightings_text(board, buffer, parts, sightings)}{verdict}\n", is_good }
+}
+
+fn flaw_sentence(board: Board, flaw: Flaw) -> Text {
+  match flaw {
+    :no_byte(start) => route_sentence(board, start, follow(board, Range { start, size: 1 }))
+    :same_byte(a, b) => "{pointer_text(board, a)} and {pointer_text(board, b)} are the same byte"
+  }
+}
+
+fn sightings_text(board: Board, buffer: Buffer, parts: [Int], sightings: [Sighting]) -> Text {
+  var rows = List<List<Text>>()
+  for i, sighting in sightings {
+    seen = match sighting {
+      :whole(start) => "{addresses(Range { start, size: buffer.range.size })}"
+      :scattered => "sees every byte, but not contiguously"
+      :misses(at) => "doesn't see the byte at {pointer_text(board, at)}"
+    }
+
+    rows.push(["  {board.parts[parts[i]].name}", seen])
+  }
+
+  bytes = buffer.runs.map(run => range_text(board, run.bytes)).join(", then ")
+  "{range_text(board, buffer.range)} is {bytes}\n{unicode.format_table(rows, [])}"
 }

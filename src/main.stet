@@ -9,6 +9,7 @@ import ./notation { Mistake }
 
 // Composes a board's address windows, and finds who sees which address.
 // A POINTER is NAME:ADDRESS, as in main:0x2000_0000.
+// A BUFFER is NAME:START+SIZE or NAME:FIRST..LAST, as in main:0x2000_0000+4K.
 data Options { board: cli.File, command: Command }
 
 type Command =
@@ -16,6 +17,10 @@ type Command =
   | map(parties: List<Text>, MapOptions)
   | trace(pointer: Text)                   // show each window that a pointer passes through
   | translate(pointer: Text, party: Text)  // give the address at which PARTY sees the same byte
+  | locate(buffer: Text)                   // show where a buffer appears to every part
+  | share(buffer: Text, parties: Parties)  // say whether these parts all see a buffer in one piece
+
+type Parties = List<Text> where it.size > 0
 
 data MapOptions {
   unfold: Size = 16,  // spell out a mirror that takes up to this many routes
@@ -29,6 +34,8 @@ fn answer(board: Board, command: Command) -> Answer {
     :map(parties, options) => commands.map(board, parties, options.unfold)
     :trace(pointer) => commands.trace_pointer(board, pointer)
     :translate(pointer, party) => commands.translate(board, pointer, party)
+    :locate(buffer) => commands.locate(board, buffer)
+    :share(buffer, parties) => commands.share(board, buffer, parties)
   }
 }
 

@@ -120,3 +120,51 @@ test "map folds a mirror that's too long to spell out" with scenarios {
       .contains("0x6000_0000..0x6003_ffff      256K  mirror  of 0x2000_0000..0x2003_ffff\n")
   })
 }
+
+test "share says yes only if every party sees the buffer in one piece" with scenarios {
+  with_boards(() => {
+    expect run_command("kestrel share main:0x2001_0000+4K sensor copy") == prints(0, """
+      main:0x2001_0000..0x2001_0fff is sram:0x0001_0000..0x0001_0fff
+        sensor  0x0008_0000..0x0008_0fff
+        copy    0x0003_0000..0x0003_0fff
+      shareable
+      """)
+    expect run_command("kestrel share main:0x2001_f000+8K sensor copy") == prints(1, """
+      main:0x2001_f000..0x2002_0fff is sram:0x0001_f000..0x0002_0fff
+        sensor  0x0008_f000..0x0009_0fff
+        copy    sees every byte, but not contiguously
+      not shareable
+      """)
+    expect run_command("kestrel share copy:0x1_ffff+2 sensor") == prints(1, """
+      copy:0x0001_ffff..0x0002_0000 is sram:0x0003_ffff..0x0003_ffff, then sram:0x0000_0000..0x0000_0000
+        sensor  doesn't see the byte at copy:0x0002_0000
+      not shareable
+      """)
+    expect run_command("kestrel share main:0x2003_ffff+2 copy")
+      == prints(1, "not shareable: main:0x2004_0000 falls into a hole at axi:0x8004_0000")
+    expect run_command("mirrored share cpu:0+16E bus")
+      == prints(1, "not shareable: cpu:0x0000_0000 and cpu:0x0000_1000 are the same byte")
+    expect run_command("kestrel share main:0+1").exit_code == 2
+    expect run_command("kestrel share main:1M+1 gpu")
+      == complains("the board has nothing named 'gpu'")
+  })
+}
+
+test "locate shows a buffer as each core, bridge and device sees it" with scenarios {
+  with_boards(() => {
+    expect run_command("kestrel locate sensor:0x100..0x1ff") == prints(0, """
+      sensor:0x0000_0100..0x0000_01ff is scratch:0x0000_0100..0x0000_01ff
+        main        0x4000_0100..0x4000_01ff
+        sensor      0x0000_0100..0x0000_01ff
+        copy        doesn't see the byte at sensor:0x0000_0100
+        axi         doesn't see the byte at sensor:0x0000_0100
+        sensor_bus  0x0000_0100..0x0000_01ff
+        flash       doesn't see the byte at sensor:0x0000_0100
+        sram        doesn't see the byte at sensor:0x0000_0100
+        dram        doesn't see the byte at sensor:0x0000_0100
+        scratch     0x0000_0100..0x0000_01ff
+      """)
+    expect run_command("kestrel locate sensor:0xf_0000+1")
+      == prints(1, "sensor:0x000f_0000 loops forever through sensor_bus, axi")
+  })
+}
