@@ -1,10 +1,11 @@
 // A part's whole address space, as rows.
+import ./aliases { Fold }
 import ./board { Board }
 import ./notation { Range }
 import ./route { Fate, follow }
 import ./view { View }
 
-// `alias_of` is the lowest position in the same view that reaches the same byte, if that's another.
+// `alias_of` is a lower position in the same view that reaches the same byte, if there is one.
 pub data Path { fate: Fate, bridges: List<Int>, alias_of: i128? }
 
 // A row's addresses take one path side by side, or each ends as the one `drop` below it does.
@@ -15,38 +16,41 @@ pub data Row { range: Range, content: Content }
 // Returns rows that cover the view's addresses in order. A few windows can repeat a range 2^60
 // times, so a mirror that takes more than `unfold` routes is left as one row.
 pub fn rows_of(board: Board, view: View, unfold: Size) -> List<Row> {
-  var rows = List<Row>(), at = view.space.start
+  var rows = List<Row>(), at = view.space.start, fate_count: i128 = 0
   for mirror in view.mirrors {
-    add_paths(edit rows, board, view, at, mirror.start)
+    add_paths(edit rows, board, at, mirror.start)
+    fate_count += mirror.start - at
     at = mirror.end
+
+    // No two addresses on a route share a fate, so a long mirror of few fates isn't worth trying.
     range = Range { start: mirror.start, size: mirror.end - mirror.start }
-    if unfolded(board, view, range, unfold) is some(paths) {
+    if range.size <= fate_count * unfold and unfolded(board, mirror, unfold) is some(paths) {
       for row in paths { add(edit rows, row) }
     } else {
       rows.push(Row { range, content: :mirror(mirror.drop) })
     }
   }
 
-  add_paths(edit rows, board, view, at, view.space.end())
+  add_paths(edit rows, board, at, view.space.end())
   rows
 }
 
 // Outside the mirrors, no two addresses share a fate. So each window's edge splits them at most
 // once, and the number of routes here doesn't depend on the range's size.
-fn add_paths(edit rows: List<Row>, board: Board, view: View, start: i128, end: i128) {
+fn add_paths(edit rows: List<Row>, board: Board, start: i128, end: i128) {
   var at = start
   while at < end {
-    row = first_row(board, view, Range { start: at, size: end - at })
+    row = first_row(board, at, end, none)
     at = row.range.end()
     add(edit rows, row)
   }
 }
 
-fn unfolded(board: Board, view: View, range: Range, most: Size) -> List<Row>? {
-  var rows = List<Row>(), at = range.start
-  while at < range.end() {
+fn unfolded(board: Board, mirror: Fold, most: Size) -> List<Row>? {
+  var rows = List<Row>(), at = mirror.start
+  while at < mirror.end {
     if rows.size == most { return none }
-    row = first_row(board, view, Range { start: at, size: range.end() - at })
+    row = first_row(board, at, mirror.end, at - mirror.drop)
     at = row.range.end()
     rows.push(row)
   }
@@ -54,19 +58,12 @@ fn unfolded(board: Board, view: View, range: Range, most: Size) -> List<Row>? {
   rows
 }
 
-fn first_row(board: Board, view: View, range: Range) -> Row {
-  route = follow(board, range)
-  var front = Range { ..range, size: route.size }, alias_of: i128? = none
-  if route.fate is :byte(_) {
-    lowest = view.lowest(front) else panic("a view sees its own addresses")
-    front.size = lowest.size
-    if lowest.start != front.start { alias_of = lowest.start }
-  }
-
-  Row {
-    range: front,
-    content: :path(Path { fate: route.fate, bridges: route.bridges(board), alias_of }),
-  }
+// `lower` is a position that shares the fate of `start`.
+fn first_row(board: Board, start: i128, end: i128, lower: i128?) -> Row {
+  route = follow(board, Range { start, size: end - start })
+  alias_of = if route.fate is :byte(_) { lower } else { none }
+  path = Path { fate: route.fate, bridges: route.bridges(board), alias_of }
+  Row { range: Range { start, size: route.size }, content: :path(path) }
 }
 
 // Makes the last row longer if the new one just carries it on.

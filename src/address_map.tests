@@ -1,4 +1,4 @@
-import ./board { address_of, position_of }
+import ./board { position_of }
 import ./board_file
 import ./model { Access, random_model, sizes }
 
@@ -24,10 +24,14 @@ test "a map has every address once, as the model sees it" (seed: u64) {
             expect drop > 0 and unfold < size and accesses[address - Int(drop)].stop == access.stop
           :path(path) => {
             expect is_fate_of(path.fate.shifted(i), access) and path.bridges == access.bridges
-            lower = accesses[..address].find_where(
-              other => other.byte() is not none and other.stop == access.stop
-            )
-            expect path.alias_of.map(start => Int(address_of(start)) + i) == lower
+            if path.alias_of is some(start) {
+              lower = Int(start - position_of(part, 0)) + i
+              expect lower < address and access.byte() is not none
+              expect accesses[lower].stop == access.stop
+            } else {
+              expect access.byte() is none
+                or accesses[..address].all(other => other.stop != access.stop)
+            }
           }
         }
 

@@ -122,8 +122,8 @@ fn path_cells(board: Board, path: address_map.Path, size: i128) -> (Text, Text) 
     :hole(start) => ("hole", "at {range_text(board, Range { start, size })}{bridges}")
     :byte(start) => {
       bytes = "{range_text(board, Range { start, size })}{bridges}"
-      lowest = path.alias_of else return ("device", bytes)
-      ("alias", "{bytes}, first seen at {hex(address_of(lowest))}")
+      lower = path.alias_of else return ("device", bytes)
+      ("alias", "{bytes}, also at {hex(address_of(lower))}")
     }
   }
 }

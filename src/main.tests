@@ -103,7 +103,7 @@ test "map shows aliases, holes and loops, and exits with 1 for a loop" with scen
     every_core = run_command("kestrel map").stdout
     expect every_core == run_command("kestrel map main sensor copy").stdout
     expect every_core.contains(
-      "alias   sram:0x0000_0000..0x0003_ffff through axi, first seen at 0x2000_0000\n"
+      "alias   sram:0x0000_0000..0x0003_ffff through axi, also at 0x2000_0000\n"
     )
     expect run_command("kestrel map copy").exit_code == 0
   })
