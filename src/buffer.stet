@@ -5,16 +5,12 @@ import ./notation { Range }
 import ./route { follow }
 import ./view { View }
 
-// The buffer's positions from `at` reach these consecutive bytes of one device.
+// The buffer's positions from `at` stand for these consecutive bytes.
 pub data Run { at: i128, bytes: Range }
 
-// A range whose positions each reach a byte, and no two the same one. `runs` are in the buffer's
-// order, and `run_from` has them by their first byte.
-pub type Buffer {
-  pub readonly range: Range,
-  pub readonly runs: List<Run>,
-  run_from: SortedMap<i128, Run>,
-}
+// A range whose positions each reach a byte, and no two the same one. `runs` has its bytes in
+// order.
+pub type Buffer { pub readonly range: Range, pub readonly runs: List<Run> }
 
 // Why a range isn't a buffer: a position that reaches no byte, or two that reach the same one.
 pub type Flaw = no_byte(at: i128) | same_byte(lower: i128, upper: i128)
@@ -41,7 +37,7 @@ pub fn Buffer.new(board: Board, range: Range) -> Buffer fails Flaw {
     at += route.size
   }
 
-  Buffer { range, runs, run_from }
+  Buffer { range, runs }
 }
 
 fn Run.position_of(self, byte: i128) -> i128 { @at + (byte - @bytes.start) }
@@ -61,37 +57,48 @@ pub fn Buffer.sightings(self, board: Board, parts: [Int]) -> List<Sighting> {
   parts.map(part => @sighting(board, part))
 }
 
-fn Buffer.sighting(self, board: Board, part: Int) -> Sighting {
-  view = View.new(board, part)
-  if @first_unseen(view) is some(at) { return :misses(at) }
-  if @find_in(board, view) is some(start) { :whole(start) } else { :scattered }
-}
-
 pub fn is_shareable(sightings: [Sighting]) -> Bool {
   sightings.all(sighting => sighting is :whole(_))
 }
 
-// Returns the lowest position from which `view` sees the whole buffer in order.
-fn Buffer.find_in(self, board: Board, view: View) -> i128? {
-  for start in @likely_starts(board, view) {
-    fits = view.space.start <= start and start + @range.size <= view.space.end()
-    if fits and reach_same_bytes(board, @range, start) { return start }
+fn Buffer.sighting(self, board: Board, part: Int) -> Sighting {
+  view = View.new(board, part)
+
+  // These runs name each byte by its lowest position in the view.
+  var seen = List<Run>()
+  for run in @runs {
+    var byte = run.bytes.start
+    while byte < run.bytes.end() {
+      at = run.position_of(byte)
+      bytes =
+        view.lowest(Range { start: byte, size: run.bytes.end() - byte }) else return :misses(at)
+      seen.push(Run { at, bytes })
+      byte += bytes.size
+    }
   }
 
-  none
+  // The lowest appearance can't lie inside one mirror, or there would be a lower one. So it starts
+  // at the first byte's lowest position, or else it has some mirror's last position in it.
+  first = seen[0].bytes.start
+  if @appears_at(board, part, first) { return :whole(first) }
+  for start in @starts_across_mirrors(view, seen) {
+    if @appears_at(board, part, start) { return :whole(start) }
+  }
+
+  :scattered
 }
 
-// The lowest appearance can't lie inside one mirror, or there would be a lower one. So it starts at
-// the first byte's lowest address, or else it has some mirror's last address in it. The byte there
-// comes just once in the buffer, which fixes where the buffer would start.
-fn Buffer.likely_starts(self, board: Board, view: View) -> List<i128> {
-  lowest = view.lowest(@runs[0].bytes) else return []
-  var starts: List<i128> = [lowest.start]
+// Returns, in order, where the buffer would start if it had a mirror's last position in it. The
+// byte there comes at most once in the buffer, so each mirror leaves at most one choice.
+fn Buffer.starts_across_mirrors(self, view: View, take seen: List<Run>) -> List<i128> {
+  seen.sort_by(run => run.bytes.start)
+  var starts = List<i128>()
   for mirror in view.mirrors {
     last = mirror.end - 1
-    :byte(byte) = follow(board, Range { start: last, size: 1 }).fate else continue
-    if run_below(@run_from, byte + 1) is some(run) and byte < run.bytes.end() {
-      starts.push(last - (run.position_of(byte) - @range.start))
+    byte = view.lowest(Range { start: last, size: 1 }) else panic("a view sees its own addresses")
+    index = seen.partition_point(run => run.bytes.end() <= byte.start)
+    if seen.get(index) is some(run) and run.bytes.start <= byte.start {
+      starts.push(last - (run.position_of(byte.start) - @range.start))
     }
   }
 
@@ -100,29 +107,18 @@ fn Buffer.likely_starts(self, board: Board, view: View) -> List<i128> {
   starts
 }
 
-// Whether each position of `range` reaches a byte, and the same one as its match from `start`.
-fn reach_same_bytes(board: Board, range: Range, start: i128) -> Bool {
+// Whether the part's positions from `start` reach the buffer's bytes, in order.
+fn Buffer.appears_at(self, board: Board, part: Int, start: i128) -> Bool {
+  space = board.space(part)
+  if start < space.start or start + @range.size > space.end() { return false }
+
   var done: i128 = 0
-  while done < range.size {
-    ours = follow(board, Range { start: range.start + done, size: range.size - done })
+  while done < @range.size {
+    ours = follow(board, Range { start: @range.start + done, size: @range.size - done })
     theirs = follow(board, Range { start: start + done, size: ours.size })
     if ours.fate is not :byte(_) or theirs.fate != ours.fate { return false }
     done += theirs.size
   }
 
   true
-}
-
-// Returns the buffer's first position whose byte `view` doesn't see at any address.
-fn Buffer.first_unseen(self, view: View) -> i128? {
-  for run in @runs {
-    var byte = run.bytes.start
-    while byte < run.bytes.end() {
-      seen = view.lowest(Range { start: byte, size: run.bytes.end() - byte })
-        else return run.position_of(byte)
-      byte += seen.size
-    }
-  }
-
-  none
 }

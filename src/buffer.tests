@@ -1,4 +1,4 @@
-import ./board { address_of, position_of }
+import ./board { position_of }
 import ./board_file
 import ./model { random_model, sizes }
 
@@ -21,7 +21,6 @@ test "a buffer is found exactly where a search of every address finds it" (seed:
   model = random_model(seed)
   board = board_file.parse(model.description())
   seen = List.filled_by(sizes.size, part => model.accesses(part).map(access => access.byte()))
-  views = List.filled_by(sizes.size, part => View.new(board, part))
   size = each(1, 2, 3, 7)
   for owner in [0, 1, 3, 6] {
     for start in 0..=sizes[owner] - size {
@@ -38,33 +37,37 @@ test "a buffer is found exactly where a search of every address finds it" (seed:
       }
 
       expect is_buffer(bytes)
-      for viewer, view in views {
-        expect buffer.find_in(board, view)
-          == lowest_appearance(bytes, seen[viewer]).map(at => position_of(viewer, at))
-        expect buffer.first_unseen(view).map(at => Int(address_of(at)) - start)
-          == bytes.find_where(byte => not seen[viewer].has(byte))
+      for viewer, sighting in buffer.sightings(board, board.every_part()) {
+        expect sighting
+          == if lowest_appearance(bytes, seen[viewer]) is some(at) {
+            Sighting.whole(position_of(viewer, at))
+          } else if bytes.find_where(byte => not seen[viewer].has(byte)) is some(offset) {
+            Sighting.misses(range.start + offset)
+          } else {
+            Sighting.scattered
+          }
       }
     }
   }
 }
 
-fn find(description: Str, buffer: Str) -> i128? {
+fn find(description: Str, buffer: Str) -> Sighting {
   board = board_file.parse(description.replace("; ", "\n"))
-  Buffer.new(board, board.parse_buffer(buffer)).find_in(board, View.new(board, 0))
+  Buffer.new(board, board.parse_buffer(buffer)).sighting(board, 0)
 }
 
 test "a buffer that's cut short at its lowest address is found at a higher one" {
-  expect find("core a; 0+6 -> ram:0; 100+8 -> ram:0; device ram 8", "ram:2+6") == 102
+  expect find("core a; 0+6 -> ram:0; 100+8 -> ram:0; device ram 8", "ram:2+6") == :whole(102)
 }
 
 test "a buffer may span two devices, but only in its own order" {
   parts = "core b; 0+4 -> x:0; 4+4 -> y:0; device x 4; device y 4"
-  expect find("core a; 10+4 -> x:0; 14+4 -> y:0; {parts}", "b:2+4") == 12
-  expect find("core a; 10+4 -> y:0; 14+4 -> x:0; {parts}", "b:2+4") is none
+  expect find("core a; 10+4 -> x:0; 14+4 -> y:0; {parts}", "b:2+4") == :whole(12)
+  expect find("core a; 10+4 -> y:0; 14+4 -> x:0; {parts}", "b:2+4") == :scattered
 }
 
 test "a huge mirror can hold a buffer that wraps, but isn't one itself" {
   board = "bridge a; 0+1T -> ram:0; 1T+15E -> a:0; device ram 1T"
-  expect find(board, "a:{(1 << 60) - 5}+1T") == (1 << 40) - 5
+  expect find(board, "a:{(1 << 60) - 5}+1T") == :whole((1 << 40) - 5)
   expect find(board, "a:0+15E") fails Flaw.same_byte(0, 0x100_0000_0000)
 }
