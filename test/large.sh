@@ -1,0 +1,50 @@
+#!/bin/sh
+# Runs the built program on many windows, and on windows that an address passes through 2^63 times.
+# An answer that took a step for each address would never come, so the time limit can be generous.
+set -eu
+
+# Usage: expect_last LINE EXIT_CODE ARGUMENTS...
+expect_last() {
+  line=$1 expected_code=$2
+  shift 2
+  code=0
+  timeout 60 "$PROGRAM" "$@" > out || code=$?
+  if [ "$code" != "$expected_code" ] || [ "$(tail -n 1 out)" != "$line" ]; then
+    echo "$*: expected '$line' and $expected_code, but got '$(tail -n 1 out)' and $code"
+    exit 1
+  fi
+}
+
+# 400 buses of 400 windows each. The copy engine sees them all 1M higher than the CPU does.
+awk 'BEGIN {
+  print "device ram 16E\ncore cpu 1P\n0+1P -> top:0\ncore dma\n1M+1P -> top:0\nbridge top"
+  for (i = 0; i < 400; i++) print i "T+1T -> bus" i ":0"
+  for (i = 0; i < 400; i++) {
+    print "bridge bus" i
+    for (j = 0; j < 400; j++) print j "M+1M -> ram:" 2 * (400 * i + j) "M"
+  }
+}' > wide
+expect_last 'dma:0x0001_8f00_0010_0005' 0 wide translate cpu:0x1_8f00_0000_0005 dma
+expect_last 'shareable' 0 wide share cpu:7T+400M dma
+expect_last "  bus399  0x0000_0000..0x18ff_ffff" 0 wide locate cpu:399T+400M
+timeout 60 "$PROGRAM" wide map cpu > out
+[ "$(grep -c ' device ' out)" = 160000 ]
+
+# 5,000 bridges in a row. Each steps an address up by 1 until it's 2^63, and then passes it on.
+awk 'BEGIN {
+  print "core cpu 8E\n0+8E -> b0:0\ndevice b5000 1"
+  for (i = 0; i < 5000; i++) print "bridge b" i "\n0+8E -> b" i ":1\n8E+1 -> b" i + 1 ":0"
+}' > creeping
+expect_last 'b5000:0x0000_0000' 0 creeping translate cpu:12345 b5000
+expect_last 'shareable' 0 creeping share cpu:1E+1 b2500
+timeout 60 "$PROGRAM" creeping map > out
+[ "$(wc -l < out)" -eq 3 ]
+
+# A ring of 50,000 bridges.
+awk 'BEGIN {
+  print "core cpu\n0+16E -> b0:0"
+  for (i = 0; i < 50000; i++) print "bridge b" i "\n0+16E -> b" (i + 1) % 50000 ":0"
+}' > ring
+bridges=$(awk 'BEGIN { for (i = 0; i < 50000; i++) printf "%sb%d", i ? ", " : "", i }')
+expect_last "cpu:0x0000_0009 loops forever through $bridges" 1 ring trace cpu:9
+expect_last "  0x0000_0000..0xffff_ffff_ffff_ffff  16E  loop  forever through $bridges" 1 ring map
