@@ -1,6 +1,7 @@
 // A board's windows, with the names left out. Every part's addresses are laid along one line, so a
 // single number, a position, says both which part and which address. A window then just adds its
 // shift to a position, and a position that no window holds is where an access stops.
+part proofs/wiring
 
 // Every position is at least 0 and less than this.
 pub const line_size: i128 = 0x100_0000_0000_0000_0000_0000_0000_0000
@@ -14,6 +15,10 @@ pub fn Window.is_on_line(self) -> Bool {
 
 // The windows are in order, and no two overlap.
 pub type Wiring { pub readonly windows: List<Window> }
+  claim every window in @windows { window.is_on_line() }
+  claim every j in 0..@windows.size {
+    every i in 0..j { @windows[i].end <= @windows[j].start }
+  }
 
 pub fn Wiring.new(take windows: List<Window>) -> Wiring {
   require every window in windows { window.is_on_line() }
@@ -24,5 +29,47 @@ pub fn Wiring.new(take windows: List<Window>) -> Wiring {
 
 // Returns the index of the window that holds `position`, or else of the first one above it.
 pub fn Wiring.index_from(self, position: i128) -> Size {
+  claim result <= @windows.size
+  claim every i in 0..@windows.size { (i < result) == (@windows[i].end <= position) }
+
   @windows.partition_point(window => window.end <= position)
+}
+
+// The rest of this file says what an access does, one window at a time. Every claim about addresses
+// is stated in these terms.
+
+pub spec fn Wiring.is_stop(self, position: Int) -> Bool {
+  every window in @windows { not window.start <= position < window.end }
+}
+
+spec fn Wiring.step(self, position: Int) -> Int {
+  window =
+    @windows.first_where(each_one => each_one.start <= position < each_one.end) else return position
+  position + window.shift
+}
+
+spec fn Wiring.after(self, position: Int, steps: Int) -> Int {
+  decreases steps
+
+  if steps <= 0 { position } else { @after(@step(position), steps - 1) }
+}
+
+spec data Steps { count: Int }
+
+spec fn Wiring.stops_at(self, position: Int, stop: Int) -> Bool {
+  opaque
+  @is_stop(stop) and any steps: Steps { @after(position, steps.count) == stop }
+}
+
+// Where an access to `position` stops, or none if it never does.
+pub spec fn Wiring.destination(self, position: Int) -> Int? {
+  opaque
+  @stop_below(position, line_size)
+}
+
+spec fn Wiring.stop_below(self, position: Int, limit: Int) -> Int? {
+  decreases limit
+
+  if limit <= 0 { return none }
+  if @stops_at(position, limit - 1) { limit - 1 } else { @stop_below(position, limit - 1) }
 }

@@ -1,0 +1,79 @@
+// The two facts about `destination` that the other proofs use.
+part of wiring
+
+pub proof fn stop_is_its_own_destination(wiring: Wiring, position: Int) {
+  require wiring.is_stop(position), 0 <= position < line_size
+  claim wiring.destination(position) == position
+
+  stop_is_found(wiring, position, line_size)
+}
+
+pub proof fn window_keeps_destination(wiring: Wiring, window: Window, position: Int) {
+  require wiring.windows.has(window), window.start <= position < window.end
+  claim wiring.destination(position) == wiring.destination(position + window.shift)
+
+  prove wiring.step(position) == position + window.shift
+
+  step_keeps_stop_below(wiring, position, line_size)
+}
+
+proof fn stop_stays(wiring: Wiring, position: Int, steps: Int) {
+  require wiring.is_stop(position)
+  decreases steps
+  claim wiring.after(position, steps) == position
+
+  if steps > 0 { stop_stays(wiring, position, steps - 1) }
+}
+
+proof fn stops_after(wiring: Wiring, position: Int, stop: Int, steps: Steps) {
+  require wiring.is_stop(stop), wiring.after(position, steps.count) == stop
+  claim wiring.stops_at(position, stop)
+}
+
+proof fn stop_is_found(wiring: Wiring, position: Int, limit: Int) {
+  require wiring.is_stop(position), 0 <= position < limit
+  decreases limit
+  claim wiring.stop_below(position, limit) == position
+
+  if position == limit - 1 {
+    stops_after(wiring, position, position, Steps { count: 0 })
+  } else {
+    prove every steps: Steps { wiring.after(position, steps.count) == position } by {
+      stop_stays(wiring, position, steps.count)
+    }
+
+    prove not wiring.stops_at(position, limit - 1)
+    stop_is_found(wiring, position, limit - 1)
+  }
+}
+
+proof fn step_keeps_stop(wiring: Wiring, position: Int, stop: Int) {
+  require not wiring.is_stop(position)
+  claim wiring.stops_at(position, stop) == wiring.stops_at(wiring.step(position), stop)
+
+  next = wiring.step(position)
+  if wiring.is_stop(stop) {
+    prove every steps: Steps {
+      if wiring.after(position, steps.count) == stop { wiring.stops_at(next, stop) }
+    } by {
+      stops_after(wiring, next, stop, Steps { count: steps.count - 1 })
+    }
+
+    prove every steps: Steps {
+      if wiring.after(next, steps.count) == stop { wiring.stops_at(position, stop) }
+    } by {
+      stops_after(wiring, position, stop, Steps { count: max(steps.count, 0) + 1 })
+    }
+  }
+}
+
+proof fn step_keeps_stop_below(wiring: Wiring, position: Int, limit: Int) {
+  require not wiring.is_stop(position)
+  decreases limit
+  claim wiring.stop_below(position, limit) == wiring.stop_below(wiring.step(position), limit)
+
+  if limit > 0 {
+    step_keeps_stop(wiring, position, limit - 1)
+    step_keeps_stop_below(wiring, position, limit - 1)
+  }
+}
