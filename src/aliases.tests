@@ -12,6 +12,11 @@ fn random_windows(edit rng: random.Rng) -> List<Window> {
   })
 }
 
+// The wiring is only for proofs, and a test never reads it.
+fn aliases_of(windows: [Window], goals: [Range]) -> Aliases {
+  Aliases.new(proof_only(Wiring.new([])), windows, goals)
+}
+
 // Labels each position, so that those with the same fate have the same label.
 fn labels(windows: [Window]) -> List<Size> {
   var joined = graph.UnionFind.new()
@@ -26,8 +31,8 @@ test "the lowest position and the lowest goal match a union of single positions"
   var rng = random.new(seed)
   windows = random_windows(edit rng)
   label = labels(windows)
-  without_goals = Aliases.new(windows, [])
-  with_goals = Aliases.new(windows, [Range { start: 30, size: 10 }])
+  without_goals = aliases_of(windows, [])
+  with_goals = aliases_of(windows, [Range { start: 30, size: 10 }])
   for start in 0..test_line {
     rest = Range { start, size: test_line - start }
     lowest = without_goals.lowest(rest)
@@ -52,7 +57,7 @@ test "a huge rotation takes a few folds" (a: u64, b: u64, offset: u64) {
     Window { start: 0, end: left, shift: right },
     Window { start: left, end: size, shift: -i128(left) },
   ]
-  aliases = Aliases.new(windows, [])
+  aliases = aliases_of(windows, [])
   start = offset % size
   expect aliases.lowest(Range { start, size: 1 }).start == start % left.gcd(right)
   expect aliases.folds.size <= 100

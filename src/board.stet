@@ -5,7 +5,7 @@ import ./wiring { Wiring }
 pub type Kind = core | bridge | device
 
 // Its addresses are `0..size`. In a device, each of them is a physical byte.
-pub data Part { name: Text, kind: Kind, size: i128 }
+pub data Part { name: Text, kind: Kind, size: i128 } where 0 < size <= address_count
 
 // Each part starts this far along the line from the one before. That's twice the room it needs, so
 // that a run of consecutive positions never leads from one part into the next.
@@ -16,6 +16,17 @@ pub fn part_of(position: i128) -> Int { Int(position / spacing) }
 pub fn address_of(position: i128) -> i128 { position % spacing }
 
 pub data Board { parts: List<Part>, part_named: Map<Text, Int>, wiring: Wiring }
+
+pub spec fn Board.is_byte(self, position: Int) -> Bool {
+  @parts.get(position / spacing) is some(part)
+    and part.kind == :device
+    and position % spacing < part.size
+}
+
+// Whether accesses to these two positions stop at the same place, and that's a device's byte.
+pub spec fn Board.is_same_byte(self, a: Int, b: Int) -> Bool {
+  @wiring.destination(a) is some(byte) and @is_byte(byte) and @wiring.destination(b) == byte
+}
 
 pub fn Board.part_at(self, position: i128) -> read Part { @parts[part_of(position)] }
 

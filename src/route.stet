@@ -1,8 +1,8 @@
 // Pushes a range of addresses through the windows, to find where it ends.
-import ./aliases { Aliases }
+import ./aliases { Aliases, agree }
 import ./board { Board, address_of, part_of }
 import ./notation { Range }
-import ./wiring { Window, Wiring, line_size }
+import ./wiring { Window, Wiring, is_on_line, line_size, stop_is_its_own_destination }
 
 // An access reaches a device's byte, stops where nothing answers, or never stops.
 pub type Fate = byte(i128) | hole(i128) | loops
@@ -36,12 +36,29 @@ pub fn Route.bridges(self, board: Board) -> List<Int> {
   owners.filter_map(owner => if board.parts[owner].kind == :bridge { owner } else { none })
 }
 
+// Whether accesses to `size` positions from `start` stop at as many positions from `stop`.
+pub spec fn stops_along(wiring: Wiring, start: Int, stop: Int, size: Int) -> Bool {
+  stop >= 0 and every i in 0..size { wiring.destination(start + i) == stop + i }
+}
+
 // A route may retake each of its windows this many times before it's worked out in one go, which
 // costs about as much. This affects only the speed.
 const usual_patience = 16
 
 // Returns the route of `range`, or of as much of its front as stays in one piece.
 pub fn follow(board: Board, range: Range, patience: Size = usual_patience) -> Route {
+  require is_on_line(range)
+  claim 0 < result.size <= range.size
+  claim if result.fate.stop() is some(stop) {
+    stops_along(board.wiring, range.start, stop, result.size)
+  }
+
+  claim if result.fate is :byte(first) {
+    every i in 0..result.size { board.is_byte(first + i) }
+  }
+
+  claim if result.fate is :hole(first) { not board.is_byte(first) }
+
   var route = walk(board.wiring, range, patience)
   if route.fate is :hole(stop) {
     owner = board.part_at(stop)
@@ -57,18 +74,29 @@ pub fn follow(board: Board, range: Range, patience: Size = usual_patience) -> Ro
 
 // The wiring knows nothing of devices, so this calls every stop a hole.
 fn walk(wiring: Wiring, range: Range, patience: Size) -> Route {
+  require is_on_line(range)
+  claim 0 < result.size <= range.size and result.fate is not :byte(_)
+  claim if result.fate is :hole(stop) { stops_along(wiring, range.start, stop, result.size) }
+
   var at = range.start, size = range.size
   var hops = List<Hop>(), hop_of_window = Map<Int, Int>()
 
   // Since the last new window, it has taken `repeats` steps, all through `hops[circling_from..]`.
   var repeats = 0, circling_from = 0
+  proof aliases.agrees_with_itself(wiring, at, size)
   loop {
+    invariant at >= 0 and 0 < size <= range.size and agree(wiring, range.start, at, size)
+    invariant every hop in hops { wiring.windows.has(hop.window) }
+
     index = wiring.index_from(at)
-    window = wiring.windows.get(index) else return Route { size, fate: :hole(at), hops }
-    if at < window.start {
-      return Route { size: min(size, window.start - at), fate: :hole(at), hops }
+    next_start = wiring.windows.get(index)?.start else line_size
+    proof aliases.stays_on_line(wiring, range.start, at, size)
+    if at < next_start {
+      proof stops_in_gap(wiring, range.start, at, size, min(size, next_start - at))
+      return Route { size: min(size, next_start - at), fate: :hole(at), hops }
     }
 
+    window = wiring.windows[index]
     if hop_of_window.get(index) is some(earlier) {
       if hops[earlier].at == at { return Route { size, fate: :loops, hops } }
       repeats += 1
@@ -81,32 +109,43 @@ fn walk(wiring: Wiring, range: Range, patience: Size) -> Route {
     }
 
     if repeats > patience * (hops.size - circling_from) {
-      (exit, together) = leave(hops[circling_from..], Range { start: at, size })
-      size = together
-      at = exit else return Route { size, fate: :loops, hops }
+      (exit, together) = leave(wiring, hops[circling_from..], Range { start: at, size })
+      next = exit else return Route { size: together, fate: :loops, hops }
+      proof aliases.extend(wiring, range.start, at, size, next, together)
+      (at, size) = (next, together)
     } else {
-      size = min(size, window.end - at)
-      at += window.shift
+      together = min(size, window.end - at)
+      proof aliases.window_agrees(wiring, window, at, together)
+      proof aliases.extend(wiring, range.start, at, size, at + window.shift, together)
+      (at, size) = (at + window.shift, together)
     }
   }
 }
 
 // Returns where the first position of `range` gets out of these hops' windows, or none if it never
 // does, and how many positions take the same windows beside it.
-fn leave(hops: [Hop], range: Range) -> (i128?, i128) {
+fn leave(wiring: Wiring, hops: [Hop], range: Range) -> (i128?, i128) {
+  proved require every hop in hops { wiring.windows.has(hop.window) }
+  claim 0 < result.1 <= range.size
+  claim if result.0 is some(exit) { exit >= 0 and agree(wiring, range.start, exit, result.1) }
+
   windows = hops.map(hop => hop.window).sorted_by(window => window.start)
-  aliases = Aliases.new(windows, gaps_between(windows))
-  lowest = aliases.lowest(range)
+  fates = Aliases.new(proof_only(wiring), windows, gaps_between(windows))
+  lowest = fates.lowest(range)
 
   // Two neighbors part only where the lower one passes a window's last position, and then it shares
   // that position's fate.
   var size = lowest.size
   for window in windows {
-    parting = aliases.lowest(Range { start: window.end - 1, size: 1 }).start
+    invariant 0 < size <= lowest.size
+
+    parting = fates.lowest(Range { start: window.end - 1, size: 1 }).start
     if parting >= lowest.start { size = min(size, parting - lowest.start + 1) }
   }
 
-  (aliases.lowest_goals(range)?.start, size)
+  exits = fates.lowest_goals(range) else return (none, size)
+  proof aliases.shorten(wiring, range.start, exits.start, exits.size, size)
+  (exits.start, size)
 }
 
 fn gaps_between(windows: [Window]) -> List<Range> {
@@ -118,4 +157,16 @@ fn gaps_between(windows: [Window]) -> List<Range> {
 
   if start < line_size { gaps.push(Range { start, size: line_size - start }) }
   gaps
+}
+
+proof fn stops_in_gap(wiring: Wiring, start: Int, stop: Int, size: Int, kept: Int) {
+  require agree(wiring, start, stop, size), start >= 0, stop >= 0, kept <= size
+  require every window in wiring.windows { window.end <= stop or stop + kept <= window.start }
+  claim stops_along(wiring, start, stop, kept)
+
+  aliases.stays_on_line(wiring, start, stop, size)
+  prove every i in 0..kept { wiring.destination(start + i) == stop + i } by {
+    aliases.destinations_match(wiring, start, stop, size, i)
+    stop_is_its_own_destination(wiring, stop + i)
+  }
 }

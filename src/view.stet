@@ -11,7 +11,7 @@ pub type View { pub readonly space: Range, pub readonly mirrors: List<Fold>, ali
 
 pub fn View.new(board: Board, part: Int) -> View {
   space = board.space(part)
-  aliases = Aliases.new(windows_in_reach(board, part), [space])
+  aliases = Aliases.new(proof_only(board.wiring), windows_in_reach(board, part), [space])
   View { space, mirrors: aliases.folds_among_goals(), aliases }
 }
 

@@ -3,8 +3,14 @@
 // shift to a position, and a position that no window holds is where an access stops.
 part proofs/wiring
 
+import ./notation { Range }
+
 // Every position is at least 0 and less than this.
 pub const line_size: i128 = 0x100_0000_0000_0000_0000_0000_0000_0000
+
+pub fn is_on_line(range: Range) -> Bool {
+  0 <= range.start and 0 < range.size <= line_size - range.start
+}
 
 // Sends each position in `start..end` on to that position plus `shift`.
 pub data Window { start: i128, end: i128, shift: i128 }
