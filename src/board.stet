@@ -28,6 +28,13 @@ pub spec fn Board.is_same_byte(self, a: Int, b: Int) -> Bool {
   @wiring.destination(a) is some(byte) and @is_byte(byte) and @wiring.destination(b) == byte
 }
 
+// Whether these positions are all addresses of `part`.
+pub spec fn Board.has_positions(self, part: Int, start: Int, size: Int) -> Bool {
+  @parts.get(part) is some(owner)
+    and spacing * part <= start
+    and start + size <= spacing * part + owner.size
+}
+
 pub fn Board.part_at(self, position: i128) -> read Part { @parts[part_of(position)] }
 
 // Returns the positions of all of a part's addresses.

@@ -2,7 +2,7 @@
 import sorted { SortedMap }
 import ./board { Board }
 import ./notation { Range }
-import ./route { follow }
+import ./route { Route, follow, stops_along }
 import ./view { View }
 
 // The buffer's positions from `at` stand for these consecutive bytes.
@@ -17,6 +17,8 @@ pub type Flaw = no_byte(at: i128) | same_byte(lower: i128, upper: i128)
 
 // It stops at the first byte that comes twice, so a huge mirrored range is refused at once.
 pub fn Buffer.new(board: Board, range: Range) -> Buffer fails Flaw {
+  claim if succeeds { result.range == range }
+
   var runs = List<Run>(), run_from = SortedMap<i128, Run>(), at = range.start
   while at < range.end() {
     route = follow(board, Range { start: at, size: range.end() - at })
@@ -52,8 +54,20 @@ fn run_below(run_from: SortedMap<i128, Run>, limit: i128) -> Run? {
 // the buffer's positions.
 pub type Sighting = whole(start: i128) | scattered | misses(at: i128)
 
+// Whether `part` has a run of positions from `start` that reach the same bytes as `range`, in
+// order.
+pub spec fn sees_whole(board: Board, part: Int, start: Int, range: Range) -> Bool {
+  board.has_positions(part, start, range.size)
+    and every i in 0..range.size { board.is_same_byte(range.start + i, start + i) }
+}
+
 // Returns how each of `parts` sees the buffer.
 pub fn Buffer.sightings(self, board: Board, parts: [Int]) -> List<Sighting> {
+  claim result.size == parts.size
+  claim every i, sighting in result {
+    if sighting is :whole(start) { sees_whole(board, parts[i], start, @range) }
+  }
+
   parts.map(part => @sighting(board, part))
 }
 
@@ -62,6 +76,8 @@ pub fn is_shareable(sightings: [Sighting]) -> Bool {
 }
 
 fn Buffer.sighting(self, board: Board, part: Int) -> Sighting {
+  claim if result is :whole(start) { sees_whole(board, part, start, @range) }
+
   view = View.new(board, part)
 
   // These runs name each byte by its lowest position in the view.
@@ -109,16 +125,35 @@ fn Buffer.starts_across_mirrors(self, view: View, take seen: List<Run>) -> List<
 
 // Whether the part's positions from `start` reach the buffer's bytes, in order.
 fn Buffer.appears_at(self, board: Board, part: Int, start: i128) -> Bool {
+  claim if result { sees_whole(board, part, start, @range) }
+
   space = board.space(part)
   if start < space.start or start + @range.size > space.end() { return false }
 
   var done: i128 = 0
   while done < @range.size {
+    invariant done >= 0 and every i in 0..done { board.is_same_byte(@range.start + i, start + i) }
+
     ours = follow(board, Range { start: @range.start + done, size: @range.size - done })
     theirs = follow(board, Range { start: start + done, size: ours.size })
     if ours.fate is not :byte(_) or theirs.fate != ours.fate { return false }
+    prove every i in done..done + theirs.size {
+      board.is_same_byte(@range.start + i, start + i)
+    } by {
+      same_along(board, @range.start + done, start + done, ours, theirs, i - done)
+    }
+
     done += theirs.size
   }
 
   true
+}
+
+proof fn same_along(board: Board, a: Int, b: Int, ours: Route, theirs: Route, offset: Int) {
+  require 0 <= offset < theirs.size <= ours.size
+  require ours.fate is :byte(first)
+    and stops_along(board.wiring, a, first, ours.size)
+    and stops_along(board.wiring, b, first, theirs.size)
+    and every i in 0..ours.size { board.is_byte(first + i) }
+  claim board.is_same_byte(a + offset, b + offset)
 }

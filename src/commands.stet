@@ -2,7 +2,7 @@
 import unicode
 import ./address_map { Row }
 import ./board { Board, address_of }
-import ./buffer { Buffer, Flaw, Sighting, is_shareable }
+import ./buffer { Buffer, Flaw, Sighting, is_shareable, sees_whole }
 import ./notation { Range, hex, size_text }
 import ./route { Route, follow }
 import ./view { View }
@@ -142,6 +142,15 @@ pub fn locate(board: Board, buffer_text: Str) -> Answer {
 }
 
 pub fn share(board: Board, buffer_text: Str, parties: [Text]) -> Answer {
+  // A buffer is called shareable only if every named party sees all of it contiguously.
+  claim if succeeds and result.is_good {
+    every party in parties {
+      any start: i128 {
+        sees_whole(board, board.find(party), start, board.parse_buffer(buffer_text))
+      }
+    }
+  }
+
   range = board.parse_buffer(buffer_text)
   parts = parties.map(party => board.find(party))
   buffer = Buffer.new(board, range) catch flaw {

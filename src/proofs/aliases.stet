@@ -14,6 +14,13 @@ pub proof fn destinations_match(wiring: Wiring, a: Int, b: Int, size: Int, i: In
   agree_at(wiring, a, b, size, i)
 }
 
+pub proof fn fold_keeps_destination(wiring: Wiring, fold: Fold, position: Int) {
+  require fold.is_true(wiring), fold.drop <= fold.start <= position < fold.end
+  claim wiring.destination(position) == wiring.destination(position - fold.drop)
+
+  agree_at(wiring, fold.start, fold.start - fold.drop, fold.end - fold.start, position - fold.start)
+}
+
 pub proof fn stays_on_line(wiring: Wiring, a: Int, b: Int, size: Int) {
   require agree(wiring, a, b, size)
   claim -line_size <= min(a, b) and max(a, b) + size <= line_size

@@ -1,4 +1,4 @@
-// The two facts about `destination` that the other proofs use.
+// The facts about `destination` that the other proofs use.
 part of wiring
 
 pub proof fn stop_is_its_own_destination(wiring: Wiring, position: Int) {
@@ -15,6 +15,19 @@ pub proof fn window_keeps_destination(wiring: Wiring, window: Window, position: 
   prove wiring.step(position) == position + window.shift
 
   step_keeps_stop_below(wiring, position, line_size)
+}
+
+pub proof fn destination_is_a_stop(wiring: Wiring, position: Int) {
+  claim if wiring.destination(position) is some(stop) { wiring.destination(stop) == stop }
+
+  found_is_a_stop(wiring, position, line_size)
+  if wiring.destination(position) is some(stop) { stop_is_its_own_destination(wiring, stop) }
+}
+
+proof fn found_is_a_stop(wiring: Wiring, position: Int, limit: Int) {
+  claim if wiring.stop_below(position, limit) is some(stop) {
+    wiring.is_stop(stop) and 0 <= stop < limit
+  }
 }
 
 proof fn stop_stays(wiring: Wiring, position: Int, steps: Int) {
