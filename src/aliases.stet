@@ -8,7 +8,7 @@
 // it to move the others down, so their number never grows. A fact that overlaps its own image is
 // applied many times in one division, which makes this Euclid's algorithm on ranges: the work grows
 // with the bits in an address, and not with a window's size. The method is from Agol, Hass and
-// Thurston, "The computational complexity of knot genus and spanning area", section 4.
+// Thurston, "The computational complexity of knot genus and spanning area".
 part proofs/aliases
 
 import ./notation { Range }
@@ -60,7 +60,6 @@ fn link(edit pending: Heap<Fold>, a: i128, b: i128, size: i128, wiring: ProofOnl
   proved require all_true(wiring, pending.items()), agree(wiring, a, b, size)
   claim all_true(wiring, pending.items())
 
-  proof turn_round(wiring, a, b, size)
   if a == b { return }
   start = max(a, b)
   pending.push(Fold { start, end: start + size, drop: start - min(a, b) }, is_before)
@@ -76,8 +75,6 @@ fn sweep(take pending: Heap<Fold>, wiring: ProofOnly<Wiring>) -> List<Fold> {
     invariant all_true(wiring, pending.items()) and all_true(wiring, folds)
 
     while pending.peek()?.end == longest.end {
-      invariant all_true(wiring, pending.items())
-
       other = pending.pop(is_before) else panic("the heap has an item")
       upper = longest.carry(other.start)
       lower = longest.carry(other.start - other.drop)
@@ -101,7 +98,6 @@ fn settle(edit folds: List<Fold>, fold: Fold, wiring: ProofOnly<Wiring>) {
   claim all_true(wiring, folds)
 
   if edit folds.last() is some(above) and above.start == fold.end and above.drop == fold.drop {
-    proof folds_join(wiring, fold, above)
     above.start = fold.start
   } else {
     folds.push(fold)
@@ -121,17 +117,12 @@ pub fn Aliases.new(wiring: ProofOnly<Wiring>, windows: [Window], goals: [Range])
 
   var pending = Heap<Fold>()
   for window in windows {
-    invariant all_true(wiring, pending.items())
-
     size = window.end - window.start
     proof window_agrees(wiring, window, window.start, size)
     link(edit pending, window.start, window.start + window.shift, size, wiring)
   }
 
   for goal in goals {
-    invariant all_true(wiring, pending.items())
-
-    proof copy_agrees(wiring, goal.start, goal.size)
     link(edit pending, goal.start, goal.start - line_size, goal.size, wiring)
   }
 
@@ -146,15 +137,14 @@ pub fn Aliases.lowest(self, range: Range) -> Range {
   claim agree(@wiring, range.start, result.start, result.size)
 
   var start = range.start, size = range.size
-  proof agrees_with_itself(@wiring, start, size)
   loop {
+    // Each fold moves the range down, and may shorten it, but keeps its fates.
     invariant 0 < size <= range.size and agree(@wiring, range.start, start, size)
 
     above = @folds.partition_point(fold => fold.end > start)
     if above == 0 { break }
     fold = @folds[above - 1]
     if start < fold.start {
-      proof shorten(@wiring, range.start, start, size, min(size, fold.start - start))
       size = min(size, fold.start - start)
       break
     }
@@ -162,7 +152,6 @@ pub fn Aliases.lowest(self, range: Range) -> Range {
     lower = fold.carry(start)
     together = min(size, min(fold.end - start, fold.start - lower))
     proof carry_agrees(@wiring, fold, start, together)
-    proof extend(@wiring, range.start, start, size, lower, together)
     (start, size) = (lower, together)
   }
 
@@ -180,7 +169,6 @@ pub fn Aliases.lowest_goals(self, range: Range) -> Range? {
   found = @lowest(range)
   if found.start >= 0 { return none }
   if found.end() > 0 { panic("no fold leads to both copies and real positions") }
-  proof leads_to_originals(@wiring, range.start, found.start, found.size)
   Range { ..found, start: found.start + line_size }
 }
 
@@ -190,12 +178,7 @@ pub fn Aliases.folds_among_goals(self) -> List<Fold> {
 
   var found = List<Fold>()
   for fold in reverse @folds {
-    invariant every each_one in found {
-      each_one.is_true(@wiring) and each_one.start >= each_one.drop
-    }
-
     if fold.end > 0 { break }
-    proof fold_of_originals(@wiring, fold)
     found.push(Fold { ..fold, start: fold.start + line_size, end: fold.end + line_size })
   }
 

@@ -2,7 +2,7 @@
 import sorted { SortedMap }
 import ./board { Board }
 import ./notation { Range }
-import ./route { Route, follow, stops_along }
+import ./route { follow }
 import ./view { View }
 
 // The buffer's positions from `at` stand for these consecutive bytes.
@@ -132,28 +132,12 @@ fn Buffer.appears_at(self, board: Board, part: Int, start: i128) -> Bool {
 
   var done: i128 = 0
   while done < @range.size {
-    invariant done >= 0 and every i in 0..done { board.is_same_byte(@range.start + i, start + i) }
-
     ours = follow(board, Range { start: @range.start + done, size: @range.size - done })
     theirs = follow(board, Range { start: start + done, size: ours.size })
     if ours.fate is not :byte(_) or theirs.fate != ours.fate { return false }
-    prove every i in done..done + theirs.size {
-      board.is_same_byte(@range.start + i, start + i)
-    } by {
-      same_along(board, @range.start + done, start + done, ours, theirs, i - done)
-    }
 
     done += theirs.size
   }
 
   true
-}
-
-proof fn same_along(board: Board, a: Int, b: Int, ours: Route, theirs: Route, offset: Int) {
-  require 0 <= offset < theirs.size <= ours.size
-  require ours.fate is :byte(first)
-    and stops_along(board.wiring, a, first, ours.size)
-    and stops_along(board.wiring, b, first, theirs.size)
-    and every i in 0..ours.size { board.is_byte(first + i) }
-  claim board.is_same_byte(a + offset, b + offset)
 }

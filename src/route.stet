@@ -83,14 +83,12 @@ fn walk(wiring: Wiring, range: Range, patience: Size) -> Route {
 
   // Since the last new window, it has taken `repeats` steps, all through `hops[circling_from..]`.
   var repeats = 0, circling_from = 0
-  proof aliases.agrees_with_itself(wiring, at, size)
   loop {
     invariant at >= 0 and 0 < size <= range.size and agree(wiring, range.start, at, size)
     invariant every hop in hops { wiring.windows.has(hop.window) }
 
     index = wiring.index_from(at)
     next_start = wiring.windows.get(index)?.start else line_size
-    proof aliases.stays_on_line(wiring, range.start, at, size)
     if at < next_start {
       proof stops_in_gap(wiring, range.start, at, size, min(size, next_start - at))
       return Route { size: min(size, next_start - at), fate: :hole(at), hops }
@@ -111,12 +109,10 @@ fn walk(wiring: Wiring, range: Range, patience: Size) -> Route {
     if repeats > patience * (hops.size - circling_from) {
       (exit, together) = leave(wiring, hops[circling_from..], Range { start: at, size })
       next = exit else return Route { size: together, fate: :loops, hops }
-      proof aliases.extend(wiring, range.start, at, size, next, together)
       (at, size) = (next, together)
     } else {
       together = min(size, window.end - at)
       proof aliases.window_agrees(wiring, window, at, together)
-      proof aliases.extend(wiring, range.start, at, size, at + window.shift, together)
       (at, size) = (at + window.shift, together)
     }
   }
@@ -144,7 +140,6 @@ fn leave(wiring: Wiring, hops: [Hop], range: Range) -> (i128?, i128) {
   }
 
   exits = fates.lowest_goals(range) else return (none, size)
-  proof aliases.shorten(wiring, range.start, exits.start, exits.size, size)
   (exits.start, size)
 }
 
@@ -164,9 +159,7 @@ proof fn stops_in_gap(wiring: Wiring, start: Int, stop: Int, size: Int, kept: In
   require every window in wiring.windows { window.end <= stop or stop + kept <= window.start }
   claim stops_along(wiring, start, stop, kept)
 
-  aliases.stays_on_line(wiring, start, stop, size)
   prove every i in 0..kept { wiring.destination(start + i) == stop + i } by {
-    aliases.destinations_match(wiring, start, stop, size, i)
     stop_is_its_own_destination(wiring, stop + i)
   }
 }

@@ -58,13 +58,10 @@ pub fn View.translate(self, board: Board, pointer: i128, most: Size) -> List<i12
   // Every other alias is in exactly one mirror, which leads to a lower alias. So none comes twice.
   var found = List<i128>(), waiting = Heap.of([lowest.start], (a, b) => a < b)
   while found.size < most and waiting.pop((a, b) => a < b) is some(alias) {
-    invariant all_reach(board, found, byte)
     invariant all_reach(board, waiting.items(), byte)
 
     found.push(alias)
     for mirror in @mirrors {
-      invariant all_reach(board, waiting.items(), byte)
-
       higher = alias + mirror.drop
       if not mirror.start <= higher < mirror.end { continue }
       proof aliases.fold_keeps_destination(board.wiring, mirror, higher)

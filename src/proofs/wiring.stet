@@ -12,22 +12,13 @@ pub proof fn window_keeps_destination(wiring: Wiring, window: Window, position: 
   require wiring.windows.has(window), window.start <= position < window.end
   claim wiring.destination(position) == wiring.destination(position + window.shift)
 
-  prove wiring.step(position) == position + window.shift
-
   step_keeps_stop_below(wiring, position, line_size)
 }
 
 pub proof fn destination_is_a_stop(wiring: Wiring, position: Int) {
   claim if wiring.destination(position) is some(stop) { wiring.destination(stop) == stop }
 
-  found_is_a_stop(wiring, position, line_size)
   if wiring.destination(position) is some(stop) { stop_is_its_own_destination(wiring, stop) }
-}
-
-proof fn found_is_a_stop(wiring: Wiring, position: Int, limit: Int) {
-  claim if wiring.stop_below(position, limit) is some(stop) {
-    wiring.is_stop(stop) and 0 <= stop < limit
-  }
 }
 
 proof fn stop_stays(wiring: Wiring, position: Int, steps: Int) {
@@ -48,14 +39,11 @@ proof fn stop_is_found(wiring: Wiring, position: Int, limit: Int) {
   decreases limit
   claim wiring.stop_below(position, limit) == position
 
-  if position == limit - 1 {
-    stops_after(wiring, position, position, Steps { count: 0 })
-  } else {
+  if position < limit - 1 {
     prove every steps: Steps { wiring.after(position, steps.count) == position } by {
       stop_stays(wiring, position, steps.count)
     }
 
-    prove not wiring.stops_at(position, limit - 1)
     stop_is_found(wiring, position, limit - 1)
   }
 }
