@@ -3,7 +3,7 @@ import unicode
 import ./address_map { Row }
 import ./board { Board, address_of }
 import ./buffer { Buffer, Flaw, Sighting, is_shareable, sees_whole }
-import ./notation { Range, hex, size_text }
+import ./notation { Mistake, Range, hex, size_text }
 import ./route { Route, follow }
 import ./view { View }
 
@@ -90,6 +90,10 @@ pub fn translate(board: Board, pointer: Str, party: Str) -> Answer {
 // Holes and aliases are normal, so only a loop makes the answer a bad one.
 pub fn map(board: Board, parties: [Text], unfold: Size) -> Answer {
   parts = if parties.is_empty() { board.cores() } else { parties.map(party => board.find(party)) }
+  if parts.is_empty() {
+    fail Mistake { message: "the board has no cores, so name a part to map" }
+  }
+
   var text = "", is_good = true
   for i, part in parts {
     rows = address_map.rows_of(board, View.new(board, part), unfold)

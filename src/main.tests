@@ -17,6 +17,7 @@ fn with_boards(scene: fn()) {
   files: List<(Str, [u8])> = [
     ("kestrel", kestrel),
     ("mirrored", mirrored.bytes),
+    ("coreless", "bridge a\n".bytes),
     ("broken", "core a\n  0+1 -> b:0\n".bytes),
   ]
   scenarios.run(main, autostart: false, files: files, scene)
@@ -36,6 +37,7 @@ test "a mistake in the board or the question exits with 2" with scenarios {
     expect run_command("broken trace a:0") == complains("broken:2: the board has nothing named 'b'")
     expect run_command("kestrel trace main:4G")
       == complains("main has no addresses above 0xffff_ffff")
+    expect run_command("coreless map") == complains("the board has no cores, so name a part to map")
     expect run_command("kestrel").exit_code == 2
   })
 }
