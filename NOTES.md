@@ -17,3 +17,17 @@
    out in the end is never called a loop.
 5. A map accounts for every address exactly once, and tells the truth about it.
 6. The running time depends on the number of windows, whatever their size.
+
+## Other rules
+- A window may run past the end of its target, which makes a hole. One that runs past the end of its
+  owner, or shifts an address beyond 64 bits, is refused.
+- A pointer or a buffer that's outside its part's size is a mistake, and not a hole.
+- A name has letters, digits, `_`, `.` and `-`, doesn't start with `-`, and may be used before it's
+  declared.
+- A pointer that falls into a hole or loops has no translation.
+- A translation lists at most a byte's eight lowest addresses, and says if there are more.
+- A buffer that a party sees whole several times is shown at the lowest of those addresses.
+- A route's bridges are listed once each, in the order first passed, and a loop's include those on
+  the way in. The bridge at which an address falls into a hole isn't one that it passed through.
+- A loop that no core reaches is shown only by mapping or tracing one of its bridges.
+- `locate` exits with 1 only if the buffer has a hole, a loop or the same byte twice.

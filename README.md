@@ -1,4 +1,90 @@
 # whosees
 
-Composes the address windows between a board's cores, bridges and devices, and finds where a buffer
-appears to each of them.
+Composes the address windows between a board's cores, bridges and devices. It reports aliases, holes
+and loops, translates a pointer from one viewpoint to another, and finds where a buffer appears to
+each part.
+
+Build it with `stet build -o tmp/whosees`.
+
+## Describing a board
+
+    core main 4G                          # a part, and how many addresses it has
+      0x2000_0000+256K -> axi:0x8000      # a window: START+SIZE -> where START goes
+    bridge axi                            # with no size, a core or a bridge has all 2^64
+      0x8000..0x4_7fff -> sram:0          # or FIRST..LAST
+    device sram 256K                      # only a device's addresses are physical bytes
+
+A window belongs to the core or bridge above it, and leads to a bridge or a device. A number is hex,
+or decimal with an optional K, M, G, T, P or E. [examples/kestrel.board](examples/kestrel.board) is a
+whole board.
+
+## Asking about it
+
+Any core, bridge or device can be a viewpoint.
+
+    $ tmp/whosees examples/kestrel.board map sensor
+    core sensor
+      0x0000_0000..0x0000_7fff   32K  device  scratch:0x0000_0000..0x0000_7fff through sensor_bus
+      0x0000_8000..0x0007_ffff  480K  hole    at sensor_bus:0x0000_8000..0x0007_ffff
+      0x0008_0000..0x000a_ffff  192K  device  sram:0x0001_0000..0x0003_ffff through sensor_bus, axi
+      0x000b_0000..0x000e_ffff  256K  hole    at sensor_bus:0x000b_0000..0x000e_ffff
+      0x000f_0000..0x000f_ffff   64K  loop    forever through sensor_bus, axi
+      0x0010_0000..0x00ff_ffff   15M  hole    at sensor:0x0010_0000..0x00ff_ffff
+
+    $ tmp/whosees examples/kestrel.board trace main:0x2800_0000
+    main:0x2800_0000        -> axi:0x8800_0000         by the window 0x2000_0000..0x3fff_ffff
+    axi:0x8800_0000         -> sensor_bus:0x000f_0000  by the window 0x8800_0000..0x8800_ffff
+    sensor_bus:0x000f_0000  -> axi:0x8800_0000         by the window 0x000f_0000..0x000f_ffff
+    main:0x2800_0000 loops forever through axi, sensor_bus
+
+    $ tmp/whosees examples/kestrel.board translate copy:0x40 main
+    main:0x2002_0040
+    also main:0x4009_0040
+    also main:0x6002_0040
+
+    $ tmp/whosees examples/kestrel.board share main:0x2001_f000+8K sensor copy
+    main:0x2001_f000..0x2002_0fff is sram:0x0001_f000..0x0002_0fff
+      sensor  0x0008_f000..0x0009_0fff
+      copy    sees every byte, but not contiguously
+    not shareable
+
+`locate BUFFER` prints the same table as `share`, for every part. `map` with no names maps every core.
+
+In a map, an `alias` reaches bytes that a lower address reaches too. A few windows can repeat a range
+2^60 times, so a repeat that takes more than 16 routes is one `mirror` row, whose addresses end as the
+lower ones that it names do. `--unfold N` changes that number. A mirror row lists no bridges, and
+`trace` gives them for any address in it.
+
+The exit code is 1 if the answer is no, or a map shows a loop, and 2 for a mistake in the board or
+the question.
+
+## Speed
+
+No command takes a step for each address, even when an address goes through one window 2^63 times
+before it gets out ([src/aliases.stet](src/aliases.stet) says how). On a tree of a million windows,
+`translate` took 1.5 s and 200 MB, and `map` 4 s and 800 MB.
+
+Tangled boards take more than linear time in their number of windows. 10,000 nested aliases of one
+memory took 7 s. A bridge whose 100 windows shuffle its own addresses took 5 s to map, and one with
+300 didn't finish in 20 s, though `translate` and `trace` took under 0.1 s on it.
+
+## What's proved
+
+These hold for every board, against a definition that follows an access one window at a time
+([src/wiring.stet](src/wiring.stet)).
+
+- Every address that a translation finds reaches the same physical byte as the original.
+- `share` says yes only if each named party has a run of its own addresses that reaches all of the
+  buffer's bytes in order.
+- When a range is followed to a device or a hole, each of its addresses does stop where it's said to.
+
+## What's only tested
+
+Random small boards are compared, address by address, with a slow model. That checks:
+
+- that a pointer or a buffer is found whenever it's visible, at the named party's lowest address
+- which addresses loop, and the bridges that each address passes through
+- that a map's rows cover every address once, and mark every alias
+
+Examples check the reading of boards and arguments, and the printing of answers. The running time is
+measured by test/large.sh, and it isn't proved that a command ends or never panics.
