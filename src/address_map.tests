@@ -1,6 +1,6 @@
 import ./board { position_of }
 import ./board_file
-import ./model { Access, random_model, sizes }
+import ./model { Access, random_model }
 
 fn is_fate_of(fate: Fate, access: Access) -> Bool {
   (part, address) = access.stop else return fate == :loops
@@ -12,7 +12,7 @@ test "a map has every address once, as the model sees it" (seed: u64) {
   model = random_model(seed)
   board = board_file.parse(model.description())
   unfold = each(0, 3, 100)
-  for part, size in sizes {
+  for part, size in model.sizes() {
     accesses = model.accesses(part)
     var address = 0
     for row in rows_of(board, View.new(board, part), unfold) {

@@ -1,6 +1,6 @@
 import ./board { position_of }
 import ./board_file
-import ./model { random_model, sizes }
+import ./model { random_model }
 
 // A byte is a part and an address, and an address that reaches none has none.
 type Seen = List<(Int, Int)?>
@@ -19,10 +19,11 @@ fn lowest_appearance(bytes: [(Int, Int)?], seen: Seen) -> Int? {
 
 test "a buffer is found exactly where a search of every address finds it" (seed: u64) {
   model = random_model(seed)
+  sizes = model.sizes()
   board = board_file.parse(model.description())
   seen = List.filled_by(sizes.size, part => model.accesses(part).map(access => access.byte()))
   size = each(1, 2, 3, 7)
-  for owner in [0, 1, 3, 6] {
+  for owner in 0..sizes.size {
     for start in 0..=sizes[owner] - size {
       bytes = seen[owner][start..start + size]
       range = Range { start: position_of(owner, start), size }

@@ -2,18 +2,31 @@
 // calls none of the program's code.
 import random
 
+pub data ModelPart { kind: Text, size: Int }
 pub data ModelWindow { owner: Int, start: Int, size: Int, target: Int, address: Int }
-pub data Model { windows: List<ModelWindow> }
+pub data Model { parts: List<ModelPart>, windows: List<ModelWindow> }
 
-// Every board has these parts, in this order.
-pub const kinds: List<Text> = ["device", "core", "bridge", "bridge", "core", "bridge", "device"]
-pub const sizes: List<Int> = [12, 40, 40, 40, 40, 40, 20]
-const targets = [0, 2, 3, 5, 6]
+// Up to nine parts, in any order. There's always a bridge and a device, but maybe no core.
+fn random_parts(edit rng: random.Rng) -> List<ModelPart> {
+  var kinds: List<Text> = ["bridge", "device"]
+  for _ in 0..rng.below(8) {
+    kinds.push(["core", "bridge", "bridge", "device"][rng.below(4)])
+  }
+
+  rng.shuffle(edit kinds)
+  kinds.map(kind => {
+    usual_size = if kind == "device" { 16 } else { 40 }
+    ModelPart { kind, size: if rng.below(2) == 0 { usual_size } else { 1 + rng.below(48) } }
+  })
+}
 
 pub fn random_model(seed: u64) -> Model {
   var rng = random.new(seed), windows = List<ModelWindow>()
+  parts = random_parts(edit rng)
+  sizes = parts.map(part => part.size)
+  targets = List.filled_by(parts.size, part => part).filter(part => parts[part].kind != "core")
   widest = [4, 12, 40][rng.below(3)]
-  for owner, kind in kinds {
+  for owner, kind in parts.map(part => part.kind) {
     if kind == "device" { continue }
     var start = rng.below(2)
     while start < sizes[owner] {
@@ -33,14 +46,14 @@ pub fn random_model(seed: u64) -> Model {
     }
   }
 
-  Model { windows }
+  Model { parts, windows }
 }
 
 pub fn Model.description(self) -> Text {
   var text = ""
-  for part, kind in kinds {
-    text.add("{kind} p{part} {sizes[part]}\n")
-    for window in @windows.filter(each_one => each_one.owner == part) {
+  for index, part in @parts {
+    text.add("{part.kind} p{index} {part.size}\n")
+    for window in @windows.filter(each_one => each_one.owner == index) {
       text.add("{window.start}+{window.size} -> p{window.target}:{window.address}\n")
     }
   }
@@ -48,12 +61,13 @@ pub fn Model.description(self) -> Text {
   text
 }
 
+pub fn Model.sizes(self) -> List<Int> { @parts.map(part => part.size) }
+
 // `stop` is a part and an address, or none if the access never stops.
-pub data Access { stop: (Int, Int)?, bridges: List<Int> }
+pub data Access { stop: (Int, Int)?, is_byte: Bool = false, bridges: List<Int> }
 
 pub fn Access.byte(self) -> (Int, Int)? {
-  (part, address) = try @stop
-  if kinds[part] == "device" and address < sizes[part] { (part, address) } else { none }
+  if @is_byte { @stop } else { none }
 }
 
 pub fn Model.access(self, first_part: Int, first_address: Int) -> Access {
@@ -61,9 +75,14 @@ pub fn Model.access(self, first_part: Int, first_address: Int) -> Access {
   var seen = List<(Int, Int)>(), bridges = List<Int>()
   while not seen.has((part, address)) {
     seen.push((part, address))
-    window = @windows.first_where(w => w.owner == part and w.start <= address < w.start + w.size)
-      else return Access { stop: (part, address), bridges }
-    if kinds[part] == "bridge" { bridges.push_unique(part) }
+    window = @windows.first_where(
+      w => w.owner == part and w.start <= address < w.start + w.size
+    ) else {
+      is_byte = @parts[part].kind == "device" and address < @parts[part].size
+      return Access { stop: (part, address), is_byte, bridges }
+    }
+
+    if @parts[part].kind == "bridge" { bridges.push_unique(part) }
     (part, address) = (window.target, address - window.start + window.address)
   }
 
@@ -72,5 +91,5 @@ pub fn Model.access(self, first_part: Int, first_address: Int) -> Access {
 
 // Returns an access for each of a part's addresses.
 pub fn Model.accesses(self, part: Int) -> List<Access> {
-  List.filled_by(sizes[part], address => @access(part, address))
+  List.filled_by(@parts[part].size, address => @access(part, address))
 }

@@ -1,6 +1,6 @@
 import ./board { position_of }
 import ./board_file
-import ./model { Access, random_model, sizes }
+import ./model { Access, random_model }
 
 pub fn fate_of(access: Access) -> Fate {
   (part, address) = access.stop else return :loops
@@ -12,7 +12,7 @@ test "every address on a route has the model's fate and bridges" (seed: u64) {
   model = random_model(seed)
   board = board_file.parse(model.description())
   patience = each(0, 1, usual_patience)
-  for part, size in sizes {
+  for part, size in model.sizes() {
     accesses = model.accesses(part)
     for address in 0..size {
       rest = Range { start: position_of(part, address), size: size - address }

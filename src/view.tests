@@ -1,15 +1,16 @@
 import ./board { position_of }
 import ./board_file
-import ./model { random_model, sizes }
+import ./model { random_model }
 
 test "a translation gives exactly the lowest addresses that reach the same byte" (seed: u64) {
   model = random_model(seed)
+  sizes = model.sizes()
   board = board_file.parse(model.description())
   bytes = List.filled_by(sizes.size, part => model.accesses(part).map(access => access.byte()))
   most = each(2, 100)
   for viewer in 0..sizes.size {
     view = View.new(board, viewer)
-    for owner in [0, 1, 3, 6] {
+    for owner in 0..sizes.size {
       for address, byte in bytes[owner] {
         var expected = List<i128>()
         for alias, reached in bytes[viewer] {
