@@ -1,8 +1,9 @@
 // Compares what each command prints with a model, on boards that use all 64 bits. Nothing that's
-// expected here is written by the program's own code.
+// expected here is written by the program's own code, though that reads some of the numbers back.
 import random
 import ./board_file
-import ./wide_model { Piece, Place, Survey, surveyed_model }
+import ./notation { parse_address, parse_range, parse_size }
+import ./wide_model { Piece, Place, Span, Survey, surveyed_model, up_to }
 
 fn written(address: i128) -> Text {
   var groups = List<Text>(), left = address
@@ -101,5 +102,164 @@ test "trace prints the model's windows and ending" (seed: u64) {
 
     expect lines_of(answer) == lines + [sentence(owner, piece)]
     expect answer.is_good == piece.is_byte
+  }
+}
+
+data Asked { owner: Int, start: i128, size: i128 }
+
+// A buffer is often a whole number of pieces, or one address more.
+fn some_buffer(edit rng: random.Rng, survey: Survey, owner: Int) -> Asked {
+  start = survey.some_address(edit rng, owner)
+  ahead = survey.pieces[owner].filter(piece => start < piece.end()).first_items(3)
+  last = ahead[rng.below(ahead.size)]
+  end = max(start, last.start + up_to(edit rng, last.size - 1)) + 1
+  Asked { owner, start, size: end - start }
+}
+
+fn stop_of(piece: Piece) -> Place { piece.stop else panic("it stops") }
+
+fn overlap(a: Piece, b: Piece) -> Bool {
+  (x, y) = (stop_of(a), stop_of(b))
+  x.part == y.part and x.address < y.address + b.size and y.address < x.address + a.size
+}
+
+fn is_buffer(pieces: [Piece]) -> Bool {
+  pieces.all(piece => piece.is_byte)
+    and pieces.all(piece => pieces.count(other => overlap(piece, other)) == 1)
+}
+
+// Whether the sentence names the first address that has no byte, or two that have the same one.
+fn is_flaw(survey: Survey, asked: Asked, line: Str) -> Bool {
+  if survey.within(asked.owner, asked.start, asked.size).first_where(piece => not piece.is_byte)
+        is some(piece)
+      and line == sentence(asked.owner, piece) {
+    return true
+  }
+
+  [first, "and", second, ..] = line.words().list()[..] else return false
+  name = "p{asked.owner}:"
+  (a, b) = (parse_address(first.trim_prefix(name)), parse_address(second.trim_prefix(name)))
+  line == "{name}{written(a)} and {name}{written(b)} are the same byte"
+    and asked.start <= a < b < asked.start + asked.size
+    and survey.at(asked.owner, a).is_byte
+    and survey.at(asked.owner, a).stop == survey.at(asked.owner, b).stop
+}
+
+fn written_span(span: Span) -> Text {
+  first = span.first else panic("it stops")
+  "p{first.part}:{written_range(first.address, span.size)}"
+}
+
+fn expected_sighting(survey: Survey, asked: Asked, party: Int) -> Text {
+  spans = survey.spans(asked.owner, asked.start, asked.size)
+  for start in survey.addresses_of(party, stop_of(survey.at(asked.owner, asked.start))) {
+    if survey.spans(party, start, asked.size) == spans {
+      return "p{party} {written_range(start, asked.size)}"
+    }
+  }
+
+  var at = asked.start
+  while at < asked.start + asked.size {
+    piece = survey.within(asked.owner, at, asked.size)[0]
+    seen = survey.addresses_of(party, stop_of(piece)).first()
+      else return "p{party} doesn't see the byte at p{asked.owner}:{written(at)}"
+    at += survey.within(party, seen, piece.size)[0].size
+  }
+
+  "p{party} sees every byte, but not contiguously"
+}
+
+test "share and locate print the model's addresses" (seed: u64) {
+  var rng = random.new(seed)
+  (model, survey) = surveyed_model(edit rng)
+  board = board_file.parse(model.description())
+  for owner in 0..model.parts.size {
+    asked = some_buffer(edit rng, survey, owner)
+    buffer = "p{owner}:{written_range(asked.start, asked.size)}"
+    parties = List.filled_by(1 + rng.below(3), _ => rng.below(model.parts.size))
+    located = locate(board, buffer)
+    verdict = share(board, buffer, parties.map(party => "p{party}"))
+    if not is_buffer(survey.within(owner, asked.start, asked.size)) {
+      expect not located.is_good and is_flaw(survey, asked, located.text.trim_suffix("\n"))
+      expect verdict == Answer { text: "not shareable: {located.text}", is_good: false }
+      continue
+    }
+
+    bytes = survey.spans(owner, asked.start, asked.size).map(written_span).join(", then ")
+    heading: List<Text> = ["{buffer} is {bytes}"]
+    sightings = List.filled_by(model.parts.size, party => expected_sighting(survey, asked, party))
+    expect located.is_good and lines_of(located) == heading + sightings
+
+    named = parties.map(party => sightings[party])
+    expect verdict.is_good == named.all(line => line.contains(".."))
+    ending: Text = if verdict.is_good { "shareable" } else { "not shareable" }
+    expect lines_of(verdict) == heading + named + [ending]
+  }
+}
+
+// The addresses that a line of a map is about.
+data Mapped { part: Int, start: i128, size: i128 }
+
+fn check_path(survey: Survey, row: Mapped, kind: Str, details: Str) {
+  pieces = survey.within(row.part, row.start, row.size)
+  spans = survey.spans(row.part, row.start, row.size)
+  first = pieces[0]
+  expect spans.size == 1
+  expect pieces.all(piece => piece.bridges == first.bridges and piece.is_byte == first.is_byte)
+
+  bridges = written_bridges(first.bridges)
+  if first.stop is none {
+    expect kind == "loop" and details == "forever{bridges}"
+  } else if not first.is_byte {
+    expect kind == "hole" and details == "at {written_span(spans[0])}{bridges}"
+  } else if details.cut_text(", also at ").1 is some(address) {
+    lower = parse_address(address)
+    expect kind == "alias"
+    expect details == "{written_span(spans[0])}{bridges}, also at {written(lower)}"
+    expect lower < row.start and survey.spans(row.part, lower, row.size) == spans
+  } else {
+    expect kind == "device" and details == "{written_span(spans[0])}{bridges}"
+    below = survey.within(row.part, 0, row.start).filter(piece => piece.is_byte)
+    expect pieces.all(piece => not below.any(other => overlap(piece, other)))
+  }
+}
+
+fn check_mirror(survey: Survey, row: Mapped, details: Str) {
+  lower = parse_range(details.trim_prefix("of ").cut(',').0).start
+  drop = row.start - lower
+  expect drop > 0
+  expect survey.spans(row.part, lower, row.size) == survey.spans(row.part, row.start, row.size)
+
+  repeats = if row.size > drop { ", over and over" } else { "" }
+  expect details == "of {written_range(lower, min(row.size, drop))}{repeats}"
+}
+
+test "a map prints the model's addresses" (seed: u64) {
+  var rng = random.new(seed)
+  (model, survey) = surveyed_model(edit rng)
+  board = board_file.parse(model.description())
+  unfold = each(0, 2, 16)
+  for part, mapped in model.parts {
+    answer = map(board, ["p{part}"], unfold)
+    expect answer.is_good == survey.pieces[part].all(piece => piece.stop is not none)
+    lines = lines_of(answer)
+    expect lines[0] == "{mapped.kind} p{part}"
+
+    var start: i128 = 0
+    for line in lines[1..] {
+      words = line.words().list()
+      row = Mapped { part, start, size: parse_size(words[1]) }
+      expect words[0] == written_range(start, row.size)
+      details = words[3..].join(" ")
+      if words[2] == "mirror" {
+        check_mirror(survey, row, details)
+      } else {
+        check_path(survey, row, words[2], details)
+      }
+
+      start += row.size
+    }
+
+    expect start == mapped.size
   }
 }
