@@ -1,6 +1,7 @@
 // A part's whole address space, as rows.
 import ./aliases { Fold }
 import ./board { Board }
+import ./loops { Loops }
 import ./notation { Range }
 import ./route { Fate, follow }
 import ./view { View }
@@ -8,17 +9,29 @@ import ./view { View }
 // `alias_of` is a lower position in the same view that reaches the same byte, if there is one.
 pub data Path { fate: Fate, bridges: List<Int>, alias_of: i128? }
 
-// A row's addresses take one path side by side, or each ends as the one `drop` below it does.
-pub type Content = path(Path) | mirror(drop: i128)
+// Each address ends as the one `drop` below it does. If some of them loop, `loop_bridges` has every
+// bridge that those pass through, which needn't be the lower ones' bridges.
+pub data Mirror { drop: i128, loop_bridges: List<Int>? }
+
+// A row's addresses take one path side by side, or mirror lower ones.
+pub type Content = path(Path) | mirror(Mirror)
 
 pub data Row { range: Range, content: Content }
+
+pub fn Row.has_loops(self) -> Bool {
+  match @content {
+    :path(path) => path.fate == :loops
+    :mirror(mirror) => mirror.loop_bridges is not none
+  }
+}
 
 // Returns rows that cover the view's addresses in order. A few windows can repeat a range 2^60
 // times, so a mirror that takes more than `unfold` routes is left as one row.
 pub fn rows_of(board: Board, view: View, unfold: Size) -> List<Row> {
-  var rows = List<Row>(), at = view.space.start, fate_count: i128 = 0
+  var rows = List<Row>(), loops = Loops.new(), at = view.space.start, fate_count: i128 = 0
   for mirror in view.mirrors {
-    add_paths(edit rows, board, at, mirror.start)
+    add_paths(edit rows, edit loops, board, at, mirror.start)
+    loops.add_mirror(mirror)
     fate_count += mirror.start - at
     at = mirror.end
 
@@ -27,20 +40,23 @@ pub fn rows_of(board: Board, view: View, unfold: Size) -> List<Row> {
     if range.size <= fate_count * unfold and unfolded(board, mirror, unfold) is some(paths) {
       for row in paths { add(edit rows, row) }
     } else {
-      rows.push(Row { range, content: :mirror(mirror.drop) })
+      has_loops = loops.next(mirror.start, mirror.end) < mirror.end
+      loop_bridges = if has_loops { loops.bridges(board, range) } else { none }
+      rows.push(Row { range, content: :mirror(Mirror { drop: mirror.drop, loop_bridges }) })
     }
   }
 
-  add_paths(edit rows, board, at, view.space.end())
+  add_paths(edit rows, edit loops, board, at, view.space.end())
   rows
 }
 
 // Outside the mirrors, no two addresses share a fate. So each window's edge splits them at most
 // once, and the number of routes here doesn't depend on the range's size.
-fn add_paths(edit rows: List<Row>, board: Board, start: i128, end: i128) {
+fn add_paths(edit rows: List<Row>, edit loops: Loops, board: Board, start: i128, end: i128) {
   var at = start
   while at < end {
     row = first_row(board, at, end, none)
+    if row.has_loops() { loops.add_range(row.range) }
     at = row.range.end()
     add(edit rows, row)
   }

@@ -8,6 +8,12 @@ fn is_fate_of(fate: Fate, access: Access) -> Bool {
   fate == if access.byte() is none { Fate.hole(at) } else { Fate.byte(at) }
 }
 
+fn loop_bridges(accesses: [Access]) -> List<Int>? {
+  looping = accesses.filter(access => access.stop is none)
+  if looping.is_empty() { return none }
+  Set.of(looping.flat_map(access => access.bridges)).keys().sorted()
+}
+
 test "a map has every address once, as the model sees it" (seed: u64) {
   model = random_model(seed)
   board = board_file.parse(model.description())
@@ -17,10 +23,15 @@ test "a map has every address once, as the model sees it" (seed: u64) {
     var address = 0
     for row in rows_of(board, View.new(board, part), unfold) {
       expect row.range.start == position_of(part, address) and row.range.size > 0
+      if row.content is :mirror(mirror) {
+        expect mirror.loop_bridges?.sorted()
+          == loop_bridges(accesses[address..][..Int(row.range.size)])
+      }
+
       for i in 0..Int(row.range.size) {
         access = accesses[address]
         match row.content {
-          :mirror(drop) =>
+          :mirror(Mirror { drop, .. }) =>
             expect drop > 0 and unfold < size and accesses[address - Int(drop)].stop == access.stop
           :path(path) => {
             expect is_fate_of(path.fate.shifted(i), access) and path.bridges == access.bridges
@@ -46,4 +57,21 @@ test "a map has every address once, as the model sees it" (seed: u64) {
 test "neighboring windows that carry each other on make one row" {
   board = board_file.parse("core a 8\n0+4 -> ram:0\n4+4 -> ram:4\ndevice ram 8")
   expect rows_of(board, View.new(board, 0), 0).size == 1
+}
+
+// Each level shows the next twice, once directly and once through a bridge of its own. So the loop
+// has 2^58 addresses, and no two pass through the same bridges.
+test "a loop with too many routes to list has all of its bridges named" {
+  var text = "bridge b58\n0+16 -> ram:0\n16+1 -> b58:16\n17+1 -> quiet:0\n"
+  for level in reverse 0..58 {
+    half = i128(1) << (63 - level)
+    text.add("bridge b{level}\n0+{half} -> b{level + 1}:0\n{half}+{half} -> side{level}:0\n")
+    text.add("bridge side{level}\n0+{half} -> b{level + 1}:0\n")
+  }
+
+  board = board_file.parse(text + "bridge quiet\n0+1 -> ram:0\ndevice ram 16")
+  rows = rows_of(board, View.new(board, board.find("b0")), 16)
+  expect rows.size < 400 and rows.last()?.range.size == 1 << 63
+  some(Row { content: :mirror(mirror), .. }) = rows.last() else panic("the top half is a mirror")
+  expect mirror.loop_bridges?.sorted() == List.filled_by(board.find("quiet"), part => part)
 }

@@ -39,7 +39,7 @@ spec fn all_true(wiring: Wiring, folds: [Fold]) -> Bool {
 }
 
 // Applies the fold until the position is below it.
-fn Fold.carry(self, position: i128) -> i128 {
+pub fn Fold.carry(self, position: i128) -> i128 {
   claim if @drop > 0 { result == carried(self, position) and result < @start }
 
   if position < @start { return position }

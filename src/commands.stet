@@ -97,7 +97,7 @@ pub fn map(board: Board, parties: [Text], unfold: Size) -> Answer {
   var text = "", is_good = true
   for i, part in parts {
     rows = address_map.rows_of(board, View.new(board, part), unfold)
-    if rows.any(row => row.content is :path(path) and path.fate == :loops) { is_good = false }
+    if rows.any(row => row.has_loops()) { is_good = false }
     if i > 0 { text.add("\n") }
     text.add("{board.parts[part].kind.name} {board.parts[part].name}\n")
     text.add(unicode.format_table(rows.map(row => row_cells(board, row)), [:left, :right]))
@@ -110,13 +110,22 @@ fn row_cells(board: Board, row: Row) -> List<Text> {
   size = row.range.size
   (kind, details) = match row.content {
     :path(path) => path_cells(board, path, size)
-    :mirror(drop) => {
-      source = Range { start: row.range.start - drop, size: min(size, drop) }
-      ("mirror", "of {addresses(source)}{if size > drop { ", over and over" } else { "" }}")
-    }
+    :mirror(mirror) => ("mirror", mirror_details(board, mirror, row.range))
   }
 
   ["  {addresses(row.range)}", size_text(size), kind, details]
+}
+
+fn mirror_details(board: Board, mirror: address_map.Mirror, range: Range) -> Text {
+  source = Range { start: range.start - mirror.drop, size: min(range.size, mirror.drop) }
+  repeats = if range.size > mirror.drop { ", over and over" } else { "" }
+  loops = if mirror.loop_bridges is some(bridges) {
+    ", with loops{through(board, bridges)}"
+  } else {
+    ""
+  }
+
+  "of {addresses(source)}{repeats}{loops}"
 }
 
 fn path_cells(board: Board, path: address_map.Path, size: i128) -> (Text, Text) {

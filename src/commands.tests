@@ -231,7 +231,13 @@ fn check_mirror(survey: Survey, row: Mapped, details: Str) {
   expect survey.spans(row.part, lower, row.size) == survey.spans(row.part, row.start, row.size)
 
   repeats = if row.size > drop { ", over and over" } else { "" }
-  expect details == "of {written_range(lower, min(row.size, drop))}{repeats}"
+  (source, named) = details.cut_text(", with loops through ")
+  expect source == "of {written_range(lower, min(row.size, drop))}{repeats}"
+
+  looping = survey.within(row.part, row.start, row.size).filter(piece => piece.stop is none)
+  bridges = Set.of(looping.flat_map(piece => piece.bridges)).keys().sorted()
+  expected = if looping.is_empty() { none } else { bridges.map(part => "p{part}") }
+  expect named.map(names => names.split_text(", ").map(name => "{name}").sorted()) == expected
 }
 
 test "a map prints the model's addresses" (seed: u64) {

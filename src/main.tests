@@ -13,8 +13,19 @@ const mirrored = """
   device ram 4K
   """
 
+// The core sees nine devices and a loop directly, and again through `debug`.
+fn debugged() -> Text {
+  var text = "core cpu 128K\n0+64K -> bus:0\n64K+64K -> debug:0\nbridge debug\n0+64K -> bus:0\n"
+  text.add("bridge bus\n40K+4K -> back:0\n")
+  for i in 0..9 { text.add("{4 * i}K+2K -> d{i}:0\n") }
+  for i in 0..9 { text.add("device d{i} 2K\n") }
+  text + "bridge back\n0+4K -> bus:40K\n"
+}
+
 fn with_boards(scene: fn()) {
+  debug_board = debugged()
   files: List<(Str, [u8])> = [
+    ("debugged", debug_board.bytes),
     ("kestrel", kestrel),
     ("mirrored", mirrored.bytes),
     ("coreless", "bridge a\n".bytes),
@@ -120,6 +131,15 @@ test "map folds a mirror that's too long to spell out" with scenarios {
       """)
     expect run_command("kestrel map main --unfold 0").stdout
       .contains("0x6000_0000..0x6003_ffff      256K  mirror  of 0x2000_0000..0x2003_ffff\n")
+  })
+}
+
+test "map reports a mirror's loops, with the bridges that lead to them" with scenarios {
+  with_boards(() => {
+    expect run_command("debugged trace cpu:104K").stdout
+      .ends_with("cpu:0x0001_a000 loops forever through debug, bus, back\n")
+    expect run_command("debugged map --unfold 0").stdout
+      .ends_with("64K  mirror  of 0x0000_0000..0x0000_ffff, with loops through debug, bus, back\n")
   })
 }
 

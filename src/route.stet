@@ -32,7 +32,12 @@ pub data Route { size: i128, fate: Fate, hops: List<Hop> }
 
 // Returns the bridges that a route passes through, in the order in which it first does.
 pub fn Route.bridges(self, board: Board) -> List<Int> {
-  owners = Set.of(@hops.map(hop => part_of(hop.at)))
+  bridges_of(board, @hops.map(hop => hop.window))
+}
+
+// Returns the bridges that these windows belong to, once each.
+pub fn bridges_of(board: Board, windows: [Window]) -> List<Int> {
+  owners = Set.of(windows.map(window => part_of(window.start)))
   owners.filter_map(owner => if board.parts[owner].kind == :bridge { owner } else { none })
 }
 

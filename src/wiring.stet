@@ -33,6 +33,11 @@ pub fn Wiring.new(take windows: List<Window>) -> Wiring {
   Wiring { windows }
 }
 
+// Like `new`, for windows in any order.
+pub fn Wiring.of(windows: [Window]) -> Wiring {
+  Wiring.new(windows.sorted_by(window => window.start))
+}
+
 // Returns the index of the window that holds `position`, or else of the first one above it.
 pub fn Wiring.index_from(self, position: i128) -> Size {
   claim result <= @windows.size
