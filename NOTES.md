@@ -8,6 +8,9 @@
 - **Does "contiguously" mean on the device too?** Taken as no. Each party needs one unbroken run of
   addresses that reaches the buffer's bytes in order, but those bytes may lie in several devices.
 - **Which of two overlapping windows wins?** Neither. The board is refused.
+- **How is a loop reported when it has 2^60 routes?** Rule 6 leaves no room for a row each. So the
+  map has one mirror row, which names all the bridges that its looping addresses pass through, but
+  doesn't say which address passes which. `trace` does.
 
 ## Rules that must always hold
 1. A translated pointer always reaches the same physical byte as the original.

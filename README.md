@@ -52,9 +52,10 @@ Any core, bridge or device can be a viewpoint.
 
 In a map, an `alias` reaches bytes that a lower address reaches too. A few windows can repeat a range
 2^60 times, so a repeat that takes more than 16 routes is one `mirror` row, whose addresses end as the
-lower ones that it names do. `--unfold N` changes that number. If some of a mirror row's
-addresses loop, it says `with loops through` every bridge that any of those passes. It lists no other
-bridges, and `trace` gives them for any one address.
+lower ones that it names do. `--unfold N` changes that number. Its loops still get rows of their own,
+unless they alone take more routes than that. Then the row says `with loops through` every bridge
+that any of its looping addresses passes. It lists no other bridges, and `trace` gives them for any
+one address.
 
 The exit code is 1 if the answer is no, or a map shows a loop, and 2 for a mistake in the board or
 the question.

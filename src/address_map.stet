@@ -26,37 +26,39 @@ pub fn Row.has_loops(self) -> Bool {
 }
 
 // Returns rows that cover the view's addresses in order. A few windows can repeat a range 2^60
-// times, so a mirror that takes more than `unfold` routes is left as one row.
+// times, so a mirror that takes more than `unfold` routes is left as one row, or cut
+// only at its loops if those take few enough.
 pub fn rows_of(board: Board, view: View, unfold: Size) -> List<Row> {
-  var rows = List<Row>(), loops = Loops.new(), at = view.space.start, fate_count: i128 = 0
+  loops = Loops.new(board, view)
+  var rows = List<Row>(), at = view.space.start, fate_count: i128 = 0
   for mirror in view.mirrors {
-    add_paths(edit rows, edit loops, board, at, mirror.start)
-    loops.add_mirror(mirror)
+    add_paths(edit rows, board, at, mirror.start)
     fate_count += mirror.start - at
     at = mirror.end
 
-    // No two addresses on a route share a fate, so a long mirror of few fates isn't worth trying.
-    range = Range { start: mirror.start, size: mirror.end - mirror.start }
-    if range.size <= fate_count * unfold and unfolded(board, mirror, unfold) is some(paths) {
-      for row in paths { add(edit rows, row) }
-    } else {
-      has_loops = loops.next(mirror.start, mirror.end) < mirror.end
-      loop_bridges = if has_loops { loops.bridges(board, range) } else { none }
-      rows.push(Row { range, content: :mirror(Mirror { drop: mirror.drop, loop_bridges }) })
+    var pieces = cut_at_loops(board, loops, mirror, unfold) else {
+      rows.push(mirror_row(mirror, loops.bridges(board, mirror.range())))
+      continue
     }
+
+    // No two addresses on a route share a fate, so a long mirror of few fates isn't worth trying.
+    if mirror.end - mirror.start <= fate_count * unfold {
+      pieces = unfolded(board, mirror, unfold) else pieces
+    }
+
+    for row in take pieces { add(edit rows, row) }
   }
 
-  add_paths(edit rows, edit loops, board, at, view.space.end())
+  add_paths(edit rows, board, at, view.space.end())
   rows
 }
 
 // Outside the mirrors, no two addresses share a fate. So each window's edge splits them at most
 // once, and the number of routes here doesn't depend on the range's size.
-fn add_paths(edit rows: List<Row>, edit loops: Loops, board: Board, start: i128, end: i128) {
+fn add_paths(edit rows: List<Row>, board: Board, start: i128, end: i128) {
   var at = start
   while at < end {
     row = first_row(board, at, end, none)
-    if row.has_loops() { loops.add_range(row.range) }
     at = row.range.end()
     add(edit rows, row)
   }
@@ -72,6 +74,29 @@ fn unfolded(board: Board, mirror: Fold, most: Size) -> List<Row>? {
   }
 
   rows
+}
+
+// Spells out only a mirror's loops, unless those take more than `most` routes.
+fn cut_at_loops(board: Board, loops: Loops, mirror: Fold, most: Size) -> List<Row>? {
+  if not loops.may_be_few(mirror.range(), most) { return none }
+  var rows = List<Row>(), at = mirror.start, routes = 0
+  loop {
+    start = loops.next(at, mirror.end)
+    if at < start {
+      rows.push(mirror_row(Fold { ..mirror, start: at, end: start }, none))
+    }
+
+    if start == mirror.end { return rows }
+    if routes == most { return none }
+    row = first_row(board, start, mirror.end, start - mirror.drop)
+    at = row.range.end()
+    rows.push(row)
+    routes += 1
+  }
+}
+
+fn mirror_row(fold: Fold, take loop_bridges: List<Int>?) -> Row {
+  Row { range: fold.range(), content: :mirror(Mirror { drop: fold.drop, loop_bridges }) }
 }
 
 // `lower` is a position that shares the fate of `start`.

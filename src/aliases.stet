@@ -17,6 +17,8 @@ import ./wiring { Window, Wiring, is_on_line, line_size, window_keeps_destinatio
 // Each position in `start..end` shares the fate of the one that's `drop` below it.
 pub data Fold { start: i128, end: i128, drop: i128 }
 
+pub fn Fold.range(self) -> Range { Range { start: @start, size: @end - @start } }
+
 // Whether `size` positions from `a` have the same destinations as those from `b`. A negative
 // position is a copy of the one that's `line_size` above it.
 pub spec fn agree(wiring: Wiring, a: Int, b: Int, size: Int) -> Bool {

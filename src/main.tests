@@ -138,6 +138,13 @@ test "map reports a mirror's loops, with the bridges that lead to them" with sce
   with_boards(() => {
     expect run_command("debugged trace cpu:104K").stdout
       .ends_with("cpu:0x0001_a000 loops forever through debug, bus, back\n")
+    mapped = run_command("debugged map")
+    expect mapped.exit_code == 1 and mapped.stdout.ends_with("""
+        0x0001_0000..0x0001_9fff  40K  mirror  of 0x0000_0000..0x0000_9fff
+        0x0001_a000..0x0001_afff   4K  loop    forever through debug, bus, back
+        0x0001_b000..0x0001_ffff  20K  mirror  of 0x0000_b000..0x0000_ffff
+
+      """)
     expect run_command("debugged map --unfold 0").stdout
       .ends_with("64K  mirror  of 0x0000_0000..0x0000_ffff, with loops through debug, bus, back\n")
   })

@@ -48,3 +48,21 @@ awk 'BEGIN {
 bridges=$(awk 'BEGIN { for (i = 0; i < 50000; i++) printf "%sb%d", i ? ", " : "", i }')
 expect_last "cpu:0x0000_0009 loops forever through $bridges" 1 ring trace cpu:9
 expect_last "  0x0000_0000..0xffff_ffff_ffff_ffff  16E  loop  forever through $bridges" 1 ring map
+
+# 200 buses with 100 loops each, which the core sees again through each of 10 bridges.
+awk 'BEGIN {
+  print "device ram 16E\ncore cpu 11P\n0+1P -> top:0"
+  for (i = 1; i <= 10; i++) print i "P+1P -> side" i ":0"
+  for (i = 1; i <= 10; i++) print "bridge side" i "\n0+1P -> top:0"
+  print "bridge top"
+  for (i = 0; i < 200; i++) print i "T+1T -> bus" i ":0"
+  for (i = 0; i < 200; i++) {
+    print "bridge bus" i
+    for (j = 0; j < 100; j++) print 2 * j "M+1M -> bus" i ":" 2 * j "M"
+  }
+}' > looping
+code=0
+timeout 60 "$PROGRAM" looping map > out || code=$?
+[ "$code" = 1 ]
+buses=$(awk 'BEGIN { for (i = 0; i < 200; i++) printf ", bus%d", i }')
+for i in 1 2 3 4 5 6 7 8 9 10; do grep -q "with loops through side$i, top$buses\$" out; done
