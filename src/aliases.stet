@@ -12,37 +12,28 @@
 part proofs/aliases
 
 import ./notation { Range }
-import ./wiring { Window, Wiring, is_on_line, line_size, window_keeps_destination }
+import ./wiring {
+  Steps, Window, Wiring, includes, is_on_line, line_size, destination_is_reached, step_is_a_shift,
+  step_passes, window_keeps_destination,
+}
 
 // Each position in `start..end` shares the fate of the one that's `drop` below it.
 pub data Fold { start: i128, end: i128, drop: i128 }
 
 pub fn Fold.range(self) -> Range { Range { start: @start, size: @end - @start } }
 
-// Whether `size` positions from `a` have the same destinations as those from `b`. A negative
-// position is a copy of the one that's `line_size` above it.
-pub spec fn agree(wiring: Wiring, a: Int, b: Int, size: Int) -> Bool {
-  opaque
-  -line_size <= min(a, b) and max(a, b) + size <= line_size and every i in 0..size {
-    wiring.destination(original(a + i)) == wiring.destination(original(b + i))
-  }
-}
-
-spec fn original(position: Int) -> Int {
-  if position < 0 { position + line_size } else { position }
-}
+pub spec fn Fold.holds(self, position: Int) -> Bool { @start <= position < @end }
 
 pub spec fn Fold.is_true(self, wiring: Wiring) -> Bool {
-  @drop > 0 and agree(wiring, @start, @start - @drop, @end - @start)
-}
-
-spec fn all_true(wiring: Wiring, folds: [Fold]) -> Bool {
-  every fold in folds { fold.is_true(wiring) }
+  @drop > 0 and every position in @start..@end {
+    wiring.destination(position) == wiring.destination(position - @drop)
+  }
 }
 
 // Applies the fold until the position is below it.
 pub fn Fold.carry(self, position: i128) -> i128 {
   claim if @drop > 0 { result == carried(self, position) and result < @start }
+  claim if @drop > 0 and position >= @start { result >= @start - @drop }
 
   if position < @start { return position }
   proof if @drop > 0 { laps_are_a_remainder(self, position) }
@@ -58,77 +49,201 @@ fn is_before(a: Fold, b: Fold) -> Bool {
 }
 
 // Adds the fact that `size` positions from `a` share the fates of those from `b`.
-fn link(edit pending: Heap<Fold>, a: i128, b: i128, size: i128, wiring: ProofOnly<Wiring>) {
-  proved require all_true(wiring, pending.items()), agree(wiring, a, b, size)
-  claim all_true(wiring, pending.items())
+fn link(edit pending: Heap<Fold>, a: i128, b: i128, size: i128) {
+  proved require is_heap(pending.items(), is_before), size > 0, min(a, b) >= -line_size
+  claim is_heap(pending.items(), is_before)
+  claim every limit: i128 {
+    if all_below(old pending.items(), limit) and (a == b or max(a, b) + size <= limit) {
+      all_below(pending.items(), limit)
+    }
+  }
+
+  claim every labels: Labels {
+    labels.fit(pending.items()) == (labels.fit(old pending.items()) and labels.agree(a, b, size))
+  }
 
   if a == b { return }
   start = max(a, b)
-  pending.push(Fold { start, end: start + size, drop: start - min(a, b) }, is_before)
+  spec before = pending.items()
+  fold = Fold { start, end: start + size, drop: start - min(a, b) }
+  pending.push(fold, is_before)
+  prove every labels: Labels {
+    labels.fit(pending.items()) == (labels.fit(before) and labels.agree(a, b, size))
+  } by {
+    fit_with(labels, before, fold, pending.items())
+    agree_either_way(labels, a, b, size)
+  }
 }
 
 // Returns folds that say the same as the pending ones, but don't overlap, from highest to lowest.
-fn sweep(take pending: Heap<Fold>, wiring: ProofOnly<Wiring>) -> List<Fold> {
-  proved require all_true(wiring, pending.items())
-  claim all_true(wiring, result)
+fn sweep(take pending: Heap<Fold>) -> List<Fold> {
+  proved require is_heap(pending.items(), is_before), all_below(pending.items(), line_size)
+  claim is_settled(result)
+  claim every labels: Labels { labels.fit(result) == labels.fit(old pending.items()) }
 
+  spec given = pending.items()
   var folds = List<Fold>()
-  while pending.pop(is_before) is some(longest) {
-    invariant all_true(wiring, pending.items()) and all_true(wiring, folds)
-
-    while pending.peek()?.end == longest.end {
-      other = pending.pop(is_before) else panic("the heap has an item")
-      upper = longest.carry(other.start)
-      lower = longest.carry(other.start - other.drop)
-      proof both_sides_carry(wiring, longest, other)
-      link(edit pending, upper, lower, other.end - other.start, wiring)
+  loop {
+    invariant is_heap(pending.items(), is_before) and is_settled(folds)
+    invariant all_below(pending.items(), folds.last()?.start else line_size)
+    invariant every labels: Labels {
+      (labels.fit(pending.items()) and labels.fit(folds)) == labels.fit(given)
     }
+
+    longest = take_longest(edit pending) else return folds
 
     // Nothing else mentions the positions above `cut`, so they're settled.
     cut = max(longest.start, pending.peek()?.end else longest.start)
-    if cut > longest.end { panic("the heap gives the highest end first") }
-    proof fold_splits(wiring, longest, cut)
-    settle(edit folds, Fold { ..longest, start: cut }, wiring)
-    if cut > longest.start { pending.push(Fold { ..longest, end: cut }, is_before) }
-  }
+    proof heap_root_is_minimum(pending.items(), is_before)
+    spec (rest, above) = (pending.items(), folds)
+    settle(edit folds, Fold { ..longest, start: cut })
+    if cut > longest.start {
+      link(edit pending, longest.start, longest.start - longest.drop, cut - longest.start)
+    }
 
-  folds
+    prove every labels: Labels {
+      (labels.fit(pending.items()) and labels.fit(folds)) == labels.fit(given)
+    } by {
+      fold_splits(labels, longest, cut)
+    }
+  }
 }
 
-fn settle(edit folds: List<Fold>, fold: Fold, wiring: ProofOnly<Wiring>) {
-  proved require all_true(wiring, folds), fold.is_true(wiring)
-  claim all_true(wiring, folds)
+// Removes the longest of the folds that end highest, and moves the others that end there down.
+fn take_longest(edit pending: Heap<Fold>) -> Fold? {
+  proved require is_heap(pending.items(), is_before), all_below(pending.items(), line_size)
+  claim is_heap(pending.items(), is_before)
+  claim if result is none { (old pending.items()).is_empty() }
+  claim if result is some(longest) {
+    (old pending.items()).has(longest) and all_below(pending.items(), longest.end - 1)
+  }
 
+  claim if result is some(longest) {
+    every labels: Labels {
+      (labels.fit(pending.items()) and labels.fit_one(longest)) == labels.fit(old pending.items())
+    }
+  }
+
+  spec given = pending.items()
+  longest = try pending.pop(is_before)
+  prove every labels: Labels {
+    (labels.fit(pending.items()) and labels.fit_one(longest)) == labels.fit(given)
+  } by {
+    fit_with(labels, pending.items(), longest, given)
+  }
+
+  while pending.peek()?.end == longest.end {
+    invariant is_heap(pending.items(), is_before) and all_below(pending.items(), longest.end)
+    invariant every labels: Labels {
+      (labels.fit(pending.items()) and labels.fit_one(longest)) == labels.fit(given)
+    }
+
+    spec before = pending.items()
+    other = pending.pop(is_before) else panic("the heap has an item")
+    spec rest = pending.items()
+    upper = longest.carry(other.start)
+    lower = longest.carry(other.start - other.drop)
+    link(edit pending, upper, lower, other.end - other.start)
+    prove every labels: Labels {
+      (labels.fit(pending.items()) and labels.fit_one(longest)) == labels.fit(given)
+    } by {
+      fit_with(labels, rest, other, before)
+      if labels.fit_one(longest) { both_sides_carry(labels, longest, other) }
+    }
+  }
+
+  proof heap_root_is_minimum(pending.items(), is_before)
+  longest
+}
+
+fn settle(edit folds: List<Fold>, fold: Fold) {
+  proved require is_settled(folds), fold.is_below(folds.last()?.start else line_size)
+  claim is_settled(folds) and folds.last()?.start == fold.start
+  claim every labels: Labels {
+    labels.fit(folds) == (labels.fit(old folds) and labels.fit_one(fold))
+  }
+
+  spec before = folds
   if edit folds.last() is some(above) and above.start == fold.end and above.drop == fold.drop {
     above.start = fold.start
+    prove every labels: Labels {
+      labels.fit(folds) == (labels.fit(before) and labels.fit_one(fold))
+    } by {
+      fold_splits(labels, folds[folds.size - 1], fold.end)
+      fit_with(labels, before[..before.size - 1], before[before.size - 1], before)
+      fit_with(labels, before[..before.size - 1], folds[folds.size - 1], folds)
+    }
   } else {
     folds.push(fold)
+    prove every labels: Labels {
+      labels.fit(folds) == (labels.fit(before) and labels.fit_one(fold))
+    } by {
+      fit_with(labels, before, fold, folds)
+    }
   }
 }
 
 // Each goal gets a copy of itself `line_size` lower, which is below every real position. So the
 // lowest position with some fate is a goal's copy whenever any goal has that fate.
-pub type Aliases { folds: List<Fold>, pub readonly wiring: ProofOnly<Wiring> }
-  claim all_true(@wiring, @folds)
+pub type Aliases {
+  folds: List<Fold>,
+  pub readonly wiring: ProofOnly<Wiring>,
+  pub readonly windows: ProofOnly<List<Window>>,
+  pub readonly goals: ProofOnly<List<Range>>,
+}
+  claim is_settled(@folds)
+  claim Labels.by_destination(@wiring, @goals).fit(@folds)
+  claim Labels.by_root(@folds).fit_board(@windows, @goals)
+
+pub spec fn is_among(goals: [Range], position: Int) -> Bool {
+  any goal in goals { goal.start <= position < goal.start + goal.size }
+}
+
+// Whether `goal` is the lowest goal that stops where `position` does. This leaves out any that
+// passes through a window which wasn't given.
+pub spec fn Aliases.is_lowest_goal(self, position: Int, goal: Int?) -> Bool {
+  opaque
+  (if goal is some(found) {
+    is_among(@goals, found) and @wiring.destination(found) == @wiring.destination(position)
+  })
+    and (if @wiring.destination(position) is not none and @wiring.uses_only(position, @windows) {
+      every other in 0..(goal else line_size) {
+        if is_among(@goals, other) and @wiring.uses_only(other, @windows) {
+          @wiring.destination(other) != @wiring.destination(position)
+        }
+      }
+    })
+}
 
 // Uses only `windows`, which may be any of the wiring's.
 pub fn Aliases.new(wiring: ProofOnly<Wiring>, windows: [Window], goals: [Range]) -> Aliases {
-  proved require every window in windows { wiring.windows.has(window) }
+  proved require includes(wiring.windows, windows)
   require every goal in goals { is_on_line(goal) }
-  claim result.wiring == wiring
+  claim result.wiring == wiring and result.windows == windows and result.goals == goals
 
   var pending = Heap<Fold>()
-  for window in windows {
-    size = window.end - window.start
-    proof window_agrees(wiring, window, window.start, size)
-    link(edit pending, window.start, window.start + window.shift, size, wiring)
+  for i, window in windows {
+    invariant is_heap(pending.items(), is_before) and all_below(pending.items(), line_size)
+    invariant every labels: Labels {
+      labels.fit(pending.items()) == labels.fit_board(windows[..i], [])
+    }
+
+    link(edit pending, window.start, window.start + window.shift, window.end - window.start)
   }
 
-  for goal in goals {
-    link(edit pending, goal.start, goal.start - line_size, goal.size, wiring)
+  for i, goal in goals {
+    invariant is_heap(pending.items(), is_before) and all_below(pending.items(), line_size)
+    invariant every labels: Labels {
+      labels.fit(pending.items()) == labels.fit_board(windows, goals[..i])
+    }
+
+    link(edit pending, goal.start, goal.start - line_size, goal.size)
   }
 
-  Aliases { folds: sweep(pending, wiring), wiring }
+  folds = sweep(pending)
+  proof destinations_fit(wiring, windows, copy goals)
+  proof roots_fit(folds)
+  Aliases { folds, wiring, windows: proof_only(copy windows), goals: proof_only(copy goals) }
 }
 
 // Returns the lowest positions that share the fates of `range`, or of as much of its front as stays
@@ -136,12 +251,14 @@ pub fn Aliases.new(wiring: ProofOnly<Wiring>, windows: [Window], goals: [Range])
 pub fn Aliases.lowest(self, range: Range) -> Range {
   require is_on_line(range)
   claim 0 < result.size <= range.size
-  claim agree(@wiring, range.start, result.start, result.size)
+  claim every i in 0..result.size { root(@folds, range.start + i) == result.start + i }
 
+  spec roots = Labels.by_root(@folds)
+  proof roots_fit(@folds)
   var start = range.start, size = range.size
   loop {
     // Each fold moves the range down, and may shorten it, but keeps its fates.
-    invariant 0 < size <= range.size and agree(@wiring, range.start, start, size)
+    invariant 0 < size <= range.size and roots.agree(range.start, start, size)
 
     above = @folds.partition_point(fold => fold.end > start)
     if above == 0 { break }
@@ -153,35 +270,85 @@ pub fn Aliases.lowest(self, range: Range) -> Range {
 
     lower = fold.carry(start)
     together = min(size, min(fold.end - start, fold.start - lower))
-    proof carry_agrees(@wiring, fold, start, together)
+    proof carry_agrees(roots, fold, start, together)
     (start, size) = (lower, together)
   }
 
+  proof roots_are_found(@folds, range.start, start, size)
   Range { start, size }
 }
 
 // Like `lowest`, but returns the lowest goals, or none if no goal shares the first position's fate.
-pub fn Aliases.lowest_goals(self, range: Range) -> Range? {
-  claim if result is some(goals) {
-    is_on_line(goals)
-      and goals.size == @lowest(range).size
-      and agree(@wiring, range.start, goals.start, goals.size)
+// It also says how much of the range's front that's true of.
+pub fn Aliases.lowest_goals(self, range: Range) -> (i128?, i128) {
+  claim 0 < result.1 <= range.size
+  claim if result.0 is some(goal) { 0 <= goal <= line_size - result.1 }
+  claim if result.0 is some(goal) {
+    every i in 0..result.1 { @is_lowest_goal(range.start + i, goal + i) }
+  } else {
+    every i in 0..result.1 { @is_lowest_goal(range.start + i, none) }
   }
 
   found = @lowest(range)
-  if found.start >= 0 { return none }
+  if found.start >= 0 {
+    prove every i in 0..found.size { @is_lowest_goal(range.start + i, none) } by {
+      root_is_lowest_goal(self, range.start + i)
+    }
+
+    return (none, found.size)
+  }
+
   if found.end() > 0 { panic("no fold leads to both copies and real positions") }
-  Range { ..found, start: found.start + line_size }
+  prove every i in 0..found.size {
+    @is_lowest_goal(range.start + i, found.start + line_size + i)
+  } by {
+    root_is_lowest_goal(self, range.start + i)
+  }
+
+  (found.start + line_size, found.size)
+}
+
+// Whether the fold is true, and leads from some of the positions in `space` to others.
+pub spec fn Fold.is_mirror(self, wiring: Wiring, space: Range) -> Bool {
+  @is_true(wiring) and space.start <= @start - @drop and @start < @end <= space.start + space.size
+}
+
+pub spec fn is_in_order(folds: [Fold]) -> Bool {
+  every j in 0..folds.size {
+    every i in 0..j { folds[i].end <= folds[j].start }
+  }
+}
+
+pub spec fn is_folded(folds: [Fold], position: Int) -> Bool {
+  any fold in folds { fold.holds(position) }
 }
 
 // Returns the folds that lead from one goal to a lower one, from lowest to highest.
 pub fn Aliases.folds_among_goals(self) -> List<Fold> {
-  claim every fold in result { fold.is_true(@wiring) and fold.start >= fold.drop }
+  proved require @goals.size == 1 and 0 <= @goals[0].start < line_size - @goals[0].size
+  spec space = @goals[0]
+  claim is_in_order(result) and every fold in result { fold.is_mirror(@wiring, space) }
+  claim every position in space.start..space.start + space.size {
+    is_folded(result, position) or @is_lowest_goal(position, position)
+  }
 
   var found = List<Fold>()
-  for fold in reverse @folds {
+  for at, fold in reverse @folds {
+    invariant found.size == @folds.size - at
+    invariant every i in 0..found.size { is_original(found[i], @folds[@folds.size - 1 - i]) }
+
     if fold.end > 0 { break }
     found.push(Fold { ..fold, start: fold.start + line_size, end: fold.end + line_size })
+  }
+
+  prove every i in 0..found.size { found[i].is_mirror(@wiring, space) } by {
+    copied_fold_is_mirror(self, @folds[@folds.size - 1 - i], found[i])
+  }
+
+  prove every position in space.start..space.start + space.size {
+    is_folded(found, position) or @is_lowest_goal(position, position)
+  } by {
+    unfolded_goal_is_lowest(self, found, position)
   }
 
   found

@@ -39,12 +39,10 @@ test "the lowest position and the lowest goal match a union of single positions"
     expect 1 <= lowest.size <= rest.size
     for i in 0..Int(lowest.size) { expect label.find(label[start + i]) == Int(lowest.start) + i }
 
-    if with_goals.lowest_goals(rest) is some(goals) {
-      for i in 0..Int(goals.size) {
-        expect label[30..40].find(label[start + i]) == Int(goals.start) + i - 30
-      }
-    } else {
-      expect not label[30..40].has(label[start])
+    (goal, size) = with_goals.lowest_goals(rest)
+    expect 1 <= size <= rest.size
+    for i in 0..Int(size) {
+      expect label[30..40].find(label[start + i]) == goal.map(first => Int(first) + i - 30)
     }
   }
 }

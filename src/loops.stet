@@ -4,7 +4,7 @@ import ./board { Board }
 import ./notation { Range }
 import ./route { bridges_of, follow }
 import ./view { View }
-import ./wiring { Window, Wiring }
+import ./wiring { Window, Wiring, is_on_line, line_size }
 
 // Covers a view as far as the end of its last mirror. `fate_count` is how many different ways there
 // are to loop in that range, and `all_bridges` has the bridges that any of its loops pass through.
@@ -99,6 +99,8 @@ fn LoopIndex.bridges(self, board: Board, range: Range, possible: read Set<Int>?)
 // There may be 2^60 routes. But if the board had only the known windows, a position that shared a
 // lower one's fate would also stray from them only if that one did, so it needn't be followed.
 fn LoopIndex.add_windows(self, edit known: Set<Window>, board: Board, range: Range) -> Bool {
+  require is_on_line(range), range.end() < line_size
+
   circuit = Wiring.of(known.keys())
   mirrors = Aliases.new(proof_only(circuit), circuit.windows, [range]).folds_among_goals()
   var at = @next(range.start, range.end()), wasted = 0, has_grown = false

@@ -1,8 +1,10 @@
 // Pushes a range of addresses through the windows, to find where it ends.
-import ./aliases { Aliases, agree }
+import ./aliases { Aliases }
 import ./board { Board, address_of, part_of }
 import ./notation { Range }
-import ./wiring { Window, Wiring, is_on_line, line_size, stop_is_its_own_destination }
+import ./wiring {
+  Window, Wiring, is_on_line, line_size, stop_is_its_own_destination, window_keeps_destination,
+}
 
 // An access reaches a device's byte, stops where nothing answers, or never stops.
 pub type Fate = byte(i128) | hole(i128) | loops
@@ -89,7 +91,9 @@ fn walk(wiring: Wiring, range: Range, patience: Size) -> Route {
   // Since the last new window, it has taken `repeats` steps, all through `hops[circling_from..]`.
   var repeats = 0, circling_from = 0
   loop {
-    invariant at >= 0 and 0 < size <= range.size and agree(wiring, range.start, at, size)
+    invariant 0 <= at <= line_size - size
+      and 0 < size <= range.size
+      and agree(wiring, range.start, at, size)
     invariant every hop in hops { wiring.windows.has(hop.window) }
 
     index = wiring.index_from(at)
@@ -117,7 +121,7 @@ fn walk(wiring: Wiring, range: Range, patience: Size) -> Route {
       (at, size) = (next, together)
     } else {
       together = min(size, window.end - at)
-      proof aliases.window_agrees(wiring, window, at, together)
+      proof window_agrees(wiring, window, at, together)
       (at, size) = (at + window.shift, together)
     }
   }
@@ -128,7 +132,9 @@ fn walk(wiring: Wiring, range: Range, patience: Size) -> Route {
 fn leave(wiring: Wiring, hops: [Hop], range: Range) -> (i128?, i128) {
   proved require every hop in hops { wiring.windows.has(hop.window) }
   claim 0 < result.1 <= range.size
-  claim if result.0 is some(exit) { exit >= 0 and agree(wiring, range.start, exit, result.1) }
+  claim if result.0 is some(exit) {
+    0 <= exit <= line_size - result.1 and agree(wiring, range.start, exit, result.1)
+  }
 
   windows = hops.map(hop => hop.window).sorted_by(window => window.start)
   fates = Aliases.new(proof_only(wiring), windows, gaps_between(windows))
@@ -144,8 +150,8 @@ fn leave(wiring: Wiring, hops: [Hop], range: Range) -> (i128?, i128) {
     if parting >= lowest.start { size = min(size, parting - lowest.start + 1) }
   }
 
-  exits = fates.lowest_goals(range) else return (none, size)
-  (exits.start, size)
+  (exit, most) = fates.lowest_goals(range)
+  (exit, min(size, most))
 }
 
 fn gaps_between(windows: [Window]) -> List<Range> {
@@ -159,8 +165,22 @@ fn gaps_between(windows: [Window]) -> List<Range> {
   gaps
 }
 
+spec fn agree(wiring: Wiring, a: Int, b: Int, size: Int) -> Bool {
+  opaque
+  every i in 0..size { wiring.destination(a + i) == wiring.destination(b + i) }
+}
+
+proof fn window_agrees(wiring: Wiring, window: Window, at: Int, size: Int) {
+  require wiring.windows.has(window), window.start <= at, at + size <= window.end
+  claim every i in 0..size {
+    wiring.destination(at + i) == wiring.destination(at + window.shift + i)
+  } by {
+    window_keeps_destination(wiring, window, at + i)
+  }
+}
+
 proof fn stops_in_gap(wiring: Wiring, start: Int, stop: Int, size: Int, kept: Int) {
-  require agree(wiring, start, stop, size), start >= 0, stop >= 0, kept <= size
+  require agree(wiring, start, stop, size), start >= 0, 0 <= stop <= line_size - size, kept <= size
   require every window in wiring.windows { window.end <= stop or stop + kept <= window.start }
   claim stops_along(wiring, start, stop, kept)
 

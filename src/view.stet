@@ -8,9 +8,7 @@ import ./wiring { Window }
 // `space` has the positions of the part's addresses. Each of the `mirrors` says that some of them
 // end as lower ones do. They're in order, and an address in none is the lowest with its fate.
 pub type View { pub readonly space: Range, pub readonly mirrors: List<Fold>, aliases: Aliases }
-  claim every mirror in @mirrors {
-    mirror.is_true(@aliases.wiring) and mirror.start >= mirror.drop
-  }
+  claim every mirror in @mirrors { mirror.is_true(@aliases.wiring) }
 
 pub spec fn View.is_of(self, board: Board) -> Bool { @aliases.wiring == board.wiring }
 
@@ -40,7 +38,10 @@ fn windows_in_reach(board: Board, part: Int) -> List<Window> {
 }
 
 // Returns the lowest of this view's positions that share the fates of `range`, or of its front.
-pub fn View.lowest(self, range: Range) -> Range? { @aliases.lowest_goals(range) }
+pub fn View.lowest(self, range: Range) -> Range? {
+  (start, size) = @aliases.lowest_goals(range)
+  Range { start: try start, size }
+}
 
 // Returns this view's lowest positions that reach the same byte as `pointer`, up to `most` of them.
 // It's empty if `pointer` reaches no byte, or this view doesn't see that byte.
@@ -53,7 +54,6 @@ pub fn View.translate(self, board: Board, pointer: i128, most: Size) -> List<i12
   :byte(byte) = follow(board, Range { start: pointer, size: 1 }).fate else return []
   lowest = @lowest(Range { start: byte, size: 1 }) else return []
   proof wiring.destination_is_a_stop(board.wiring, pointer)
-  proof aliases.destinations_match(board.wiring, byte, lowest.start, lowest.size, 0)
 
   // Every other alias is in exactly one mirror, which leads to a lower alias. So none comes twice.
   var found = List<i128>(), waiting = Heap.of([lowest.start], (a, b) => a < b)
@@ -64,7 +64,6 @@ pub fn View.translate(self, board: Board, pointer: i128, most: Size) -> List<i12
     for mirror in @mirrors {
       higher = alias + mirror.drop
       if not mirror.start <= higher < mirror.end { continue }
-      proof aliases.fold_keeps_destination(board.wiring, mirror, higher)
       waiting.push(higher, (a, b) => a < b)
     }
   }

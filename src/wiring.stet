@@ -29,12 +29,15 @@ pub type Wiring { pub readonly windows: List<Window> }
 pub fn Wiring.new(take windows: List<Window>) -> Wiring {
   require every window in windows { window.is_on_line() }
   require every i in 1..windows.size { windows[i - 1].end <= windows[i].start }
+  claim result.windows == old windows
 
   Wiring { windows }
 }
 
 // Like `new`, for windows in any order.
 pub fn Wiring.of(windows: [Window]) -> Wiring {
+  claim includes(windows, result.windows) and includes(result.windows, windows)
+
   Wiring.new(windows.sorted_by(window => window.start))
 }
 
@@ -49,25 +52,31 @@ pub fn Wiring.index_from(self, position: i128) -> Size {
 // The rest of this file says what an access does, one window at a time. Every claim about addresses
 // is stated in these terms.
 
+pub spec fn Window.holds(self, position: Int) -> Bool { @start <= position < @end }
+
+pub spec fn includes(windows: [Window], others: [Window]) -> Bool {
+  every window in others { windows.has(window) }
+}
+
 pub spec fn Wiring.is_stop(self, position: Int) -> Bool {
   every window in @windows { not window.start <= position < window.end }
 }
 
-spec fn Wiring.step(self, position: Int) -> Int {
+pub spec fn Wiring.step(self, position: Int) -> Int {
   window =
     @windows.first_where(each_one => each_one.start <= position < each_one.end) else return position
   position + window.shift
 }
 
-spec fn Wiring.after(self, position: Int, steps: Int) -> Int {
+pub spec fn Wiring.after(self, position: Int, steps: Int) -> Int {
   decreases steps
 
   if steps <= 0 { position } else { @after(@step(position), steps - 1) }
 }
 
-spec data Steps { count: Int }
+pub spec data Steps { count: Int }
 
-spec fn Wiring.stops_at(self, position: Int, stop: Int) -> Bool {
+pub spec fn Wiring.stops_at(self, position: Int, stop: Int) -> Bool {
   opaque
   @is_stop(stop) and any steps: Steps { @after(position, steps.count) == stop }
 }
@@ -83,4 +92,17 @@ spec fn Wiring.stop_below(self, position: Int, limit: Int) -> Int? {
 
   if limit <= 0 { return none }
   if @stops_at(position, limit - 1) { limit - 1 } else { @stop_below(position, limit - 1) }
+}
+
+// Whether an access to `position` ever passes through `window`.
+pub spec fn Wiring.passes(self, position: Int, window: Window) -> Bool {
+  opaque
+  @windows.has(window) and any steps: Steps { window.holds(@after(position, steps.count)) }
+}
+
+// Whether it passes through no windows but these.
+pub spec fn Wiring.uses_only(self, position: Int, windows: [Window]) -> Bool {
+  every window in @windows {
+    if @passes(position, window) { windows.has(window) }
+  }
 }

@@ -1,40 +1,87 @@
-// The ways in which one fact about agreeing ranges follows from others.
+// Why the folds say all that the windows do, and no more.
+//
+// The sweep is proved to keep the set of labelings that fit its folds. Destinations fit the
+// windows, so they fit the folds, which makes each fold true. Roots fit the folds, so they fit the
+// windows, which means that no alias is missed.
 part of aliases
 
-// Each `agree` is used through this, one position at a time.
-proof fn agree_at(wiring: Wiring, a: Int, b: Int, size: Int, i: Int) {
-  require agree(wiring, a, b, size), 0 <= i < size
-  claim wiring.destination(original(a + i)) == wiring.destination(original(b + i))
-}
+spec type Labels = by_destination(Wiring, List<Range>) | by_root(List<Fold>)
 
-pub proof fn destinations_match(wiring: Wiring, a: Int, b: Int, size: Int, i: Int) {
-  require agree(wiring, a, b, size), 0 <= i < size, a >= 0, b >= 0
-  claim wiring.destination(a + i) == wiring.destination(b + i)
-
-  agree_at(wiring, a, b, size, i)
-}
-
-pub proof fn fold_keeps_destination(wiring: Wiring, fold: Fold, position: Int) {
-  require fold.is_true(wiring), fold.drop <= fold.start <= position < fold.end
-  claim wiring.destination(position) == wiring.destination(position - fold.drop)
-
-  agree_at(wiring, fold.start, fold.start - fold.drop, fold.end - fold.start, position - fold.start)
-}
-
-pub proof fn window_agrees(wiring: Wiring, window: Window, at: Int, size: Int) {
-  require wiring.windows.has(window), window.start <= at, at + size <= window.end, size >= 0
-  claim agree(wiring, at, at + window.shift, size) and at + window.shift >= 0
-
-  prove every i in 0..size {
-    wiring.destination(original(at + i)) == wiring.destination(original(at + window.shift + i))
-  } by {
-    window_keeps_destination(wiring, window, at + i)
+// A goal's copy has the goal's destination, and any other negative position has a label to itself.
+spec fn Labels.of(self, position: Int) -> Int? {
+  opaque
+  match self {
+    :by_root(folds) => root(folds, position)
+    :by_destination(wiring, goals) => if position >= 0 {
+      wiring.destination(position)
+    } else if is_among(goals, position + line_size) {
+      wiring.destination(position + line_size)
+    } else {
+      position
+    }
   }
 }
 
-proof fn fold_splits(wiring: Wiring, fold: Fold, cut: i128) {
-  require fold.is_true(wiring), fold.start <= cut <= fold.end
-  claim Fold { ..fold, start: cut }.is_true(wiring) and Fold { ..fold, end: cut }.is_true(wiring)
+// Where following the folds leads.
+spec fn root(folds: [Fold], position: Int) -> Int {
+  decreases max(position + line_size + 1, 0)
+  claim result <= position
+
+  fold = folds.first_where(each_one => each_one.holds(position)) else return position
+  if fold.drop <= 0 or position < -line_size { position } else { root(folds, position - fold.drop) }
+}
+
+spec fn Labels.agree(self, a: Int, b: Int, size: Int) -> Bool {
+  opaque
+  every i in 0..size { @of(a + i) == @of(b + i) }
+}
+
+spec fn Labels.fit_one(self, fold: Fold) -> Bool {
+  @agree(fold.start, fold.start - fold.drop, fold.end - fold.start)
+}
+
+spec fn Labels.fit(self, folds: [Fold]) -> Bool {
+  every fold in folds { @fit_one(fold) }
+}
+
+spec fn Labels.fit_board(self, windows: [Window], goals: [Range]) -> Bool {
+  (every window in windows {
+    @agree(window.start, window.start + window.shift, window.end - window.start)
+  }) and every goal in goals { @agree(goal.start, goal.start - line_size, goal.size) }
+}
+
+spec fn Fold.is_below(self, limit: Int) -> Bool {
+  0 < @drop and -line_size <= @start - @drop and @start < @end <= limit
+}
+
+spec fn all_below(folds: [Fold], limit: Int) -> Bool {
+  every fold in folds { fold.is_below(limit) }
+}
+
+spec fn is_settled(folds: [Fold]) -> Bool {
+  all_below(folds, line_size) and every j in 0..folds.size {
+    every i in 0..j { folds[j].end <= folds[i].start }
+  }
+}
+
+proof fn agree_at(labels: Labels, a: Int, b: Int, size: Int, i: Int) {
+  require labels.agree(a, b, size), 0 <= i < size
+  claim labels.of(a + i) == labels.of(b + i)
+}
+
+proof fn agree_either_way(labels: Labels, a: Int, b: Int, size: Int) {
+  claim labels.agree(a, b, size) == labels.agree(b, a, size)
+}
+
+proof fn fit_with(labels: Labels, folds: [Fold], fold: Fold, all: [Fold]) {
+  require is_permutation(folds + [fold], all)
+  claim labels.fit(all) == (labels.fit(folds) and labels.fit_one(fold))
+}
+
+proof fn fold_splits(labels: Labels, fold: Fold, cut: i128) {
+  require fold.start <= cut <= fold.end
+  claim labels.fit_one(fold)
+    == (labels.fit_one(Fold { ..fold, start: cut }) and labels.fit_one(Fold { ..fold, end: cut }))
 }
 
 // What `carry` does in one division, done one lap at a time.
@@ -56,24 +103,217 @@ proof fn laps_are_a_remainder(fold: Fold, position: Int) {
   if position - fold.drop >= fold.start { laps_are_a_remainder(fold, position - fold.drop) }
 }
 
-proof fn carry_agrees(wiring: Wiring, fold: Fold, position: Int, size: Int) {
-  require fold.is_true(wiring), -line_size <= position, position + size <= fold.end
+proof fn carry_agrees(labels: Labels, fold: Fold, position: Int, size: Int) {
+  require labels.fit_one(fold), fold.drop > 0, position + size <= fold.end
   decreases max(position - fold.start + 1, 0)
-  claim agree(wiring, position, carried(fold, position), size)
+  claim labels.agree(position, carried(fold, position), size)
 
-  if position >= fold.start { carry_agrees(wiring, fold, position - fold.drop, size) }
+  if position >= fold.start { carry_agrees(labels, fold, position - fold.drop, size) }
 }
 
-proof fn both_sides_carry(wiring: Wiring, carrier: Fold, fold: Fold) {
-  require carrier.is_true(wiring), fold.is_true(wiring), fold.end <= carrier.end
-  claim agree(
-    wiring,
+proof fn both_sides_carry(labels: Labels, carrier: Fold, fold: Fold) {
+  require labels.fit_one(carrier), carrier.drop > 0, fold.drop > 0, fold.end <= carrier.end
+  claim labels.fit_one(fold) == labels.agree(
     carried(carrier, fold.start),
     carried(carrier, fold.start - fold.drop),
     fold.end - fold.start,
   )
 
   (upper, lower, size) = (fold.start, fold.start - fold.drop, fold.end - fold.start)
-  carry_agrees(wiring, carrier, upper, size)
-  carry_agrees(wiring, carrier, lower, size)
+  carry_agrees(labels, carrier, upper, size)
+  carry_agrees(labels, carrier, lower, size)
+}
+
+proof fn destinations_fit(wiring: Wiring, windows: [Window], goals: List<Range>) {
+  require includes(wiring.windows, windows), every goal in goals { is_on_line(goal) }
+  claim Labels.by_destination(wiring, goals).fit_board(windows, goals)
+
+  labels = Labels.by_destination(wiring, goals)
+  prove every window in windows {
+    labels.agree(window.start, window.start + window.shift, window.end - window.start)
+  } by {
+    prove every i in 0..window.end - window.start {
+      labels.of(window.start + i) == labels.of(window.start + window.shift + i)
+    } by {
+      window_keeps_destination(wiring, window, window.start + i)
+    }
+  }
+}
+
+proof fn roots_fit(folds: List<Fold>) {
+  require is_settled(folds)
+  claim Labels.by_root(folds).fit(folds)
+
+  prove every fold in folds { Labels.by_root(folds).fit_one(fold) } by {
+    prove every i in 0..fold.end - fold.start {
+      root(folds, fold.start + i) == root(folds, fold.start - fold.drop + i)
+    }
+  }
+}
+
+proof fn roots_are_found(folds: List<Fold>, start: Int, lowest: Int, size: Int) {
+  require Labels.by_root(folds).agree(start, lowest, size)
+  require every fold in folds { fold.end <= lowest or lowest + size <= fold.start }
+  claim every i in 0..size { root(folds, start + i) == lowest + i } by {
+    agree_at(Labels.by_root(folds), start, lowest, size, i)
+  }
+}
+
+proof fn root_keeps_label(labels: Labels, folds: [Fold], position: Int) {
+  require labels.fit(folds)
+  decreases max(position + line_size + 1, 0)
+  claim labels.of(root(folds, position)) == labels.of(position)
+
+  if folds.first_where(each_one => each_one.holds(position)) is some(fold)
+      and fold.drop > 0
+      and position >= -line_size {
+    agree_at(
+      labels,
+      fold.start,
+      fold.start - fold.drop,
+      fold.end - fold.start,
+      position - fold.start,
+    )
+    root_keeps_label(labels, folds, position - fold.drop)
+  }
+}
+
+proof fn steps_keep_root(aliases: Aliases, position: Int, steps: Int) {
+  require aliases.wiring.uses_only(position, aliases.windows)
+  decreases steps
+  claim root(aliases.folds, aliases.wiring.after(position, steps)) == root(aliases.folds, position)
+
+  if steps > 0 {
+    if aliases.wiring.holder(position) is some(window) {
+      step_is_a_shift(aliases.wiring, window, position)
+      step_passes(aliases.wiring, window, position)
+      agree_at(
+        Labels.by_root(aliases.folds),
+        window.start,
+        window.start + window.shift,
+        window.end - window.start,
+        position - window.start,
+      )
+    }
+
+    steps_keep_root(aliases, aliases.wiring.step(position), steps - 1)
+  }
+}
+
+proof fn stop_has_same_root(aliases: Aliases, position: Int, stop: Int) {
+  require aliases.wiring.uses_only(position, aliases.windows)
+  require aliases.wiring.destination(position) == stop
+  claim root(aliases.folds, position) == root(aliases.folds, stop)
+
+  destination_is_reached(aliases.wiring, position)
+  prove every steps: Steps {
+    root(aliases.folds, aliases.wiring.after(position, steps.count))
+      == root(aliases.folds, position)
+  } by {
+    steps_keep_root(aliases, position, steps.count)
+  }
+}
+
+proof fn copy_has_same_root(aliases: Aliases, position: Int) {
+  require is_among(aliases.goals, position)
+  claim root(aliases.folds, position) == root(aliases.folds, position - line_size)
+
+  if aliases.goals.first_where(
+    each_one => each_one.start <= position < each_one.start + each_one.size
+  ) is some(goal) {
+    agree_at(
+      Labels.by_root(aliases.folds),
+      goal.start,
+      goal.start - line_size,
+      goal.size,
+      position - goal.start,
+    )
+  }
+}
+
+proof fn root_is_lowest_goal(aliases: Aliases, position: Int) {
+  require position >= 0
+
+  spec lowest = root(aliases.folds, position)
+  claim if lowest < 0 {
+    aliases.is_lowest_goal(position, lowest + line_size)
+  } else {
+    aliases.is_lowest_goal(position, none)
+  }
+
+  root_keeps_label(Labels.by_destination(aliases.wiring, aliases.goals), aliases.folds, position)
+  destination_is_reached(aliases.wiring, position)
+  if aliases.wiring.destination(position) is some(stop)
+      and aliases.wiring.uses_only(position, aliases.windows) {
+    stop_has_same_root(aliases, position, stop)
+    prove every other in 0..line_size {
+      if is_among(aliases.goals, other)
+          and aliases.wiring.uses_only(other, aliases.windows)
+          and aliases.wiring.destination(other) == stop {
+        lowest + line_size <= other
+      }
+    } by {
+      stop_has_same_root(aliases, other, stop)
+      copy_has_same_root(aliases, other)
+    }
+  }
+}
+
+spec fn is_original(fold: Fold, copied: Fold) -> Bool {
+  copied.end <= 0
+    and fold.drop == copied.drop
+    and fold.start == copied.start + line_size
+    and fold.end == copied.end + line_size
+}
+
+proof fn folded_copy_is_goal(aliases: Aliases, fold: Fold, position: Int) {
+  require aliases.folds.has(fold), fold.holds(position - line_size), position < line_size
+  claim is_among(aliases.goals, position) and is_among(aliases.goals, position - fold.drop)
+  claim aliases.wiring.destination(position) == aliases.wiring.destination(position - fold.drop)
+
+  labels = Labels.by_destination(aliases.wiring, aliases.goals)
+  agree_at(
+    labels,
+    fold.start,
+    fold.start - fold.drop,
+    fold.end - fold.start,
+    position - line_size - fold.start,
+  )
+  destination_is_reached(aliases.wiring, position)
+  destination_is_reached(aliases.wiring, position - fold.drop)
+}
+
+proof fn copied_fold_is_mirror(aliases: Aliases, copied: Fold, fold: Fold) {
+  require aliases.folds.has(copied), is_original(fold, copied), aliases.goals.size == 1
+  claim fold.is_mirror(aliases.wiring, aliases.goals[0])
+
+  folded_copy_is_goal(aliases, copied, fold.start)
+  folded_copy_is_goal(aliases, copied, fold.end - 1)
+  prove every position in fold.start..fold.end {
+    aliases.wiring.destination(position) == aliases.wiring.destination(position - fold.drop)
+  } by {
+    folded_copy_is_goal(aliases, copied, position)
+  }
+}
+
+proof fn unfolded_goal_is_lowest(aliases: Aliases, found: [Fold], position: Int) {
+  require is_among(aliases.goals, position), 0 <= position < line_size
+  require not is_among(aliases.goals, line_size - 1), found.size <= aliases.folds.size
+  require every i in 0..found.size {
+    is_original(found[i], aliases.folds[aliases.folds.size - 1 - i])
+  }
+
+  require found.size == aliases.folds.size
+    or aliases.folds[aliases.folds.size - 1 - found.size].end > 0
+  claim is_folded(found, position) or aliases.is_lowest_goal(position, position)
+
+  folds = aliases.folds
+  if folds.find_where(fold => fold.holds(position - line_size)) is some(index) {
+    if folds[index].end > 0 { folded_copy_is_goal(aliases, folds[index], line_size - 1) }
+    prove folds.size - 1 - index < found.size
+    prove found[folds.size - 1 - index].holds(position)
+  } else {
+    copy_has_same_root(aliases, position)
+    root_is_lowest_goal(aliases, position)
+  }
 }

@@ -78,3 +78,85 @@ proof fn step_keeps_stop_below(wiring: Wiring, position: Int, limit: Int) {
     step_keeps_stop_below(wiring, position, limit - 1)
   }
 }
+
+pub proof fn step_is_a_shift(wiring: Wiring, window: Window, position: Int) {
+  require wiring.windows.has(window), window.holds(position)
+  claim wiring.step(position) == position + window.shift and not wiring.is_stop(position)
+  claim 0 <= position < line_size and 0 <= position + window.shift < line_size
+}
+
+// Returns the window that holds a position.
+pub spec fn Wiring.holder(self, position: Int) -> Window? {
+  claim (result is none) == @is_stop(position)
+  claim if result is some(window) { @windows.has(window) and window.holds(position) }
+
+  @windows.first_where(window => window.holds(position))
+}
+
+proof fn stop_below_is_reached(wiring: Wiring, position: Int, limit: Int) {
+  decreases limit
+  claim if wiring.stop_below(position, limit) is some(stop) {
+    wiring.stops_at(position, stop) and 0 <= stop < limit
+  }
+
+  if limit > 0 { stop_below_is_reached(wiring, position, limit - 1) }
+}
+
+pub proof fn destination_is_reached(wiring: Wiring, position: Int) {
+  claim if wiring.destination(position) is some(stop) {
+    wiring.is_stop(stop)
+      and 0 <= stop < line_size
+      and any steps: Steps { wiring.after(position, steps.count) == stop }
+  }
+
+  stop_below_is_reached(wiring, position, line_size)
+}
+
+proof fn passes_after(wiring: Wiring, position: Int, window: Window, steps: Steps) {
+  require wiring.windows.has(window), window.holds(wiring.after(position, steps.count))
+  claim wiring.passes(position, window)
+}
+
+pub proof fn stop_passes_nothing(wiring: Wiring, position: Int) {
+  require wiring.is_stop(position)
+  claim every window in wiring.windows { not wiring.passes(position, window) }
+
+  prove every steps: Steps { wiring.after(position, steps.count) == position } by {
+    stop_stays(wiring, position, steps.count)
+  }
+}
+
+proof fn step_passes_one(wiring: Wiring, taken: Window, position: Int, window: Window) {
+  require wiring.windows.has(taken), taken.holds(position), wiring.windows.has(window)
+  claim wiring.passes(position, window)
+    == (window == taken or wiring.passes(position + taken.shift, window))
+
+  next = position + taken.shift
+  step_is_a_shift(wiring, taken, position)
+  passes_after(wiring, position, taken, Steps { count: 0 })
+  prove every steps: Steps {
+    if window.holds(wiring.after(position, steps.count)) {
+      window == taken or wiring.passes(next, window)
+    }
+  } by {
+    if steps.count > 0 {
+      passes_after(wiring, next, window, Steps { count: steps.count - 1 })
+    }
+  }
+
+  prove every steps: Steps {
+    if window.holds(wiring.after(next, steps.count)) { wiring.passes(position, window) }
+  } by {
+    passes_after(wiring, position, window, Steps { count: max(steps.count, 0) + 1 })
+  }
+}
+
+pub proof fn step_passes(wiring: Wiring, taken: Window, position: Int) {
+  require wiring.windows.has(taken), taken.holds(position)
+  claim every window in wiring.windows {
+    wiring.passes(position, window)
+      == (window == taken or wiring.passes(position + taken.shift, window))
+  } by {
+    step_passes_one(wiring, taken, position, window)
+  }
+}
