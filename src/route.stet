@@ -1,9 +1,14 @@
 // Pushes a range of addresses through the windows, to find where it ends.
-import ./aliases { Aliases }
+part proofs/route
+
+import ./aliases { Aliases, is_among }
 import ./board { Board, address_of, part_of }
 import ./notation { Range }
+import ./wiring { Window, Wiring, includes, is_on_line, line_size }
 import ./wiring {
-  Window, Wiring, is_on_line, line_size, stop_is_its_own_destination, window_keeps_destination,
+  circuit_circles, circuit_leads_out, coming_back_circles, destination_is_a_stop,
+  destination_is_reached, leads_to_itself, path_keeps_fate, paths_join, step_passes,
+  stop_is_its_own_destination, stop_passes_nothing, window_leads,
 }
 
 // An access reaches a device's byte, stops where nothing answers, or never stops.
@@ -48,6 +53,24 @@ pub spec fn stops_along(wiring: Wiring, start: Int, stop: Int, size: Int) -> Boo
   stop >= 0 and every i in 0..size { wiring.destination(start + i) == stop + i }
 }
 
+// Whether accesses to `size` positions from `start` never stop.
+pub spec fn loops_along(wiring: Wiring, start: Int, size: Int) -> Bool {
+  every i in 0..size { wiring.destination(start + i) is none }
+}
+
+pub spec fn windows_of(hops: [Hop]) -> [Window] { hops.map(hop => hop.window) }
+
+// Whether an access to `position` passes through all of these windows, and no others.
+pub spec fn passes_exactly(wiring: Wiring, position: Int, windows: [Window]) -> Bool {
+  opaque
+  wiring.uses_only(position, windows)
+    and every window in windows { wiring.passes(position, window) }
+}
+
+pub spec fn passes_along(wiring: Wiring, start: Int, hops: [Hop], size: Int) -> Bool {
+  every i in 0..size { passes_exactly(wiring, start + i, windows_of(hops)) }
+}
+
 // A route may retake each of its windows this many times before it's worked out in one go, which
 // costs about as much. This affects only the speed.
 const usual_patience = 16
@@ -59,6 +82,10 @@ pub fn follow(board: Board, range: Range, patience: Size = usual_patience) -> Ro
   claim if result.fate.stop() is some(stop) {
     stops_along(board.wiring, range.start, stop, result.size)
   }
+
+  // An address is said to loop only if it never stops, and it passes just the route's windows.
+  claim if result.fate == :loops { loops_along(board.wiring, range.start, result.size) }
+  claim passes_along(board.wiring, range.start, result.hops, result.size)
 
   claim if result.fate is :byte(first) {
     every i in 0..result.size { board.is_byte(first + i) }
@@ -84,28 +111,40 @@ fn walk(wiring: Wiring, range: Range, patience: Size) -> Route {
   require is_on_line(range)
   claim 0 < result.size <= range.size and result.fate is not :byte(_)
   claim if result.fate is :hole(stop) { stops_along(wiring, range.start, stop, result.size) }
+  claim if result.fate == :loops { loops_along(wiring, range.start, result.size) }
+  claim passes_along(wiring, range.start, result.hops, result.size)
 
+  proof trail_starts(wiring, range.start, range.size)
   var at = range.start, size = range.size
   var hops = List<Hop>(), hop_of_window = Map<Int, Int>()
 
   // Since the last new window, it has taken `repeats` steps, all through `hops[circling_from..]`.
   var repeats = 0, circling_from = 0
   loop {
-    invariant 0 <= at <= line_size - size
-      and 0 < size <= range.size
-      and agree(wiring, range.start, at, size)
+    invariant 0 <= at <= line_size - size and 0 < size <= range.size
+    invariant is_trail(wiring, hops, range.start, at, size)
     invariant every hop in hops { wiring.windows.has(hop.window) }
+    invariant every index, hop in hop_of_window {
+      0 <= index < wiring.windows.size
+        and 0 <= hop < hops.size
+        and hops[hop].window == wiring.windows[index]
+    }
 
     index = wiring.index_from(at)
     next_start = wiring.windows.get(index)?.start else line_size
     if at < next_start {
-      proof stops_in_gap(wiring, range.start, at, size, min(size, next_start - at))
+      proof trail_stops(wiring, hops, range.start, at, size, min(size, next_start - at))
       return Route { size: min(size, next_start - at), fate: :hole(at), hops }
     }
 
     window = wiring.windows[index]
+    spec earlier_hops = hops
     if hop_of_window.get(index) is some(earlier) {
-      if hops[earlier].at == at { return Route { size, fate: :loops, hops } }
+      if hops[earlier].at == at {
+        proof trail_closes(wiring, hops, range.start, hops[earlier], size)
+        return Route { size, fate: :loops, hops }
+      }
+
       repeats += 1
       circling_from = min(circling_from, earlier)
     } else {
@@ -117,11 +156,16 @@ fn walk(wiring: Wiring, range: Range, patience: Size) -> Route {
 
     if repeats > patience * (hops.size - circling_from) {
       (exit, together) = leave(wiring, hops[circling_from..], Range { start: at, size })
-      next = exit else return Route { size: together, fate: :loops, hops }
+      next = exit else {
+        proof trail_circles(wiring, hops, hops[circling_from..], range.start, at, size, together)
+        return Route { size: together, fate: :loops, hops }
+      }
+
+      proof trail_jumps(wiring, hops, hops[circling_from..], range.start, at, size, next, together)
       (at, size) = (next, together)
     } else {
       together = min(size, window.end - at)
-      proof window_agrees(wiring, window, at, together)
+      proof trail_steps(wiring, earlier_hops, hops, range.start, Hop { window, at }, size, together)
       (at, size) = (at + window.shift, together)
     }
   }
@@ -133,17 +177,20 @@ fn leave(wiring: Wiring, hops: [Hop], range: Range) -> (i128?, i128) {
   proved require every hop in hops { wiring.windows.has(hop.window) }
   claim 0 < result.1 <= range.size
   claim if result.0 is some(exit) {
-    0 <= exit <= line_size - result.1 and agree(wiring, range.start, exit, result.1)
+    0 <= exit <= line_size - result.1
+      and leads_along(wiring, windows_of(hops), range.start, exit, result.1)
+  } else {
+    every i in 0..result.1 { wiring.circles(range.start + i, windows_of(hops)) }
   }
 
-  windows = hops.map(hop => hop.window).sorted_by(window => window.start)
-  fates = Aliases.new(proof_only(wiring), windows, gaps_between(windows))
+  circuit = Wiring.of(hops.map(hop => hop.window))
+  fates = Aliases.new(proof_only(circuit), circuit.windows, gaps_of(circuit))
   lowest = fates.lowest(range)
 
   // Two neighbors part only where the lower one passes a window's last position, and then it shares
   // that position's fate.
   var size = lowest.size
-  for window in windows {
+  for window in circuit.windows {
     invariant 0 < size <= lowest.size
 
     parting = fates.lowest(Range { start: window.end - 1, size: 1 }).start
@@ -151,40 +198,31 @@ fn leave(wiring: Wiring, hops: [Hop], range: Range) -> (i128?, i128) {
   }
 
   (exit, most) = fates.lowest_goals(range)
+  if exit is some(first) {
+    prove every i in 0..most { wiring.leads(windows_of(hops), range.start + i, first + i) } by {
+      gap_is_the_exit(wiring, fates, windows_of(hops), range.start + i, first + i)
+    }
+  } else {
+    prove every i in 0..most { wiring.circles(range.start + i, windows_of(hops)) } by {
+      no_gap_is_reached(wiring, fates, windows_of(hops), range.start + i)
+    }
+  }
+
   (exit, min(size, most))
 }
 
-fn gaps_between(windows: [Window]) -> List<Range> {
+fn gaps_of(circuit: Wiring) -> List<Range> {
+  claim are_gaps(circuit, result, line_size)
+
   var gaps = List<Range>(), start: i128 = 0
-  for window in windows {
+  for i, window in circuit.windows {
+    invariant start == if i == 0 { 0 } else { circuit.windows[i - 1].end }
+    invariant are_gaps(circuit, gaps, start)
+
     if start < window.start { gaps.push(Range { start, size: window.start - start }) }
     start = window.end
   }
 
   if start < line_size { gaps.push(Range { start, size: line_size - start }) }
   gaps
-}
-
-spec fn agree(wiring: Wiring, a: Int, b: Int, size: Int) -> Bool {
-  opaque
-  every i in 0..size { wiring.destination(a + i) == wiring.destination(b + i) }
-}
-
-proof fn window_agrees(wiring: Wiring, window: Window, at: Int, size: Int) {
-  require wiring.windows.has(window), window.start <= at, at + size <= window.end
-  claim every i in 0..size {
-    wiring.destination(at + i) == wiring.destination(at + window.shift + i)
-  } by {
-    window_keeps_destination(wiring, window, at + i)
-  }
-}
-
-proof fn stops_in_gap(wiring: Wiring, start: Int, stop: Int, size: Int, kept: Int) {
-  require agree(wiring, start, stop, size), start >= 0, 0 <= stop <= line_size - size, kept <= size
-  require every window in wiring.windows { window.end <= stop or stop + kept <= window.start }
-  claim stops_along(wiring, start, stop, kept)
-
-  prove every i in 0..kept { wiring.destination(start + i) == stop + i } by {
-    stop_is_its_own_destination(wiring, stop + i)
-  }
 }

@@ -1,7 +1,7 @@
 // A board's windows, with the names left out. Every part's addresses are laid along one line, so a
 // single number, a position, says both which part and which address. A window then just adds its
 // shift to a position, and a position that no window holds is where an access stops.
-part proofs/wiring
+part proofs/wiring, proofs/paths
 
 import ./notation { Range }
 
@@ -105,4 +105,26 @@ pub spec fn Wiring.uses_only(self, position: Int, windows: [Window]) -> Bool {
   every window in @windows {
     if @passes(position, window) { windows.has(window) }
   }
+}
+
+// Whether an access to `position` never stops, and passes through no windows but these.
+pub spec fn Wiring.circles(self, position: Int, windows: [Window]) -> Bool {
+  @destination(position) is none and @uses_only(position, windows)
+}
+
+// Whether an access to `start` gets to `end` by way of no windows but these.
+pub spec fn Wiring.leads(self, windows: [Window], start: Int, end: Int) -> Bool {
+  opaque
+  any steps: Steps { @leads_in(windows, start, end, steps.count) }
+}
+
+spec fn Wiring.leads_in(self, windows: [Window], start: Int, end: Int, steps: Int) -> Bool {
+  decreases steps
+
+  if steps <= 0 { return start == end }
+  @is_held(windows, start) and @leads_in(windows, @step(start), end, steps - 1)
+}
+
+spec fn Wiring.is_held(self, windows: [Window], position: Int) -> Bool {
+  @holder(position) is some(window) and windows.has(window)
 }
