@@ -1,6 +1,8 @@
 // A board's named parts, and where their addresses are on the wiring's line.
+part proofs/board
+
 import ./notation { Mistake, Range, address_count, hex, parse_address, parse_range }
-import ./wiring { Wiring }
+import ./wiring { Steps, Window, Wiring, destination_is_reached, step_is_a_shift }
 
 pub type Kind = core | bridge | device
 
@@ -9,13 +11,22 @@ pub data Part { name: Text, kind: Kind, size: i128 } where 0 < size <= address_c
 
 // Each part starts this far along the line from the one before. That's twice the room it needs, so
 // that a run of consecutive positions never leads from one part into the next.
-const spacing: i128 = 2 * address_count
+pub const spacing: i128 = 2 * address_count
 
 pub fn position_of(part: Int, address: i128) -> i128 { spacing * part + address }
 pub fn part_of(position: i128) -> Int { Int(position / spacing) }
 pub fn address_of(position: i128) -> i128 { position % spacing }
 
 pub data Board { parts: List<Part>, part_named: Map<Text, Int>, wiring: Wiring }
+  where every window in wiring.windows { fits(parts, window) }
+
+// Whether the window leads from some of one part's addresses to 64-bit addresses of one part.
+fn fits(parts: [Part], window: Window) -> Bool {
+  owner = parts.get(part_of(window.start)) else return false
+  size = window.end - window.start
+  address_of(window.start) + size <= owner.size
+    and address_of(window.start + window.shift) + size <= address_count
+}
 
 pub spec fn Board.is_byte(self, position: Int) -> Bool {
   @parts.get(position / spacing) is some(part)
@@ -26,6 +37,13 @@ pub spec fn Board.is_byte(self, position: Int) -> Bool {
 // Whether accesses to these two positions stop at the same place, and that's a device's byte.
 pub spec fn Board.is_same_byte(self, a: Int, b: Int) -> Bool {
   @wiring.destination(a) is some(byte) and @is_byte(byte) and @wiring.destination(b) == byte
+}
+
+// Whether an access to `position` ever passes through a window of `part`, and that's a bridge.
+pub spec fn Board.passes_bridge(self, position: Int, part: Int) -> Bool {
+  @parts.get(part)?.kind == :bridge and any window in @wiring.windows {
+    window.start / spacing == part and @wiring.passes(position, window)
+  }
 }
 
 // Whether these positions are all addresses of `part`.

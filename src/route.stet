@@ -2,8 +2,8 @@
 part proofs/route
 
 import ./aliases { Aliases, is_among }
-import ./board { Board, address_of, part_of }
-import ./notation { Range }
+import ./board { Board, address_of, destination_has_64_bits, part_of, spacing }
+import ./notation { Range, address_count }
 import ./wiring { Window, Wiring, includes, is_on_line, line_size }
 import ./wiring {
   circuit_circles, circuit_leads_out, coming_back_circles, destination_is_a_stop,
@@ -39,13 +39,31 @@ pub data Route { size: i128, fate: Fate, hops: List<Hop> }
 
 // Returns the bridges that a route passes through, in the order in which it first does.
 pub fn Route.bridges(self, board: Board) -> List<Int> {
+  claim are_bridges_of(board, result, windows_of(@hops))
+
   bridges_of(board, @hops.map(hop => hop.window))
 }
 
 // Returns the bridges that these windows belong to, once each.
 pub fn bridges_of(board: Board, windows: [Window]) -> List<Int> {
+  claim are_bridges_of(board, result, windows)
+
   owners = Set.of(windows.map(window => part_of(window.start)))
   owners.filter_map(owner => if board.parts[owner].kind == :bridge { owner } else { none })
+}
+
+pub spec fn are_bridges_of(board: Board, bridges: [Int], windows: [Window]) -> Bool {
+  every part: Int {
+    bridges.has(part)
+      == (board.parts.get(part)?.kind == :bridge
+        and any window in windows { window.start / spacing == part })
+  }
+}
+
+// Whether an access to `position` passes through all of these bridges, and no others.
+pub spec fn passes_bridges(board: Board, position: Int, bridges: [Int]) -> Bool {
+  opaque
+  every part: Int { bridges.has(part) == board.passes_bridge(position, part) }
 }
 
 // Whether accesses to `size` positions from `start` stop at as many positions from `stop`.
@@ -91,9 +109,15 @@ pub fn follow(board: Board, range: Range, patience: Size = usual_patience) -> Ro
     every i in 0..result.size { board.is_byte(first + i) }
   }
 
-  claim if result.fate is :hole(first) { not board.is_byte(first) }
+  claim if result.fate is :hole(first) {
+    not board.is_byte(first)
+      and if range.start % spacing + range.size <= address_count {
+        every i in 0..result.size { not board.is_byte(first + i) }
+      }
+  }
 
   var route = walk(board.wiring, range, patience)
+  proof if range.start % spacing < address_count { destination_has_64_bits(board, range.start) }
   if route.fate is :hole(stop) {
     owner = board.part_at(stop)
     bytes_left = owner.size - address_of(stop)

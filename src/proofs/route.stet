@@ -235,3 +235,10 @@ proof fn no_gap_is_reached(wiring: Wiring, fates: Aliases, windows: [Window], po
 
   circuit_circles(wiring, fates.wiring, position)
 }
+
+pub proof fn windows_give_bridges(board: Board, position: Int, windows: [Window], bridges: [Int]) {
+  require passes_exactly(board.wiring, position, windows), are_bridges_of(board, bridges, windows)
+  claim passes_bridges(board, position, bridges)
+
+  prove every window in windows { board.wiring.windows.has(window) }
+}
