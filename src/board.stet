@@ -53,6 +53,10 @@ pub spec fn Board.has_positions(self, part: Int, start: Int, size: Int) -> Bool 
     and start + size <= spacing * part + owner.size
 }
 
+pub spec fn Board.is_space(self, part: Int, space: Range) -> Bool {
+  space.start == spacing * part and @parts.get(part)?.size == space.size
+}
+
 pub fn Board.part_at(self, position: i128) -> read Part { @parts[part_of(position)] }
 
 // Returns the positions of all of a part's addresses.

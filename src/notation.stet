@@ -8,6 +8,8 @@ pub data Range { start: i128, size: i128 }
 
 pub fn Range.end(self) -> i128 { @start + @size }
 
+pub spec fn Range.holds(self, position: Int) -> Bool { @start <= position < @start + @size }
+
 pub Range is Shown {
   fn text(self) -> Text { "{hex(@start)}..{hex(@end() - 1)}" }
 }

@@ -35,3 +35,53 @@ pub proof fn destination_has_64_bits(board: Board, position: Int) {
     steps_keep_64_bits(board, position, steps.count)
   }
 }
+
+// Whether all the windows of these parts are in `windows`, and lead to those parts again.
+pub spec fn Board.is_closed(self, parts: [Int], windows: [Window]) -> Bool {
+  every window in @wiring.windows {
+    if parts.has(window.start / spacing) {
+      windows.has(window) and parts.has((window.start + window.shift) / spacing)
+    }
+  }
+}
+
+proof fn steps_stay_inside(
+  board: Board,
+  parts: [Int],
+  windows: [Window],
+  position: Int,
+  steps: Int,
+) {
+  require board.is_closed(parts, windows), parts.has(position / spacing)
+  decreases steps
+  claim parts.has(board.wiring.after(position, steps) / spacing)
+
+  if steps > 0 {
+    if board.wiring.holder(position) is some(window) {
+      step_stays_in_target(board, window, position)
+    }
+
+    steps_stay_inside(board, parts, windows, board.wiring.step(position), steps - 1)
+  }
+}
+
+pub proof fn access_stays_inside(board: Board, parts: [Int], windows: [Window], position: Int) {
+  require board.is_closed(parts, windows), parts.has(position / spacing)
+  claim board.wiring.uses_only(position, windows)
+
+  prove every window in board.wiring.windows {
+    if board.wiring.passes(position, window) { windows.has(window) }
+  } by {
+    prove every steps: Steps {
+      if window.holds(board.wiring.after(position, steps.count)) { windows.has(window) }
+    } by {
+      steps_stay_inside(board, parts, windows, position, steps.count)
+      step_stays_in_target(board, window, board.wiring.after(position, steps.count))
+    }
+  }
+}
+
+pub proof fn window_is_in_its_space(board: Board, window: Window) {
+  require board.wiring.windows.has(window)
+  claim board.has_positions(window.start / spacing, window.start, window.end - window.start)
+}
