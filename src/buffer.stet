@@ -1,35 +1,103 @@
 // Finds where a buffer appears, whole and in order, in a part's view.
+part proofs/buffer
+
 import sorted { SortedMap }
-import ./board { Board }
+import ./aliases { Fold }
+import ./board { Board, spacing }
 import ./notation { Range }
 import ./route { follow }
-import ./view { View }
+import ./view { View, is_lowest, mirror_at, unfolded_is_lowest, what_is_found }
+import ./wiring { Wiring, destination_is_a_stop }
 
 // The buffer's positions from `at` stand for these consecutive bytes.
 pub data Run { at: i128, bytes: Range }
 
 // A range whose positions each reach a byte, and no two the same one. `runs` has its bytes in
 // order.
-pub type Buffer { pub readonly range: Range, pub readonly runs: List<Run> }
+pub type Buffer {
+  pub readonly range: Range,
+  pub readonly runs: List<Run>,
+  pub readonly board: ProofOnly<Board>,
+}
+  claim @range.size > 0 and are_runs_of(@board, @runs, @range.start, @range.start + @range.size)
+  claim is_one_to_one(@board.wiring, @range.start, @range.start + @range.size)
+
+// Whether the runs have the positions in `start..end`, in order, and the bytes that those reach.
+pub spec fn are_runs_of(board: Board, runs: [Run], start: Int, end: Int) -> Bool {
+  tile(runs, start, end) and every run in runs { run.is_true(board) }
+}
+
+spec fn tile(runs: [Run], start: Int, end: Int) -> Bool {
+  end == end_of(runs, start)
+    and every i, run in runs { run.bytes.size > 0 and run.at == end_of(runs[..i], start) }
+}
+
+spec fn end_of(runs: [Run], start: Int) -> Int {
+  if runs.size == 0 { start } else { runs[runs.size - 1].at + runs[runs.size - 1].bytes.size }
+}
+
+spec fn Run.is_true(self, board: Board) -> Bool {
+  opaque
+  every position in @at..@at + @bytes.size {
+    board.wiring.destination(position) == @bytes.start + (position - @at)
+      and board.is_byte(@bytes.start + (position - @at))
+  }
+}
+
+// Whether no two positions in `start..end` stop at the same place.
+pub spec fn is_one_to_one(wiring: Wiring, start: Int, end: Int) -> Bool {
+  opaque
+  every b in start..end {
+    every a in start..b { wiring.destination(a) != wiring.destination(b) }
+  }
+}
 
 // Why a range isn't a buffer: a position that reaches no byte, or two that reach the same one.
 pub type Flaw = no_byte(at: i128) | same_byte(lower: i128, upper: i128)
 
+pub spec fn Flaw.is_true(self, board: Board, range: Range) -> Bool {
+  match self {
+    :no_byte(at) => range.holds(at) and not board.is_same_byte(at, at)
+    :same_byte(a, b) => range.holds(a) and range.holds(b) and a < b and board.is_same_byte(a, b)
+  }
+}
+
 // It stops at the first byte that comes twice, so a huge mirrored range is refused at once.
 pub fn Buffer.new(board: Board, range: Range) -> Buffer fails Flaw {
-  claim if succeeds { result.range == range }
+  require range.size > 0
+  claim if succeeds { result.range == range and identical(result.board, board) }
+  claim if fails flaw { flaw.is_true(board, range) }
 
   var runs = List<Run>(), run_from = SortedMap<i128, Run>(), at = range.start
   while at < range.end() {
+    invariant range.start <= at <= range.start + range.size
+      and are_runs_of(board, runs, range.start, at)
+    invariant is_one_to_one(board.wiring, range.start, at)
+    invariant run_from.is_valid() and is_index(board, run_from.entries(), range.start, at)
+
     route = follow(board, Range { start: at, size: range.end() - at })
+    prove route.fate.stop() == board.wiring.destination(at + 0)
     :byte(first) = route.fate else fail Flaw.no_byte(at)
     run = Run { at, bytes: Range { start: first, size: route.size } }
+    proof route_is_a_run(board, run)
     if run_below(run_from, run.bytes.end()) is some(other) and other.bytes.end() > first {
       byte = max(first, other.bytes.start)
+      proof run_at(board, other, other.at + (byte - other.bytes.start))
+      proof run_at(board, run, at + (byte - first))
       fail Flaw.same_byte(other.position_of(byte), run.position_of(byte))
     }
 
+    spec earlier = run_from.entries()
+    prove every entry in earlier { are_apart(entry.value.bytes, run.bytes) }
+    proof new_bytes_are_new(board, earlier, range.start, run)
     _ = run_from.put(first, run)
+    prove every entry in earlier { run_from.entries().has(entry) }
+    proof index_grows(board, earlier, run_from.entries(), range.start, run)
+    proof if runs.size > 0
+        and runs[runs.size - 1].bytes.start + runs[runs.size - 1].bytes.size == first {
+      runs_join(board, runs[runs.size - 1], run)
+    }
+
     if edit runs.last() is some(last) and last.bytes.end() == first {
       last.bytes.size += route.size
     } else {
@@ -39,13 +107,24 @@ pub fn Buffer.new(board: Board, range: Range) -> Buffer fails Flaw {
     at += route.size
   }
 
-  Buffer { range, runs }
+  Buffer { range, runs, board: proof_only(board) }
 }
 
 fn Run.position_of(self, byte: i128) -> i128 { @at + (byte - @bytes.start) }
 
 // Returns the last run that starts below `limit`.
 fn run_below(run_from: SortedMap<i128, Run>, limit: i128) -> Run? {
+  proved require run_from.is_valid()
+  claim if result is some(run) {
+    any found in run_from.entries() {
+      found.value == run
+        and found.key < limit
+        and every entry in run_from.entries() { entry.key <= found.key or entry.key >= limit }
+    }
+  } else {
+    every entry in run_from.entries() { entry.key >= limit }
+  }
+
   for entry in run_from.iter().less_than(limit).descending() { return entry.value }
   none
 }
@@ -61,12 +140,36 @@ pub spec fn sees_whole(board: Board, part: Int, start: Int, range: Range) -> Boo
     and every i in 0..range.size { board.is_same_byte(range.start + i, start + i) }
 }
 
+// Whether `part` has an address that reaches the same byte as `position`.
+pub spec fn sees_byte(board: Board, part: Int, position: Int) -> Bool {
+  any alias in spacing * part..spacing * (part + 1) {
+    board.has_positions(part, alias, 1) and board.is_same_byte(position, alias)
+  }
+}
+
+// Whether no position below `limit` starts a run from which `part` sees `range` whole.
+pub spec fn not_whole_below(board: Board, part: Int, limit: Int, range: Range) -> Bool {
+  every start in spacing * part..limit { not sees_whole(board, part, start, range) }
+}
+
+pub spec fn Sighting.is_true(self, board: Board, part: Int, range: Range) -> Bool {
+  opaque
+  match self {
+    :whole(start) =>
+      sees_whole(board, part, start, range) and not_whole_below(board, part, start, range)
+    :scattered => not_whole_below(board, part, spacing * (part + 1), range)
+      and every position in range.start..range.start + range.size {
+        sees_byte(board, part, position)
+      }
+    :misses(at) => range.holds(at) and not sees_byte(board, part, at)
+  }
+}
+
 // Returns how each of `parts` sees the buffer.
 pub fn Buffer.sightings(self, board: Board, parts: [Int]) -> List<Sighting> {
+  proved require identical(@board, board)
   claim result.size == parts.size
-  claim every i, sighting in result {
-    if sighting is :whole(start) { sees_whole(board, parts[i], start, @range) }
-  }
+  claim every i, sighting in result { sighting.is_true(board, parts[i], @range) }
 
   parts.map(part => @sighting(board, part))
 }
@@ -76,43 +179,94 @@ pub fn is_shareable(sightings: [Sighting]) -> Bool {
 }
 
 fn Buffer.sighting(self, board: Board, part: Int) -> Sighting {
-  claim if result is :whole(start) { sees_whole(board, part, start, @range) }
+  proved require identical(@board, board)
+  claim result.is_true(board, part, @range)
 
   view = View.new(board, part)
+  seen = @runs_in(view) catch Unseen { at } { return :misses(at) }
 
-  // These runs name each byte by its lowest position in the view.
+  // The lowest appearance can't lie inside one mirror, or there would be a lower one. So it starts
+  // at the first byte's lowest position, or else it has some mirror's last position in it.
+  first = seen[0].bytes.start
+  proof all_are_seen(self, view, part, seen)
+  if @appears_at(board, part, first) { return :whole(first) }
+  starts = @starts_across_mirrors(view, seen)
+  for i, start in starts {
+    invariant every tried in starts[..i] { not sees_whole(board, part, tried, @range) }
+
+    if @appears_at(board, part, start) {
+      proof no_appearance_below(self, view, part, first, starts, start)
+      return :whole(start)
+    }
+  }
+
+  proof no_appearance_below(self, view, part, first, starts, spacing * (part + 1))
+  :scattered
+}
+
+// The buffer's position `at` stands for a byte that a view doesn't see.
+data Unseen { at: i128 }
+
+// Returns runs that name each of the buffer's bytes by its lowest position in the view.
+fn Buffer.runs_in(self, view: View) -> List<Run> fails Unseen {
+  proved require view.is_of(@board)
+  claim if succeeds { are_seen(self, view, result, @range.start + @range.size) }
+  claim if fails unseen {
+    @range.holds(unseen.at) and is_seen_at(self, view, unseen.at, none)
+  }
+
   var seen = List<Run>()
-  for run in @runs {
+  for i, run in @runs {
+    invariant are_seen(self, view, seen, end_of(@runs[..i], @range.start))
+
+    proof run_is_inside(@runs, @range.start, @range.start + @range.size, i)
     var byte = run.bytes.start
     while byte < run.bytes.end() {
+      invariant run.bytes.start <= byte <= run.bytes.start + run.bytes.size
+      invariant are_seen(self, view, seen, run.at + (byte - run.bytes.start))
+
       at = run.position_of(byte)
-      bytes =
-        view.lowest(Range { start: byte, size: run.bytes.end() - byte }) else return :misses(at)
+      bytes = view.lowest(Range { start: byte, size: run.bytes.end() - byte }) else {
+        proof byte_is_seen(self, view, run, at, none)
+        fail Unseen { at }
+      }
+
+      prove every k in 0..bytes.size { is_seen_at(self, view, at + k, bytes.start + k) } by {
+        prove view.finds(byte + k, bytes.start + k)
+        byte_is_seen(self, view, run, at + k, bytes.start + k)
+      }
+
       seen.push(Run { at, bytes })
       byte += bytes.size
     }
   }
 
-  // The lowest appearance can't lie inside one mirror, or there would be a lower one. So it starts
-  // at the first byte's lowest position, or else it has some mirror's last position in it.
-  first = seen[0].bytes.start
-  if @appears_at(board, part, first) { return :whole(first) }
-  for start in @starts_across_mirrors(view, seen) {
-    if @appears_at(board, part, start) { return :whole(start) }
-  }
-
-  :scattered
+  seen
 }
 
 // Returns, in order, where the buffer would start if it had a mirror's last position in it. The
 // byte there comes at most once in the buffer, so each mirror leaves at most one choice.
 fn Buffer.starts_across_mirrors(self, view: View, take seen: List<Run>) -> List<i128> {
+  proved require view.is_of(@board), are_seen(self, view, seen, @range.start + @range.size)
+  claim result.is_sorted()
+    and every mirror in view.mirrors { has_start_across(self, mirror, result) }
+
+  proof seen_runs_are_apart(self, view, seen)
   seen.sort_by(run => run.bytes.start)
+  prove every j in 0..seen.size {
+    every i in 0..j { are_apart(seen[i].bytes, seen[j].bytes) }
+  }
+
+  prove is_lookup(self, view, seen)
   var starts = List<i128>()
-  for mirror in view.mirrors {
+  for i, mirror in view.mirrors {
+    invariant every done in view.mirrors[..i] { has_start_across(self, done, starts) }
+
     last = mirror.end - 1
     byte = view.lowest(Range { start: last, size: 1 }) else panic("a view sees its own addresses")
     index = seen.partition_point(run => run.bytes.end() <= byte.start)
+    prove view.finds(last + 0, byte.start + 0)
+    proof lookup_finds_the_byte(self, view, seen, last, byte.start, index)
     if seen.get(index) is some(run) and run.bytes.start <= byte.start {
       starts.push(last - (run.position_of(byte.start) - @range.start))
     }
@@ -125,7 +279,7 @@ fn Buffer.starts_across_mirrors(self, view: View, take seen: List<Run>) -> List<
 
 // Whether the part's positions from `start` reach the buffer's bytes, in order.
 fn Buffer.appears_at(self, board: Board, part: Int, start: i128) -> Bool {
-  claim if result { sees_whole(board, part, start, @range) }
+  claim result == sees_whole(board, part, start, @range)
 
   space = board.space(part)
   if start < space.start or start + @range.size > space.end() { return false }
@@ -134,6 +288,10 @@ fn Buffer.appears_at(self, board: Board, part: Int, start: i128) -> Bool {
   while done < @range.size {
     ours = follow(board, Range { start: @range.start + done, size: @range.size - done })
     theirs = follow(board, Range { start: start + done, size: ours.size })
+    prove ours.fate.stop() == board.wiring.destination(@range.start + done + 0)
+    prove theirs.fate.stop() == board.wiring.destination(start + done + 0)
+    prove board.is_same_byte(@range.start + done, start + done)
+      == (ours.fate is :byte(_) and theirs.fate == ours.fate)
     if ours.fate is not :byte(_) or theirs.fate != ours.fate { return false }
 
     done += theirs.size

@@ -136,3 +136,14 @@ proof fn alias_is_not_skipped(
 
   prove if is_due(view.mirrors, lowest, listed, alias) { waiting.has(alias) }
 }
+
+pub proof fn what_is_found(view: View, board: Board, position: Int, stop: Int, found: Int?) {
+  require view.is_of(board), view.finds(position, found), board.wiring.destination(position) == stop
+  require stop == position or view.space.holds(position)
+  claim is_lowest(board.wiring, view.space, stop, found)
+}
+
+pub proof fn mirror_at(view: View, board: Board, mirror: Fold, position: Int) {
+  require view.is_of(board), view.mirrors.has(mirror), mirror.holds(position)
+  claim board.wiring.destination(position) == board.wiring.destination(position - mirror.drop)
+}

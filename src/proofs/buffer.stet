@@ -1,0 +1,332 @@
+// Why a buffer is refused only for a real flaw, and is found wherever it appears.
+part of buffer
+
+spec fn are_apart(a: Range, b: Range) -> Bool {
+  a.start + a.size <= b.start or b.start + b.size <= a.start
+}
+
+spec fn Run.has(self, position: Int) -> Bool { @at <= position < @at + @bytes.size }
+
+// Whether the entries are runs that hold the positions in `start..end`, each under its first byte.
+spec fn is_index(board: Board, entries: [sorted.Entry<i128, Run>], start: Int, end: Int) -> Bool {
+  (every entry in entries {
+    entry.key == entry.value.bytes.start
+      and entry.value.is_true(board)
+      and start <= entry.value.at < entry.value.at + entry.value.bytes.size <= end
+  })
+    and (every a in entries {
+      every b in entries { a.key == b.key or are_apart(a.value.bytes, b.value.bytes) }
+    })
+    and every position in start..end {
+      any entry in entries { entry.value.has(position) }
+    }
+}
+
+proof fn run_at(board: Board, run: Run, position: Int) {
+  require run.is_true(board), run.has(position)
+  claim board.wiring.destination(position) == run.bytes.start + (position - run.at)
+  claim board.is_byte(run.bytes.start + (position - run.at))
+}
+
+proof fn route_is_a_run(board: Board, run: Run) {
+  require every i in 0..run.bytes.size {
+    board.wiring.destination(run.at + i) == run.bytes.start + i
+      and board.is_byte(run.bytes.start + i)
+  }
+
+  claim run.is_true(board)
+
+  prove every position in run.at..run.at + run.bytes.size {
+    board.wiring.destination(run.at + (position - run.at)) == run.bytes.start + (position - run.at)
+      and board.is_byte(run.bytes.start + (position - run.at))
+  }
+}
+
+proof fn runs_join(board: Board, lower: Run, upper: Run) {
+  require lower.is_true(board), upper.is_true(board), upper.at == lower.at + lower.bytes.size
+  require upper.bytes.start == lower.bytes.start + lower.bytes.size
+  claim every joined: Run {
+    if joined.at == lower.at
+        and joined.bytes.start == lower.bytes.start
+        and joined.bytes.size == lower.bytes.size + upper.bytes.size {
+      joined.is_true(board)
+    }
+  }
+}
+
+proof fn new_bytes_are_new(board: Board, entries: [sorted.Entry<i128, Run>], start: Int, run: Run) {
+  require is_index(board, entries, start, run.at), is_one_to_one(board.wiring, start, run.at)
+  require run.is_true(board), every entry in entries { are_apart(entry.value.bytes, run.bytes) }
+  claim is_one_to_one(board.wiring, start, run.at + run.bytes.size)
+
+  prove every b in run.at..run.at + run.bytes.size {
+    every a in start..b { board.wiring.destination(a) != board.wiring.destination(b) }
+  } by {
+    run_at(board, run, b)
+    if a >= run.at {
+      run_at(board, run, a)
+    } else if entries.first_where(each_one => each_one.value.has(a)) is some(entry) {
+      run_at(board, entry.value, a)
+    }
+  }
+}
+
+proof fn index_grows(
+  board: Board,
+  before: [sorted.Entry<i128, Run>],
+  entries: [sorted.Entry<i128, Run>],
+  start: Int,
+  run: Run,
+) {
+  require is_index(board, before, start, run.at),
+    run.is_true(board),
+    run.bytes.size > 0,
+    start <= run.at
+  require every entry in before {
+    are_apart(entry.value.bytes, run.bytes) and entries.has(entry)
+  }
+
+  require every entry in entries {
+    before.has(entry) or (entry.key == run.bytes.start and entry.value == run)
+  }
+
+  require any entry in entries { entry.value == run }
+  claim is_index(board, entries, start, run.at + run.bytes.size)
+}
+
+proof fn tiles_are_in_order(runs: [Run], start: Int, end: Int) {
+  require tile(runs, start, end)
+  decreases runs.size
+  claim every run in runs { start <= run.at and run.at + run.bytes.size <= end }
+  claim start <= end
+  claim every j in 0..runs.size {
+    every i in 0..j { runs[i].at + runs[i].bytes.size <= runs[j].at }
+  }
+
+  claim every position in start..end {
+    any run in runs { run.has(position) }
+  }
+
+  if runs.size > 0 {
+    tiles_are_in_order(runs[..runs.size - 1], start, runs[runs.size - 1].at)
+  }
+}
+
+proof fn run_is_inside(runs: [Run], start: Int, end: Int, i: Int) {
+  require tile(runs, start, end), 0 <= i < runs.size
+  claim start <= runs[i].at and runs[i].at + runs[i].bytes.size <= end
+
+  tiles_are_in_order(runs, start, end)
+}
+
+// Whether `found` is the view's lowest position for the byte that the buffer has at `position`.
+spec fn is_seen_at(buffer: Buffer, view: View, position: Int, found: Int?) -> Bool {
+  buffer.board.wiring.destination(position) is some(byte)
+    and buffer.board.is_byte(byte)
+    and is_lowest(buffer.board.wiring, view.space, byte, found)
+}
+
+spec fn Run.is_seen(self, buffer: Buffer, view: View) -> Bool {
+  every i in 0..@bytes.size { is_seen_at(buffer, view, @at + i, @bytes.start + i) }
+}
+
+spec fn are_seen(buffer: Buffer, view: View, runs: [Run], end: Int) -> Bool {
+  tile(runs, buffer.range.start, end) and every run in runs { run.is_seen(buffer, view) }
+}
+
+proof fn byte_is_seen(buffer: Buffer, view: View, run: Run, position: Int, found: Int?) {
+  require view.is_of(buffer.board), run.is_true(buffer.board), run.has(position)
+  require view.finds(run.bytes.start + (position - run.at), found)
+  claim is_seen_at(buffer, view, position, found)
+
+  byte = run.bytes.start + (position - run.at)
+  run_at(buffer.board, run, position)
+  destination_is_a_stop(buffer.board.wiring, position)
+  what_is_found(view, buffer.board, byte, byte, found)
+}
+
+proof fn seen_at(buffer: Buffer, view: View, run: Run, i: Int) {
+  require run.is_seen(buffer, view), 0 <= i < run.bytes.size
+  claim is_seen_at(buffer, view, run.at + i, run.bytes.start + i)
+  claim view.space.holds(run.bytes.start + i)
+    and buffer.board.is_same_byte(run.at + i, run.bytes.start + i)
+}
+
+proof fn all_are_seen(buffer: Buffer, view: View, part: Int, seen: [Run]) {
+  require buffer.board.is_space(part, view.space),
+    are_seen(buffer, view, seen, buffer.range.start + buffer.range.size)
+  claim every position in buffer.range.start..buffer.range.start + buffer.range.size {
+    sees_byte(buffer.board, part, position)
+  } by {
+    if seen.first_where(each_one => each_one.has(position)) is some(run) {
+      seen_at(buffer, view, run, position - run.at)
+    }
+  }
+
+  claim seen.size > 0 and is_seen_at(buffer, view, buffer.range.start, seen[0].bytes.start)
+  claim not_whole_below(buffer.board, part, seen[0].bytes.start, buffer.range)
+
+  tiles_are_in_order(seen, buffer.range.start, buffer.range.start + buffer.range.size)
+  seen_at(buffer, view, seen[0], 0)
+  prove every start in spacing * part..seen[0].bytes.start {
+    not buffer.board.is_same_byte(buffer.range.start + 0, start + 0)
+  }
+}
+
+proof fn seen_runs_are_apart(buffer: Buffer, view: View, seen: [Run]) {
+  require are_seen(buffer, view, seen, buffer.range.start + buffer.range.size)
+  claim every j in 0..seen.size {
+    every i in 0..j { are_apart(seen[i].bytes, seen[j].bytes) }
+  }
+
+  claim every position in buffer.range.start..buffer.range.start + buffer.range.size {
+    any run in seen { run.has(position) }
+  }
+
+  claim every run in seen { run.bytes.size > 0 }
+
+  tiles_are_in_order(seen, buffer.range.start, buffer.range.start + buffer.range.size)
+  prove every j in 0..seen.size {
+    every i in 0..j { are_apart(seen[i].bytes, seen[j].bytes) }
+  } by {
+    two_runs_are_apart(buffer, view, seen[i], seen[j])
+  }
+}
+
+proof fn two_runs_are_apart(buffer: Buffer, view: View, lower: Run, upper: Run) {
+  require lower.is_seen(buffer, view),
+    upper.is_seen(buffer, view),
+    lower.bytes.size > 0,
+    upper.bytes.size > 0
+  require buffer.range.start <= lower.at, lower.at + lower.bytes.size <= upper.at
+  require upper.at + upper.bytes.size <= buffer.range.start + buffer.range.size
+  claim are_apart(lower.bytes, upper.bytes)
+
+  if not are_apart(lower.bytes, upper.bytes) {
+    both = max(lower.bytes.start, upper.bytes.start)
+    seen_at(buffer, view, lower, both - lower.bytes.start)
+    seen_at(buffer, view, upper, both - upper.bytes.start)
+  }
+}
+
+// Whether these runs have all of the buffer's bytes, in the order of their lowest positions.
+spec fn is_lookup(buffer: Buffer, view: View, runs: [Run]) -> Bool {
+  (every run in runs { run.bytes.size > 0 and run.is_seen(buffer, view) })
+    and (every j in 0..runs.size {
+      every i in 0..j {
+        runs[i].bytes.start + runs[i].bytes.size <= runs[j].bytes.start
+      }
+    })
+    and every position in buffer.range.start..buffer.range.start + buffer.range.size {
+      any run in runs { run.has(position) }
+    }
+}
+
+proof fn lookup_finds_the_byte(
+  buffer: Buffer,
+  view: View,
+  runs: [Run],
+  last: Int,
+  lowest: Int,
+  index: Int,
+) {
+  require view.is_of(buffer.board),
+    is_lookup(buffer, view, runs),
+    view.space.holds(last),
+    view.finds(last, lowest)
+  require 0 <= index <= runs.size,
+    index == 0 or runs[index - 1].bytes.start + runs[index - 1].bytes.size <= lowest,
+    index == runs.size or runs[index].bytes.start + runs[index].bytes.size > lowest
+  claim every position in buffer.range.start..buffer.range.start + buffer.range.size {
+    if buffer.board.is_same_byte(position, last) {
+      index < runs.size
+        and runs[index].bytes.start <= lowest
+        and position == runs[index].at + (lowest - runs[index].bytes.start)
+    }
+  } by {
+    if runs.find_where(run => run.has(position)) is some(i)
+        and buffer.board.wiring.destination(position) is some(byte) {
+      seen_at(buffer, view, runs[i], position - runs[i].at)
+      what_is_found(view, buffer.board, last, byte, lowest)
+      prove lowest == runs[i].bytes.start + (position - runs[i].at)
+      prove i == index
+    }
+  }
+}
+
+// Whether `starts` has each start that would put one of the buffer's bytes at the mirror's end.
+spec fn has_start_across(buffer: Buffer, mirror: Fold, starts: [i128]) -> Bool {
+  every position in buffer.range.start..buffer.range.start + buffer.range.size {
+    if buffer.board.is_same_byte(position, mirror.end - 1) {
+      any start in starts { start == mirror.end - 1 - (position - buffer.range.start) }
+    }
+  }
+}
+
+proof fn no_appearance_at(
+  buffer: Buffer,
+  view: View,
+  part: Int,
+  first: Int,
+  starts: [i128],
+  start: Int,
+) {
+  require view.is_of(buffer.board), buffer.board.is_space(part, view.space)
+  require is_seen_at(buffer, view, buffer.range.start, first),
+    not sees_whole(buffer.board, part, first, buffer.range)
+  require every mirror in view.mirrors { has_start_across(buffer, mirror, starts) }
+  require every tried in starts {
+    tried > start or not sees_whole(buffer.board, part, tried, buffer.range)
+  }
+
+  decreases max(start - view.space.start + 1, 0)
+  claim not sees_whole(buffer.board, part, start, buffer.range)
+
+  (board, range) = (buffer.board, buffer.range)
+  if sees_whole(board, part, start, range) and board.wiring.destination(range.start) is some(byte) {
+    prove board.is_same_byte(range.start + 0, start + 0)
+    if view.mirrors.first_where(each_one => each_one.holds(start)) is some(mirror) {
+      if start + range.size <= mirror.end {
+        no_appearance_at(buffer, view, part, first, starts, start - mirror.drop)
+        prove every i in 0..range.size {
+          board.is_same_byte(range.start + i, start - mirror.drop + i)
+        } by {
+          prove board.is_same_byte(range.start + i, start + i)
+          mirror_at(view, board, mirror, start + i)
+        }
+      } else {
+        offset = mirror.end - 1 - start
+        prove board.is_same_byte(range.start + offset, start + offset)
+        prove any tried in starts { tried == start }
+      }
+    } else {
+      unfolded_is_lowest(view, board, start, byte)
+      prove start == first
+    }
+  }
+}
+
+proof fn no_appearance_below(
+  buffer: Buffer,
+  view: View,
+  part: Int,
+  first: Int,
+  starts: [i128],
+  limit: Int,
+) {
+  require view.is_of(buffer.board), buffer.board.is_space(part, view.space)
+  require is_seen_at(buffer, view, buffer.range.start, first),
+    not sees_whole(buffer.board, part, first, buffer.range)
+  require every mirror in view.mirrors { has_start_across(buffer, mirror, starts) }
+  require every tried in starts {
+    tried >= limit or not sees_whole(buffer.board, part, tried, buffer.range)
+  }
+
+  claim not_whole_below(buffer.board, part, limit, buffer.range)
+
+  prove every start in spacing * part..limit {
+    not sees_whole(buffer.board, part, start, buffer.range)
+  } by {
+    no_appearance_at(buffer, view, part, first, starts, start)
+  }
+}
