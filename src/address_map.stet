@@ -29,6 +29,8 @@ pub fn Row.has_loops(self) -> Bool {
 // times, so a mirror that takes more than `unfold` routes is left as one row, or cut
 // only at its loops if those take few enough.
 pub fn rows_of(board: Board, view: View, unfold: Size) -> List<Row> {
+  proved require view.is_of(board)
+
   loops = Loops.new(board, view)
   var rows = List<Row>(), at = view.space.start, fate_count: i128 = 0
   for mirror in view.mirrors {
@@ -78,6 +80,8 @@ fn unfolded(board: Board, mirror: Fold, most: Size) -> List<Row>? {
 
 // Spells out only a mirror's loops, unless those take more than `most` routes.
 fn cut_at_loops(board: Board, loops: Loops, mirror: Fold, most: Size) -> List<Row>? {
+  proved require loops.covers(mirror.start, mirror.end)
+
   if not loops.may_be_few(mirror.range(), most) { return none }
   var rows = List<Row>(), at = mirror.start, routes = 0
   loop {

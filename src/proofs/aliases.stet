@@ -85,7 +85,7 @@ proof fn fold_splits(labels: Labels, fold: Fold, cut: i128) {
 }
 
 // What `carry` does in one division, done one lap at a time.
-spec fn carried(fold: Fold, position: Int) -> Int {
+pub spec fn carried(fold: Fold, position: Int) -> Int {
   decreases max(position - fold.start + 1, 0)
 
   if position < fold.start or fold.drop <= 0 {
@@ -109,6 +109,18 @@ proof fn carry_agrees(labels: Labels, fold: Fold, position: Int, size: Int) {
   claim labels.agree(position, carried(fold, position), size)
 
   if position >= fold.start { carry_agrees(labels, fold, position - fold.drop, size) }
+}
+
+pub proof fn carry_keeps_destinations(wiring: Wiring, fold: Fold, position: Int, size: Int) {
+  require fold.is_true(wiring), position + size <= fold.end
+  decreases max(position - fold.start + 1, 0)
+  claim every i in 0..size {
+    wiring.destination(position + i) == wiring.destination(carried(fold, position) + i)
+  }
+
+  if position >= fold.start {
+    carry_keeps_destinations(wiring, fold, position - fold.drop, size)
+  }
 }
 
 proof fn both_sides_carry(labels: Labels, carrier: Fold, fold: Fold) {
