@@ -1,10 +1,12 @@
 // A part's whole address space, as rows.
-import ./aliases { Fold }
+part proofs/address_map
+
+import ./aliases { Fold, is_folded }
 import ./board { Board }
-import ./loops { Loops }
+import ./loops { Loops, all_stop, are_loop_bridges }
 import ./notation { Range }
-import ./route { Fate, follow }
-import ./view { View }
+import ./route { Fate, follow, passes_bridges, windows_give_bridges, windows_of }
+import ./view { View, is_lowest, mirror_at, unfolded_is_lowest }
 
 // `alias_of` is a lower position in the same view that reaches the same byte, if there is one.
 pub data Path { fate: Fate, bridges: List<Int>, alias_of: i128? }
@@ -25,52 +27,130 @@ pub fn Row.has_loops(self) -> Bool {
   }
 }
 
+// Whether the rows have each position in `space` once, in order, and tell the truth about it.
+pub spec fn is_map(board: Board, space: Range, rows: [Row]) -> Bool {
+  cover(board, space, rows, space.start, space.start + space.size)
+}
+
+spec fn cover(board: Board, space: Range, rows: [Row], start: Int, end: Int) -> Bool {
+  end == end_of(rows, start) and every i, row in rows {
+    row.range.start == end_of(rows[..i], start) and row.range.size > 0 and row.is_true(board, space)
+  }
+}
+
+spec fn end_of(rows: [Row], start: Int) -> Int {
+  if rows.size == 0 {
+    start
+  } else {
+    rows[rows.size - 1].range.start + rows[rows.size - 1].range.size
+  }
+}
+
+spec fn Row.is_true(self, board: Board, space: Range) -> Bool {
+  opaque
+  (start, end) = (@range.start, @range.start + @range.size)
+  match @content {
+    :path(path) => every i in 0..@range.size { path.is_true(board, space, start, i) }
+    :mirror(mirror) => 0 < mirror.drop <= start - space.start
+      and (every position in start..end {
+        board.wiring.destination(position) == board.wiring.destination(position - mirror.drop)
+      })
+      and if mirror.loop_bridges is some(bridges) {
+        not all_stop(board.wiring, start, end) and are_loop_bridges(board, @range, bridges)
+      } else {
+        all_stop(board.wiring, start, end)
+      }
+  }
+}
+
+// Whether the path is that of `start + i`. A byte is an alias just if a lower position reaches it.
+spec fn Path.is_true(self, board: Board, space: Range, start: Int, i: Int) -> Bool {
+  opaque
+  @fate.is_true(board, start, i)
+    and passes_bridges(board, start + i, @bridges)
+    and if @alias_of is some(lower) {
+      space.start <= lower < start and board.is_same_byte(start + i, lower + i)
+    } else if @fate is :byte(first) {
+      is_lowest(board.wiring, space, first + i, start + i)
+    } else {
+      true
+    }
+}
+
 // Returns rows that cover the view's addresses in order. A few windows can repeat a range 2^60
 // times, so a mirror that takes more than `unfold` routes is left as one row, or cut
 // only at its loops if those take few enough.
 pub fn rows_of(board: Board, view: View, unfold: Size) -> List<Row> {
   proved require view.is_of(board)
 
+  // A map accounts for every address exactly once, and tells the truth about it.
+  claim is_map(board, view.space, result)
+
   loops = Loops.new(board, view)
   var rows = List<Row>(), at = view.space.start, fate_count: i128 = 0
-  for mirror in view.mirrors {
-    add_paths(edit rows, board, at, mirror.start)
+  for i, mirror in view.mirrors {
+    invariant at == if i == 0 { view.space.start } else { view.mirrors[i - 1].end }
+    invariant cover(board, view.space, rows, view.space.start, at)
+
+    add_paths(edit rows, board, view, at, mirror.start)
     fate_count += mirror.start - at
     at = mirror.end
 
-    var pieces = cut_at_loops(board, loops, mirror, unfold) else {
-      rows.push(mirror_row(mirror, loops.bridges(board, mirror.range())))
-      continue
-    }
-
     // No two addresses on a route share a fate, so a long mirror of few fates isn't worth trying.
-    if mirror.end - mirror.start <= fate_count * unfold {
-      pieces = unfolded(board, mirror, unfold) else pieces
+    is_short = mirror.end - mirror.start <= fate_count * unfold
+    pieces = if cut_at_loops(board, view, loops, mirror, unfold) is some(cut) {
+      if is_short { unfolded(board, view, mirror, unfold) else cut } else { cut }
+    } else {
+      [mirror_row(mirror, loops.bridges(board, mirror.range()))]
     }
 
-    for row in take pieces { add(edit rows, row) }
+    prove cover(board, view.space, pieces, mirror.start, mirror.end)
+    for done, row in pieces {
+      invariant cover(
+        board,
+        view.space,
+        rows,
+        view.space.start,
+        end_of(pieces[..done], mirror.start),
+      )
+
+      add(edit rows, row, proof_only(board), proof_only(view.space))
+    }
   }
 
-  add_paths(edit rows, board, at, view.space.end())
+  add_paths(edit rows, board, view, at, view.space.end())
   rows
 }
 
 // Outside the mirrors, no two addresses share a fate. So each window's edge splits them at most
 // once, and the number of routes here doesn't depend on the range's size.
-fn add_paths(edit rows: List<Row>, board: Board, start: i128, end: i128) {
+fn add_paths(edit rows: List<Row>, board: Board, view: View, start: i128, end: i128) {
+  proved require view.is_of(board),
+    view.space.start <= start <= end <= view.space.start + view.space.size
+  proved require every mirror in view.mirrors { mirror.end <= start or end <= mirror.start }
+  proved require cover(board, view.space, rows, view.space.start, start)
+  claim cover(board, view.space, rows, view.space.start, end)
+
   var at = start
   while at < end {
-    row = first_row(board, at, end, none)
+    invariant start <= at <= end and cover(board, view.space, rows, view.space.start, at)
+
+    row = first_row(board, view, at, end, none)
     at = row.range.end()
-    add(edit rows, row)
+    add(edit rows, row, proof_only(board), proof_only(view.space))
   }
 }
 
-fn unfolded(board: Board, mirror: Fold, most: Size) -> List<Row>? {
+fn unfolded(board: Board, view: View, mirror: Fold, most: Size) -> List<Row>? {
+  proved require view.is_of(board), view.mirrors.has(mirror)
+  claim if result is some(rows) { cover(board, view.space, rows, mirror.start, mirror.end) }
+
   var rows = List<Row>(), at = mirror.start
   while at < mirror.end {
+    invariant mirror.start <= at <= mirror.end and cover(board, view.space, rows, mirror.start, at)
+
     if rows.size == most { return none }
-    row = first_row(board, at, mirror.end, at - mirror.drop)
+    row = first_row(board, view, at, mirror.end, mirror)
     at = row.range.end()
     rows.push(row)
   }
@@ -79,20 +159,29 @@ fn unfolded(board: Board, mirror: Fold, most: Size) -> List<Row>? {
 }
 
 // Spells out only a mirror's loops, unless those take more than `most` routes.
-fn cut_at_loops(board: Board, loops: Loops, mirror: Fold, most: Size) -> List<Row>? {
-  proved require loops.covers(mirror.start, mirror.end)
+fn cut_at_loops(board: Board, view: View, loops: Loops, mirror: Fold, most: Size) -> List<Row>? {
+  proved require view.is_of(board), view.mirrors.has(mirror)
+  proved require identical(loops.board(), board), loops.covers(mirror.start, mirror.end)
+  claim if result is some(rows) {
+    cover(board, view.space, rows, mirror.start, mirror.end)
+  } else {
+    not all_stop(board.wiring, mirror.start, mirror.end)
+  }
 
   if not loops.may_be_few(mirror.range(), most) { return none }
   var rows = List<Row>(), at = mirror.start, routes = 0
   loop {
+    invariant mirror.start <= at <= mirror.end and cover(board, view.space, rows, mirror.start, at)
+
     start = loops.next(at, mirror.end)
     if at < start {
       rows.push(mirror_row(Fold { ..mirror, start: at, end: start }, none))
     }
 
+    prove cover(board, view.space, rows, mirror.start, start)
     if start == mirror.end { return rows }
     if routes == most { return none }
-    row = first_row(board, start, mirror.end, start - mirror.drop)
+    row = first_row(board, view, start, mirror.end, mirror)
     at = row.range.end()
     rows.push(row)
     routes += 1
@@ -103,24 +192,42 @@ fn mirror_row(fold: Fold, take loop_bridges: List<Int>?) -> Row {
   Row { range: fold.range(), content: :mirror(Mirror { drop: fold.drop, loop_bridges }) }
 }
 
-// `lower` is a position that shares the fate of `start`.
-fn first_row(board: Board, start: i128, end: i128, lower: i128?) -> Row {
+// The positions are all in `mirror`, or with none, aren't in any.
+fn first_row(board: Board, view: View, start: i128, end: i128, mirror: Fold?) -> Row {
+  proved require view.is_of(board), is_inside(view, start, end, mirror)
+  claim result.range.start == start and 0 < result.range.size <= end - start
+  claim result.is_true(board, view.space)
+
   route = follow(board, Range { start, size: end - start })
-  alias_of = if route.fate is :byte(_) { lower } else { none }
+  alias_of = if route.fate is :byte(_) { mirror.map(fold => start - fold.drop) } else { none }
   path = Path { fate: route.fate, bridges: route.bridges(board), alias_of }
+  prove every i in 0..route.size { path.is_true(board, view.space, start, i) } by {
+    windows_give_bridges(board, start + i, windows_of(route.hops), path.bridges)
+    route_gives_path(board, view, start, end, mirror, path, i)
+  }
+
   Row { range: Range { start, size: route.size }, content: :path(path) }
 }
 
 // Makes the last row longer if the new one just carries it on.
-fn add(edit rows: List<Row>, take row: Row) {
+fn add(edit rows: List<Row>, take row: Row, board: ProofOnly<Board>, space: ProofOnly<Range>) {
+  proved require cover(board, space, rows, space.start, row.range.start),
+    row.range.size > 0,
+    row.is_true(board, space)
+  claim cover(board, space, rows, space.start, (old row).range.start + (old row).range.size)
+
   if edit rows.last() is some(last) and carries_on(last, row) {
+    spec lower = last
     last.range.size += row.range.size
+    proof rows_join(board, space, lower, row, last)
   } else {
     rows.push(row)
   }
 }
 
 fn carries_on(lower: Row, upper: Row) -> Bool {
+  claim if result { is_carried_on(lower, upper) }
+
   (:path(below), :path(above)) = (lower.content, upper.content) else return false
   above.fate == below.fate.shifted(lower.range.size)
     and above.bridges == below.bridges

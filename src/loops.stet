@@ -96,10 +96,12 @@ pub fn Loops.bridges(self, board: Board, range: Range) -> List<Int> {
 // route share a fate, so this can tell without following any.
 pub fn Loops.may_be_few(self, range: Range, most: Size) -> Bool {
   proved require @covers(range.start, range.start + range.size)
+  claim result or not all_stop(@board().wiring, range.start, range.start + range.size)
 
   var at = @index.next(range.start, range.end()), routes = 0
   while at < range.end() and routes < most {
-    invariant at >= range.start
+    invariant range.start <= at <= range.start + range.size
+    invariant at == range.start + range.size or @board().wiring.destination(at) is none
 
     at = @index.next(min(at + @fate_count, range.end()), range.end())
     routes += 1

@@ -23,6 +23,16 @@ pub fn Fate.shifted(self, offset: i128) -> Fate {
   }
 }
 
+// Whether an access to `start + i` ends as this fate does, shifted by `i`.
+pub spec fn Fate.is_true(self, board: Board, start: Int, i: Int) -> Bool {
+  stop = board.wiring.destination(start + i)
+  match self {
+    :byte(at) => stop == at + i and board.is_byte(at + i)
+    :hole(at) => stop == at + i and not board.is_byte(at + i)
+    :loops => stop is none
+  }
+}
+
 pub fn Fate.stop(self) -> i128? {
   match self {
     :byte(at) | :hole(at) => at

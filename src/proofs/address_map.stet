@@ -1,0 +1,65 @@
+// Why each of a map's rows is true.
+part of address_map
+
+spec fn is_inside(view: View, start: Int, end: Int, mirror: Fold?) -> Bool {
+  view.space.start <= start < end <= view.space.start + view.space.size
+    and if mirror is some(fold) {
+      view.mirrors.has(fold) and fold.start <= start and end <= fold.end
+    } else {
+      every fold in view.mirrors { fold.end <= start or end <= fold.start }
+    }
+}
+
+proof fn route_gives_path(
+  board: Board,
+  view: View,
+  start: Int,
+  end: Int,
+  mirror: Fold?,
+  path: Path,
+  i: Int,
+) {
+  require view.is_of(board), is_inside(view, start, end, mirror), 0 <= i < end - start
+  require path.fate.is_true(board, start, i), passes_bridges(board, start + i, path.bridges)
+  require if path.fate is :byte(_) and mirror is some(fold) {
+    path.alias_of == start - fold.drop
+  } else {
+    path.alias_of is none
+  }
+
+  claim path.is_true(board, view.space, start, i)
+
+  if mirror is some(fold) {
+    mirror_at(view, board, fold, start + i)
+  } else if path.fate is :byte(first) {
+    unfolded_is_lowest(view, board, start + i, first + i)
+  }
+}
+
+spec fn is_carried_on(lower: Row, upper: Row) -> Bool {
+  (:path(below), :path(above)) = (lower.content, upper.content) else return false
+  size = lower.range.size
+  above.bridges == below.bridges
+    and (match below.fate {
+      :byte(a) => above.fate is :byte(b) and b == a + size
+      :hole(a) => above.fate is :hole(b) and b == a + size
+      :loops => above.fate == :loops
+    })
+    and if below.alias_of is some(a) { above.alias_of == a + size } else { above.alias_of is none }
+}
+
+proof fn rows_join(board: Board, space: Range, lower: Row, upper: Row, joined: Row) {
+  require lower.is_true(board, space), upper.is_true(board, space), is_carried_on(lower, upper)
+  require upper.range.start == lower.range.start + lower.range.size,
+    joined.range.start == lower.range.start
+  require joined.range.size == lower.range.size + upper.range.size, joined.content == lower.content
+  claim joined.is_true(board, space)
+
+  if (lower.content, upper.content) is (:path(below), :path(above)) {
+    prove every i in 0..joined.range.size { below.is_true(board, space, lower.range.start, i) } by {
+      if i >= lower.range.size {
+        prove above.is_true(board, space, upper.range.start, i - lower.range.size)
+      }
+    }
+  }
+}
