@@ -1,47 +1,77 @@
 // Each command's answer, in words.
 import unicode
 import ./address_map { Row }
-import ./board { Board, address_of }
-import ./buffer { Buffer, Flaw, Sighting, is_shareable, sees_whole }
+import ./board { Board, address_of, spacing }
+import ./buffer {
+  Buffer, Flaw, Sighting, is_one_to_one, is_shareable, not_whole_below, only_whole_is_whole,
+  sees_whole,
+}
+import ./loops { all_stop }
 import ./notation { Mistake, Range, hex, size_text }
-import ./route { Route, follow }
-import ./view { View }
+import ./route { Route, follow, passes_along, windows_give_bridges, windows_of }
+import ./view { View, is_translation }
+import ./wording
 
 // `is_good` is false if the answer is a no, or shows a fault.
 pub data Answer { text: Text, is_good: Bool }
 
 fn pointer_text(board: Board, position: i128) -> Text {
+  claim result == wording.pointer(board, position)
+
   "{board.part_at(position).name}:{hex(address_of(position))}"
 }
 
-fn addresses(positions: Range) -> Range {
-  Range { ..positions, start: address_of(positions.start) }
+fn addresses(positions: Range) -> Text {
+  claim result == wording.addresses(positions.start, positions.size)
+
+  Range { ..positions, start: address_of(positions.start) }.text()
 }
 
 fn range_text(board: Board, positions: Range) -> Text {
+  claim result == wording.range(board, positions.start, positions.size)
+
   "{board.part_at(positions.start).name}:{addresses(positions)}"
 }
 
-fn names(board: Board, parts: [Int]) -> Text {
-  parts.map(part => board.parts[part].name).join(", ")
-}
-
 fn through(board: Board, bridges: [Int]) -> Text {
-  if bridges.is_empty() { "" } else { " through {names(board, bridges)}" }
+  claim result == wording.through(board, bridges)
+
+  var text = ""
+  for i, bridge in bridges {
+    invariant text == wording.through(board, bridges[..i])
+
+    text.add(if i == 0 { " through " } else { ", " })
+    text.add(board.parts[bridge].name)
+  }
+
+  text
 }
 
 // Says where the route that begins at `start` ends, and by which bridges.
 fn route_sentence(board: Board, start: i128, route: Route) -> Text {
+  proved require route.fate.is_true(board, start, 0),
+    passes_along(board.wiring, start, route.hops, 1)
+  claim wording.is_fate(board, start, result)
+
+  bridges = route.bridges(board)
+  proof windows_give_bridges(board, start + 0, windows_of(route.hops), bridges)
   ending = match route.fate {
     :byte(at) => "reaches {pointer_text(board, at)}"
     :hole(at) => "falls into a hole at {pointer_text(board, at)}"
     :loops => "loops forever"
   }
 
-  "{pointer_text(board, start)} {ending}{through(board, route.bridges(board))}"
+  "{pointer_text(board, start)} {ending}{through(board, bridges)}"
 }
 
 pub fn trace_pointer(board: Board, pointer: Str) -> Answer {
+  // The last line says where the pointer ends, and which bridges it passes through.
+  claim if succeeds and board.parse_pointer(pointer) returns start {
+    result.is_good == board.is_same_byte(start, start) and any line: Text {
+      wording.is_fate(board, start, line) and result.text.ends_with(line + "\n")
+    }
+  }
+
   start = board.parse_pointer(pointer)
   route = follow(board, Range { start, size: 1 })
   var rows = List<List<Text>>()
@@ -69,6 +99,17 @@ const aliases_listed = 8
 
 // The first line is the translated pointer alone, for scripts to read.
 pub fn translate(board: Board, pointer: Str, party: Str) -> Answer {
+  // It prints just the party's lowest addresses for the pointer's byte, and says no if it has none.
+  claim if succeeds
+      and board.parse_pointer(pointer) returns start
+      and board.find(party) returns part {
+    any found: List<i128> {
+      is_translation(board, start, board.space(part), 9, found)
+        and result.is_good == (found.size > 0)
+        and if result.is_good { result.text == wording.translation(board, found) }
+    }
+  }
+
   start = board.parse_pointer(pointer)
   view = View.new(board, board.find(party))
   found = view.translate(board, start, aliases_listed + 1)
@@ -79,8 +120,10 @@ pub fn translate(board: Board, pointer: Str, party: Str) -> Answer {
   }
 
   var text = "{pointer_text(board, found[0])}\n"
-  for alias in found.first_items(aliases_listed)[1..] {
-    text.add("also {pointer_text(board, alias)}\n")
+  for i in 1..min(found.size, aliases_listed) {
+    invariant text == wording.alias_lines(board, found[..i])
+
+    text.add("also {pointer_text(board, found[i])}\n")
   }
 
   if found.size > aliases_listed { text.add("and at higher addresses too\n") }
@@ -89,24 +132,55 @@ pub fn translate(board: Board, pointer: Str, party: Str) -> Answer {
 
 // Holes and aliases are normal, so only a loop makes the answer a bad one.
 pub fn map(board: Board, parties: [Text], unfold: Size) -> Answer {
+  // It prints a true map of each part, and the answer is bad just if one of their addresses loops.
+  claim if succeeds and parts_to_map(board, parties) returns parts {
+    result.is_good == (every part in parts { never_loops(board, part) }) and any maps: List<Text> {
+      maps.size == parts.size
+        and result.text == maps.join("\n")
+        and every i, part in parts { wording.is_map_text(board, part, maps[i]) }
+    }
+  }
+
+  maps = parts_to_map(board, parties).map(part => map_of(board, part, unfold))
+  Answer { text: maps.map(one => one.text).join("\n"), is_good: maps.all(one => one.is_good) }
+}
+
+fn parts_to_map(board: Board, parties: [Text]) -> List<Int> {
   parts = if parties.is_empty() { board.cores() } else { parties.map(party => board.find(party)) }
   if parts.is_empty() {
     fail Mistake { message: "the board has no cores, so name a part to map" }
   }
 
-  var text = "", is_good = true
-  for i, part in parts {
-    rows = address_map.rows_of(board, View.new(board, part), unfold)
-    if rows.any(row => row.has_loops()) { is_good = false }
-    if i > 0 { text.add("\n") }
-    text.add("{board.parts[part].kind.name} {board.parts[part].name}\n")
-    text.add(unicode.format_table(rows.map(row => row_cells(board, row)), [:left, :right]))
-  }
+  parts
+}
 
-  Answer { text, is_good }
+spec fn never_loops(board: Board, part: Int) -> Bool {
+  board.parts.get(part) is some(mapped)
+    and all_stop(board.wiring, spacing * part, spacing * part + mapped.size)
+}
+
+fn map_of(board: Board, part: Int, unfold: Size) -> Answer {
+  claim wording.is_map_text(board, part, result.text) and result.is_good == never_loops(board, part)
+
+  view = View.new(board, part)
+  rows = address_map.rows_of(board, view, unfold)
+  proof address_map.loops_are_shown(
+    board,
+    view.space,
+    rows,
+    view.space.start,
+    view.space.start + view.space.size,
+  )
+  table = unicode.format_table(rows.map(row => row_cells(board, row)), [:left, :right])
+  Answer {
+    text: "{board.parts[part].kind.name} {board.parts[part].name}\n{table}",
+    is_good: not rows.any(row => row.has_loops()),
+  }
 }
 
 fn row_cells(board: Board, row: Row) -> List<Text> {
+  claim wording.is_row(board, row, result)
+
   size = row.range.size
   (kind, details) = match row.content {
     :path(path) => path_cells(board, path, size)
@@ -142,9 +216,21 @@ fn path_cells(board: Board, path: address_map.Path, size: i128) -> (Text, Text) 
 }
 
 pub fn locate(board: Board, buffer_text: Str) -> Answer {
+  // It prints how every part really sees the buffer, or else a real flaw in it.
+  claim if succeeds and board.parse_buffer(buffer_text) returns range {
+    if result.is_good {
+      wording.is_report(board, range, board.every_part(), result.text)
+    } else {
+      any line: Text {
+        wording.is_flaw(board, range, line) and result.text == line + "\n"
+      }
+    }
+  }
+
   range = board.parse_buffer(buffer_text)
   buffer = Buffer.new(board, range) catch flaw {
-    return Answer { text: "{flaw_sentence(board, flaw)}\n", is_good: false }
+    reason = flaw_sentence(board, flaw, proof_only(range))
+    return Answer { text: "{reason}\n", is_good: false }
   }
 
   parts = board.every_part()
@@ -164,19 +250,64 @@ pub fn share(board: Board, buffer_text: Str, parties: [Text]) -> Answer {
     }
   }
 
+  claim if succeeds {
+    result
+      == verdict(board, board.parse_buffer(buffer_text), parties.map(party => board.find(party)))
+  }
+
   range = board.parse_buffer(buffer_text)
-  parts = parties.map(party => board.find(party))
+  verdict(board, range, parties.map(party => board.find(party)))
+}
+
+fn verdict(board: Board, range: Range, parts: [Int]) -> Answer {
+  claim if result.is_good {
+    is_one_to_one(board.wiring, range.start, range.start + range.size) and every part in parts {
+      any start: i128 { sees_whole(board, part, start, range) }
+    }
+  }
+
+  // It's refused only if it isn't a buffer, or some party has no address from which to see it
+  // whole.
+  claim if not result.is_good {
+    (any flaw: Flaw { flaw.is_true(board, range) })
+      or any part in parts { not_whole_below(board, part, spacing * (part + 1), range) }
+  }
+
+  // It prints how each party really sees the buffer and then that verdict, or else a real flaw in
+  // it.
+  claim any text: Text {
+    (wording.is_report(board, range, parts, text)
+        and result.text == text + if result.is_good { "shareable\n" } else { "not shareable\n" })
+      or (not result.is_good
+        and wording.is_flaw(board, range, text)
+        and result.text == "not shareable: " + text + "\n")
+  }
+
   buffer = Buffer.new(board, range) catch flaw {
-    return Answer { text: "not shareable: {flaw_sentence(board, flaw)}\n", is_good: false }
+    reason = flaw_sentence(board, flaw, proof_only(range))
+    return Answer { text: "not shareable: {reason}\n", is_good: false }
   }
 
   sightings = buffer.sightings(board, parts)
   is_good = is_shareable(sightings)
-  verdict = if is_good { "shareable" } else { "not shareable" }
-  Answer { text: "{sightings_text(board, buffer, parts, sightings)}{verdict}\n", is_good }
+  prove every i, sighting in sightings {
+    if sighting is :whole(start) {
+      sees_whole(board, parts[i], start, range)
+    } else {
+      not_whole_below(board, parts[i], spacing * (parts[i] + 1), range)
+    }
+  } by {
+    only_whole_is_whole(board, parts[i], range, sighting)
+  }
+
+  report = sightings_text(board, buffer, parts, sightings)
+  Answer { text: report + if is_good { "shareable\n" } else { "not shareable\n" }, is_good }
 }
 
-fn flaw_sentence(board: Board, flaw: Flaw) -> Text {
+fn flaw_sentence(board: Board, flaw: Flaw, range: ProofOnly<Range>) -> Text {
+  proved require flaw.is_true(board, range)
+  claim wording.is_flaw(board, range, result)
+
   match flaw {
     :no_byte(start) => route_sentence(board, start, follow(board, Range { start, size: 1 }))
     :same_byte(a, b) => "{pointer_text(board, a)} and {pointer_text(board, b)} are the same byte"
@@ -184,17 +315,32 @@ fn flaw_sentence(board: Board, flaw: Flaw) -> Text {
 }
 
 fn sightings_text(board: Board, buffer: Buffer, parts: [Int], sightings: [Sighting]) -> Text {
+  proved require identical(buffer.board, board), sightings.size == parts.size
+  proved require every i, sighting in sightings { sighting.is_true(board, parts[i], buffer.range) }
+  claim wording.is_report(board, buffer.range, parts, result)
+
   var rows = List<List<Text>>()
   for i, sighting in sightings {
+    invariant rows.size == i
+      and every j in 0..i { wording.is_sighting(board, parts[j], buffer.range, rows[j]) }
+
     seen = match sighting {
-      :whole(start) => "{addresses(Range { start, size: buffer.range.size })}"
+      :whole(start) => addresses(Range { start, size: buffer.range.size })
       :scattered => "sees every byte, but not contiguously"
       :misses(at) => "doesn't see the byte at {pointer_text(board, at)}"
     }
 
+    prove seen == wording.sighting(board, sighting, buffer.range.size)
     rows.push(["  {board.parts[parts[i]].name}", seen])
   }
 
-  bytes = buffer.runs.map(run => range_text(board, run.bytes)).join(", then ")
+  var bytes = ""
+  for i, run in buffer.runs {
+    invariant bytes == wording.bytes(board, buffer.runs[..i])
+
+    if i > 0 { bytes.add(", then ") }
+    bytes.add(range_text(board, run.bytes))
+  }
+
   "{range_text(board, buffer.range)} is {bytes}\n{unicode.format_table(rows, [])}"
 }

@@ -77,12 +77,49 @@ pub fn parse_range(text: Str) -> Range {
   Range { start, size }
 }
 
+pub spec fn in_hex(address: Int) -> [u8] {
+  opaque
+  "0x" + hex_groups(address, 0)
+}
+
+// The groups of an address's digits, from the highest down to `group`.
+spec fn hex_groups(address: Int, group: Int) -> [u8] {
+  decreases 4 - group
+
+  if group < 0 or group >= 4 { return [] }
+  upper = address / [1, 0x1_0000, 0x1_0000_0000, 0x1_0000_0000_0000][group]
+  if group >= 2 and upper == 0 { return [] }
+  hex_groups(address, group + 1)
+    + four_digits(upper % 0x1_0000)
+    + if group > 0 { ['_'] } else { [] }
+}
+
+spec fn four_digits(number: Int) -> [u8] {
+  [digit(number / 0x1000), digit(number / 0x100), digit(number / 0x10), digit(number)]
+}
+
+spec fn digit(number: Int) -> u8 { "0123456789abcdef"[number.floor_mod(16)] }
+
 // Writes an address in groups of four digits, with at least two groups.
 pub fn hex(address: i128) -> Text {
+  claim result == in_hex(address)
+
   bits = u64(address)
+  groups = max(2, bits.bit_width().ceil_div(16))
+  prove groups == if bits < 1 << 32 { 2 } else if bits < 1 << 48 { 3 } else { 4 }
   var text = "0x"
-  for group in reverse 0..max(2, bits.bit_width().ceil_div(16)) {
-    text.add(((bits >> (16 * group)) & 0xffff).hex(4))
+  for group in reverse 0..groups {
+    invariant text == "0x" + hex_groups(address, group)
+
+    number = (bits >> (16 * group)) & 0xffff
+    prove number
+        == address / [1, 0x1_0000, 0x1_0000_0000, 0x1_0000_0000_0000][group] % 0x1_0000 by {
+      cases group
+    }
+
+    digits = number.hex(4)
+    prove digits == four_digits(number)
+    text.add(digits)
     if group > 0 { text.push('_') }
   }
 

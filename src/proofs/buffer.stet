@@ -330,3 +330,19 @@ proof fn no_appearance_below(
     no_appearance_at(buffer, view, part, first, starts, start)
   }
 }
+
+pub proof fn only_whole_is_whole(board: Board, part: Int, range: Range, sighting: Sighting) {
+  require sighting.is_true(board, part, range)
+  claim sighting is :whole(_) or not_whole_below(board, part, spacing * (part + 1), range)
+
+  if sighting is :misses(at) {
+    prove every start in spacing * part..spacing * (part + 1) {
+      not sees_whole(board, part, start, range)
+    } by {
+      offset = at - range.start
+      prove if sees_whole(board, part, start, range) {
+        board.is_same_byte(range.start + offset, start + offset)
+      }
+    }
+  }
+}
