@@ -3,7 +3,7 @@
 import random
 import ./board_file
 import ./notation { parse_address, parse_range, parse_size }
-import ./wide_model { Piece, Place, Span, Survey, surveyed_model, up_to }
+import ./wide_model { Piece, Place, Span, Survey, ragged_model, surveyed_model, up_to }
 
 fn written(address: i128) -> Text {
   var groups = List<Text>(), left = address
@@ -267,5 +267,38 @@ test "a map prints the model's addresses" (seed: u64) {
     }
 
     expect start == mapped.size
+  }
+}
+
+// The model can't follow an address that creeps round 2^60 times. The proofs cover such boards, but
+// only for calls that return, so this checks that they do, and that their answers fit together.
+test "the commands agree on boards that the model can't finish" (seed: u64) {
+  var rng = random.new(seed), model = ragged_model(edit rng)
+  while model.survey() is not none { model = ragged_model(edit rng) }
+  board = board_file.parse(model.description())
+  for part in 0..model.parts.size {
+    lines = lines_of(map(board, ["p{part}"], 16))[1..]
+    words = lines[rng.below(lines.size)].words().list()
+    row = parse_range(words[0])
+    address = row.start + up_to(edit rng, row.size - 1)
+    pointer = "p{part}:{written(address)}"
+    traced = trace_pointer(board, pointer)
+    if traced.text.contains("loops forever") {
+      named = words.map(word => word.trim_suffix(","))
+      expect named.has("loop") or named.has("loops")
+      bridges = traced.text.cut_text("through ").1 else panic("a loop has a bridge")
+      expect bridges.trim().split_text(", ").all(bridge => named.has(bridge))
+    } else if words[2] != "mirror" {
+      expect traced.is_good == (words[2] == "device" or words[2] == "alias")
+    }
+
+    translated = translate(board, pointer, "p{part}")
+    expect translated.is_good == traced.is_good
+    expect share(board, "{pointer}+1", ["p{part}"]).is_good == traced.is_good
+    if translated.is_good {
+      expect translated.text.contains("{pointer}\n") or translated.text.ends_with("too\n")
+    }
+
+    _ = locate(board, "p{part}:{words[0]}")
   }
 }
