@@ -1,12 +1,12 @@
 // A part's whole address space, as rows.
 part proofs/address_map
 
-import ./aliases { Fold, is_folded }
+import ./aliases { Fold }
 import ./board { Board }
 import ./loops { Loops, all_stop, are_loop_bridges }
 import ./notation { Range }
 import ./route { Fate, follow, passes_bridges, windows_give_bridges, windows_of }
-import ./view { View, is_lowest, mirror_at, unfolded_is_lowest }
+import ./view { View, is_lowest, unfolded_is_lowest }
 
 // `alias_of` is a lower position in the same view that reaches the same byte, if there is one.
 pub data Path { fate: Fate, bridges: List<Int>, alias_of: i128? }
@@ -78,8 +78,8 @@ spec fn Path.is_true(self, board: Board, space: Range, start: Int, i: Int) -> Bo
 }
 
 // Returns rows that cover the view's addresses in order. A few windows can repeat a range 2^60
-// times, so a mirror that takes more than `unfold` routes is left as one row, or cut
-// only at its loops if those take few enough.
+// times, so a mirror that takes more than `unfold` routes is left as one row, or cut only at its
+// loops if those take few enough.
 pub fn rows_of(board: Board, view: View, unfold: Size) -> List<Row> {
   proved require view.is_of(board)
 
@@ -90,7 +90,6 @@ pub fn rows_of(board: Board, view: View, unfold: Size) -> List<Row> {
   var rows = List<Row>(), at = view.space.start, fate_count: i128 = 0
   for i, mirror in view.mirrors {
     invariant at == if i == 0 { view.space.start } else { view.mirrors[i - 1].end }
-    invariant cover(board, view.space, rows, view.space.start, at)
 
     add_paths(edit rows, board, view, at, mirror.start)
     fate_count += mirror.start - at
@@ -104,7 +103,6 @@ pub fn rows_of(board: Board, view: View, unfold: Size) -> List<Row> {
       [mirror_row(mirror, loops.bridges(board, mirror.range()))]
     }
 
-    prove cover(board, view.space, pieces, mirror.start, mirror.end)
     for done, row in pieces {
       invariant cover(
         board,
@@ -133,8 +131,6 @@ fn add_paths(edit rows: List<Row>, board: Board, view: View, start: i128, end: i
 
   var at = start
   while at < end {
-    invariant start <= at <= end and cover(board, view.space, rows, view.space.start, at)
-
     row = first_row(board, view, at, end, none)
     at = row.range.end()
     add(edit rows, row, proof_only(board), proof_only(view.space))
@@ -147,8 +143,6 @@ fn unfolded(board: Board, view: View, mirror: Fold, most: Size) -> List<Row>? {
 
   var rows = List<Row>(), at = mirror.start
   while at < mirror.end {
-    invariant mirror.start <= at <= mirror.end and cover(board, view.space, rows, mirror.start, at)
-
     if rows.size == most { return none }
     row = first_row(board, view, at, mirror.end, mirror)
     at = row.range.end()

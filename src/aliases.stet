@@ -13,8 +13,8 @@ part proofs/aliases
 
 import ./notation { Range }
 import ./wiring {
-  Steps, Window, Wiring, includes, is_on_line, line_size, destination_is_reached, step_is_a_shift,
-  step_passes, window_keeps_destination,
+  Steps, Window, Wiring, destination_is_reached, includes, is_on_line, line_size, step_passes,
+  window_keeps_destination,
 }
 
 // Each position in `start..end` shares the fate of the one that's `drop` below it.
@@ -69,9 +69,6 @@ fn link(edit pending: Heap<Fold>, a: i128, b: i128, size: i128) {
   pending.push(fold, is_before)
   prove every labels: Labels {
     labels.fit(pending.items()) == (labels.fit(before) and labels.agree(a, b, size))
-  } by {
-    fit_with(labels, before, fold, pending.items())
-    agree_either_way(labels, a, b, size)
   }
 }
 
@@ -84,7 +81,6 @@ fn sweep(take pending: Heap<Fold>) -> List<Fold> {
   spec given = pending.items()
   var folds = List<Fold>()
   loop {
-    invariant is_heap(pending.items(), is_before) and is_settled(folds)
     invariant all_below(pending.items(), folds.last()?.start else line_size)
     invariant every labels: Labels {
       (labels.fit(pending.items()) and labels.fit(folds)) == labels.fit(given)
@@ -94,17 +90,9 @@ fn sweep(take pending: Heap<Fold>) -> List<Fold> {
 
     // Nothing else mentions the positions above `cut`, so they're settled.
     cut = max(longest.start, pending.peek()?.end else longest.start)
-    proof heap_root_is_minimum(pending.items(), is_before)
-    spec (rest, above) = (pending.items(), folds)
     settle(edit folds, Fold { ..longest, start: cut })
     if cut > longest.start {
       link(edit pending, longest.start, longest.start - longest.drop, cut - longest.start)
-    }
-
-    prove every labels: Labels {
-      (labels.fit(pending.items()) and labels.fit(folds)) == labels.fit(given)
-    } by {
-      fold_splits(labels, longest, cut)
     }
   }
 }
@@ -126,33 +114,23 @@ fn take_longest(edit pending: Heap<Fold>) -> Fold? {
 
   spec given = pending.items()
   longest = try pending.pop(is_before)
-  prove every labels: Labels {
-    (labels.fit(pending.items()) and labels.fit_one(longest)) == labels.fit(given)
-  } by {
-    fit_with(labels, pending.items(), longest, given)
-  }
-
   while pending.peek()?.end == longest.end {
     invariant is_heap(pending.items(), is_before) and all_below(pending.items(), longest.end)
     invariant every labels: Labels {
       (labels.fit(pending.items()) and labels.fit_one(longest)) == labels.fit(given)
     }
 
-    spec before = pending.items()
     other = pending.pop(is_before) else panic("the heap has an item")
-    spec rest = pending.items()
     upper = longest.carry(other.start)
     lower = longest.carry(other.start - other.drop)
     link(edit pending, upper, lower, other.end - other.start)
     prove every labels: Labels {
       (labels.fit(pending.items()) and labels.fit_one(longest)) == labels.fit(given)
     } by {
-      fit_with(labels, rest, other, before)
       if labels.fit_one(longest) { both_sides_carry(labels, longest, other) }
     }
   }
 
-  proof heap_root_is_minimum(pending.items(), is_before)
   longest
 }
 
@@ -163,23 +141,10 @@ fn settle(edit folds: List<Fold>, fold: Fold) {
     labels.fit(folds) == (labels.fit(old folds) and labels.fit_one(fold))
   }
 
-  spec before = folds
   if edit folds.last() is some(above) and above.start == fold.end and above.drop == fold.drop {
     above.start = fold.start
-    prove every labels: Labels {
-      labels.fit(folds) == (labels.fit(before) and labels.fit_one(fold))
-    } by {
-      fold_splits(labels, folds[folds.size - 1], fold.end)
-      fit_with(labels, before[..before.size - 1], before[before.size - 1], before)
-      fit_with(labels, before[..before.size - 1], folds[folds.size - 1], folds)
-    }
   } else {
     folds.push(fold)
-    prove every labels: Labels {
-      labels.fit(folds) == (labels.fit(before) and labels.fit_one(fold))
-    } by {
-      fit_with(labels, before, fold, folds)
-    }
   }
 }
 
@@ -223,7 +188,6 @@ pub fn Aliases.new(wiring: ProofOnly<Wiring>, windows: [Window], goals: [Range])
 
   var pending = Heap<Fold>()
   for i, window in windows {
-    invariant is_heap(pending.items(), is_before) and all_below(pending.items(), line_size)
     invariant every labels: Labels {
       labels.fit(pending.items()) == labels.fit_board(windows[..i], [])
     }
@@ -232,7 +196,6 @@ pub fn Aliases.new(wiring: ProofOnly<Wiring>, windows: [Window], goals: [Range])
   }
 
   for i, goal in goals {
-    invariant is_heap(pending.items(), is_before) and all_below(pending.items(), line_size)
     invariant every labels: Labels {
       labels.fit(pending.items()) == labels.fit_board(windows, goals[..i])
     }
@@ -254,7 +217,6 @@ pub fn Aliases.lowest(self, range: Range) -> Range {
   claim every i in 0..result.size { root(@folds, range.start + i) == result.start + i }
 
   spec roots = Labels.by_root(@folds)
-  proof roots_fit(@folds)
   var start = range.start, size = range.size
   loop {
     // Each fold moves the range down, and may shorten it, but keeps its fates.
@@ -274,7 +236,6 @@ pub fn Aliases.lowest(self, range: Range) -> Range {
     (start, size) = (lower, together)
   }
 
-  proof roots_are_found(@folds, range.start, start, size)
   Range { start, size }
 }
 
@@ -299,12 +260,6 @@ pub fn Aliases.lowest_goals(self, range: Range) -> (i128?, i128) {
   }
 
   if found.end() > 0 { panic("no fold leads to both copies and real positions") }
-  prove every i in 0..found.size {
-    @is_lowest_goal(range.start + i, found.start + line_size + i)
-  } by {
-    root_is_lowest_goal(self, range.start + i)
-  }
-
   (found.start + line_size, found.size)
 }
 
@@ -333,10 +288,7 @@ pub fn Aliases.folds_among_goals(self) -> List<Fold> {
   }
 
   var found = List<Fold>()
-  for at, fold in reverse @folds {
-    invariant found.size == @folds.size - at
-    invariant every i in 0..found.size { is_original(found[i], @folds[@folds.size - 1 - i]) }
-
+  for fold in reverse @folds {
     if fold.end > 0 { break }
     found.push(Fold { ..fold, start: fold.start + line_size, end: fold.end + line_size })
   }

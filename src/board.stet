@@ -2,7 +2,7 @@
 part proofs/board
 
 import ./notation { Mistake, Range, address_count, hex, parse_address, parse_range }
-import ./wiring { Steps, Window, Wiring, destination_is_reached, step_is_a_shift }
+import ./wiring { Steps, Window, Wiring }
 
 pub type Kind = core | bridge | device
 

@@ -6,7 +6,7 @@ import ./aliases { Fold }
 import ./board { Board, spacing }
 import ./notation { Range }
 import ./route { follow }
-import ./view { View, is_lowest, mirror_at, unfolded_is_lowest, what_is_found }
+import ./view { View, is_lowest }
 import ./wiring { Wiring, destination_is_a_stop }
 
 // The buffer's positions from `at` stand for these consecutive bytes.
@@ -70,9 +70,6 @@ pub fn Buffer.new(board: Board, range: Range) -> Buffer fails Flaw {
 
   var runs = List<Run>(), run_from = SortedMap<i128, Run>(), at = range.start
   while at < range.end() {
-    invariant range.start <= at <= range.start + range.size
-      and are_runs_of(board, runs, range.start, at)
-    invariant is_one_to_one(board.wiring, range.start, at)
     invariant run_from.is_valid() and is_index(board, run_from.entries(), range.start, at)
 
     route = follow(board, Range { start: at, size: range.end() - at })
@@ -83,16 +80,12 @@ pub fn Buffer.new(board: Board, range: Range) -> Buffer fails Flaw {
     if run_below(run_from, run.bytes.end()) is some(other) and other.bytes.end() > first {
       byte = max(first, other.bytes.start)
       proof run_at(board, other, other.at + (byte - other.bytes.start))
-      proof run_at(board, run, at + (byte - first))
       fail Flaw.same_byte(other.position_of(byte), run.position_of(byte))
     }
 
     spec earlier = run_from.entries()
-    prove every entry in earlier { are_apart(entry.value.bytes, run.bytes) }
     proof new_bytes_are_new(board, earlier, range.start, run)
     _ = run_from.put(first, run)
-    prove every entry in earlier { run_from.entries().has(entry) }
-    proof index_grows(board, earlier, run_from.entries(), range.start, run)
     proof if runs.size > 0
         and runs[runs.size - 1].bytes.start + runs[runs.size - 1].bytes.size == first {
       runs_join(board, runs[runs.size - 1], run)
@@ -222,18 +215,12 @@ fn Buffer.runs_in(self, view: View) -> List<Run> fails Unseen {
     proof run_is_inside(@runs, @range.start, @range.start + @range.size, i)
     var byte = run.bytes.start
     while byte < run.bytes.end() {
-      invariant run.bytes.start <= byte <= run.bytes.start + run.bytes.size
       invariant are_seen(self, view, seen, run.at + (byte - run.bytes.start))
 
       at = run.position_of(byte)
       bytes = view.lowest(Range { start: byte, size: run.bytes.end() - byte }) else {
         proof byte_is_seen(self, view, run, at, none)
         fail Unseen { at }
-      }
-
-      prove every k in 0..bytes.size { is_seen_at(self, view, at + k, bytes.start + k) } by {
-        prove view.finds(byte + k, bytes.start + k)
-        byte_is_seen(self, view, run, at + k, bytes.start + k)
       }
 
       seen.push(Run { at, bytes })
@@ -253,10 +240,6 @@ fn Buffer.starts_across_mirrors(self, view: View, take seen: List<Run>) -> List<
 
   proof seen_runs_are_apart(self, view, seen)
   seen.sort_by(run => run.bytes.start)
-  prove every j in 0..seen.size {
-    every i in 0..j { are_apart(seen[i].bytes, seen[j].bytes) }
-  }
-
   prove is_lookup(self, view, seen)
   var starts = List<i128>()
   for i, mirror in view.mirrors {
@@ -265,7 +248,6 @@ fn Buffer.starts_across_mirrors(self, view: View, take seen: List<Run>) -> List<
     last = mirror.end - 1
     byte = view.lowest(Range { start: last, size: 1 }) else panic("a view sees its own addresses")
     index = seen.partition_point(run => run.bytes.end() <= byte.start)
-    prove view.finds(last + 0, byte.start + 0)
     proof lookup_finds_the_byte(self, view, seen, last, byte.start, index)
     if seen.get(index) is some(run) and run.bytes.start <= byte.start {
       starts.push(last - (run.position_of(byte.start) - @range.start))
@@ -289,9 +271,6 @@ fn Buffer.appears_at(self, board: Board, part: Int, start: i128) -> Bool {
     ours = follow(board, Range { start: @range.start + done, size: @range.size - done })
     theirs = follow(board, Range { start: start + done, size: ours.size })
     prove ours.fate.stop() == board.wiring.destination(@range.start + done + 0)
-    prove theirs.fate.stop() == board.wiring.destination(start + done + 0)
-    prove board.is_same_byte(@range.start + done, start + done)
-      == (ours.fate is :byte(_) and theirs.fate == ours.fate)
     if ours.fate is not :byte(_) or theirs.fate != ours.fate { return false }
 
     done += theirs.size

@@ -2,10 +2,7 @@
 import unicode
 import ./address_map { Row }
 import ./board { Board, address_of, spacing }
-import ./buffer {
-  Buffer, Flaw, Sighting, is_one_to_one, is_shareable, not_whole_below, only_whole_is_whole,
-  sees_whole,
-}
+import ./buffer { Buffer, Flaw, Sighting, is_one_to_one, is_shareable, not_whole_below, sees_whole }
 import ./loops { all_stop }
 import ./notation { Mistake, Range, hex, size_text }
 import ./route { Route, follow, passes_along, windows_give_bridges, windows_of }
@@ -38,8 +35,6 @@ fn through(board: Board, bridges: [Int]) -> Text {
 
   var text = ""
   for i, bridge in bridges {
-    invariant text == wording.through(board, bridges[..i])
-
     text.add(if i == 0 { " through " } else { ", " })
     text.add(board.parts[bridge].name)
   }
@@ -266,15 +261,13 @@ fn verdict(board: Board, range: Range, parts: [Int]) -> Answer {
     }
   }
 
-  // It's refused only if it isn't a buffer, or some party has no address from which to see it
-  // whole.
+  // It's refused only if it isn't a buffer, or some party can't see it whole from any address.
   claim if not result.is_good {
     (any flaw: Flaw { flaw.is_true(board, range) })
       or any part in parts { not_whole_below(board, part, spacing * (part + 1), range) }
   }
 
-  // It prints how each party really sees the buffer and then that verdict, or else a real flaw in
-  // it.
+  // It prints how each party really sees the buffer and then that verdict, or else a real flaw.
   claim any text: Text {
     (wording.is_report(board, range, parts, text)
         and result.text == text + if result.is_good { "shareable\n" } else { "not shareable\n" })
@@ -290,16 +283,6 @@ fn verdict(board: Board, range: Range, parts: [Int]) -> Answer {
 
   sightings = buffer.sightings(board, parts)
   is_good = is_shareable(sightings)
-  prove every i, sighting in sightings {
-    if sighting is :whole(start) {
-      sees_whole(board, parts[i], start, range)
-    } else {
-      not_whole_below(board, parts[i], spacing * (parts[i] + 1), range)
-    }
-  } by {
-    only_whole_is_whole(board, parts[i], range, sighting)
-  }
-
   report = sightings_text(board, buffer, parts, sightings)
   Answer { text: report + if is_good { "shareable\n" } else { "not shareable\n" }, is_good }
 }
@@ -330,7 +313,6 @@ fn sightings_text(board: Board, buffer: Buffer, parts: [Int], sightings: [Sighti
       :misses(at) => "doesn't see the byte at {pointer_text(board, at)}"
     }
 
-    prove seen == wording.sighting(board, sighting, buffer.range.size)
     rows.push(["  {board.parts[parts[i]].name}", seen])
   }
 

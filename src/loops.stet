@@ -4,7 +4,7 @@ part proofs/loops
 import ./aliases { Aliases, Fold, carry_keeps_destinations, is_folded }
 import ./board { Board }
 import ./notation { Range }
-import ./route { Hop, are_bridges_of, bridges_of, follow, passes_along, passes_exactly, windows_of }
+import ./route { Hop, are_bridges_of, bridges_of, follow, passes_along, windows_of }
 import ./view { View }
 import ./wiring {
   Window, Wiring, circuit_circles, circuit_leads_out, destination_is_reached, includes, is_on_line,
@@ -53,13 +53,9 @@ pub fn Loops.new(board: Board, view: View) -> Loops {
   covered = Range { ..view.space, size: 0 }
   var index = LoopIndex { stretches: [], covered, board: proof_only(board) }, fate_count: i128 = 0
   for i, mirror in view.mirrors {
-    invariant identical(index.board, board) and index.covered.start == view.space.start
     invariant index.end() == if i == 0 { view.space.start } else { view.mirrors[i - 1].end }
 
     while index.covered.end() < mirror.start {
-      invariant identical(index.board, board) and index.covered.start == view.space.start
-      invariant index.end() <= mirror.start
-
       at = index.covered.end()
       route = follow(board, Range { start: at, size: mirror.start - at })
       index.add_route(route.size, route.fate == :loops)
@@ -73,6 +69,7 @@ pub fn Loops.new(board: Board, view: View) -> Loops {
   Loops { index, fate_count, all_bridges: Set.of(bridges) }
 }
 
+// Returns the first position in `start..end` that loops, or else `end`.
 pub fn Loops.next(self, start: i128, end: i128) -> i128 {
   proved require @covers(start, end)
   claim is_next_loop(@board().wiring, start, end, result)
@@ -85,10 +82,6 @@ pub fn Loops.bridges(self, board: Board, range: Range) -> List<Int> {
   proved require identical(@board(), board), @covers(range.start, range.start + range.size)
   claim are_loop_bridges(board, range, result)
 
-  prove every part: Int {
-    if loops_through(board, range, part) { loops_through(board, @index.covered, part) }
-  }
-
   @index.bridges(board, range, @all_bridges)
 }
 
@@ -100,9 +93,6 @@ pub fn Loops.may_be_few(self, range: Range, most: Size) -> Bool {
 
   var at = @index.next(range.start, range.end()), routes = 0
   while at < range.end() and routes < most {
-    invariant range.start <= at <= range.start + range.size
-    invariant at == range.start + range.size or @board().wiring.destination(at) is none
-
     at = @index.next(min(at + @fate_count, range.end()), range.end())
     routes += 1
   }
@@ -130,14 +120,6 @@ fn LoopIndex.add_route(edit self, size: i128, loops: Bool) {
     and @end() == (old self).end() + size
 
   start = @covered.end()
-  prove every position in start..start + size {
-    (@board.wiring.destination(start + (position - start)) is none) == loops
-  }
-
-  prove every position in start..start + size {
-    (@board.wiring.destination(position) is none) == loops
-  }
-
   if loops {
     @stretches.push(Fold { start: start + 1, end: start + size, drop: 1 })
   }
@@ -168,13 +150,12 @@ fn LoopIndex.next(self, start: i128, end: i128) -> i128 {
   claim is_next_loop(@board.wiring, start, end, result)
 
   spec wiring = @board.wiring
-
-  // The answer is `found`, unless one of the `size` positions from `start` loops. Those end as the
-  // ones from `at` do.
   var at = start, size = end - start, found = end
   loop {
-    invariant @covers(at, at + size) and is_next_loop(wiring, start + size, end, found)
-    invariant agree(wiring, start, at, size)
+    // The answer is `found`, unless one of the `size` positions from `start` loops. Those end as
+    // the ones from `at` do.
+    invariant is_next_loop(wiring, start + size, end, found) and agree(wiring, start, at, size)
+    invariant @covers(at, at + size)
 
     index = @stretches.partition_point(stretch => stretch.end <= at)
     proof what_the_stretches_say(self, start, at, size, index)
@@ -207,8 +188,6 @@ fn LoopIndex.bridges(self, board: Board, range: Range, possible: read Set<Int>?)
 
   var windows = Set<Window>()
   loop {
-    invariant are_on_loops(board.wiring, range, windows.keys())
-
     has_grown = @add_windows(edit windows, board, range)
     found = bridges_of(board, windows.keys())
     proof bridges_are_on_loops(board, range, windows.keys(), found)
@@ -231,10 +210,6 @@ fn LoopIndex.add_windows(self, edit known: Set<Window>, board: Board, range: Ran
   mirrors = Aliases.new(proof_only(circuit), circuit.windows, [range]).folds_among_goals()
   var at = @next(range.start, range.end()), wasted = 0, has_grown = false
   while at < range.end() {
-    invariant range.start <= at <= range.start + range.size
-      and are_on_loops(board.wiring, range, known.keys())
-    invariant at == range.start + range.size or board.wiring.destination(at) is none
-    invariant includes(known.keys(), circuit.windows)
     invariant has_grown
       or (includes(circuit.windows, known.keys()) and every position in range.start..at {
         is_accounted_for(board.wiring, circuit, mirrors, position)
@@ -247,7 +222,6 @@ fn LoopIndex.add_windows(self, edit known: Set<Window>, board: Board, range: Ran
     }
 
     route = follow(board, Range { start: at, size: range.end() - at })
-    prove route.fate.stop() == board.wiring.destination(at + 0)
     proof route_is_on_a_loop(board.wiring, range, at, route.hops, route.size)
     if add_all(edit known, route.hops) {
       has_grown = true

@@ -4,11 +4,10 @@ part proofs/route
 import ./aliases { Aliases, is_among }
 import ./board { Board, address_of, destination_has_64_bits, part_of, spacing }
 import ./notation { Range, address_count }
-import ./wiring { Window, Wiring, includes, is_on_line, line_size }
 import ./wiring {
-  circuit_circles, circuit_leads_out, coming_back_circles, destination_is_a_stop,
-  destination_is_reached, leads_to_itself, path_keeps_fate, paths_join, step_passes,
-  stop_is_its_own_destination, stop_passes_nothing, window_leads,
+  Window, Wiring, circuit_circles, circuit_leads_out, coming_back_circles, destination_is_a_stop,
+  destination_is_reached, includes, is_on_line, leads_to_itself, line_size, path_keeps_fate,
+  paths_join, step_passes, stop_is_its_own_destination, window_leads,
 }
 
 // An access reaches a device's byte, stops where nothing answers, or never stops.
@@ -148,7 +147,6 @@ fn walk(wiring: Wiring, range: Range, patience: Size) -> Route {
   claim if result.fate == :loops { loops_along(wiring, range.start, result.size) }
   claim passes_along(wiring, range.start, result.hops, result.size)
 
-  proof trail_starts(wiring, range.start, range.size)
   var at = range.start, size = range.size
   var hops = List<Hop>(), hop_of_window = Map<Int, Int>()
 
@@ -156,8 +154,9 @@ fn walk(wiring: Wiring, range: Range, patience: Size) -> Route {
   var repeats = 0, circling_from = 0
   loop {
     invariant 0 <= at <= line_size - size and 0 < size <= range.size
+
+    // Each position has got this far by just these hops, and has taken them all.
     invariant is_trail(wiring, hops, range.start, at, size)
-    invariant every hop in hops { wiring.windows.has(hop.window) }
     invariant every index, hop in hop_of_window {
       0 <= index < wiring.windows.size
         and 0 <= hop < hops.size
@@ -225,8 +224,6 @@ fn leave(wiring: Wiring, hops: [Hop], range: Range) -> (i128?, i128) {
   // that position's fate.
   var size = lowest.size
   for window in circuit.windows {
-    invariant 0 < size <= lowest.size
-
     parting = fates.lowest(Range { start: window.end - 1, size: 1 }).start
     if parting >= lowest.start { size = min(size, parting - lowest.start + 1) }
   }
@@ -249,10 +246,7 @@ fn gaps_of(circuit: Wiring) -> List<Range> {
   claim are_gaps(circuit, result, line_size)
 
   var gaps = List<Range>(), start: i128 = 0
-  for i, window in circuit.windows {
-    invariant start == if i == 0 { 0 } else { circuit.windows[i - 1].end }
-    invariant are_gaps(circuit, gaps, start)
-
+  for window in circuit.windows {
     if start < window.start { gaps.push(Range { start, size: window.start - start }) }
     start = window.end
   }

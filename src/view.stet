@@ -2,13 +2,10 @@
 part proofs/view
 
 import ./aliases { Aliases, Fold, is_folded, is_in_order }
-import ./board { Board, access_stays_inside, part_of, spacing, window_is_in_its_space }
+import ./board { Board, access_stays_inside, part_of, spacing }
 import ./notation { Range }
 import ./route { follow }
-import ./wiring {
-  Window, Wiring, destination_is_a_stop, destination_is_reached, includes, line_size,
-  stop_is_its_own_destination, stop_passes_nothing,
-}
+import ./wiring { Window, Wiring, destination_is_a_stop, includes, line_size, stop_passes_nothing }
 
 // Whether `found` is the lowest position in `space` that stops at `stop`, or none if none does.
 pub spec fn is_lowest(wiring: Wiring, space: Range, stop: Int, found: Int?) -> Bool {
@@ -93,8 +90,6 @@ pub fn View.lowest(self, range: Range) -> Range? {
     prove every i in 0..size { @finds(range.start + i, first + i) } by {
       lowest_goal_is_found(self, range.start + i, first + i)
     }
-  } else {
-    proof lowest_goal_is_found(self, range.start, none)
   }
 
   Range { start: try start, size }
@@ -140,18 +135,9 @@ pub fn View.translate(self, board: Board, pointer: i128, most: Size) -> List<i12
   // Nobody is told that they can't see a pointer that they can see.
   claim is_translation(board, pointer, @space, most, result)
 
-  route = follow(board, Range { start: pointer, size: 1 })
-  prove route.fate.stop() == board.wiring.destination(pointer + 0)
-  :byte(byte) = route.fate else return []
-  prove board.is_byte(byte + 0)
+  :byte(byte) = follow(board, Range { start: pointer, size: 1 }).fate else return []
   proof destination_is_a_stop(board.wiring, pointer)
-  lowest = @lowest(Range { start: byte, size: 1 }) else {
-    prove is_lowest(board.wiring, @space, byte, none)
-    return []
-  }
-
-  prove @finds(byte + 0, lowest.start + 0)
-  prove is_lowest(board.wiring, @space, byte, lowest.start)
+  lowest = @lowest(Range { start: byte, size: 1 }) else return []
   @aliases_from(lowest.start, most, proof_only(byte))
 }
 
@@ -172,7 +158,6 @@ fn View.aliases_from(self, lowest: i128, most: Size, stop: ProofOnly<i128>) -> L
   while found.size < most and waiting.pop(is_lower) is some(alias) {
     invariant found.size <= most and is_heap(waiting.items(), is_lower)
     invariant all_stop_at(self, found, stop) and all_stop_at(self, waiting.items(), stop)
-    invariant every i in 1..found.size { found[i - 1] < found[i] }
     invariant every listed in found {
       every next in waiting.items() { listed < next }
     }
@@ -183,12 +168,8 @@ fn View.aliases_from(self, lowest: i128, most: Size, stop: ProofOnly<i128>) -> L
 
     spec (listed, others) = (found, waiting.items())
     found.push(alias)
-    for at, mirror in @mirrors {
+    for mirror in @mirrors {
       invariant is_heap(waiting.items(), is_lower)
-      invariant every next: i128 {
-        waiting.items().count_of(next)
-          == others.count_of(next) + if reflects(@mirrors[..at], alias, next) { 1 } else { 0 }
-      }
 
       higher = alias + mirror.drop
       if mirror.start <= higher < mirror.end { waiting.push(higher, is_lower) }

@@ -29,9 +29,7 @@ proof fn route_gives_path(
 
   claim path.is_true(board, view.space, start, i)
 
-  if mirror is some(fold) {
-    mirror_at(view, board, fold, start + i)
-  } else if path.fate is :byte(first) {
+  if mirror is none and path.fate is :byte(first) {
     unfolded_is_lowest(view, board, start + i, first + i)
   }
 }
@@ -64,27 +62,12 @@ proof fn rows_join(board: Board, space: Range, lower: Row, upper: Row, joined: R
   }
 }
 
-proof fn row_shows_loops(board: Board, space: Range, row: Row) {
-  require row.is_true(board, space), row.range.size > 0
-  claim row.has_loops() != all_stop(board.wiring, row.range.start, row.range.start + row.range.size)
-
-  if row.content is :path(path) {
-    prove path.is_true(board, space, row.range.start, 0)
-    prove every position in row.range.start..row.range.start + row.range.size {
-      (board.wiring.destination(position) is none) == (path.fate == :loops)
-    } by {
-      prove path.is_true(board, space, row.range.start, position - row.range.start)
-    }
-  }
-}
-
 pub proof fn loops_are_shown(board: Board, space: Range, rows: [Row], start: Int, end: Int) {
   require cover(board, space, rows, start, end)
   decreases rows.size
   claim start <= end and rows.any(row => row.has_loops()) != all_stop(board.wiring, start, end)
 
   if rows.last() is some(row) {
-    row_shows_loops(board, space, row)
     loops_are_shown(board, space, rows[..rows.size - 1], start, row.range.start)
   }
 }

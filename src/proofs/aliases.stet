@@ -69,21 +69,6 @@ proof fn agree_at(labels: Labels, a: Int, b: Int, size: Int, i: Int) {
   claim labels.of(a + i) == labels.of(b + i)
 }
 
-proof fn agree_either_way(labels: Labels, a: Int, b: Int, size: Int) {
-  claim labels.agree(a, b, size) == labels.agree(b, a, size)
-}
-
-proof fn fit_with(labels: Labels, folds: [Fold], fold: Fold, all: [Fold]) {
-  require is_permutation(folds + [fold], all)
-  claim labels.fit(all) == (labels.fit(folds) and labels.fit_one(fold))
-}
-
-proof fn fold_splits(labels: Labels, fold: Fold, cut: i128) {
-  require fold.start <= cut <= fold.end
-  claim labels.fit_one(fold)
-    == (labels.fit_one(Fold { ..fold, start: cut }) and labels.fit_one(Fold { ..fold, end: cut }))
-}
-
 // What `carry` does in one division, done one lap at a time.
 pub spec fn carried(fold: Fold, position: Int) -> Int {
   decreases max(position - fold.start + 1, 0)
@@ -155,20 +140,6 @@ proof fn destinations_fit(wiring: Wiring, windows: [Window], goals: List<Range>)
 proof fn roots_fit(folds: List<Fold>) {
   require is_settled(folds)
   claim Labels.by_root(folds).fit(folds)
-
-  prove every fold in folds { Labels.by_root(folds).fit_one(fold) } by {
-    prove every i in 0..fold.end - fold.start {
-      root(folds, fold.start + i) == root(folds, fold.start - fold.drop + i)
-    }
-  }
-}
-
-proof fn roots_are_found(folds: List<Fold>, start: Int, lowest: Int, size: Int) {
-  require Labels.by_root(folds).agree(start, lowest, size)
-  require every fold in folds { fold.end <= lowest or lowest + size <= fold.start }
-  claim every i in 0..size { root(folds, start + i) == lowest + i } by {
-    agree_at(Labels.by_root(folds), start, lowest, size, i)
-  }
 }
 
 proof fn root_keeps_label(labels: Labels, folds: [Fold], position: Int) {
@@ -179,13 +150,6 @@ proof fn root_keeps_label(labels: Labels, folds: [Fold], position: Int) {
   if folds.first_where(each_one => each_one.holds(position)) is some(fold)
       and fold.drop > 0
       and position >= -line_size {
-    agree_at(
-      labels,
-      fold.start,
-      fold.start - fold.drop,
-      fold.end - fold.start,
-      position - fold.start,
-    )
     root_keeps_label(labels, folds, position - fold.drop)
   }
 }
@@ -197,15 +161,7 @@ proof fn steps_keep_root(aliases: Aliases, position: Int, steps: Int) {
 
   if steps > 0 {
     if aliases.wiring.holder(position) is some(window) {
-      step_is_a_shift(aliases.wiring, window, position)
       step_passes(aliases.wiring, window, position)
-      agree_at(
-        Labels.by_root(aliases.folds),
-        window.start,
-        window.start + window.shift,
-        window.end - window.start,
-        position - window.start,
-      )
     }
 
     steps_keep_root(aliases, aliases.wiring.step(position), steps - 1)
@@ -217,7 +173,6 @@ proof fn stop_has_same_root(aliases: Aliases, position: Int, stop: Int) {
   require aliases.wiring.destination(position) == stop
   claim root(aliases.folds, position) == root(aliases.folds, stop)
 
-  destination_is_reached(aliases.wiring, position)
   prove every steps: Steps {
     root(aliases.folds, aliases.wiring.after(position, steps.count))
       == root(aliases.folds, position)
@@ -229,18 +184,6 @@ proof fn stop_has_same_root(aliases: Aliases, position: Int, stop: Int) {
 proof fn copy_has_same_root(aliases: Aliases, position: Int) {
   require is_among(aliases.goals, position)
   claim root(aliases.folds, position) == root(aliases.folds, position - line_size)
-
-  if aliases.goals.first_where(
-    each_one => each_one.start <= position < each_one.start + each_one.size
-  ) is some(goal) {
-    agree_at(
-      Labels.by_root(aliases.folds),
-      goal.start,
-      goal.start - line_size,
-      goal.size,
-      position - goal.start,
-    )
-  }
 }
 
 proof fn root_is_lowest_goal(aliases: Aliases, position: Int) {
@@ -264,9 +207,6 @@ proof fn root_is_lowest_goal(aliases: Aliases, position: Int) {
           and aliases.wiring.destination(other) == stop {
         lowest + line_size <= other
       }
-    } by {
-      stop_has_same_root(aliases, other, stop)
-      copy_has_same_root(aliases, other)
     }
   }
 }
@@ -292,7 +232,6 @@ proof fn folded_copy_is_goal(aliases: Aliases, fold: Fold, position: Int) {
     position - line_size - fold.start,
   )
   destination_is_reached(aliases.wiring, position)
-  destination_is_reached(aliases.wiring, position - fold.drop)
 }
 
 proof fn copied_fold_is_mirror(aliases: Aliases, copied: Fold, fold: Fold) {
@@ -300,12 +239,6 @@ proof fn copied_fold_is_mirror(aliases: Aliases, copied: Fold, fold: Fold) {
   claim fold.is_mirror(aliases.wiring, aliases.goals[0])
 
   folded_copy_is_goal(aliases, copied, fold.start)
-  folded_copy_is_goal(aliases, copied, fold.end - 1)
-  prove every position in fold.start..fold.end {
-    aliases.wiring.destination(position) == aliases.wiring.destination(position - fold.drop)
-  } by {
-    folded_copy_is_goal(aliases, copied, position)
-  }
 }
 
 proof fn unfolded_goal_is_lowest(aliases: Aliases, found: [Fold], position: Int) {
@@ -319,12 +252,7 @@ proof fn unfolded_goal_is_lowest(aliases: Aliases, found: [Fold], position: Int)
     or aliases.folds[aliases.folds.size - 1 - found.size].end > 0
   claim is_folded(found, position) or aliases.is_lowest_goal(position, position)
 
-  folds = aliases.folds
-  if folds.find_where(fold => fold.holds(position - line_size)) is some(index) {
-    if folds[index].end > 0 { folded_copy_is_goal(aliases, folds[index], line_size - 1) }
-    prove folds.size - 1 - index < found.size
-    prove found[folds.size - 1 - index].holds(position)
-  } else {
+  if aliases.folds.find_where(fold => fold.holds(position - line_size)) is none {
     copy_has_same_root(aliases, position)
     root_is_lowest_goal(aliases, position)
   }

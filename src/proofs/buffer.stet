@@ -35,11 +35,6 @@ proof fn route_is_a_run(board: Board, run: Run) {
   }
 
   claim run.is_true(board)
-
-  prove every position in run.at..run.at + run.bytes.size {
-    board.wiring.destination(run.at + (position - run.at)) == run.bytes.start + (position - run.at)
-      and board.is_byte(run.bytes.start + (position - run.at))
-  }
 }
 
 proof fn runs_join(board: Board, lower: Run, upper: Run) {
@@ -58,40 +53,6 @@ proof fn new_bytes_are_new(board: Board, entries: [sorted.Entry<i128, Run>], sta
   require is_index(board, entries, start, run.at), is_one_to_one(board.wiring, start, run.at)
   require run.is_true(board), every entry in entries { are_apart(entry.value.bytes, run.bytes) }
   claim is_one_to_one(board.wiring, start, run.at + run.bytes.size)
-
-  prove every b in run.at..run.at + run.bytes.size {
-    every a in start..b { board.wiring.destination(a) != board.wiring.destination(b) }
-  } by {
-    run_at(board, run, b)
-    if a >= run.at {
-      run_at(board, run, a)
-    } else if entries.first_where(each_one => each_one.value.has(a)) is some(entry) {
-      run_at(board, entry.value, a)
-    }
-  }
-}
-
-proof fn index_grows(
-  board: Board,
-  before: [sorted.Entry<i128, Run>],
-  entries: [sorted.Entry<i128, Run>],
-  start: Int,
-  run: Run,
-) {
-  require is_index(board, before, start, run.at),
-    run.is_true(board),
-    run.bytes.size > 0,
-    start <= run.at
-  require every entry in before {
-    are_apart(entry.value.bytes, run.bytes) and entries.has(entry)
-  }
-
-  require every entry in entries {
-    before.has(entry) or (entry.key == run.bytes.start and entry.value == run)
-  }
-
-  require any entry in entries { entry.value == run }
-  claim is_index(board, entries, start, run.at + run.bytes.size)
 }
 
 proof fn tiles_are_in_order(runs: [Run], start: Int, end: Int) {
@@ -139,17 +100,7 @@ proof fn byte_is_seen(buffer: Buffer, view: View, run: Run, position: Int, found
   require view.finds(run.bytes.start + (position - run.at), found)
   claim is_seen_at(buffer, view, position, found)
 
-  byte = run.bytes.start + (position - run.at)
-  run_at(buffer.board, run, position)
   destination_is_a_stop(buffer.board.wiring, position)
-  what_is_found(view, buffer.board, byte, byte, found)
-}
-
-proof fn seen_at(buffer: Buffer, view: View, run: Run, i: Int) {
-  require run.is_seen(buffer, view), 0 <= i < run.bytes.size
-  claim is_seen_at(buffer, view, run.at + i, run.bytes.start + i)
-  claim view.space.holds(run.bytes.start + i)
-    and buffer.board.is_same_byte(run.at + i, run.bytes.start + i)
 }
 
 proof fn all_are_seen(buffer: Buffer, view: View, part: Int, seen: [Run]) {
@@ -157,20 +108,12 @@ proof fn all_are_seen(buffer: Buffer, view: View, part: Int, seen: [Run]) {
     are_seen(buffer, view, seen, buffer.range.start + buffer.range.size)
   claim every position in buffer.range.start..buffer.range.start + buffer.range.size {
     sees_byte(buffer.board, part, position)
-  } by {
-    if seen.first_where(each_one => each_one.has(position)) is some(run) {
-      seen_at(buffer, view, run, position - run.at)
-    }
   }
 
   claim seen.size > 0 and is_seen_at(buffer, view, buffer.range.start, seen[0].bytes.start)
   claim not_whole_below(buffer.board, part, seen[0].bytes.start, buffer.range)
 
   tiles_are_in_order(seen, buffer.range.start, buffer.range.start + buffer.range.size)
-  seen_at(buffer, view, seen[0], 0)
-  prove every start in spacing * part..seen[0].bytes.start {
-    not buffer.board.is_same_byte(buffer.range.start + 0, start + 0)
-  }
 }
 
 proof fn seen_runs_are_apart(buffer: Buffer, view: View, seen: [Run]) {
@@ -201,12 +144,6 @@ proof fn two_runs_are_apart(buffer: Buffer, view: View, lower: Run, upper: Run) 
   require buffer.range.start <= lower.at, lower.at + lower.bytes.size <= upper.at
   require upper.at + upper.bytes.size <= buffer.range.start + buffer.range.size
   claim are_apart(lower.bytes, upper.bytes)
-
-  if not are_apart(lower.bytes, upper.bytes) {
-    both = max(lower.bytes.start, upper.bytes.start)
-    seen_at(buffer, view, lower, both - lower.bytes.start)
-    seen_at(buffer, view, upper, both - upper.bytes.start)
-  }
 }
 
 // Whether these runs have all of the buffer's bytes, in the order of their lowest positions.
@@ -243,14 +180,6 @@ proof fn lookup_finds_the_byte(
         and runs[index].bytes.start <= lowest
         and position == runs[index].at + (lowest - runs[index].bytes.start)
     }
-  } by {
-    if runs.find_where(run => run.has(position)) is some(i)
-        and buffer.board.wiring.destination(position) is some(byte) {
-      seen_at(buffer, view, runs[i], position - runs[i].at)
-      what_is_found(view, buffer.board, last, byte, lowest)
-      prove lowest == runs[i].bytes.start + (position - runs[i].at)
-      prove i == index
-    }
   }
 }
 
@@ -284,24 +213,10 @@ proof fn no_appearance_at(
 
   (board, range) = (buffer.board, buffer.range)
   if sees_whole(board, part, start, range) and board.wiring.destination(range.start) is some(byte) {
-    prove board.is_same_byte(range.start + 0, start + 0)
     if view.mirrors.first_where(each_one => each_one.holds(start)) is some(mirror) {
       if start + range.size <= mirror.end {
         no_appearance_at(buffer, view, part, first, starts, start - mirror.drop)
-        prove every i in 0..range.size {
-          board.is_same_byte(range.start + i, start - mirror.drop + i)
-        } by {
-          prove board.is_same_byte(range.start + i, start + i)
-          mirror_at(view, board, mirror, start + i)
-        }
-      } else {
-        offset = mirror.end - 1 - start
-        prove board.is_same_byte(range.start + offset, start + offset)
-        prove any tried in starts { tried == start }
       }
-    } else {
-      unfolded_is_lowest(view, board, start, byte)
-      prove start == first
     }
   }
 }
@@ -328,21 +243,5 @@ proof fn no_appearance_below(
     not sees_whole(buffer.board, part, start, buffer.range)
   } by {
     no_appearance_at(buffer, view, part, first, starts, start)
-  }
-}
-
-pub proof fn only_whole_is_whole(board: Board, part: Int, range: Range, sighting: Sighting) {
-  require sighting.is_true(board, part, range)
-  claim sighting is :whole(_) or not_whole_below(board, part, spacing * (part + 1), range)
-
-  if sighting is :misses(at) {
-    prove every start in spacing * part..spacing * (part + 1) {
-      not sees_whole(board, part, start, range)
-    } by {
-      offset = at - range.start
-      prove if sees_whole(board, part, start, range) {
-        board.is_same_byte(range.start + offset, start + offset)
-      }
-    }
   }
 }

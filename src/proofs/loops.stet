@@ -21,18 +21,6 @@ spec fn are_stretches(wiring: Wiring, stretches: [Fold], start: Int, end: Int) -
     }
 }
 
-proof fn mirror_stops_below(wiring: Wiring, mirror: Fold, limit: Int, position: Int) {
-  require mirror.is_true(wiring),
-    all_stop(wiring, mirror.start - mirror.drop, min(mirror.start, limit - mirror.drop))
-  require mirror.start <= position < limit <= mirror.end
-  decreases position - mirror.start
-  claim wiring.destination(position) is not none
-
-  if position - mirror.drop >= mirror.start {
-    mirror_stops_below(wiring, mirror, limit, position - mirror.drop)
-  }
-}
-
 proof fn mirror_loops_as_its_source(wiring: Wiring, mirror: Fold, source_end: Int, source: Int) {
   require mirror.is_true(wiring), source_end == min(mirror.start, mirror.end - mirror.drop)
   require is_next_loop(wiring, mirror.start - mirror.drop, source_end, source)
@@ -44,9 +32,7 @@ proof fn mirror_loops_as_its_source(wiring: Wiring, mirror: Fold, source_end: In
   ) or mirror.end < mirror.start
 
   limit = if source < source_end { source + mirror.drop } else { mirror.end }
-  prove every position in mirror.start..limit { wiring.destination(position) is not none } by {
-    mirror_stops_below(wiring, mirror, limit, position)
-  }
+  prove every position in mirror.start..limit { wiring.destination(position) is not none }
 }
 
 // `first` is the first stretch that ends above `at`. Nothing loops just before it, or just after
@@ -60,11 +46,6 @@ proof fn what_the_stretches_say(index: LoopIndex, start: Int, at: Int, size: Int
 
   claim is_gap(index, start, at, size, at, first)
   claim first == stretches.size or is_gap(index, start, at, size, stretches[first].end, first + 1)
-
-  gap_has_no_loops(index, start, at, size, at, first)
-  if first < stretches.size {
-    gap_has_no_loops(index, start, at, size, stretches[first].end, first + 1)
-  }
 }
 
 // What's known of the positions from `start`, which end as those from `at` do, given that the first
@@ -76,29 +57,6 @@ spec fn is_gap(index: LoopIndex, start: Int, at: Int, size: Int, from: Int, next
       and (stretch.start - 1 < at or wiring.destination(start + (stretch.start - 1 - at)) is none)
   } else {
     all_stop(wiring, start + from - at, start + size)
-  }
-}
-
-proof fn gap_has_no_loops(index: LoopIndex, start: Int, at: Int, size: Int, from: Int, next: Int) {
-  require index.covers(at, at + size), agree(index.board.wiring, start, at, size), at <= from
-  require 0 <= next <= index.stretches.size, next == 0 or index.stretches[next - 1].end <= from
-  claim is_gap(index, start, at, size, from, next)
-
-  wiring = index.board.wiring
-  limit = if index.stretches.get(next) is some(stretch) {
-    min(stretch.start - 1 - at, size)
-  } else {
-    size
-  }
-
-  prove every position in start + from - at..start + limit {
-    wiring.destination(position) is not none
-  } by {
-    prove wiring.destination(start + (position - start))
-      == wiring.destination(at + (position - start))
-    prove every stretch in index.stretches {
-      not stretch.start - 1 <= at + (position - start) < stretch.end
-    }
   }
 }
 
@@ -136,9 +94,6 @@ proof fn route_is_on_a_loop(wiring: Wiring, range: Range, at: Int, hops: [Hop], 
     passes_along(wiring, at, hops, size),
     size > 0
   claim are_on_loops(wiring, range, windows_of(hops))
-
-  prove passes_exactly(wiring, at + 0, windows_of(hops))
-  prove every window in windows_of(hops) { wiring.passes(at, window) }
 }
 
 spec fn is_accounted_for(wiring: Wiring, circuit: Wiring, mirrors: [Fold], position: Int) -> Bool {
@@ -156,12 +111,7 @@ proof fn route_is_accounted_for(
   size: Int,
 ) {
   require passes_along(wiring, at, hops, size), includes(circuit.windows, windows_of(hops))
-  claim every position in at..at + size {
-    is_accounted_for(wiring, circuit, mirrors, position)
-  } by {
-    prove passes_exactly(wiring, at + (position - at), windows_of(hops))
-    prove wiring.uses_only(position, windows_of(hops))
-  }
+  claim every position in at..at + size { is_accounted_for(wiring, circuit, mirrors, position) }
 }
 
 // A looping position that got out of the circuit would mirror a lower one that did too.
@@ -187,12 +137,10 @@ proof fn loop_stays_in_circuit(
     circuit_leads_out(wiring, circuit, position, exit)
     path_keeps_fate(wiring, circuit.windows, position, exit)
     if mirrors.first_where(each_one => each_one.holds(position)) is some(mirror) {
-      circuit_leads_out(wiring, circuit, position - mirror.drop, exit)
       path_keeps_fate(wiring, circuit.windows, position - mirror.drop, exit)
       loop_stays_in_circuit(wiring, circuit, mirrors, range, position - mirror.drop)
     } else if wiring.holder(exit) is some(window) {
       step_passes(wiring, window, exit)
-      prove wiring.passes(position, window) and circuit.windows.has(window)
     } else {
       stop_is_its_own_destination(wiring, exit)
     }

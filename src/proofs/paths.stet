@@ -8,8 +8,6 @@ proof fn leads_after(wiring: Wiring, windows: [Window], start: Int, end: Int, st
 
 pub proof fn leads_to_itself(wiring: Wiring, windows: [Window], position: Int) {
   claim wiring.leads(windows, position, position)
-
-  leads_after(wiring, windows, position, position, Steps { count: 0 })
 }
 
 proof fn holder_is_unique(wiring: Wiring, window: Window, position: Int) {
@@ -47,7 +45,6 @@ proof fn path_of_steps(wiring: Wiring, windows: [Window], start: Int, end: Int, 
   }
 
   if steps > 0 and wiring.holder(start) is some(window) {
-    step_is_a_shift(wiring, window, start)
     window_keeps_destination(wiring, window, start)
     step_passes(wiring, window, start)
     path_of_steps(wiring, windows, start + window.shift, end, steps - 1)
@@ -96,7 +93,6 @@ proof fn steps_join(
   claim wiring.leads(windows, a, c)
 
   if steps > 0 and wiring.holder(a) is some(window) {
-    step_is_a_shift(wiring, window, a)
     steps_join(wiring, some_of, windows, a + window.shift, b, c, steps - 1)
     window_leads(wiring, windows, window, a, c)
   }
@@ -123,17 +119,6 @@ pub proof fn paths_join(
 proof fn held_forever(wiring: Wiring, windows: [Window], position: Int) {
   require every steps: Steps { wiring.is_held(windows, wiring.after(position, steps.count)) }
   claim wiring.circles(position, windows)
-
-  destination_is_reached(wiring, position)
-  prove every window in wiring.windows {
-    if wiring.passes(position, window) { windows.has(window) }
-  } by {
-    prove every steps: Steps {
-      if window.holds(wiring.after(position, steps.count)) { windows.has(window) }
-    } by {
-      holder_is_unique(wiring, window, wiring.after(position, steps.count))
-    }
-  }
 }
 
 // `position` is `left` steps short of `home`, which comes back to itself every `lap` steps.
@@ -163,8 +148,6 @@ pub proof fn coming_back_circles(wiring: Wiring, windows: [Window], window: Wind
   require wiring.leads(windows, position + window.shift, position)
   claim wiring.circles(position, windows)
 
-  holder_is_unique(wiring, window, position)
-  step_is_a_shift(wiring, window, position)
   prove every back: Steps {
     if wiring.leads_in(windows, position + window.shift, position, back.count) {
       wiring.circles(position, windows)
@@ -185,12 +168,9 @@ proof fn circuit_steps(wiring: Wiring, circuit: Wiring, position: Int, steps: In
   decreases steps
   claim wiring.leads(circuit.windows, position, circuit.after(position, steps))
 
-  if steps <= 0 {
-    leads_to_itself(wiring, circuit.windows, position)
-  } else {
+  if steps > 0 {
     circuit_steps(wiring, circuit, circuit.step(position), steps - 1)
     if circuit.holder(position) is some(window) {
-      step_is_a_shift(circuit, window, position)
       window_leads(wiring, circuit.windows, window, position, circuit.after(position, steps))
     }
   }
@@ -200,7 +180,6 @@ pub proof fn circuit_leads_out(wiring: Wiring, circuit: Wiring, position: Int, e
   require includes(wiring.windows, circuit.windows), circuit.destination(position) == exit
   claim wiring.leads(circuit.windows, position, exit)
 
-  destination_is_reached(circuit, position)
   prove every steps: Steps {
     wiring.leads(circuit.windows, position, circuit.after(position, steps.count))
   } by {
@@ -215,14 +194,11 @@ proof fn circuit_holds(wiring: Wiring, circuit: Wiring, position: Int, steps: In
   claim wiring.is_held(circuit.windows, wiring.after(position, steps))
 
   if circuit.holder(position) is some(window) {
-    holder_is_unique(wiring, window, position)
     step_is_a_shift(wiring, window, position)
     window_keeps_destination(circuit, window, position)
     if steps > 0 {
       circuit_holds(wiring, circuit, position + window.shift, steps - 1)
     }
-  } else {
-    stop_is_its_own_destination(circuit, position)
   }
 }
 

@@ -21,19 +21,6 @@ spec fn is_trail(wiring: Wiring, hops: [Hop], start: Int, at: Int, size: Int) ->
   every i in 0..size { has_come(wiring, hops, start, at, i) }
 }
 
-proof fn trail_starts(wiring: Wiring, start: Int, size: Int) {
-  claim is_trail(wiring, [], start, start, size)
-
-  prove every i in 0..size { has_come(wiring, [], start, start, i) } by {
-    leads_to_itself(wiring, windows_of([]), start + i)
-  }
-}
-
-proof fn trail_at(wiring: Wiring, hops: [Hop], start: Int, at: Int, size: Int, i: Int) {
-  require is_trail(wiring, hops, start, at, size), 0 <= i < size
-  claim has_come(wiring, hops, start, at, i)
-}
-
 proof fn goes_on(
   wiring: Wiring,
   before: [Hop],
@@ -92,7 +79,6 @@ proof fn trail_steps(
   claim is_trail(wiring, hops, start, hop.at + hop.window.shift, kept)
 
   prove every i in 0..kept { has_come(wiring, hops, start, hop.at + hop.window.shift, i) } by {
-    trail_at(wiring, before, start, hop.at, size, i)
     takes_window(wiring, before, hops, start, hop, i)
   }
 }
@@ -114,7 +100,6 @@ proof fn trail_jumps(
   claim is_trail(wiring, hops, start, next, kept)
 
   prove every i in 0..kept { has_come(wiring, hops, start, next, i) } by {
-    trail_at(wiring, hops, start, at, size, i)
     leads_to_itself(wiring, windows_of(hops), next + i)
     paths_join(wiring, windows_of(circling), windows_of(hops), at + i, next + i, next + i)
     goes_on(wiring, hops, hops, start, at, next, i)
@@ -138,9 +123,7 @@ proof fn trail_stops(wiring: Wiring, hops: [Hop], start: Int, stop: Int, size: I
     wiring.destination(start + i) == stop + i
       and passes_exactly(wiring, start + i, windows_of(hops))
   } by {
-    trail_at(wiring, hops, start, stop, size, i)
     stop_is_its_own_destination(wiring, stop + i)
-    stop_passes_nothing(wiring, stop + i)
     ends_here(wiring, hops, start, stop, i)
   }
 }
@@ -160,12 +143,9 @@ proof fn trail_circles(
   require every i in 0..kept { wiring.circles(at + i, windows_of(circling)) }
   claim loops_along(wiring, start, kept) and passes_along(wiring, start, hops, kept)
 
-  prove includes(windows_of(hops), windows_of(circling))
   prove every i in 0..kept {
     wiring.destination(start + i) is none and passes_exactly(wiring, start + i, windows_of(hops))
   } by {
-    trail_at(wiring, hops, start, at, size, i)
-    prove wiring.circles(at + i, windows_of(circling))
     ends_here(wiring, hops, start, at, i)
   }
 }
@@ -175,7 +155,6 @@ proof fn trail_closes(wiring: Wiring, hops: [Hop], start: Int, hop: Hop, size: I
   claim loops_along(wiring, start, size) and passes_along(wiring, start, hops, size)
 
   prove every i in 0..size { wiring.circles(hop.at + i, windows_of(hops)) } by {
-    trail_at(wiring, hops, start, hop.at, size, i)
     coming_back_circles(wiring, windows_of(hops), hop.window, hop.at + i)
   }
 
@@ -211,9 +190,6 @@ proof fn gap_is_the_exit(
     0 <= exit < line_size
   claim wiring.leads(windows, position, exit)
 
-  prove is_among(fates.goals, exit)
-    and fates.wiring.destination(exit) == fates.wiring.destination(position)
-
   stop_is_its_own_destination(fates.wiring, exit)
   circuit_leads_out(wiring, fates.wiring, position, exit)
   leads_to_itself(wiring, windows, exit)
@@ -239,6 +215,4 @@ proof fn no_gap_is_reached(wiring: Wiring, fates: Aliases, windows: [Window], po
 pub proof fn windows_give_bridges(board: Board, position: Int, windows: [Window], bridges: [Int]) {
   require passes_exactly(board.wiring, position, windows), are_bridges_of(board, bridges, windows)
   claim passes_bridges(board, position, bridges)
-
-  prove every window in windows { board.wiring.windows.has(window) }
 }

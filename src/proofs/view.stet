@@ -13,12 +13,9 @@ proof fn lowest_goal_is_found(view: View, position: Int, found: Int?) {
   claim view.finds(position, found)
 
   wiring = view.aliases.wiring
-  destination_is_reached(wiring, position)
   if wiring.destination(position) is some(stop)
       and (stop == position or view.space.holds(position)) {
     if stop == position { stop_passes_nothing(wiring, position) }
-    prove wiring.uses_only(position, view.aliases.windows)
-    prove is_lowest(wiring, view.space, stop, found)
   }
 }
 
@@ -27,8 +24,6 @@ pub proof fn unfolded_is_lowest(view: View, board: Board, position: Int, stop: I
   require view.aliases.wiring == board.wiring, view.space.holds(position)
   require not is_folded(view.mirrors, position), board.wiring.destination(position) == stop
   claim is_lowest(board.wiring, view.space, stop, position)
-
-  lowest_goal_is_found(view, position, position)
 }
 
 spec fn all_stop_at(view: View, positions: [i128], stop: Int) -> Bool {
@@ -45,21 +40,6 @@ spec fn reflects(mirrors: [Fold], lower: Int, higher: Int) -> Bool {
 spec fn is_due(mirrors: [Fold], lowest: Int, listed: [i128], position: i128) -> Bool {
   not listed.has(position)
     and (position == lowest or any lower in listed { reflects(mirrors, lower, position) })
-}
-
-proof fn reflection_is_due(
-  view: View,
-  stop: Int,
-  lowest: Int,
-  listed: [i128],
-  alias: i128,
-  position: i128,
-) {
-  require is_lowest(view.aliases.wiring, view.space, stop, lowest), all_stop_at(view, [alias], stop)
-  require every lower in listed { lower < alias }
-  require reflects(view.mirrors, alias, position)
-  claim position > alias and all_stop_at(view, [position], stop)
-  claim not is_due(view.mirrors, lowest, listed, position)
 }
 
 proof fn reflections_are_due(
@@ -87,24 +67,10 @@ proof fn reflections_are_due(
   claim every next: i128 {
     waiting.count_of(next)
       == if is_due(view.mirrors, lowest, listed + [alias], next) { 1 } else { 0 }
-  } by {
-    if reflects(view.mirrors, alias, next) {
-      reflection_is_due(view, stop, lowest, listed, alias, next)
-    }
-
-    prove (others + [alias]).count_of(next)
-      == others.count_of(next) + if next == alias { 1 } else { 0 }
   }
 
   claim every next in waiting { next > alias and all_stop_at(view, [next], stop) } by {
     prove waiting.count_of(next) > 0
-    prove (others + [alias]).count_of(next)
-      == others.count_of(next) + if next == alias { 1 } else { 0 }
-    if reflects(view.mirrors, alias, next) {
-      reflection_is_due(view, stop, lowest, listed, alias, next)
-    } else {
-      prove others.has(next)
-    }
   }
 }
 
@@ -128,22 +94,5 @@ proof fn alias_is_not_skipped(
   if view.mirrors.first_where(mirror => mirror.holds(alias)) is some(mirror) {
     alias_is_not_skipped(view, stop, lowest, listed, waiting, alias - mirror.drop)
     prove reflects(view.mirrors, alias - mirror.drop, alias)
-  } else {
-    lowest_goal_is_found(view, alias, alias)
-    prove is_lowest(view.aliases.wiring, view.space, stop, alias)
-    prove alias == lowest
   }
-
-  prove if is_due(view.mirrors, lowest, listed, alias) { waiting.has(alias) }
-}
-
-pub proof fn what_is_found(view: View, board: Board, position: Int, stop: Int, found: Int?) {
-  require view.is_of(board), view.finds(position, found), board.wiring.destination(position) == stop
-  require stop == position or view.space.holds(position)
-  claim is_lowest(board.wiring, view.space, stop, found)
-}
-
-pub proof fn mirror_at(view: View, board: Board, mirror: Fold, position: Int) {
-  require view.is_of(board), view.mirrors.has(mirror), mirror.holds(position)
-  claim board.wiring.destination(position) == board.wiring.destination(position - mirror.drop)
 }

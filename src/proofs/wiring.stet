@@ -93,23 +93,12 @@ pub spec fn Wiring.holder(self, position: Int) -> Window? {
   @windows.first_where(window => window.holds(position))
 }
 
-proof fn stop_below_is_reached(wiring: Wiring, position: Int, limit: Int) {
-  decreases limit
-  claim if wiring.stop_below(position, limit) is some(stop) {
-    wiring.stops_at(position, stop) and 0 <= stop < limit
-  }
-
-  if limit > 0 { stop_below_is_reached(wiring, position, limit - 1) }
-}
-
 pub proof fn destination_is_reached(wiring: Wiring, position: Int) {
   claim if wiring.destination(position) is some(stop) {
     wiring.is_stop(stop)
       and 0 <= stop < line_size
       and any steps: Steps { wiring.after(position, steps.count) == stop }
   }
-
-  stop_below_is_reached(wiring, position, line_size)
 }
 
 proof fn passes_after(wiring: Wiring, position: Int, window: Window, steps: Steps) {
