@@ -94,14 +94,21 @@ const aliases_listed = 8
 
 // The first line is the translated pointer alone, for scripts to read.
 pub fn translate(board: Board, pointer: Str, party: Str) -> Answer {
-  // It prints just the party's lowest addresses for the pointer's byte, and says no if it has none.
+  // It prints just the party's lowest addresses for the pointer's byte, or else where the pointer
+  // ends.
   claim if succeeds
       and board.parse_pointer(pointer) returns start
       and board.find(party) returns part {
     any found: List<i128> {
       is_translation(board, start, board.space(part), 9, found)
         and result.is_good == (found.size > 0)
-        and if result.is_good { result.text == wording.translation(board, found) }
+        and if result.is_good {
+          result.text == wording.translation(board, found)
+        } else {
+          any line: Text {
+            wording.is_fate(board, start, line) and result.text.starts_with(line)
+          }
+        }
     }
   }
 
