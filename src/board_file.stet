@@ -17,7 +17,7 @@ data WindowLine { number: Int, owner: Int, range: Str, target: Str }
 const name_bytes = ascii_set_where(c => c is 'a'..='z' | 'A'..='Z' | '0'..='9' | '_' | '-' | '.')
 
 pub fn parse(text: Str) -> Board fails BadLine {
-  var board = Board { parts: [], part_named: Map(), wiring: Wiring.new([]) }
+  var parts = List<Part>(), part_named = Map<Text, Int>()
   var window_lines = List<WindowLine>()
   for index, line in text.trim_prefix("\u{feff}").lines() {
     content = line.cut('#').0.trim()
@@ -25,18 +25,21 @@ pub fn parse(text: Str) -> Board fails BadLine {
 
     number = index + 1
     if content.cut_text("->") is (range, some(target)) {
-      owner = board.parts.size - 1
+      owner = parts.size - 1
       window_lines.push(WindowLine { number, owner, range: range.trim(), target: target.trim() })
     } else {
-      declare(edit board, content) catch e { fail BadLine { number, message: e.message } }
+      declare(edit parts, edit part_named, content) catch e {
+        fail BadLine { number, message: e.message }
+      }
     }
   }
 
+  var board = Board { parts, part_named, wiring: Wiring.new([]) }
   board.wiring = wire(board, window_lines)
   board
 }
 
-fn declare(edit board: Board, line: Str) {
+fn declare(edit parts: List<Part>, edit part_named: Map<Text, Int>, line: Str) {
   words = line.words().list()
   kind = Kind.from_name(words[0])
     else fail Mistake { message: "expected core, bridge, device or RANGE -> NAME:ADDRESS" }
@@ -51,9 +54,9 @@ fn declare(edit board: Board, line: Str) {
     fail Mistake { message: "a name has only letters, digits, _, . and -, and can't start with -" }
   }
 
-  if board.part_named.has(name) { fail Mistake { message: "{name} is already declared" } }
-  board.part_named[name] = board.parts.size
-  board.parts.push(Part { name, kind, size })
+  if part_named.has(name) { fail Mistake { message: "{name} is already declared" } }
+  part_named[name] = parts.size
+  parts.push(Part { name, kind, size })
 }
 
 fn wire(board: Board, lines: [WindowLine]) -> Wiring {
