@@ -173,11 +173,11 @@ fn map_of(board: Board, part: Int, unfold: Size) -> Answer {
     view.space.start,
     view.space.start + view.space.size,
   )
+
+  // This comes first, so that the rows are freed before the table is built.
+  is_good = not rows.any(row => row.has_loops())
   table = unicode.format_table(rows.map(row => row_cells(board, row)), [:left, :right])
-  Answer {
-    text: "{board.parts[part].kind.name} {board.parts[part].name}\n{table}",
-    is_good: not rows.any(row => row.has_loops()),
-  }
+  Answer { text: "{board.parts[part].kind.name} {board.parts[part].name}\n{table}", is_good }
 }
 
 fn row_cells(board: Board, row: Row) -> List<Text> {
