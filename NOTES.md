@@ -32,5 +32,6 @@
 - A buffer that a party sees whole several times is shown at the lowest of those addresses.
 - A route's bridges are listed once each, in the order first passed, and a loop's include those on
   the way in. The bridge at which an address falls into a hole isn't one that it passed through.
+- The bridges after a mirror row's `with loops` belong to many routes, and are in no set order.
 - A loop that no core reaches is shown only by mapping or tracing one of its bridges.
 - `locate` exits with 1 only if the buffer has a hole, a loop or the same byte twice.

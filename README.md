@@ -67,26 +67,48 @@ before it gets out ([src/aliases.stet](src/aliases.stet) says how). On a tree of
 `translate` took 1.5 s and 200 MB, and `map` 4 s and 800 MB.
 
 Tangled boards take more than linear time in their number of windows. 10,000 nested aliases of one
-memory took 7 s. A bridge whose 100 windows shuffle its own addresses took 5 s to map, and one with
-300 didn't finish in 20 s, though `translate` and `trace` took under 0.1 s on it.
+memory took 7 s. A bridge whose 100 windows shuffle its own addresses took 8 s to map, and one with
+300 didn't finish in 20 s, though `translate` and `trace` took under 0.1 s on it. Each mirror row
+that has loops takes a search of its own: ten of them, with 20,000 loops each, took 0.7 s.
 
 ## What's proved
 
 These hold for every board, against a definition that follows an access one window at a time
-([src/wiring.stet](src/wiring.stet)).
+([src/wiring.stet](src/wiring.stet)). They reach as far as the text of each answer, down to the digits
+of its addresses ([src/wording.stet](src/wording.stet)).
 
-- Every address that a translation finds reaches the same physical byte as the original.
-- `share` says yes only if each named party has a run of its own addresses that reaches all of the
-  buffer's bytes in order.
-- When a range is followed to a device or a hole, each of its addresses does stop where it's said to.
+- `translate` prints the party's eight lowest addresses for the pointer's byte, or all if there are
+  fewer, and no others. It says no only if the party has none.
+- `share` says yes if and only if the buffer has no byte twice, and each named party has a run of its
+  own addresses that reaches all of the buffer's bytes in order.
+- `share` and `locate` print the bytes that a buffer really has, and the lowest address from which
+  each part sees it whole. A part is said to miss a byte only if it does, and to see the buffer in
+  pieces only if it sees every byte but never the whole. A flaw that they give is a real one.
+- An address is said to loop only if it never stops, and otherwise to stop where it does. The bridges
+  that are listed for it are just those that it passes through.
+- A map's rows have each address once, in order, and what they say of it is true. A byte is called an
+  `alias` only if the `also at` address reaches it too, and a `device` only if no lower address does.
+- A mirror row's addresses end as the ones that it names do. It says `with loops` if and only if some
+  of them loop, and then names just the bridges that those pass through. A map's answer is bad if and
+  only if one of its addresses loops.
+
+The proofs start from a board and a question that have been read, and end with the answer's text and
+whether it's a yes. They take the layout of columns from a library. They cover the calls that return,
+so it isn't proved that a command ends or never panics. That windows don't overlap, and fit their
+parts, is checked at run time as each board is read.
 
 ## What's only tested
 
-Random small boards are compared, address by address, with a slow model. That checks:
+- reading a board, a pointer, a buffer or a name, choosing the parts that `map` and `locate` list,
+  writing the answer out, and the exit code
+- that bridges are listed once each, in the order first passed
+- the lines of `trace` above its last, a map's column of sizes, and the words that end a refused
+  translation
+- that the hole or the missed byte that's named is a buffer's first
+- which mirrors are spelled out, and which rows are joined
+- the running time, by test/large.sh and by tests that would never end if a command took a step for
+  each address or each route
 
-- that a pointer or a buffer is found whenever it's visible, at the named party's lowest address
-- which addresses loop, and the bridges that each address passes through
-- that a map's rows cover every address once, and mark every alias
-
-Examples check the reading of boards and arguments, and the printing of answers. The running time is
-measured by test/large.sh, and it isn't proved that a command ends or never panics.
+Small random boards are compared with a slow model, address by address. Random boards that use all 64
+bits go from their description to each command's text, which is compared with a second model's. On
+those that creep too long for it to follow, the commands are only checked against each other.
