@@ -55,3 +55,8 @@ test complaint {
   "bridge a; 4+4 -> a:0; 0+4 -> a:0" => "none"
   "bridge a; 4+4 -> a:0; 0+5 -> a:0" => "3: this window overlaps the one on line 2"
 }
+
+test "a comment that ends with a lone CR doesn't hide the window after it" {
+  expect complaint("core a 8; 0+4 -> ram:0 # low\r4+4 -> ram:4; device ram 8")
+    == "2: a line has to end with LF or CR LF, but this one is broken by U+000D"
+}
