@@ -1,3 +1,5 @@
+import random
+import ./model { random_model }
 import ./notation { Range }
 
 const sample = """
@@ -59,4 +61,29 @@ test complaint {
 test "a comment that ends with a lone CR doesn't hide the window after it" {
   expect complaint("core a 8; 0+4 -> ram:0 # low\r4+4 -> ram:4; device ram 8")
     == "2: a line has to end with LF or CR LF, but this one is broken by U+000D"
+}
+
+// Unicode ends a line at each of these, and so do some editors.
+const usual_endings: List<Text> = ["\n", "\r\n"]
+const odd_endings: List<Text> = ["\r", "\u{b}", "\u{c}", "\u{85}", "\u{2028}", "\u{2029}"]
+
+const comments: List<Text> = ["", " ", "#", "\t# 5 µs — slow", " # 0+1 -> p0:0", " # core p0 # old"]
+
+test "comments and line endings never make a file mean another board" (seed: u64) {
+  var rng = random.new(seed), text = "", is_usual = true
+  plain = random_model(seed).description()
+  lines = plain.lines()
+  for line in lines {
+    is_odd = rng.below(lines.size) == 0
+    if is_odd { is_usual = false }
+    endings = if is_odd { odd_endings } else { usual_endings }
+    text.add("{line}{comments[rng.below(comments.size)]}{endings[rng.below(endings.size)]}")
+  }
+
+  board = parse(text) catch _ {
+    expect not is_usual
+    return
+  }
+
+  expect board == parse(plain)
 }
