@@ -27,6 +27,8 @@
 - A pointer or a buffer that's outside its part's size is a mistake, and not a hole.
 - A name has letters, digits, `_`, `.` and `-`, doesn't start with `-`, and may be used before it's
   declared.
+- A board's lines end with LF or CR LF. A line with another kind of break inside it, such as a lone
+  CR, is refused, even if that's in a comment.
 - A pointer that falls into a hole or loops has no translation.
 - A translation lists at most a byte's eight lowest addresses, and says if there are more.
 - A buffer that a party sees whole several times is shown at the lowest of those addresses.

@@ -20,10 +20,11 @@ pub fn parse(text: Str) -> Board fails BadLine {
   var parts = List<Part>(), part_named = Map<Text, Int>()
   var window_lines = List<WindowLine>()
   for index, line in text.trim_prefix("\u{feff}").lines() {
+    number = index + 1
+    check_unbroken(number, line.trim())
     content = line.cut('#').0.trim()
     if content.is_empty() { continue }
 
-    number = index + 1
     if content.cut_text("->") is (range, some(target)) {
       owner = parts.size - 1
       window_lines.push(WindowLine { number, owner, range: range.trim(), target: target.trim() })
@@ -37,6 +38,20 @@ pub fn parse(text: Str) -> Board fails BadLine {
   var board = Board { parts, part_named, wiring: Wiring.new([]) }
   board.wiring = wire(board, window_lines)
   board
+}
+
+// Only some editors start a new line at these, so there's no telling where a comment that has one
+// was meant to end.
+fn check_unbroken(number: Int, line: Str) {
+  for char in line.chars {
+    if char is '\r' | '\u{b}' | '\u{c}' | '\u{85}' | '\u{2028}' | '\u{2029}' {
+      code = "U+{Int(char).hex(4).upper_ascii()}"
+      fail BadLine {
+        number,
+        message: "a line has to end with LF or CR LF, but this one is broken by {code}",
+      }
+    }
+  }
 }
 
 fn declare(edit parts: List<Part>, edit part_named: Map<Text, Int>, line: Str) {
