@@ -75,3 +75,13 @@ test "a loop with too many routes to list has all of its bridges named" {
   some(Row { content: :mirror(mirror), .. }) = rows.last() else panic("the top half is a mirror")
   expect mirror.loop_bridges?.sorted() == List.filled_by(board.find("quiet"), part => part)
 }
+
+// Every address loops, and neighbors stay together for 4K at a time. So the mirror at 89K..112K
+// takes six routes.
+test "a mirror of a few long loops is spelled out" {
+  board = board_file.parse(
+    "bridge bus 300K\n0+112K -> bus:99K\n112K+116K -> bus:184K\n228K+72K -> bus:37K"
+  )
+  rows = rows_of(board, View.new(board, 0), 6)
+  expect rows[0].content is :path(Path { fate: :loops, .. }) and rows[0].range.size == 112 * 1024
+}
