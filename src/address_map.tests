@@ -1,4 +1,4 @@
-import ./board { position_of }
+import ./board { address_of, position_of }
 import ./board_file
 import ./model { Access, random_model }
 
@@ -51,6 +51,32 @@ test "a map has every address once, as the model sees it" (seed: u64) {
     }
 
     expect address == size
+  }
+}
+
+// Returns the first access of each route that these neighbors take.
+fn routes_of(accesses: [Access]) -> List<Access> {
+  var firsts = List<Access>()
+  for i, access in accesses {
+    if i == 0 or not access.is_beside(accesses[i - 1]) { firsts.push(access) }
+  }
+
+  firsts
+}
+
+test "a mirror, or its loops, are spelled out if they take few enough routes" (seed: u64) {
+  model = random_model(seed)
+  board = board_file.parse(model.description())
+  unfold = each(1, 3, 16)
+  for part in 0..model.parts.size {
+    accesses = model.accesses(part)
+    view = View.new(board, part)
+    for row in rows_of(board, view, unfold).filter(each_one => each_one.content is :mirror(_)) {
+      mirror = view.mirrors.first_where(fold => row.range.start < fold.end)
+        else panic("a mirror row is in a mirror")
+      routes = routes_of(accesses[Int(address_of(mirror.start))..Int(address_of(mirror.end))])
+      expect routes.count(route => route.stop is none or not row.has_loops()) > unfold
+    }
   }
 }
 

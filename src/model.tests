@@ -63,8 +63,19 @@ pub fn Model.description(self) -> Text {
 
 pub fn Model.sizes(self) -> List<Int> { @parts.map(part => part.size) }
 
-// `stop` is a part and an address, or none if the access never stops.
-pub data Access { stop: (Int, Int)?, is_byte: Bool = false, bridges: List<Int> }
+// `stop` is a part and an address, or none if the access never stops. `steps` has the window that
+// it takes each time, until it stops or is back where it has been.
+pub data Access {
+  stop: (Int, Int)?,
+  is_byte: Bool = false,
+  bridges: List<Int>,
+  steps: List<ModelWindow>,
+}
+
+// Whether two neighbors go side by side all the way, and so share a route.
+pub fn Access.is_beside(self, other: Access) -> Bool {
+  @steps == other.steps and @is_byte == other.is_byte and (@stop is none) == (other.stop is none)
+}
 
 pub fn Access.byte(self) -> (Int, Int)? {
   if @is_byte { @stop } else { none }
@@ -72,21 +83,22 @@ pub fn Access.byte(self) -> (Int, Int)? {
 
 pub fn Model.access(self, first_part: Int, first_address: Int) -> Access {
   var part = first_part, address = first_address
-  var seen = List<(Int, Int)>(), bridges = List<Int>()
+  var seen = List<(Int, Int)>(), bridges = List<Int>(), steps = List<ModelWindow>()
   while not seen.has((part, address)) {
     seen.push((part, address))
     window = @windows.first_where(
       w => w.owner == part and w.start <= address < w.start + w.size
     ) else {
       is_byte = @parts[part].kind == "device" and address < @parts[part].size
-      return Access { stop: (part, address), is_byte, bridges }
+      return Access { stop: (part, address), is_byte, bridges, steps }
     }
 
     if @parts[part].kind == "bridge" { bridges.push_unique(part) }
+    steps.push(window)
     (part, address) = (window.target, address - window.start + window.address)
   }
 
-  Access { stop: none, bridges }
+  Access { stop: none, bridges, steps }
 }
 
 // Returns an access for each of a part's addresses.

@@ -26,6 +26,20 @@ test "every address on a route has the model's fate and bridges" (seed: u64) {
   }
 }
 
+test "a route never ends between neighbors that go side by side" (seed: u64) {
+  model = random_model(seed)
+  board = board_file.parse(model.description())
+  patience = each(0, 1, usual_patience)
+  for part, size in model.sizes() {
+    accesses = model.accesses(part)
+    for address in 0..size {
+      rest = Range { start: position_of(part, address), size: size - address }
+      end = address + Int(follow(board, rest, patience).size)
+      expect end == size or not accesses[end].is_beside(accesses[end - 1])
+    }
+  }
+}
+
 fn route_of(description: Str, pointer: Str) -> (Fate, List<Int>) {
   board = board_file.parse(description.replace("; ", "\n"))
   route = follow(board, Range { start: board.parse_pointer(pointer), size: 1 })
