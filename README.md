@@ -51,8 +51,9 @@ Any core, bridge or device can be a viewpoint.
 `locate BUFFER` prints the same table as `share`, for every part. `map` with no names maps every core.
 
 In a map, an `alias` reaches bytes that a lower address reaches too. A few windows can repeat a range
-2^60 times, so a repeat that takes more than 16 routes is one `mirror` row, whose addresses end as the
-lower ones that it names do. `--unfold N` changes that number. Its loops still get rows of their own,
+2^60 times, so a repeat is only sure to be spelled out if it takes up to 16 routes, where a route is
+a run of addresses that go side by side. `--unfold N` changes that number. A longer one is a `mirror`
+row, whose addresses end as the lower ones that it names do. Its loops still get rows of their own,
 unless they alone take more routes than that. Then the row says `with loops through` every bridge
 that any of its looping addresses passes. It lists no other bridges, and `trace` gives them for any
 one address.

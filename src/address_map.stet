@@ -95,7 +95,7 @@ pub fn rows_of(board: Board, view: View, unfold: Size) -> List<Row> {
     fate_count += mirror.start - at
     at = mirror.end
 
-    // No two addresses on a route share a fate, so a long mirror of few fates isn't worth trying.
+    // Addresses that go side by side have different fates, so a long mirror of few isn't tried.
     is_short = mirror.end - mirror.start <= fate_count * unfold
     pieces = if cut_at_loops(board, view, loops, mirror, unfold) is some(cut) {
       if is_short { unfolded(board, view, mirror, unfold) else cut } else { cut }

@@ -85,8 +85,8 @@ pub fn Loops.bridges(self, board: Board, range: Range) -> List<Int> {
   @index.bridges(board, range, @all_bridges)
 }
 
-// False if the loops in `range` are sure to take more than `most` routes. No two addresses on a
-// route share a fate, so this can tell without following any.
+// False if the loops in `range` are sure to take more than `most` routes. Addresses that go side by
+// side never share a fate, so this can tell without following any.
 pub fn Loops.may_be_few(self, range: Range, most: Size) -> Bool {
   proved require @covers(range.start, range.start + range.size)
   claim result or not all_stop(@board().wiring, range.start, range.start + range.size)

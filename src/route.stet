@@ -99,7 +99,7 @@ pub spec fn passes_along(wiring: Wiring, start: Int, hops: [Hop], size: Int) -> 
 }
 
 // A route may retake each of its windows this many times before it's worked out in one go, which
-// costs about as much. This affects only the speed.
+// costs about as much. Neighbors that go side by side stay on one route either way.
 const usual_patience = 16
 
 // Returns the route of `range`, or of as much of its front as stays in one piece.
@@ -205,7 +205,7 @@ fn walk(wiring: Wiring, range: Range, patience: Size) -> Route {
 }
 
 // Returns where the first position of `range` gets out of these hops' windows, or none if it never
-// does, and how many positions take the same windows beside it.
+// does, and how many positions do the same beside it.
 fn leave(wiring: Wiring, hops: [Hop], range: Range) -> (i128?, i128) {
   proved require every hop in hops { wiring.windows.has(hop.window) }
   claim 0 < result.1 <= range.size
@@ -218,28 +218,40 @@ fn leave(wiring: Wiring, hops: [Hop], range: Range) -> (i128?, i128) {
 
   circuit = Wiring.of(hops.map(hop => hop.window))
   fates = Aliases.new(proof_only(circuit), circuit.windows, gaps_of(circuit))
-  lowest = fates.lowest(range)
-
-  // Two neighbors part only where the lower one passes a window's last position, and then it shares
-  // that position's fate.
-  var size = lowest.size
-  for window in circuit.windows {
-    parting = fates.lowest(Range { start: window.end - 1, size: 1 }).start
-    if parting >= lowest.start { size = min(size, parting - lowest.start + 1) }
-  }
-
-  (exit, most) = fates.lowest_goals(range)
+  (exit, size) = exits_along(fates, range)
   if exit is some(first) {
-    prove every i in 0..most { wiring.leads(windows_of(hops), range.start + i, first + i) } by {
+    prove every i in 0..size { wiring.leads(windows_of(hops), range.start + i, first + i) } by {
       gap_is_the_exit(wiring, fates, windows_of(hops), range.start + i, first + i)
     }
   } else {
-    prove every i in 0..most { wiring.circles(range.start + i, windows_of(hops)) } by {
+    prove every i in 0..size { wiring.circles(range.start + i, windows_of(hops)) } by {
       no_gap_is_reached(wiring, fates, windows_of(hops), range.start + i)
     }
   }
 
-  (exit, min(size, most))
+  (exit, size)
+}
+
+// Like `fates.lowest_goals`, but carries on past each fold's edge at which neighbors don't part.
+fn exits_along(fates: Aliases, range: Range) -> (i128?, i128) {
+  claim 0 < result.1 <= range.size and are_exits(fates, range.start, result.0, result.1)
+
+  (exit, first_size) = fates.lowest_goals(range)
+  var size = first_size, seen = Set.of([fates.lowest(range).start])
+  while size < range.size {
+    invariant 0 < size <= range.size and are_exits(fates, range.start, exit, size)
+
+    rest = Range { start: range.start + size, size: range.size - size }
+    (next, more) = fates.lowest_goals(rest)
+    if next != exit.map(first => first + size) { break }
+
+    // Positions that go side by side never share a fate. Each piece starts at the fate of some
+    // fold's edge, so this also limits their number, however many positions loop.
+    if not seen.add(fates.lowest(rest).start) { break }
+    size += more
+  }
+
+  (exit, size)
 }
 
 fn gaps_of(circuit: Wiring) -> List<Range> {

@@ -178,6 +178,17 @@ spec fn is_of_circuit(wiring: Wiring, fates: Aliases, windows: [Window]) -> Bool
     and are_gaps(fates.wiring, fates.goals, line_size)
 }
 
+// Whether the lowest goals of `size` positions from `start` are those from `exit`, or they have
+// none.
+spec fn are_exits(fates: Aliases, start: Int, exit: Int?, size: Int) -> Bool {
+  if exit is some(first) {
+    0 <= first <= line_size - size
+      and every i in 0..size { fates.is_lowest_goal(start + i, first + i) }
+  } else {
+    every i in 0..size { fates.is_lowest_goal(start + i, none) }
+  }
+}
+
 proof fn gap_is_the_exit(
   wiring: Wiring,
   fates: Aliases,
