@@ -78,13 +78,15 @@ These hold for every board, against a definition that follows an access one wind
 ([src/wiring.stet](src/wiring.stet)). They reach as far as the text of each answer, down to the digits
 of its addresses ([src/wording.stet](src/wording.stet)).
 
+- A question that can be read gets an answer, and is never called a mistake.
 - `translate` prints the party's eight lowest addresses for the pointer's byte, or all if there are
   fewer, and no others. It says no only if the party has none.
 - `share` says yes if and only if the buffer has no byte twice, and each named party has a run of its
   own addresses that reaches all of the buffer's bytes in order.
 - `share` and `locate` print the bytes that a buffer really has, and the lowest address from which
   each part sees it whole. A part is said to miss a byte only if it does, and to see the buffer in
-  pieces only if it sees every byte but never the whole. A flaw that they give is a real one.
+  pieces only if it sees every byte but never the whole. They refuse a buffer that has a hole, a loop
+  or a byte twice, and a flaw that they give is a real one.
 - An address is said to loop only if it never stops, and otherwise to stop where it does. The bridges
   that are listed for it are just those that it passes through.
 - A map's rows have each address once, in order, and what they say of it is true. A byte is called an
@@ -103,8 +105,7 @@ parts, is checked at run time as each board is read.
 - reading a board, a pointer, a buffer or a name, choosing the parts that `map` and `locate` list,
   writing the answer out, and the exit code
 - that bridges are listed once each, in the order first passed
-- the lines of `trace` above its last, a map's column of sizes, and the words that end a refused
-  translation
+- the lines of `trace` above its last, and a map's column of sizes
 - that the hole or the missed byte that's named is a buffer's first
 - which mirrors are spelled out, and which rows are joined
 - the running time, by test/large.sh and by tests that would never end if a command took a step for

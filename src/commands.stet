@@ -1,4 +1,4 @@
-// Each command's answer, in words.
+// Each command's answer, in words. A command fails only if its question can't be read.
 import unicode
 import ./address_map { Row }
 import ./board { Board, address_of, spacing }
@@ -67,6 +67,8 @@ pub fn trace_pointer(board: Board, pointer: Str) -> Answer {
     }
   }
 
+  claim succeeds == (board.parse_pointer(pointer) returns _)
+
   start = board.parse_pointer(pointer)
   route = follow(board, Range { start, size: 1 })
   var rows = List<List<Text>>()
@@ -106,11 +108,14 @@ pub fn translate(board: Board, pointer: Str, party: Str) -> Answer {
           result.text == wording.translation(board, found)
         } else {
           any line: Text {
-            wording.is_fate(board, start, line) and result.text.starts_with(line)
+            wording.is_fate(board, start, line)
+              and result.text == line + wording.refusal(board, start, party)
           }
         }
     }
   }
+
+  claim succeeds == (board.parse_pointer(pointer) returns _ and board.find(party) returns _)
 
   start = board.parse_pointer(pointer)
   view = View.new(board, board.find(party))
@@ -142,6 +147,8 @@ pub fn map(board: Board, parties: [Text], unfold: Size) -> Answer {
         and every i, part in parts { wording.is_map_text(board, part, maps[i]) }
     }
   }
+
+  claim succeeds == (parts_to_map(board, parties) returns _)
 
   maps = parts_to_map(board, parties).map(part => map_of(board, part, unfold))
   Answer { text: maps.map(one => one.text).join("\n"), is_good: maps.all(one => one.is_good) }
@@ -221,13 +228,16 @@ pub fn locate(board: Board, buffer_text: Str) -> Answer {
   // It prints how every part really sees the buffer, or else a real flaw in it.
   claim if succeeds and board.parse_buffer(buffer_text) returns range {
     if result.is_good {
-      wording.is_report(board, range, board.every_part(), result.text)
+      is_one_to_one(board.wiring, range.start, range.start + range.size)
+        and wording.is_report(board, range, board.every_part(), result.text)
     } else {
       any line: Text {
         wording.is_flaw(board, range, line) and result.text == line + "\n"
       }
     }
   }
+
+  claim succeeds == (board.parse_buffer(buffer_text) returns _)
 
   range = board.parse_buffer(buffer_text)
   buffer = Buffer.new(board, range) catch flaw {
@@ -255,6 +265,11 @@ pub fn share(board: Board, buffer_text: Str, parties: [Text]) -> Answer {
   claim if succeeds {
     result
       == verdict(board, board.parse_buffer(buffer_text), parties.map(party => board.find(party)))
+  }
+
+  claim if board.parse_buffer(buffer_text) returns _
+      and every party in parties { board.part_named.has(party) } {
+    succeeds
   }
 
   range = board.parse_buffer(buffer_text)

@@ -59,6 +59,15 @@ pub spec fn translation(board: Board, aliases: [i128]) -> [u8] {
   alias_lines(board, aliases[..8]) + "and at higher addresses too\n"
 }
 
+// What follows a pointer's fate, when `party` has no address for it.
+pub spec fn refusal(board: Board, start: Int, party: [u8]) -> [u8] {
+  if board.is_same_byte(start, start) {
+    ", but " + party + " doesn't see that byte\n"
+  } else {
+    "\n"
+  }
+}
+
 // Whether `text` gives a true reason why `buffer` isn't one.
 pub spec fn is_flaw(board: Board, buffer: Range, text: [u8]) -> Bool {
   opaque
