@@ -11,6 +11,13 @@
 - **How is a loop reported when it has 2^60 routes?** Rule 6 leaves no room for a row each. So the
   map has one mirror row, which names all the bridges that its looping addresses pass through, but
   doesn't say which address passes which. `trace` does.
+- **Should `map` report a loop that no core reaches?** Taken as no, so it exits with 0 on such a
+  board. The loop is shown only by mapping or tracing one of its bridges. The alternative is to map
+  every bridge too, which would also flag loops that no real access can enter.
+- **Does rule 6 ask for time in proportion to the windows?** Taken as no. It rules out a step for
+  each address or each route, but a bridge that leads back into itself through hundreds of windows
+  can take minutes to map (README.md has times). `map` follows each mirror's loops afresh, and the
+  alternative is a redesign that shares that work.
 
 ## Rules that must always hold
 1. A translated pointer always reaches the same physical byte as the original.
@@ -35,5 +42,4 @@
 - A route's bridges are listed once each, in the order first passed, and a loop's include those on
   the way in. The bridge at which an address falls into a hole isn't one that it passed through.
 - The bridges after a mirror row's `with loops` belong to many routes, and are in no set order.
-- A loop that no core reaches is shown only by mapping or tracing one of its bridges.
 - `locate` exits with 1 only if the buffer has a hole, a loop or the same byte twice.

@@ -67,10 +67,18 @@ No command takes a step for each address, even when an address goes through one 
 before it gets out ([src/aliases.stet](src/aliases.stet) says how). On a tree of a million windows,
 `translate` took 1.5 s and 200 MB, and `map` 4 s and 800 MB.
 
-Tangled boards take more than linear time in their number of windows. 10,000 nested aliases of one
-memory took 7 s. A bridge whose 100 windows shuffle its own addresses took 8 s to map, and one with
-300 didn't finish in 20 s, though `translate` and `trace` took under 0.1 s on it. Each mirror row
-that has loops takes a search of its own: ten of them, with 20,000 loops each, took 0.7 s.
+Tangled boards take more than linear time in their number of windows, and it can also grow with the
+number of bits in their addresses.
+
+| Board | Command | Time |
+|-|-|-|
+| 10,000 aliases of one memory, each around the last | `map` | 6 s, or 25 s for 20,000 |
+| A bridge whose 100 uneven windows shuffle its own addresses | `map` | 8 s, or 2 minutes for 300 |
+| A bridge that shuffles its own 30,000 pages | `map` | 70 s |
+| Ten mirrors with 20,000 loops each | `map` | 0.7 s |
+| 3,000 cores on a bus of 3,000 devices | `locate` | 3 s |
+
+On those shuffles, `translate` and `trace` took under 0.1 s.
 
 ## What's proved
 
