@@ -196,6 +196,7 @@ fn first_row(board: Board, view: View, start: i128, end: i128, mirror: Fold?) ->
   alias_of = if route.fate is :byte(_) { mirror.map(fold => start - fold.drop) } else { none }
   path = Path { fate: route.fate, bridges: route.bridges(board), alias_of }
   prove every i in 0..route.size { path.is_true(board, view.space, start, i) } by {
+    // Each position passes just the route's windows, and so just their bridges.
     windows_give_bridges(board, start + i, windows_of(route.hops), path.bridges)
     route_gives_path(board, view, start, end, mirror, path, i)
   }

@@ -70,16 +70,15 @@ pub fn Buffer.new(board: Board, range: Range) -> Buffer fails Flaw {
 
   var runs = List<Run>(), run_from = SortedMap<i128, Run>(), at = range.start
   while at < range.end() {
+    // Each byte so far can be looked up in `run_from`.
     invariant run_from.is_valid() and is_index(board, run_from.entries(), range.start, at)
 
     route = follow(board, Range { start: at, size: range.end() - at })
-    prove route.fate.stop() == board.wiring.destination(at + 0)
     :byte(first) = route.fate else fail Flaw.no_byte(at)
     run = Run { at, bytes: Range { start: first, size: route.size } }
     proof route_is_a_run(board, run)
     if run_below(run_from, run.bytes.end()) is some(other) and other.bytes.end() > first {
       byte = max(first, other.bytes.start)
-      proof run_at(board, other, other.at + (byte - other.bytes.start))
       fail Flaw.same_byte(other.position_of(byte), run.position_of(byte))
     }
 
@@ -185,6 +184,7 @@ fn Buffer.sighting(self, board: Board, part: Int) -> Sighting {
   if @appears_at(board, part, first) { return :whole(first) }
   starts = @starts_across_mirrors(view, seen)
   for i, start in starts {
+    // The starts are in order, so the first that fits is the lowest.
     invariant every tried in starts[..i] { not sees_whole(board, part, tried, @range) }
 
     if @appears_at(board, part, start) {

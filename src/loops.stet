@@ -155,7 +155,6 @@ fn LoopIndex.next(self, start: i128, end: i128) -> i128 {
     // The answer is `found`, unless one of the `size` positions from `start` loops. Those end as
     // the ones from `at` do.
     invariant is_next_loop(wiring, start + size, end, found) and agree(wiring, start, at, size)
-    invariant @covers(at, at + size)
 
     index = @stretches.partition_point(stretch => stretch.end <= at)
     proof what_the_stretches_say(self, start, at, size, index)

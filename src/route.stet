@@ -239,8 +239,6 @@ fn exits_along(fates: Aliases, range: Range) -> (i128?, i128) {
   (exit, first_size) = fates.lowest_goals(range)
   var size = first_size, seen = Set.of([fates.lowest(range).start])
   while size < range.size {
-    invariant 0 < size <= range.size and are_exits(fates, range.start, exit, size)
-
     rest = Range { start: range.start + size, size: range.size - size }
     (next, more) = fates.lowest_goals(rest)
     if next != exit.map(first => first + size) { break }

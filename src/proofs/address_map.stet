@@ -29,6 +29,7 @@ proof fn route_gives_path(
 
   claim path.is_true(board, view.space, start, i)
 
+  // Outside the mirrors, no lower position reaches the same byte.
   if mirror is none and path.fate is :byte(first) {
     unfolded_is_lowest(view, board, start + i, first + i)
   }

@@ -22,12 +22,6 @@ spec fn is_index(board: Board, entries: [sorted.Entry<i128, Run>], start: Int, e
     }
 }
 
-proof fn run_at(board: Board, run: Run, position: Int) {
-  require run.is_true(board), run.has(position)
-  claim board.wiring.destination(position) == run.bytes.start + (position - run.at)
-  claim board.is_byte(run.bytes.start + (position - run.at))
-}
-
 proof fn route_is_a_run(board: Board, run: Run) {
   require every i in 0..run.bytes.size {
     board.wiring.destination(run.at + i) == run.bytes.start + i

@@ -194,7 +194,6 @@ proof fn circuit_holds(wiring: Wiring, circuit: Wiring, position: Int, steps: In
   claim wiring.is_held(circuit.windows, wiring.after(position, steps))
 
   if circuit.holder(position) is some(window) {
-    step_is_a_shift(wiring, window, position)
     window_keeps_destination(circuit, window, position)
     if steps > 0 {
       circuit_holds(wiring, circuit, position + window.shift, steps - 1)

@@ -215,10 +215,6 @@ proof fn no_gap_is_reached(wiring: Wiring, fates: Aliases, windows: [Window], po
 
   destination_is_reached(fates.wiring, position)
   destination_is_a_stop(fates.wiring, position)
-  if fates.wiring.destination(position) is some(stop) {
-    prove is_among(fates.goals, stop) and fates.wiring.uses_only(stop, fates.windows)
-    prove fates.wiring.uses_only(position, fates.windows)
-  }
 
   circuit_circles(wiring, fates.wiring, position)
 }

@@ -93,6 +93,5 @@ proof fn alias_is_not_skipped(
 
   if view.mirrors.first_where(mirror => mirror.holds(alias)) is some(mirror) {
     alias_is_not_skipped(view, stop, lowest, listed, waiting, alias - mirror.drop)
-    prove reflects(view.mirrors, alias - mirror.drop, alias)
   }
 }
