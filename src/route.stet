@@ -99,7 +99,7 @@ pub spec fn passes_along(wiring: Wiring, start: Int, hops: [Hop], size: Int) -> 
 }
 
 // A route may retake each of its windows this many times before it's worked out in one go, which
-// costs about as much. Neighbors that go side by side stay on one route either way.
+// costs about as much. Either way, it has every address that goes side by side with its first.
 const usual_patience = 16
 
 // Returns the route of `range`, or of as much of its front as stays in one piece.

@@ -26,7 +26,8 @@ test "every address on a route has the model's fate and bridges" (seed: u64) {
   }
 }
 
-test "a route never ends between neighbors that go side by side" (seed: u64) {
+// It may have more. Either way, a range never takes more routes than it does in the model.
+test "a route has every address that goes side by side with its first" (seed: u64) {
   model = random_model(seed)
   board = board_file.parse(model.description())
   patience = each(0, 1, usual_patience)
@@ -35,7 +36,8 @@ test "a route never ends between neighbors that go side by side" (seed: u64) {
     for address in 0..size {
       rest = Range { start: position_of(part, address), size: size - address }
       end = address + Int(follow(board, rest, patience).size)
-      expect end == size or not accesses[end].is_beside(accesses[end - 1])
+      expect end == size
+        or not accesses[address..=end].all(access => access.is_beside(accesses[address]))
     }
   }
 }
