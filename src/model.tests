@@ -105,3 +105,55 @@ pub fn Model.access(self, first_part: Int, first_address: Int) -> Access {
 pub fn Model.accesses(self, part: Int) -> List<Access> {
   List.filled_by(@parts[part].size, address => @access(part, address))
 }
+
+// A board whose parts see much of the same memory, through aliases that touch, overlap and repeat.
+fn aliased_model(edit rng: random.Rng) -> Model {
+  kinds: List<Text> = ["core", "device", "bridge", "core", "bridge", "device"]
+  parts = kinds.map(kind => ModelPart { kind, size: if kind == "device" { 20 } else { 64 } })
+  var windows = List<ModelWindow>()
+  for owner in [0, 2, 3, 4] {
+    var start = 0
+    while start < 64 {
+      size = 1 + rng.below(min([6, 24][rng.below(2)], 64 - start))
+      target = [1, 1, 5, 4, if owner == 4 { 1 } else { 2 }][rng.below(5)]
+      address = rng.below(if target == owner { start + 1 } else { parts[target].size / 2 })
+      var window = ModelWindow { owner, start, size, target, address }
+      if rng.below(4) == 0 and windows.last() is some(last) {
+        window = ModelWindow { ..window, target: last.target, address: last.address + last.size }
+      }
+
+      windows.push(window)
+      start += size
+    }
+  }
+
+  Model { parts, windows }
+}
+
+// Returns a board of either kind.
+pub fn some_model(edit rng: random.Rng) -> Model {
+  if rng.below(2) == 0 { aliased_model(edit rng) } else { random_model(u64(rng.below(1 << 40))) }
+}
+
+pub fn Model.devices(self) -> List<Int> {
+  List.filled_by(@parts.size, part => part).filter(part => @parts[part].kind == "device")
+}
+
+// The byte that each address of each part reaches, if any.
+pub data Census { bytes: List<List<(Int, Int)?>> }
+
+pub fn Model.census(self) -> Census {
+  Census { bytes: List.filled_by(@parts.size, part => @accesses(part).map(one => one.byte())) }
+}
+
+// Returns the lowest address from which `part` sees `size` of a device's bytes from `first`.
+pub fn Census.lowest(self, part: Int, device: Int, first: Int, size: Int) -> Int? {
+  seen = @bytes[part]
+  for start in 0..=seen.size - size {
+    var count = 0
+    while count < size and seen[start + count] == (device, first + count) { count += 1 }
+    if count == size { return start }
+  }
+
+  none
+}
