@@ -3,9 +3,11 @@ import unicode
 import ./address_map { Row }
 import ./board { Board, address_of, spacing }
 import ./buffer { Buffer, Flaw, Sighting, is_one_to_one, is_shareable, not_whole_below, sees_whole }
+import ./common { common_ranges }
 import ./loops { all_stop }
 import ./notation { Mistake, Range, hex, size_text }
 import ./route { Route, follow, passes_along, windows_give_bridges, windows_of }
+import ./scan { Shared }
 import ./view { View, is_translation }
 import ./wording
 
@@ -324,20 +326,6 @@ fn sightings_text(board: Board, buffer: Buffer, parts: [Int], sightings: [Sighti
   proved require every i, sighting in sightings { sighting.is_true(board, parts[i], buffer.range) }
   claim wording.is_report(board, buffer.range, parts, result)
 
-  var rows = List<List<Text>>()
-  for i, sighting in sightings {
-    invariant rows.size == i
-      and every j in 0..i { wording.is_sighting(board, parts[j], buffer.range, rows[j]) }
-
-    seen = match sighting {
-      :whole(start) => addresses(Range { start, size: buffer.range.size })
-      :scattered => "sees every byte, but not contiguously"
-      :misses(at) => "doesn't see the byte at {pointer_text(board, at)}"
-    }
-
-    rows.push(["  {board.parts[parts[i]].name}", seen])
-  }
-
   var bytes = ""
   for i, run in buffer.runs {
     invariant bytes == wording.bytes(board, buffer.runs[..i])
@@ -346,5 +334,46 @@ fn sightings_text(board: Board, buffer: Buffer, parts: [Int], sightings: [Sighti
     bytes.add(range_text(board, run.bytes))
   }
 
-  "{range_text(board, buffer.range)} is {bytes}\n{unicode.format_table(rows, [])}"
+  "{range_text(board, buffer.range)} is {bytes}\n{sighting_rows(board, buffer.range, parts, sightings)}"
+}
+
+fn sighting_rows(board: Board, range: Range, parts: [Int], sightings: [Sighting]) -> Text {
+  proved require sightings.size == parts.size
+  proved require every i, sighting in sightings { sighting.is_true(board, parts[i], range) }
+  claim wording.are_sightings(board, range, parts, result)
+
+  var rows = List<List<Text>>()
+  for i, sighting in sightings {
+    invariant rows.size == i
+      and every j in 0..i { wording.is_sighting(board, parts[j], range, rows[j]) }
+
+    seen = match sighting {
+      :whole(start) => addresses(Range { start, size: range.size })
+      :scattered => "sees every byte, but not contiguously"
+      :misses(at) => "doesn't see the byte at {pointer_text(board, at)}"
+    }
+
+    rows.push(["  {board.parts[parts[i]].name}", seen])
+  }
+
+  unicode.format_table(rows, [])
+}
+
+pub fn common(board: Board, parties: [Text]) -> Answer {
+  parts = parties.map(party => board.find(party))
+  ranges = common_ranges(board, parts)
+  if ranges.is_empty() {
+    return Answer { text: "nothing in common\n", is_good: false }
+  }
+
+  Answer { text: ranges.map(one => common_text(board, parts, one)).join(""), is_good: true }
+}
+
+fn common_text(board: Board, parts: [Int], found: Shared) -> Text {
+  rows = party_rows(board, parts, found)
+  "{range_text(board, found.bytes)} is {size_text(found.bytes.size)}\n{rows}"
+}
+
+fn party_rows(board: Board, parts: [Int], found: Shared) -> Text {
+  sighting_rows(board, found.bytes, parts, found.starts.map(start => Sighting.whole(start)))
 }

@@ -19,6 +19,7 @@ type Command =
   | translate(pointer: Text, party: Text)  // give the address at which PARTY sees the same byte
   | locate(buffer: Text)                   // show where a buffer appears to every part
   | share(buffer: Text, parties: Parties)  // say whether these parts all see a buffer in one piece
+  | common(parties: Parties)               // list the ranges that these parts can all share
 
 type Parties = List<Text> where it.size > 0
 
@@ -36,6 +37,7 @@ fn answer(board: Board, command: Command) -> Answer {
     :translate(pointer, party) => commands.translate(board, pointer, party)
     :locate(buffer) => commands.locate(board, buffer)
     :share(buffer, parties) => commands.share(board, buffer, parties)
+    :common(parties) => commands.common(board, parties)
   }
 }
 

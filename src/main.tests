@@ -13,6 +13,23 @@ const mirrored = """
   device ram 4K
   """
 
+// `a` sees the RAM through aliases that overlap, and its first takes two routes.
+const overlapping = """
+  core a 256
+    0+16 -> ram:0
+    16+24 -> bus:0
+    64+40 -> ram:24
+    128+8 -> ram:4
+    136+8 -> tcm:0
+  core b 256
+    0+8 -> tcm:0
+    8+60 -> ram:0
+  bridge bus 24
+    0+24 -> ram:16
+  device tcm 8
+  device ram 64
+  """
+
 // The core sees nine devices and a loop directly, and again through `debug`.
 fn debugged() -> Text {
   var text = "core cpu 128K\n0+64K -> bus:0\n64K+64K -> debug:0\nbridge debug\n0+64K -> bus:0\n"
@@ -28,6 +45,7 @@ fn with_boards(scene: fn()) {
     ("debugged", debug_board.bytes),
     ("kestrel", kestrel),
     ("mirrored", mirrored.bytes),
+    ("overlapping", overlapping.bytes),
     ("coreless", "bridge a\n".bytes),
     ("broken", "core a\n  0+1 -> b:0\n".bytes),
   ]
@@ -195,5 +213,36 @@ test "locate shows a buffer as each core, bridge and device sees it" with scenar
       """)
     expect run_command("kestrel locate sensor:0xf_0000+1")
       == prints(1, "sensor:0x000f_0000 loops forever through sensor_bus, axi")
+  })
+}
+
+test "common lists the ranges that can't grow, even if they touch or overlap" with scenarios {
+  with_boards(() => {
+    expect run_command("kestrel common main sensor copy") == prints(0, """
+      sram:0x0001_0000..0x0001_ffff is 64K
+        main    0x2001_0000..0x2001_ffff
+        sensor  0x0008_0000..0x0008_ffff
+        copy    0x0003_0000..0x0003_ffff
+      sram:0x0002_0000..0x0003_ffff is 128K
+        main    0x2002_0000..0x2003_ffff
+        sensor  0x0009_0000..0x000a_ffff
+        copy    0x0000_0000..0x0001_ffff
+      """)
+    expect run_command("overlapping common b a") == prints(0, """
+      tcm:0x0000_0000..0x0000_0007 is 8
+        b  0x0000_0000..0x0000_0007
+        a  0x0000_0088..0x0000_008f
+      ram:0x0000_0000..0x0000_0027 is 40
+        b  0x0000_0008..0x0000_002f
+        a  0x0000_0000..0x0000_0027
+      ram:0x0000_0018..0x0000_003b is 36
+        b  0x0000_0020..0x0000_0043
+        a  0x0000_0040..0x0000_0063
+      """)
+    expect run_command("mirrored common cpu")
+      == prints(0, "ram:0x0000_0000..0x0000_0fff is 4K\n  cpu  0x0000_0000..0x0000_0fff")
+    expect run_command("kestrel common copy scratch") == prints(1, "nothing in common")
+    expect run_command("kestrel common main gpu") == complains("the board has nothing named 'gpu'")
+    expect run_command("kestrel common").exit_code == 2
   })
 }

@@ -157,3 +157,15 @@ pub fn Census.lowest(self, part: Int, device: Int, first: Int, size: Int) -> Int
 
   none
 }
+
+// Returns each party's lowest address for those bytes, unless one of them doesn't see them whole.
+pub fn Census.starts(self, parties: [Int], device: Int, first: Int, size: Int) -> List<Int>? {
+  var starts = List<Int>()
+  for party in parties { starts.push(try @lowest(party, device, first, size)) }
+  starts
+}
+
+// One to three parts, of any kind, which may repeat.
+pub fn some_parties(edit rng: random.Rng, part_count: Int) -> List<Int> {
+  List.filled_by(1 + rng.below(3), _ => rng.below(part_count))
+}

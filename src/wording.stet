@@ -106,21 +106,25 @@ pub spec fn is_sighting(board: Board, part: Int, buffer: Range, cells: [Text]) -
   }
 }
 
+// Whether `text` has a row for how each of `parts` sees the buffer.
+pub spec fn are_sightings(board: Board, buffer: Range, parts: [Int], text: [u8]) -> Bool {
+  opaque
+  any cells: List<List<Text>> {
+    cells.size == parts.size
+      and (every i, part in parts { is_sighting(board, part, buffer, cells[i]) })
+      and text == unicode.format_table(cells, [])
+  }
+}
+
 // Whether `text` says which bytes the buffer has, and then how each of `parts` sees it.
 pub spec fn is_report(board: Board, buffer: Range, parts: [Int], text: [u8]) -> Bool {
   opaque
   any runs: List<Run> {
-    are_runs_of(board, runs, buffer.start, buffer.start + buffer.size)
-      and any cells: List<List<Text>> {
-        cells.size == parts.size
-          and (every i, part in parts { is_sighting(board, part, buffer, cells[i]) })
-          and text
-            == range(board, buffer.start, buffer.size)
-              + " is "
-              + bytes(board, runs)
-              + "\n"
-              + unicode.format_table(cells, [])
-      }
+    are_runs_of(board, runs, buffer.start, buffer.start + buffer.size) and any rows: Text {
+      are_sightings(board, buffer, parts, rows)
+        and text
+          == range(board, buffer.start, buffer.size) + " is " + bytes(board, runs) + "\n" + rows
+    }
   }
 }
 
