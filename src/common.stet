@@ -9,7 +9,7 @@ import ./wiring { line_size }
 pub fn common_ranges(board: Board, parts: [Int]) -> List<Shared> {
   require parts.size > 0
 
-  var scan = Scan.new(parts.map(part => Frozen.of(Sight.new(board, part))))
+  var scan = Scan.new(parts.map(part => Frozen.of(Sight.new(board, part))), [], 0)
   var found = List<Shared>(), start: i128 = 0, end: i128 = 1
   while start < line_size {
     match scan.move_to(Range { start, size: end - start }) {

@@ -1,0 +1,89 @@
+import random
+import ./board { position_of }
+import ./board_file
+import ./model { Census, some_model, some_parties }
+
+// A slow model of placing, which tries every address and keeps each used byte.
+data Placer { census: Census, used: Set<(Int, Int)> = Set() }
+
+// Returns the parties' addresses for a range that's free and shareable.
+fn Placer.starts(self, request: Request, device: Int, first: Int, size: Int) -> List<Int>? {
+  for byte in first..first + size {
+    if @used.has((device, byte)) { return none }
+  }
+
+  @census.starts(request.parties, device, first, size)
+}
+
+fn Placer.place(edit self, request: Request) -> Outcome {
+  size = Int(request.size)
+  var longest = 0
+  for device in request.devices {
+    for first in 0..@census.bytes[device].size {
+      while @starts(request, device, first, longest + 1) is not none { longest += 1 }
+      starts = @starts(request, device, first, size) else continue
+      if starts.any(start => start % request.align != 0) { continue }
+      for byte in first..first + size { @used.add((device, byte)) }
+      return :placed(Shared {
+        bytes: Range { start: position_of(device, first), size },
+        starts: List.filled_by(starts.size, i => position_of(request.parties[i], starts[i])),
+      })
+    }
+  }
+
+  :no_place(longest)
+}
+
+test "each buffer goes where a search of every address puts it" (seed: u64) {
+  var rng = random.new(seed)
+  model = some_model(edit rng)
+  board = board_file.parse(model.description())
+  var placer = Placer { census: model.census() }, plan = Plan.new()
+  for _ in 0..rng.below(6) {
+    owner = rng.below(model.parts.size)
+    start = rng.below(model.parts[owner].size)
+    size = 1 + rng.below(min(4, model.parts[owner].size - start))
+    plan.reserve(board, Range { start: position_of(owner, start), size }) catch _ { continue }
+    for byte in placer.census.bytes[owner][start..start + size] {
+      placer.used.add(byte else panic("a taken buffer has only bytes"))
+    }
+  }
+
+  devices = model.devices()
+  for _ in 0..12 {
+    plan.requests.push(Request {
+      name: "buffer",
+      size: 1 + rng.below([2, 5, 12][rng.below(3)]),
+      align: 1 << rng.below(4),
+      devices: List.filled_by(1 + rng.below(3), _ => devices[rng.below(devices.size)]),
+      parties: some_parties(edit rng, model.parts.size),
+    })
+  }
+
+  expect place_buffers(board, plan) == plan.requests.map(request => placer.place(request))
+}
+
+// Places one buffer in the last part, for all the others.
+fn place_one(description: Str, size: i128, align: i128) -> Outcome {
+  board = board_file.parse(description.replace("; ", "\n"))
+  device = board.parts.size - 1
+  parties = List.filled_by(device, part => part)
+  var plan = Plan.new()
+  plan.requests.push(Request { name: "buffer", size, align, devices: [device], parties })
+  place_buffers(board, plan)[0]
+}
+
+test "parties that are never both aligned don't take a step for each address" {
+  board = "core a; 0+8E -> ram:0; core b; 1+8E -> ram:0; device ram 8E"
+  expect place_one(board, 1, 2) == :no_place(1 << 63)
+}
+
+test "a size and an alignment may each be 2^64" {
+  expect place_one("core a; 0+16E -> ram:0; device ram 16E", 1 << 64, 1 << 64)
+    == :placed(Shared { bytes: Range { start: position_of(1, 0), size: 1 << 64 }, starts: [0] })
+  expect place_one("core a; 1+8E -> ram:0; device ram 16E", 1, 1 << 64) == :no_place(1 << 63)
+}
+
+test "a higher alias isn't tried for its alignment" {
+  expect place_one("core a; 1+8 -> ram:0; 16+8 -> ram:0; device ram 8", 4, 16) == :no_place(8)
+}
