@@ -19,10 +19,9 @@ const name_bytes = ascii_set_where(c => c is 'a'..='z' | 'A'..='Z' | '0'..='9' |
 pub fn parse(text: Str) -> Board fails BadLine {
   var parts = List<Part>(), part_named = Map<Text, Int>()
   var window_lines = List<WindowLine>()
-  for index, line in text.trim_prefix("\u{feff}").lines() {
+  for index, line in lines_of(text) {
     number = index + 1
-    check_unbroken(number, line.trim())
-    content = line.cut('#').0.trim()
+    content = content_of(number, line)
     if content.is_empty() { continue }
 
     if content.cut_text("->") is (range, some(target)) {
@@ -38,6 +37,14 @@ pub fn parse(text: Str) -> Board fails BadLine {
   var board = Board { parts, part_named, wiring: Wiring.new([]) }
   board.wiring = wire(board, window_lines)
   board
+}
+
+pub fn lines_of(text: Str) -> List<Str> { text.trim_prefix("\u{feff}").lines() }
+
+// Returns a line without its comment, or the space around it.
+pub fn content_of(number: Int, line: Str) -> Str {
+  check_unbroken(number, line.trim())
+  line.cut('#').0.trim()
 }
 
 // Only some editors start a new line at these, so there's no telling where a comment that has one
@@ -65,13 +72,16 @@ fn declare(edit parts: List<Part>, edit part_named: Map<Text, Int>, line: Str) {
     else => fail Mistake { message: "expected {kind.name} NAME SIZE" }
   }
 
-  if not name.bytes.all(byte => name_bytes.has(byte)) or name.starts_with("-") {
-    fail Mistake { message: "a name has only letters, digits, _, . and -, and can't start with -" }
-  }
-
+  check_name(name)
   if part_named.has(name) { fail Mistake { message: "{name} is already declared" } }
   part_named[name] = parts.size
   parts.push(Part { name, kind, size })
+}
+
+pub fn check_name(name: Str) {
+  if not name.bytes.all(byte => name_bytes.has(byte)) or name.starts_with("-") {
+    fail Mistake { message: "a name has only letters, digits, _, . and -, and can't start with -" }
+  }
 }
 
 fn wire(board: Board, lines: [WindowLine]) -> Wiring {

@@ -6,6 +6,8 @@ import ./buffer { Buffer, Flaw, Sighting, is_one_to_one, is_shareable, not_whole
 import ./common { common_ranges }
 import ./loops { all_stop }
 import ./notation { Mistake, Range, hex, size_text }
+import ./placement { Outcome, place_buffers }
+import ./plan { Plan, Request }
 import ./route { Route, follow, passes_along, windows_give_bridges, windows_of }
 import ./scan { Shared }
 import ./view { View, is_translation }
@@ -311,7 +313,7 @@ fn verdict(board: Board, range: Range, parts: [Int]) -> Answer {
   Answer { text: report + if is_good { "shareable\n" } else { "not shareable\n" }, is_good }
 }
 
-fn flaw_sentence(board: Board, flaw: Flaw, range: ProofOnly<Range>) -> Text {
+pub fn flaw_sentence(board: Board, flaw: Flaw, range: ProofOnly<Range>) -> Text {
   proved require flaw.is_true(board, range)
   claim wording.is_flaw(board, range, result)
 
@@ -372,6 +374,22 @@ pub fn common(board: Board, parties: [Text]) -> Answer {
 fn common_text(board: Board, parts: [Int], found: Shared) -> Text {
   rows = party_rows(board, parts, found)
   "{range_text(board, found.bytes)} is {size_text(found.bytes.size)}\n{rows}"
+}
+
+pub fn place(board: Board, plan: Plan) -> Answer {
+  outcomes = place_buffers(board, plan)
+  texts = List.filled_by(outcomes.size, i => outcome_text(board, plan.requests[i], outcomes[i]))
+  Answer { text: texts.join(""), is_good: outcomes.all(outcome => outcome is :placed(_)) }
+}
+
+fn outcome_text(board: Board, request: Request, outcome: Outcome) -> Text {
+  name = request.name
+  match outcome {
+    :placed(found) =>
+      "{name} is {range_text(board, found.bytes)}\n{party_rows(board, request.parties, found)}"
+    :no_place(0) => "{name} doesn't fit: no free range\n"
+    :no_place(longest) => "{name} doesn't fit: the longest free range is {size_text(longest)}\n"
+  }
 }
 
 fn party_rows(board: Board, parts: [Int], found: Shared) -> Text {

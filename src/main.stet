@@ -6,6 +6,7 @@ import ./board { Board }
 import ./board_file { BadLine }
 import ./commands { Answer }
 import ./notation { Mistake }
+import ./plan_file
 
 // Composes a board's address windows, and finds who sees which address.
 // A POINTER is NAME:ADDRESS, as in main:0x2000_0000.
@@ -20,6 +21,7 @@ type Command =
   | locate(buffer: Text)                   // show where a buffer appears to every part
   | share(buffer: Text, parties: Parties)  // say whether these parts all see a buffer in one piece
   | common(parties: Parties)               // list the ranges that these parts can all share
+  | place(plan: cli.File)                  // find a place for each buffer in a plan's file
 
 type Parties = List<Text> where it.size > 0
 
@@ -38,12 +40,24 @@ fn answer(board: Board, command: Command) -> Answer {
     :locate(buffer) => commands.locate(board, buffer)
     :share(buffer, parties) => commands.share(board, buffer, parties)
     :common(parties) => commands.common(board, parties)
+    :place(file) => {
+      text = io.read_text(file.path())
+      plan = plan_file.parse(board, text) catch line { fail mistake_in(file, line) }
+      commands.place(board, plan)
+    }
   }
+}
+
+fn mistake_in(file: cli.File, line: BadLine) -> Mistake {
+  Mistake { message: "{file.text()}:{line.number}: {line.message}" }
 }
 
 // Returns whether the answer is a good one.
 fn run(options: Options) -> Bool {
-  board = board_file.parse(io.read_text(options.board.path()))
+  board = board_file.parse(io.read_text(options.board.path())) catch BadLine(line) {
+    fail mistake_in(options.board, line)
+  }
+
   found = answer(board, options.command)
   io.with_stdout(add => add(found.text))
   found.is_good
@@ -53,7 +67,6 @@ fn main() -> u8 {
   options = cli.read<Options>("whosees") catch e { return cli.report(e) }
   is_good = run(options) catch e {
     message = match e {
-      BadLine(line) => "{options.board.text()}:{line.number}: {line.message}"
       Mistake(mistake) => mistake.message
       io.Error(reason) => reason.unquoted()
     }

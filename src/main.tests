@@ -1,5 +1,5 @@
 // These tests run the real main on a simulated machine.
-import server/scenarios { CommandResult, run_command }
+import server/scenarios { CommandResult, run_command, write_file }
 
 const kestrel: [u8] = embed "../examples/kestrel.board"
 
@@ -244,5 +244,135 @@ test "common lists the ranges that can't grow, even if they touch or overlap" wi
     expect run_command("kestrel common copy scratch") == prints(1, "nothing in common")
     expect run_command("kestrel common main gpu") == complains("the board has nothing named 'gpu'")
     expect run_command("kestrel common").exit_code == 2
+  })
+}
+
+fn place(board: Str, plan: Str) -> CommandResult {
+  write_file("plan", plan)
+  run_command("{board} place plan")
+}
+
+test "place avoids what's taken from any viewpoint, and carries on past a misfit" with scenarios {
+  with_boards(() => {
+    plan = """
+      taken main:0x6000_0000+32K   # main's data, by its uncached address
+      buffer samples 96K align 32K in sram for sensor copy
+      buffer frame 128K align 64K in sram,dram for main copy
+      buffer log 64K in dram,sram for main sensor
+
+      buffer mailbox 32K in sram,scratch for main sensor
+      buffer stack 32K in sram,flash for main
+      taken sensor:0x8_0000..0x8_7fff
+      """
+    expect place("kestrel", plan) == prints(1, """
+      samples is sram:0x0002_0000..0x0003_7fff
+        sensor  0x0009_0000..0x000a_7fff
+        copy    0x0000_0000..0x0001_7fff
+      frame is dram:0x0000_0000..0x0001_ffff
+        main  0x3000_0000..0x3001_ffff
+        copy  0x8000_0000..0x8001_ffff
+      log doesn't fit: the longest free range is 32K
+      mailbox is sram:0x0001_8000..0x0001_ffff
+        main    0x2001_8000..0x2001_ffff
+        sensor  0x0008_8000..0x0008_ffff
+      stack is sram:0x0000_8000..0x0000_ffff
+        main  0x2000_8000..0x2000_ffff
+      """)
+  })
+}
+
+test "place aligns each party's lowest address for the whole buffer" with scenarios {
+  with_boards(() => {
+    write_file(
+      "offset",
+      """
+        core a 256
+          4+16 -> ram:0
+          64+64 -> ram:0
+        core b 256
+          1+64 -> ram:0
+        device ram 64
+        device rom 16
+        """,
+    )
+    plan = """
+      buffer both 4 align 2 in ram for a b
+      buffer small 4 align 16 in ram for a
+      buffer wide 8 align 16 in ram for a
+      buffer gap 12 in ram for b ram
+      buffer unseen 1 in rom for a
+      """
+    expect place("offset", plan) == prints(1, """
+      both doesn't fit: the longest free range is 64
+      small is ram:0x0000_000c..0x0000_000f
+        a  0x0000_0010..0x0000_0013
+      wide is ram:0x0000_0010..0x0000_0017
+        a  0x0000_0050..0x0000_0057
+      gap is ram:0x0000_0000..0x0000_000b
+        b    0x0000_0001..0x0000_000c
+        ram  0x0000_0000..0x0000_000b
+      unseen doesn't fit: no free range
+      """)
+  })
+}
+
+test "place handles mirrors, sizes and alignments that fill 64 bits" with scenarios {
+  with_boards(() => {
+    write_file(
+      "vast",
+      """
+        core big
+          0+16E -> wrap:0
+        core dma
+          0+1M -> ram:0
+          8E+8E -> far:0
+        bridge wrap
+          0+1M -> ram:0
+          0x10_0000..0x7fff_ffff_ffff_ffff -> wrap:0
+          12E+4E -> far:0
+        device ram 1M
+        device far 8E
+        """,
+    )
+    plan = """
+      taken big:4E+4K
+      taken far:0+1
+      buffer twice 2M in ram for big
+      buffer page 4K in ram for big dma
+      buffer vast 3E align 1E in ram,far for big dma
+      """
+    expect place("vast", plan) == prints(1, """
+      twice doesn't fit: the longest free range is 1020K
+      page is ram:0x0000_1000..0x0000_1fff
+        big  0x0000_1000..0x0000_1fff
+        dma  0x0000_1000..0x0000_1fff
+      vast is far:0x1000_0000_0000_0000..0x3fff_ffff_ffff_ffff
+        big  0xd000_0000_0000_0000..0xffff_ffff_ffff_ffff
+        dma  0x9000_0000_0000_0000..0xbfff_ffff_ffff_ffff
+      """)
+  })
+}
+
+test "place exits with 0 if every buffer fits" with scenarios {
+  with_boards(() => {
+    expect place("kestrel", "buffer ring 4K in sram for main")
+      == prints(0, "ring is sram:0x0000_0000..0x0000_0fff\n  main  0x2000_0000..0x2000_0fff")
+    expect place("kestrel", "taken sram:0+4K") == CommandResult { exit_code: 0 }
+  })
+}
+
+test "a mistake in a plan names its line, and nothing is placed" with scenarios {
+  with_boards(() => {
+    expect place("kestrel", "buffer ring 32K in sram for main\ntaken main:0x2800_0000+32K\n")
+      == complains("plan:2: main:0x2800_0000 loops forever through axi, sensor_bus")
+    plan = """
+      buffer ring 4K in sram for main
+      # the next line's alignment is wrong
+      buffer log 4K align 24 in sram for main
+      """
+    expect place("kestrel", plan)
+      == complains("plan:3: an alignment has to be a power of two, but found '24'")
+    expect place("broken", plan) == complains("broken:2: the board has nothing named 'b'")
+    expect run_command("kestrel place absent") == complains("absent: no such file or folder")
   })
 }

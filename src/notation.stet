@@ -62,6 +62,17 @@ pub fn parse_size(text: Str) -> i128 {
   size
 }
 
+pub fn parse_alignment(text: Str) -> i128 {
+  align = parse_number(text)
+
+  // Only a power of two divides 2^64.
+  if align == 0 or address_count % align != 0 {
+    fail Mistake { message: "an alignment has to be a power of two, but found '{text}'" }
+  }
+
+  align
+}
+
 // Reads START+SIZE or FIRST..LAST. The caller checks that the range fits where it's used.
 pub fn parse_range(text: Str) -> Range {
   if text.cut('+') is (start, some(size)) {
