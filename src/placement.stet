@@ -11,8 +11,15 @@ pub type Outcome = placed(Shared) | no_place(longest: i128)
 // Returns an outcome for each of the plan's requests.
 pub fn place_buffers(board: Board, plan: Plan) -> List<Outcome> {
   var outcomes = List<Outcome>(), used = plan.taken_ranges(), known = Map<Int, Frozen<Sight>>()
-  for request in plan.requests {
+  last_turn = last_turns(plan.requests)
+  for turn, request in plan.requests {
     sights = sights_of(edit known, board, request.parties)
+
+    // Each sight may be as large as the board, so it's only kept while a later buffer needs it.
+    for part in request.parties {
+      if last_turn.get(part) == turn { _ = known.swap_remove(part) }
+    }
+
     outcome = outcome_of(board, request, sights, used)
     if outcome is :placed(Shared { bytes, .. }) {
       used.insert(used.partition_point(range => range.start < bytes.start), bytes)
@@ -22,6 +29,16 @@ pub fn place_buffers(board: Board, plan: Plan) -> List<Outcome> {
   }
 
   outcomes
+}
+
+// Returns the index of the last request that names each party.
+fn last_turns(requests: [Request]) -> Map<Int, Int> {
+  var last_turn = Map<Int, Int>()
+  for turn, request in requests {
+    for part in request.parties { last_turn[part] = turn }
+  }
+
+  last_turn
 }
 
 fn sights_of(

@@ -66,3 +66,32 @@ timeout 60 "$PROGRAM" looping map > out || code=$?
 [ "$code" = 1 ]
 buses=$(awk 'BEGIN { for (i = 0; i < 200; i++) printf ", bus%d", i }')
 for i in 1 2 3 4 5 6 7 8 9 10; do grep -q "with loops through side$i, top$buses\$" out; done
+
+# A thousand buffers on the first board, where all but the last bus's 400 ranges are taken. Half ask
+# for an alignment that the cores never have together, and the last 100 of the rest find no room.
+awk 'BEGIN {
+  for (i = 0; i < 399; i++) print "taken cpu:" i "T+400M"
+  for (i = 0; i < 500; i++) {
+    print "buffer odd" i " " i + 1 " align 2M in ram for cpu dma"
+    print "buffer b" i " 1023K in ram for dma bus399 cpu"
+  }
+}' > plan
+expect_last "b499 doesn't fit: the longest free range is 1K" 1 wide place plan
+[ "$(grep -c ' is ram:' out)" = 400 ]
+expect_last '  dma  0x0001_8f00_1900_0000..0x0001_8f00_190f_ffff' 0 wide common cpu dma
+[ "$(grep -c ' is 1M$' out)" = 160000 ]
+
+# With nothing taken, each of a thousand buffers has to try all 160,000 ranges.
+awk 'BEGIN { for (i = 1; i <= 1000; i++) print "buffer b" i " " i " align 2M in ram for cpu dma" }' > plan
+expect_last "b1000 doesn't fit: the longest free range is 1M" 1 wide place plan
+
+# 50,000 aliases of a bus, which sees one range through 50,000 windows.
+awk 'BEGIN {
+  print "device ram 1T\ncore cpu"
+  for (i = 0; i < 50000; i++) print i "T+1T -> bus:0"
+  print "bridge bus"
+  for (i = 0; i < 50000; i++) print i "M+1M -> ram:" i "M"
+}' > aliased
+awk 'BEGIN { for (i = 0; i <= 1000; i++) print "buffer b" i " 50M in ram for cpu" }' > plan
+expect_last "b1000 doesn't fit: no free range" 1 aliased place plan
+expect_last '  cpu  0x0000_0000..0x000c_34ff_ffff' 0 aliased common cpu
