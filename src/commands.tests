@@ -3,7 +3,10 @@
 import random
 import ./board_file
 import ./notation { parse_address, parse_range, parse_size }
-import ./wide_model { Piece, Place, Span, Survey, ragged_model, surveyed_model, up_to }
+import ./plan_file
+import ./wide_model {
+  Piece, Place, Span, Survey, ragged_model, stretched_model, surveyed_model, up_to,
+}
 
 fn written(address: i128) -> Text {
   var groups = List<Text>(), left = address
@@ -300,5 +303,48 @@ test "the commands agree on boards that the model can't finish" (seed: u64) {
     }
 
     _ = locate(board, "p{part}:{words[0]}")
+  }
+}
+
+// Returns the rows that `share` prints for some of a device's bytes, if it says yes.
+fn shared_rows(board: Board, device: Str, start: i128, size: i128, parties: [Text]) -> List<Text>? {
+  answer = share(board, "{device}:{start}+{size}", parties) catch _ { return none }
+  if answer.is_good { answer.text.lines()[1..parties.size + 1].map(row => "{row}") } else { none }
+}
+
+test "common and place agree with share on boards that use all 64 bits" (seed: u64) {
+  var rng = random.new(seed)
+  model = if rng.below(2) == 0 { ragged_model(edit rng) } else { stretched_model(edit rng) }
+  board = board_file.parse(model.description())
+  parties = List.filled_by(each(1, 2), _ => "p{rng.below(model.parts.size)}")
+  listed = common(board, parties)
+  if not listed.is_good {
+    expect listed.text == "nothing in common\n"
+    return
+  }
+
+  for lines in listed.text.lines().chunks(parties.size + 1) {
+    [place_text, "is", size] = lines[0].words().list()[..] else panic("it's a heading")
+    (device, some(range_part)) = place_text.cut(':') else panic("it names a device")
+    range = parse_range(range_part)
+    rows = lines[1..].map(row => "{row}")
+    expect parse_size(size) == range.size
+    expect shared_rows(board, device, range.start, range.size, parties) == rows
+    expect shared_rows(board, device, range.start, range.size + 1, parties) is none
+    expect shared_rows(board, device, range.start - 1, range.size + 1, parties) is none
+
+    // With the rest of the device taken, the range is the one place for a buffer of its size.
+    var plan = ""
+    last = board.parts[board.find(device)].size - 1
+    if range.start > 0 { plan.add("taken {device}:0+{range.start}\n") }
+    if range.end() <= last { plan.add("taken {device}:{range.end()}..{last}\n") }
+    align = i128(1) << [0, 1, rng.below(65)][rng.below(3)]
+    plan.add("buffer b {size} align {align} in {device} for {parties.join(" ")}")
+    expect place(board, plan_file.parse(board, plan)).text
+      == if rows.all(row => parse_range(row.words().list()[1]).start % align == 0) {
+        "b is {place_text}\n{rows.join("\n")}\n"
+      } else {
+        "b doesn't fit: the longest free range is {size}\n"
+      }
   }
 }
