@@ -2,7 +2,7 @@
 part proofs/board
 
 import ./notation { Mistake, Range, address_count, hex, parse_address, parse_range }
-import ./wiring { Steps, Window, Wiring }
+import ./wiring { Steps, Window, Wiring, stop_is_its_own_destination }
 
 pub type Kind = core | bridge | device
 
@@ -20,11 +20,13 @@ pub fn address_of(position: i128) -> i128 { position % spacing }
 pub data Board { parts: List<Part>, part_named: Map<Text, Int>, wiring: Wiring }
   where every window in wiring.windows { fits(parts, window) }
 
-// Whether the window leads from some of one part's addresses to 64-bit addresses of one part.
+// Whether the window leads from some of a core's or a bridge's addresses to 64-bit addresses of one
+// part.
 fn fits(parts: [Part], window: Window) -> Bool {
   owner = parts.get(part_of(window.start)) else return false
   size = window.end - window.start
-  address_of(window.start) + size <= owner.size
+  owner.kind != :device
+    and address_of(window.start) + size <= owner.size
     and address_of(window.start + window.shift) + size <= address_count
 }
 
@@ -51,6 +53,11 @@ pub spec fn Board.has_positions(self, part: Int, start: Int, size: Int) -> Bool 
   @parts.get(part) is some(owner)
     and spacing * part <= start
     and start + size <= spacing * part + owner.size
+}
+
+// Whether these positions are one or more bytes of a single device.
+pub spec fn Board.is_in_device(self, start: Int, size: Int) -> Bool {
+  size > 0 and @is_byte(start) and @has_positions(start / spacing, start, size)
 }
 
 pub spec fn Board.is_space(self, part: Int, space: Range) -> Bool {

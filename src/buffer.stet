@@ -144,6 +144,12 @@ pub spec fn not_whole_below(board: Board, part: Int, limit: Int, range: Range) -
   every start in spacing * part..limit { not sees_whole(board, part, start, range) }
 }
 
+// Whether `start` is the lowest position from which `part` sees `range` whole.
+pub spec fn sees_first(board: Board, part: Int, start: Int, range: Range) -> Bool {
+  opaque
+  sees_whole(board, part, start, range) and not_whole_below(board, part, start, range)
+}
+
 pub spec fn Sighting.is_true(self, board: Board, part: Int, range: Range) -> Bool {
   opaque
   match self {

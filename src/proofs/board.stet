@@ -61,3 +61,10 @@ pub proof fn access_stays_inside(board: Board, parts: [Int], windows: [Window], 
     }
   }
 }
+
+pub proof fn byte_is_its_own_destination(board: Board, position: Int) {
+  require position >= 0, board.is_byte(position)
+  claim board.wiring.destination(position) == position
+
+  stop_is_its_own_destination(board.wiring, position)
+}
