@@ -3,13 +3,13 @@ import unicode
 import ./address_map { Row }
 import ./board { Board, address_of, spacing }
 import ./buffer { Buffer, Flaw, Sighting, is_one_to_one, is_shareable, not_whole_below, sees_whole }
-import ./common { common_ranges }
+import ./common { are_common_ranges, common_ranges }
 import ./loops { all_stop }
 import ./notation { Mistake, Range, hex, size_text }
 import ./placement { Outcome, place_buffers }
 import ./plan { Plan, Request }
 import ./route { Route, follow, passes_along, windows_give_bridges, windows_of }
-import ./scan { Shared }
+import ./scan { Shared, is_common }
 import ./view { View, is_translation }
 import ./wording
 
@@ -362,7 +362,25 @@ fn sighting_rows(board: Board, range: Range, parts: [Int], sightings: [Sighting]
 }
 
 pub fn common(board: Board, parties: [Text]) -> Answer {
-  parts = parties.map(party => board.find(party))
+  require parties.size > 0
+  claim if succeeds {
+    result == common_to(board, parties.map(party => board.find(party)))
+  }
+
+  claim if every party in parties { board.part_named.has(party) } { succeeds }
+
+  common_to(board, parties.map(party => board.find(party)))
+}
+
+fn common_to(board: Board, parts: [Int]) -> Answer {
+  // It prints just the shareable ranges that can't grow, and where each party really sees them.
+  claim any ranges: List<Shared> {
+    are_common_ranges(board, parts, ranges)
+      and wording.is_common_text(board, parts, ranges, result.text)
+  }
+
+  claim result.is_good == any range: Range { is_common(board, parts, range) }
+
   ranges = common_ranges(board, parts)
   if ranges.is_empty() {
     return Answer { text: "nothing in common\n", is_good: false }
@@ -372,17 +390,24 @@ pub fn common(board: Board, parties: [Text]) -> Answer {
 }
 
 fn common_text(board: Board, parts: [Int], found: Shared) -> Text {
+  proved require found.is_true(board, parts)
+  claim wording.is_common_range(board, parts, found.bytes, result)
+
   rows = party_rows(board, parts, found)
   "{range_text(board, found.bytes)} is {size_text(found.bytes.size)}\n{rows}"
 }
 
 pub fn place(board: Board, plan: Plan) -> Answer {
+  proved require identical(plan.board, board)
+
   outcomes = place_buffers(board, plan)
   texts = List.filled_by(outcomes.size, i => outcome_text(board, plan.requests[i], outcomes[i]))
   Answer { text: texts.join(""), is_good: outcomes.all(outcome => outcome is :placed(_)) }
 }
 
 fn outcome_text(board: Board, request: Request, outcome: Outcome) -> Text {
+  proved require if outcome is :placed(found) { found.is_true(board, request.parties) }
+
   name = request.name
   match outcome {
     :placed(found) =>
@@ -393,5 +418,8 @@ fn outcome_text(board: Board, request: Request, outcome: Outcome) -> Text {
 }
 
 fn party_rows(board: Board, parts: [Int], found: Shared) -> Text {
+  proved require found.is_true(board, parts)
+  claim wording.are_sightings(board, found.bytes, parts, result)
+
   sighting_rows(board, found.bytes, parts, found.starts.map(start => Sighting.whole(start)))
 }

@@ -1,17 +1,64 @@
 // Finds all the memory that some parties can share.
+part proofs/common
+
 import ./board { Board }
 import ./notation { Range }
-import ./scan { Scan, Shared }
+import ./scan { Scan, Shared, is_common }
 import ./sight { Sight }
 import ./wiring { line_size }
+
+// Whether `range` is shareable, and no larger range of its device that has all of it is.
+spec fn is_widest(board: Board, parts: [Int], range: Range) -> Bool {
+  is_common(board, parts, range) and every other: Range {
+    if other.start <= range.start
+        and range.start + range.size <= other.start + other.size
+        and is_common(board, parts, other) {
+      other == range
+    }
+  }
+}
+
+pub spec fn are_common_ranges(board: Board, parts: [Int], found: [Shared]) -> Bool {
+  opaque
+  (every one in found { one.is_true(board, parts) })
+    and (every i in 1..found.size { found[i - 1].bytes.start < found[i].bytes.start })
+    and (every range: Range {
+      is_widest(board, parts, range) == any one in found { one.bytes == range }
+    })
+    and every range: Range {
+      if is_common(board, parts, range) { is_inside(found, range) }
+    }
+}
+
+spec fn is_inside(found: [Shared], range: Range) -> Bool {
+  any one in found {
+    one.bytes.start <= range.start and range.start + range.size <= one.bytes.start + one.bytes.size
+  }
+}
 
 // Returns, in order, each range of one device that's shareable and can't grow at either end.
 pub fn common_ranges(board: Board, parts: [Int]) -> List<Shared> {
   require parts.size > 0
+  claim are_common_ranges(board, parts, result)
 
-  var scan = Scan.new(parts.map(part => Frozen.of(Sight.new(board, part))), [], 0)
+  sights = parts.map(part => Frozen.of(Sight.new(board, part)))
+  var scan = Scan.new(sights, [], 0, proof_only(board), proof_only(copy parts))
   var found = List<Shared>(), start: i128 = 0, end: i128 = 1
-  while start < line_size {
+  while end <= line_size {
+    invariant scan.is_of(board, parts, []) and scan.is_at(start, end) and start < end
+    invariant both_ends_rise(found) and every one in found {
+      one.is_true(board, parts)
+        and one.bytes.start <= start
+        and one.bytes.start + one.bytes.size < end
+    }
+
+    invariant every range: Range {
+      if is_common(board, parts, range)
+          and (range.start < start or range.start + range.size < end) {
+        is_inside(found, range)
+      }
+    }
+
     match scan.move_to(Range { start, size: end - start }) {
       :blocked(until) => (start, end) = (until, max(end, until + 1))
       :clear(_, reach) => {
@@ -21,6 +68,12 @@ pub fn common_ranges(board: Board, parts: [Int]) -> List<Shared> {
         end = reach + 1
       }
     }
+  }
+
+  prove every range: Range {
+    is_widest(board, parts, range) == any one in found { one.bytes == range }
+  } by {
+    widest_is_listed(board, parts, found, range)
   }
 
   found

@@ -10,6 +10,10 @@ pub fn Range.end(self) -> i128 { @start + @size }
 
 pub spec fn Range.holds(self, position: Int) -> Bool { @start <= position < @start + @size }
 
+pub spec fn are_apart(a: Range, b: Range) -> Bool {
+  a.start + a.size <= b.start or b.start + b.size <= a.start
+}
+
 pub Range is Shown {
   fn text(self) -> Text { "{hex(@start)}..{hex(@end() - 1)}" }
 }

@@ -2,7 +2,7 @@
 import ./board { Board, address_of }
 import ./notation { Range }
 import ./plan { Plan, Request }
-import ./scan { Scan, Shared }
+import ./scan { Scan, Shared, are_sights, are_sorted_bytes }
 import ./sight { Sight }
 
 // `longest` is the largest size that would have fitted with no alignment, which may be 0.
@@ -10,9 +10,16 @@ pub type Outcome = placed(Shared) | no_place(longest: i128)
 
 // Returns an outcome for each of the plan's requests.
 pub fn place_buffers(board: Board, plan: Plan) -> List<Outcome> {
+  proved require identical(plan.board, board)
+  claim result.size == plan.requests.size and every i, outcome in result {
+    if outcome is :placed(found) { found.is_true(board, plan.requests[i].parties) }
+  }
+
   var outcomes = List<Outcome>(), used = plan.taken_ranges(), known = Map<Int, Frozen<Sight>>()
   last_turn = last_turns(plan.requests)
   for turn, request in plan.requests {
+    invariant are_known(board, known) and are_sorted_bytes(board, used)
+
     sights = sights_of(edit known, board, request.parties)
 
     // Each sight may be as large as the board, so it's only kept while a later buffer needs it.
@@ -41,13 +48,22 @@ fn last_turns(requests: [Request]) -> Map<Int, Int> {
   last_turn
 }
 
+spec fn are_known(board: Board, known: Map<Int, Frozen<Sight>>) -> Bool {
+  every part, sight in known { sight.is_of(board, part) }
+}
+
 fn sights_of(
   edit known: Map<Int, Frozen<Sight>>,
   board: Board,
   parts: [Int],
 ) -> List<Frozen<Sight>> {
+  proved require are_known(board, known)
+  claim are_known(board, known) and are_sights(board, parts, result)
+
   var sights = List<Frozen<Sight>>()
-  for part in parts {
+  for i, part in parts {
+    invariant are_known(board, known) and are_sights(board, parts[..i], sights)
+
     sights.push(known.get_or_insert_by(part, () => Frozen.of(Sight.new(board, part))))
   }
 
@@ -55,24 +71,38 @@ fn sights_of(
 }
 
 fn outcome_of(board: Board, request: Request, sights: [Frozen<Sight>], used: [Range]) -> Outcome {
+  proved require are_sights(board, request.parties, sights), are_sorted_bytes(board, used)
+  claim if result is :placed(found) { found.is_true(board, request.parties) }
+
   for device in request.devices {
-    if lowest_place(Scan.new(sights, used, device), board.space(device), request) is some(found) {
-      return :placed(found)
-    }
+    if lowest_place(board, device, request, sights, used) is some(found) { return :placed(found) }
   }
 
   var longest: i128 = 0
   for device in request.devices {
-    longest = max(longest, longest_free(Scan.new(sights, used, device), board.space(device)))
+    longest = max(longest, longest_free(board, device, request.parties, sights, used))
   }
 
   :no_place(longest)
 }
 
-fn lowest_place(take scan: Scan, space: Range, request: Request) -> Shared? {
+fn lowest_place(
+  board: Board,
+  device: Int,
+  request: Request,
+  sights: [Frozen<Sight>],
+  used: [Range],
+) -> Shared? {
+  proved require are_sights(board, request.parties, sights), are_sorted_bytes(board, used)
+  claim if result is some(found) { found.is_true(board, request.parties) }
+
+  space = board.space(device)
+  var scan = Scan.new(sights, used, device, proof_only(board), proof_only(request.parties))
   (size, align) = (request.size, request.align)
   var start = space.start
   while start + size <= space.end() {
+    invariant scan.is_of(board, request.parties, used) and scan.is_at(start, start + size)
+
     match scan.move_to(Range { start, size }) {
       :blocked(until) => start = until
       :clear(until, reach) => {
@@ -98,9 +128,23 @@ fn first_aligned(start: i128, shifts: [i128], align: i128) -> i128? {
 }
 
 // Keeps looking for a range that's one byte longer than the longest so far.
-fn longest_free(take scan: Scan, space: Range) -> i128 {
+fn longest_free(
+  board: Board,
+  device: Int,
+  parts: [Int],
+  sights: [Frozen<Sight>],
+  used: [Range],
+) -> i128 {
+  proved require parts.size > 0, are_sights(board, parts, sights), are_sorted_bytes(board, used)
+
+  space = board.space(device)
+  var scan = Scan.new(sights, used, device, proof_only(board), proof_only(copy parts))
   var start = space.start, longest: i128 = 0
   while start + longest < space.end() {
+    invariant scan.is_of(board, parts, used)
+      and scan.is_at(start, start + longest + 1)
+      and longest >= 0
+
     match scan.move_to(Range { start, size: longest + 1 }) {
       :blocked(until) => start = until
       :clear(_, reach) => longest = reach - start

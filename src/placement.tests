@@ -38,7 +38,7 @@ test "each buffer goes where a search of every address puts it" (seed: u64) {
   var rng = random.new(seed)
   model = some_model(edit rng)
   board = board_file.parse(model.description())
-  var placer = Placer { census: model.census() }, plan = Plan.new()
+  var placer = Placer { census: model.census() }, plan = Plan.new(board)
   for _ in 0..rng.below(6) {
     owner = rng.below(model.parts.size)
     start = rng.below(model.parts[owner].size)
@@ -68,7 +68,7 @@ fn place_one(description: Str, size: i128, align: i128) -> Outcome {
   board = board_file.parse(description.replace("; ", "\n"))
   device = board.parts.size - 1
   parties = List.filled_by(device, part => part)
-  var plan = Plan.new()
+  var plan = Plan.new(board)
   plan.requests.push(Request { name: "buffer", size, align, devices: [device], parties })
   place_buffers(board, plan)[0]
 }

@@ -11,7 +11,9 @@ import ./plan { Plan, Request }
 const request_form = "buffer NAME SIZE [align N] in DEVICE[,DEVICE...] for PARTY..."
 
 pub fn parse(board: Board, text: Str) -> Plan fails BadLine {
-  var plan = Plan.new(), names = Set<Text>()
+  claim if succeeds { identical(result.board, board) }
+
+  var plan = Plan.new(board), names = Set<Text>()
   for index, line in lines_of(text) {
     number = index + 1
     words = content_of(number, line).words().list()
@@ -24,6 +26,9 @@ pub fn parse(board: Board, text: Str) -> Plan fails BadLine {
 }
 
 fn add_line(edit plan: Plan, edit names: Set<Text>, board: Board, words: [Str]) {
+  proved require identical(plan.board, board)
+  claim identical(plan.board, board)
+
   match words {
     [] => {}
     ["taken", buffer] => {

@@ -1,14 +1,73 @@
 // Moves a range up the devices, and keeps track of whether it's free and where some parties see it.
-import ./board { position_of }
-import ./notation { Range }
-import ./sight { Sight, Stretch }
+part proofs/scan
+
+import ./board { Board, position_of, spacing }
+import ./buffer { sees_first, sees_whole }
+import ./notation { Range, are_apart }
+import ./sight {
+  Sight, Stretch, lowest_stretch_is_first, stretches_are_in_order, whole_is_in_a_stretch,
+}
 import ./wiring { line_size }
 
-// A place in one party's stretches. Those before `next` have begun, and `open` has the ones among
-// them that may still hold a range, with the lowest address first.
+// Whether `range` lies in one device, and is shareable among the parts.
+pub spec fn is_common(board: Board, parts: [Int], range: Range) -> Bool {
+  opaque
+  board.is_in_device(range.start, range.size) and every part in parts {
+    any start: i128 { sees_whole(board, part, start, range) }
+  }
+}
+
+pub spec fn is_free(used: [Range], range: Range) -> Bool {
+  every other in used { are_apart(other, range) }
+}
+
+// Whether each range lies in one device, and they're in the order of their starts.
+pub spec fn are_sorted_bytes(board: Board, ranges: [Range]) -> Bool {
+  (every range in ranges { board.is_in_device(range.start, range.size) })
+    and every j in 0..ranges.size {
+      every i in 0..j { ranges[i].start <= ranges[j].start }
+    }
+}
+
+pub spec fn are_sights(board: Board, parts: [Int], sights: [Frozen<Sight>]) -> Bool {
+  sights.size == parts.size and every i, sight in sights { sight.is_of(board, parts[i]) }
+}
+
+// Whether `range` lies in one device, and the shifts lead to each part's lowest position for it.
+pub spec fn are_shifts(board: Board, parts: [Int], shifts: [i128], range: Range) -> Bool {
+  board.is_in_device(range.start, range.size)
+    and shifts.size == parts.size
+    and every i, part in parts { sees_first(board, part, range.start + shifts[i], range) }
+}
+
+// Whether `later` starts below `until`, and has neither end lower than that of `range`.
+pub spec fn is_between(range: Range, later: Range, until: Int) -> Bool {
+  later.size > 0
+    and range.start <= later.start < until
+    and range.start + range.size <= later.start + later.size
+}
+
+// A place in one party's stretches. Those before `next` have been passed, and `open` has the ones
+// among them that may still hold a range, with the lowest address first.
 type Cursor { sight: Frozen<Sight>, next: Size, open: Heap<Stretch> }
 
-fn Cursor.new(sight: Frozen<Sight>, start: i128) -> Cursor {
+spec fn Cursor.is_at(self, board: Board, part: Int, start: Int, end: Int) -> Bool {
+  opaque
+  @sight.is_of(board, part)
+    and is_heap(@open.items(), is_lower)
+    and is_open(@open.items(), @sight.stretches, @next, start, end)
+}
+
+fn Cursor.new(
+  sight: Frozen<Sight>,
+  start: i128,
+  board: ProofOnly<Board>,
+  part: ProofOnly<Int>,
+) -> Cursor {
+  proved require sight.is_of(board, part), start % spacing == 0
+  claim result.is_at(board, part, start, start + 1)
+
+  proof stretches_are_in_order(sight.value, board, part)
   next = sight.stretches.partition_point(stretch => stretch.start < start)
   Cursor { sight, next, open: Heap() }
 }
@@ -16,18 +75,49 @@ fn Cursor.new(sight: Frozen<Sight>, start: i128) -> Cursor {
 fn is_lower(a: Stretch, b: Stretch) -> Bool { a.shift < b.shift }
 
 // Returns the stretch that has `range` at the lowest address, and where the next stretch begins.
-fn Cursor.move_to(edit self, range: Range) -> (Stretch?, i128) {
-  while @open.peek() is some(lowest) and lowest.end < range.end() { @open.pop(is_lower) }
+fn Cursor.move_to(
+  edit self,
+  range: Range,
+  board: ProofOnly<Board>,
+  part: ProofOnly<Int>,
+) -> (Stretch?, i128) {
+  spec end = range.start + range.size
+  proved require @is_at(board, part, range.start, end), range.start < line_size
+  claim @is_at(board, part, range.start, end) and range.start < result.1
+  claim if result.0 is some(lowest) {
+    end <= lowest.end and is_seen(board, part, range, result.1, lowest.end, lowest.shift)
+  } else {
+    is_unseen(board, part, range, result.1)
+  }
+
+  proof stretches_are_in_order(@sight.value, board, part)
   while @sight.stretches.get(@next) is some(stretch) {
+    invariant is_heap(@open.items(), is_lower)
+    invariant is_open(@open.items(), @sight.stretches, @next, range.start, end)
+
     if stretch.end >= range.end() {
-      if stretch.start > range.start { return (@open.peek(), stretch.start) }
+      if stretch.start > range.start { break }
       @open.push(stretch, is_lower)
     }
 
     @next += 1
   }
 
-  (@open.peek(), line_size)
+  while @open.peek() is some(lowest) and lowest.end < range.end() {
+    invariant is_heap(@open.items(), is_lower)
+    invariant is_open(@open.items(), @sight.stretches, @next, range.start, end)
+
+    @open.pop(is_lower)
+  }
+
+  until = @sight.stretches.get(@next)?.start else line_size
+  lowest = @open.peek() else {
+    proof no_stretch_is_unseen(@sight.value, board, part, range, until)
+    return (none, until)
+  }
+
+  proof lowest_is_seen(@sight.value, board, part, range, until, lowest)
+  (lowest, until)
 }
 
 // What a scan knows of a range, and of each later one that starts below `until`. Either none of
@@ -38,33 +128,94 @@ pub type Outlook = blocked(until: i128) | clear(until: i128, reach: i128)
 // from the range to each party's lowest position for it.
 pub type Scan {
   cursors: List<Cursor>,
-  used: [Range],
+  pub readonly used: [Range],
   passed: Size,
   pub readonly shifts: List<i128>,
+  pub readonly board: ProofOnly<Board>,
+  pub readonly parts: ProofOnly<List<Int>>,
+}
+  claim @parts.size > 0
+    and @cursors.size == @parts.size == @shifts.size
+    and are_sorted_bytes(@board, @used)
+
+pub spec fn Scan.is_of(self, board: Board, parts: [Int], used: [Range]) -> Bool {
+  identical(@board, board) and @parts == parts and @used == used
 }
 
-// Starts at the first address of `part`. The used ranges are in the order of their starts.
-pub fn Scan.new(sights: [Frozen<Sight>], used: [Range], part: Int) -> Scan {
-  start = position_of(part, 0)
+// Whether it has moved no further than `start..end`.
+pub spec fn Scan.is_at(self, start: Int, end: Int) -> Bool {
+  @passed <= @used.size
+    and (every i in 0..@passed { @used[i].start + @used[i].size <= start })
+    and every i, cursor in @cursors { cursor.is_at(@board, @parts[i], start, end) }
+}
+
+// Starts at the first address of `first_part`.
+pub fn Scan.new(
+  sights: [Frozen<Sight>],
+  used: [Range],
+  first_part: Int,
+  board: ProofOnly<Board>,
+  parts: ProofOnly<List<Int>>,
+) -> Scan {
+  proved require parts.size > 0, are_sights(board, parts, sights), are_sorted_bytes(board, used)
+  claim result.is_of(board, parts, used)
+    and result.is_at(spacing * first_part, spacing * first_part + 1)
+
+  start = position_of(first_part, 0)
+  var cursors = List<Cursor>()
+  for i, sight in sights {
+    cursors.push(Cursor.new(sight, start, board, proof_only(parts[i])))
+  }
+
   Scan {
-    cursors: sights.map(sight => Cursor.new(sight, start)),
+    cursors,
     used,
     passed: used.partition_point(range => range.start < start),
     shifts: List.filled(sights.size, i128(0)),
+    board,
+    parts,
   }
 }
 
-// Neither end of `range` may be lower than it was the last time.
 pub fn Scan.move_to(edit self, range: Range) -> Outlook {
-  while @used.get(@passed) is some(below) and below.end() <= range.start { @passed += 1 }
+  spec end = range.start + range.size
+  proved require @is_at(range.start, end), range.start < end <= line_size
+  claim @is_of(old @board, old @parts, old @used) and @is_at(range.start, end)
+  claim if result is :blocked(until) {
+    range.start < until and every later: Range {
+      if is_between(range, later, until) {
+        not (is_free(@used, later) and is_common(@board, @parts, later))
+      }
+    }
+  }
+
+  claim if result is :clear(until, reach) {
+    range.start < until and end <= reach and every later: Range {
+      if is_between(range, later, until) and later.start + later.size <= reach {
+        is_free(@used, later) and are_shifts(@board, @parts, @shifts, later)
+      }
+    }
+  }
+
+  while @used.get(@passed) is some(below) and below.end() <= range.start {
+    invariant @is_at(range.start, end)
+
+    @passed += 1
+  }
+
   var until = line_size, reach = line_size
   if @used.get(@passed) is some(next) {
     if next.start < range.end() { return :blocked(next.end()) }
     reach = next.start
   }
 
+  spec free_end = reach
   for i in 0..@cursors.size {
-    (lowest, next_start) = @cursors[i].move_to(range)
+    invariant @is_at(range.start, end) and range.start < until and reach <= free_end
+    invariant end <= reach
+    invariant every j in 0..i { is_seen(@board, @parts[j], range, until, reach, @shifts[j]) }
+
+    (lowest, next_start) = @cursors[i].move_to(range, @board, proof_only(@parts[i]))
     stretch = lowest else return :blocked(next_start)
     @shifts[i] = stretch.shift
     until = min(until, next_start)
@@ -77,7 +228,16 @@ pub fn Scan.move_to(edit self, range: Range) -> Outlook {
 // A range of one device, and the lowest position from which each party sees it whole.
 pub data Shared { bytes: Range, starts: List<i128> }
 
-// `bytes` has to be one of the ranges that the last outlook cleared.
+pub spec fn Shared.is_true(self, board: Board, parts: [Int]) -> Bool {
+  is_common(board, parts, @bytes)
+    and @starts.size == parts.size
+    and every i, part in parts { sees_first(board, part, @starts[i], @bytes) }
+}
+
 pub fn Scan.shared(self, bytes: Range) -> Shared {
+  proved require are_shifts(@board, @parts, @shifts, bytes)
+  claim result.bytes == bytes and result.is_true(@board, @parts)
+
+  proof shifts_make_common(@board, @parts, @shifts, bytes)
   Shared { bytes, starts: @shifts.map(shift => bytes.start + shift) }
 }

@@ -6,7 +6,7 @@
 part proofs/sight
 
 import ./aliases { Fold }
-import ./board { Board, byte_is_its_own_destination, spacing }
+import ./board { Board, byte_is_its_own_destination, bytes_are_in_one_device, spacing }
 import ./buffer { sees_first, sees_whole }
 import ./notation { Range, address_count }
 import ./route { follow }

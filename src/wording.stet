@@ -4,8 +4,9 @@ import unicode
 import ./address_map { Row, is_map }
 import ./board { Board, spacing }
 import ./buffer { Flaw, Run, Sighting, are_runs_of }
-import ./notation { Range, in_hex }
+import ./notation { Range, in_hex, size_text }
 import ./route { passes_bridges }
+import ./scan { Shared }
 
 pub spec fn name_of(board: Board, part: Int) -> [u8] {
   if board.parts.get(part) is some(found) { found.name } else { [] }
@@ -181,5 +182,25 @@ pub spec fn details(board: Board, row: Row) -> [u8] {
       } else {
         []
       }
+  }
+}
+
+// Whether `text` gives a range and its size, and how each of `parts` sees it.
+pub spec fn is_common_range(board: Board, parts: [Int], found: Range, text: [u8]) -> Bool {
+  opaque
+  any rows: Text {
+    are_sightings(board, found, parts, rows)
+      and text
+        == range(board, found.start, found.size) + " is " + size_text(found.size) + "\n" + rows
+  }
+}
+
+pub spec fn is_common_text(board: Board, parts: [Int], ranges: [Shared], text: [u8]) -> Bool {
+  opaque
+  if ranges.size == 0 { return text == "nothing in common\n" }
+  any texts: List<Text> {
+    texts.size == ranges.size
+      and text == texts.join("")
+      and every i, found in ranges { is_common_range(board, parts, found.bytes, texts[i]) }
   }
 }

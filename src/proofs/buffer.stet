@@ -1,10 +1,6 @@
 // Why a buffer is refused only for a real flaw, and is found wherever it appears.
 part of buffer
 
-spec fn are_apart(a: Range, b: Range) -> Bool {
-  a.start + a.size <= b.start or b.start + b.size <= a.start
-}
-
 spec fn Run.has(self, position: Int) -> Bool { @at <= position < @at + @bytes.size }
 
 // Whether the entries are runs that hold the positions in `start..end`, each under its first byte.
@@ -64,6 +60,24 @@ proof fn tiles_are_in_order(runs: [Run], start: Int, end: Int) {
 
   if runs.size > 0 {
     tiles_are_in_order(runs[..runs.size - 1], start, runs[runs.size - 1].at)
+  }
+}
+
+proof fn run_is_in_device(board: Board, run: Run) {
+  require run.is_true(board), run.bytes.size > 0
+  claim board.is_in_device(run.bytes.start, run.bytes.size)
+
+  destination_is_reached(board.wiring, run.at)
+  prove every byte in run.bytes.start..run.bytes.start + run.bytes.size { board.is_byte(byte) } by {
+    prove board.wiring.destination(run.at + (byte - run.bytes.start)) == byte
+  }
+
+  bytes_are_in_one_device(board, run.bytes.start, run.bytes.size)
+}
+
+pub proof fn runs_are_in_devices(buffer: Buffer) {
+  claim every run in buffer.runs { buffer.board.is_in_device(run.bytes.start, run.bytes.size) } by {
+    run_is_in_device(buffer.board, run)
   }
 }
 

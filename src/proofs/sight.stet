@@ -149,16 +149,18 @@ proof fn run_is_listed(
   }
 }
 
-proof fn bytes_are_in_one_device(board: Board, start: Int, end: Int, shift: Int) {
+proof fn run_is_in_device(board: Board, start: Int, end: Int, shift: Int) {
   require start < end, reach_bytes(board, start + shift, end + shift, shift)
   claim board.is_in_device(start, end - start)
 
   prove board.wiring.destination(start + shift) == start
 
   destination_is_reached(board.wiring, start + shift)
-  beyond = spacing * (start / spacing) + board.parts[start / spacing].size
-  prove not board.is_byte(beyond)
-  if beyond < end { prove board.wiring.destination(beyond + shift) == beyond }
+  prove every byte in start..end { board.is_byte(byte) } by {
+    prove board.wiring.destination(byte + shift) == byte
+  }
+
+  bytes_are_in_one_device(board, start, end - start)
 }
 
 pub proof fn stretches_are_in_order(sight: Sight, board: Board, part: Int) {
@@ -167,7 +169,7 @@ pub proof fn stretches_are_in_order(sight: Sight, board: Board, part: Int) {
   claim every stretch in sight.stretches {
     board.is_in_device(stretch.start, stretch.end - stretch.start)
   } by {
-    bytes_are_in_one_device(board, stretch.start, stretch.end, stretch.shift)
+    run_is_in_device(board, stretch.start, stretch.end, stretch.shift)
   }
 }
 
@@ -229,7 +231,7 @@ pub proof fn lowest_stretch_is_first(
   claim board.is_in_device(range.start, range.size)
   claim sees_first(board, part, range.start + lowest.shift, range)
 
-  bytes_are_in_one_device(board, lowest.start, lowest.end, lowest.shift)
+  run_is_in_device(board, lowest.start, lowest.end, lowest.shift)
   whole_is_a_run(board, part, range.start + lowest.shift, range)
   prove every start in spacing * part..range.start + lowest.shift {
     not sees_whole(board, part, start, range)
