@@ -44,6 +44,14 @@ spec fn Run.is_true(self, board: Board) -> Bool {
   }
 }
 
+// Whether some position in `range` stops at `byte`.
+pub spec fn reaches(board: Board, range: Range, byte: Int) -> Bool {
+  opaque
+  any position in range.start..range.start + range.size {
+    board.wiring.destination(position) == byte
+  }
+}
+
 // Whether no two positions in `start..end` stop at the same place.
 pub spec fn is_one_to_one(wiring: Wiring, start: Int, end: Int) -> Bool {
   opaque

@@ -6,7 +6,7 @@ import ./buffer { Buffer, Flaw, Sighting, is_one_to_one, is_shareable, not_whole
 import ./common { are_common_ranges, common_ranges }
 import ./loops { all_stop }
 import ./notation { Mistake, Range, hex, size_text }
-import ./placement { Outcome, place_buffers }
+import ./placement { Outcome, are_outcomes, are_safe, place_buffers }
 import ./plan { Plan, Request }
 import ./route { Route, follow, passes_along, windows_give_bridges, windows_of }
 import ./scan { Shared, is_common }
@@ -400,13 +400,23 @@ fn common_text(board: Board, parts: [Int], found: Shared) -> Text {
 pub fn place(board: Board, plan: Plan) -> Answer {
   proved require identical(plan.board, board)
 
+  // It prints the outcomes that the rules give, and those are safe to use.
+  claim any outcomes: List<Outcome> {
+    are_outcomes(board, plan, outcomes)
+      and are_safe(board, plan, outcomes)
+      and wording.is_plan_text(board, plan.requests, outcomes, result.text)
+      and result.is_good == every outcome in outcomes { outcome is :placed(_) }
+  }
+
   outcomes = place_buffers(board, plan)
-  texts = List.filled_by(outcomes.size, i => outcome_text(board, plan.requests[i], outcomes[i]))
+  var texts = List<Text>()
+  for i, outcome in outcomes { texts.push(outcome_text(board, plan.requests[i], outcome)) }
   Answer { text: texts.join(""), is_good: outcomes.all(outcome => outcome is :placed(_)) }
 }
 
 fn outcome_text(board: Board, request: Request, outcome: Outcome) -> Text {
   proved require if outcome is :placed(found) { found.is_true(board, request.parties) }
+  claim wording.is_outcome(board, request, outcome, result)
 
   name = request.name
   match outcome {

@@ -66,11 +66,12 @@ pub fn parse_size(text: Str) -> i128 {
   size
 }
 
+// Only a power of two divides 2^64.
+pub fn is_alignment(number: i128) -> Bool { number > 0 and address_count % number == 0 }
+
 pub fn parse_alignment(text: Str) -> i128 {
   align = parse_number(text)
-
-  // Only a power of two divides 2^64.
-  if align == 0 or address_count % align != 0 {
+  if not is_alignment(align) {
     fail Mistake { message: "an alignment has to be a power of two, but found '{text}'" }
   }
 

@@ -1,24 +1,149 @@
 // Gives each of a plan's buffers the first place that suits it.
-import ./board { Board, address_of }
-import ./notation { Range }
-import ./plan { Plan, Request }
-import ./scan { Scan, Shared, are_sights, are_sorted_bytes }
+part proofs/placement
+
+import ./board { Board, spacing }
+import ./buffer { reaches, sees_first }
+import ./notation { Range, address_count, are_apart }
+import ./plan { Plan, Request, are_bytes_of }
+import ./scan {
+  Scan, Shared, are_shifts, are_sights, are_sorted_bytes, is_common, is_free, shifts_make_common,
+}
 import ./sight { Sight }
+import ./wiring { line_size }
 
 // `longest` is the largest size that would have fitted with no alignment, which may be 0.
 pub type Outcome = placed(Shared) | no_place(longest: i128)
 
+// Whether `range` lies in the device, is shareable among the parts, and has no byte that's used.
+spec fn is_room(board: Board, parts: [Int], used: [Range], device: Int, range: Range) -> Bool {
+  board.has_positions(device, range.start, range.size)
+    and is_common(board, parts, range)
+    and is_free(used, range)
+}
+
+// Whether the lowest address from which `part` sees `range` whole is a multiple of `align`.
+spec fn is_aligned(board: Board, part: Int, range: Range, align: Int) -> Bool {
+  opaque
+  any start: i128 {
+    sees_first(board, part, start, range) and is_multiple(start % spacing, align)
+  }
+}
+
+spec fn is_multiple(number: Int, align: Int) -> Bool {
+  opaque
+  align > 0 and number % align == 0
+}
+
+spec fn is_place(board: Board, request: Request, used: [Range], device: Int, range: Range) -> Bool {
+  opaque
+  range.size == request.size
+    and is_room(board, request.parties, used, device, range)
+    and every part in request.parties { is_aligned(board, part, range, request.align) }
+}
+
+spec fn has_no_place(board: Board, request: Request, used: [Range], device: Int) -> Bool {
+  every range: Range { not is_place(board, request, used, device, range) }
+}
+
+spec fn is_lowest_place(
+  board: Board,
+  request: Request,
+  used: [Range],
+  device: Int,
+  range: Range,
+) -> Bool {
+  is_place(board, request, used, device, range) and every other: Range {
+    if is_place(board, request, used, device, other) { range.start <= other.start }
+  }
+}
+
+spec fn is_longest(
+  board: Board,
+  parts: [Int],
+  used: [Range],
+  devices: [Int],
+  longest: Int,
+) -> Bool {
+  (longest == 0 or any device in devices {
+    any range: Range {
+      is_room(board, parts, used, device, range) and range.size == longest
+    }
+  })
+    and every device in devices {
+      every range: Range {
+        if is_room(board, parts, used, device, range) { range.size <= longest }
+      }
+    }
+}
+
+spec fn Outcome.is_right(self, board: Board, request: Request, used: [Range]) -> Bool {
+  opaque
+  match self {
+    :placed(found) => found.is_true(board, request.parties) and any i in 0..request.devices.size {
+      is_lowest_place(board, request, used, request.devices[i], found.bytes)
+        and every j in 0..i { has_no_place(board, request, used, request.devices[j]) }
+    }
+    :no_place(longest) => is_longest(board, request.parties, used, request.devices, longest)
+      and every device in request.devices { has_no_place(board, request, used, device) }
+  }
+}
+
+// The taken ranges, and then those of the buffers that were placed.
+spec fn used_after(taken: [Range], outcomes: [Outcome]) -> [Range] {
+  last = outcomes.last() else return taken
+  earlier = used_after(taken, outcomes[..outcomes.size - 1])
+  if last is :placed(found) { earlier + [found.bytes] } else { earlier }
+}
+
+// Whether each request has the outcome that the rules give it at its turn.
+pub spec fn are_outcomes(board: Board, plan: Plan, outcomes: [Outcome]) -> Bool {
+  opaque
+  outcomes.size == plan.requests.size and any taken: List<Range> {
+    are_bytes_of(board, plan.taken, taken) and are_right(board, plan.requests, taken, outcomes)
+  }
+}
+
+spec fn are_right(board: Board, requests: [Request], taken: [Range], outcomes: [Outcome]) -> Bool {
+  opaque
+  outcomes.size <= requests.size and every turn, outcome in outcomes {
+    outcome.is_right(board, requests[turn], used_after(taken, outcomes[..turn]))
+  }
+}
+
+// Whether every placed buffer is shareable at its addresses, and has no byte that an earlier buffer
+// has or a taken one reaches.
+pub spec fn are_safe(board: Board, plan: Plan, outcomes: [Outcome]) -> Bool {
+  outcomes.size == plan.requests.size and every turn, outcome in outcomes {
+    if outcome is :placed(found) {
+      found.is_true(board, plan.requests[turn].parties)
+        and is_untouched(board, plan.taken, outcomes[..turn], found.bytes)
+    }
+  }
+}
+
+spec fn is_untouched(board: Board, taken: [Range], earlier: [Outcome], bytes: Range) -> Bool {
+  opaque
+  (every outcome in earlier {
+    if outcome is :placed(other) { are_apart(other.bytes, bytes) }
+  })
+    and every buffer in taken {
+      every byte: i128 { not (bytes.holds(byte) and reaches(board, buffer, byte)) }
+    }
+}
+
 // Returns an outcome for each of the plan's requests.
 pub fn place_buffers(board: Board, plan: Plan) -> List<Outcome> {
   proved require identical(plan.board, board)
-  claim result.size == plan.requests.size and every i, outcome in result {
-    if outcome is :placed(found) { found.is_true(board, plan.requests[i].parties) }
-  }
+  claim are_outcomes(board, plan, result)
+  claim are_safe(board, plan, result)
 
   var outcomes = List<Outcome>(), used = plan.taken_ranges(), known = Map<Int, Frozen<Sight>>()
+  spec taken = used
   last_turn = last_turns(plan.requests)
   for turn, request in plan.requests {
     invariant are_known(board, known) and are_sorted_bytes(board, used)
+    invariant outcomes.size == turn and are_right(board, plan.requests, taken, outcomes)
+    invariant have_same_ranges(used, used_after(taken, outcomes))
 
     sights = sights_of(edit known, board, request.parties)
 
@@ -28,14 +153,20 @@ pub fn place_buffers(board: Board, plan: Plan) -> List<Outcome> {
     }
 
     outcome = outcome_of(board, request, sights, used)
-    if outcome is :placed(Shared { bytes, .. }) {
-      used.insert(used.partition_point(range => range.start < bytes.start), bytes)
-    }
-
+    proof turn_is_right(board, plan.requests, taken, outcomes, outcome, used)
+    if outcome is :placed(found) { mark_used(edit used, found.bytes, proof_only(board)) }
     outcomes.push(outcome)
   }
 
+  proof right_is_safe(board, plan, taken, outcomes)
   outcomes
+}
+
+fn mark_used(edit used: List<Range>, bytes: Range, board: ProofOnly<Board>) {
+  proved require are_sorted_bytes(board, used), board.is_in_device(bytes.start, bytes.size)
+  claim are_sorted_bytes(board, used) and have_same_ranges(used, old used + [bytes])
+
+  used.insert(used.partition_point(range => range.start < bytes.start), bytes)
 }
 
 // Returns the index of the last request that names each party.
@@ -72,42 +203,67 @@ fn sights_of(
 
 fn outcome_of(board: Board, request: Request, sights: [Frozen<Sight>], used: [Range]) -> Outcome {
   proved require are_sights(board, request.parties, sights), are_sorted_bytes(board, used)
-  claim if result is :placed(found) { found.is_true(board, request.parties) }
+  claim result.is_right(board, request, used)
 
-  for device in request.devices {
-    if lowest_place(board, device, request, sights, used) is some(found) { return :placed(found) }
+  for i, device in request.devices {
+    invariant every j in 0..i { has_no_place(board, request, used, request.devices[j]) }
+
+    space = board.space(device)
+    scan = Scan.new(sights, used, space.start, proof_only(board), proof_only(request.parties))
+    if lowest_place(scan, space, request) is some(found) { return :placed(found) }
   }
 
   var longest: i128 = 0
-  for device in request.devices {
-    longest = max(longest, longest_free(board, device, request.parties, sights, used))
+  for i, device in request.devices {
+    invariant longest >= 0
+      and is_longest(board, request.parties, used, request.devices[..i], longest)
+
+    space = board.space(device)
+    scan = Scan.new(sights, used, space.start, proof_only(board), proof_only(request.parties))
+    longest = max(longest, longest_free(scan, space))
   }
 
   :no_place(longest)
 }
 
-fn lowest_place(
-  board: Board,
-  device: Int,
-  request: Request,
-  sights: [Frozen<Sight>],
-  used: [Range],
-) -> Shared? {
-  proved require are_sights(board, request.parties, sights), are_sorted_bytes(board, used)
-  claim if result is some(found) { found.is_true(board, request.parties) }
+fn lowest_place(take scan: Scan, space: Range, request: Request) -> Shared? {
+  spec board = (old scan).board
+  spec used = (old scan).used
+  spec device = space.start / spacing
+  proved require board.is_space(device, space),
+    scan.parts == request.parties,
+    scan.is_at(space.start, space.start + 1)
+  claim if result is some(found) {
+    found.is_true(board, request.parties)
+      and is_lowest_place(board, request, used, device, found.bytes)
+  } else {
+    has_no_place(board, request, used, device)
+  }
 
-  space = board.space(device)
-  var scan = Scan.new(sights, used, device, proof_only(board), proof_only(request.parties))
-  (size, align) = (request.size, request.align)
+  size = request.size
+  last_start = space.end() - size
   var start = space.start
-  while start + size <= space.end() {
+  while start <= last_start {
     invariant scan.is_of(board, request.parties, used) and scan.is_at(start, start + size)
+    invariant space.start <= start and every range: Range {
+      if is_place(board, request, used, device, range) { start <= range.start }
+    }
 
     match scan.move_to(Range { start, size }) {
       :blocked(until) => start = until
       :clear(until, reach) => {
         limit = min(until, reach - size + 1)
-        if first_aligned(start, scan.shifts, align) is some(aligned) and aligned < limit {
+        proof shifts_decide(board, request, scan.shifts, Range { start, size })
+        prove every range: Range {
+          if range.size == size and start <= range.start < limit {
+            is_place(board, request, used, device, range)
+              == align_all(scan.shifts, range.start, request.align)
+          }
+        } by {
+          shifts_decide(board, request, scan.shifts, range)
+        }
+
+        if first_aligned(start, scan.shifts, request.align) is some(aligned) and aligned < limit {
           return scan.shared(Range { start: aligned, size })
         }
 
@@ -122,32 +278,64 @@ fn lowest_place(
 // Returns the first position from `start` that each of the shifts takes to a multiple of `align`.
 // If the first one that suits one shift doesn't suit another, no later one does.
 fn first_aligned(start: i128, shifts: [i128], align: i128) -> i128? {
+  proved require align > 0, shifts.size > 0, every shift in shifts { start + shift >= 0 }
+  claim if result is some(first) { start <= first and align_all(shifts, first, align) }
+  claim every other: i128 {
+    if start <= other and align_all(shifts, other, align) {
+      result is some(first) and first <= other
+    }
+  }
+
   excess = (start + shifts[0]) % align
   aligned = if excess == 0 { start } else { start + align - excess }
+  proof next_multiple(start + shifts[0], align)
+  prove every other: i128 {
+    if start <= other and align_all(shifts, other, align) {
+      aligned <= other and align_all(shifts, aligned, align)
+    }
+  } by {
+    first_is_aligned_too(shifts, start, aligned, other, align)
+  }
+
   if shifts.all(shift => (aligned + shift) % align == 0) { aligned } else { none }
 }
 
 // Keeps looking for a range that's one byte longer than the longest so far.
-fn longest_free(
-  board: Board,
-  device: Int,
-  parts: [Int],
-  sights: [Frozen<Sight>],
-  used: [Range],
-) -> i128 {
-  proved require parts.size > 0, are_sights(board, parts, sights), are_sorted_bytes(board, used)
+fn longest_free(take scan: Scan, space: Range) -> i128 {
+  spec board = (old scan).board
+  spec parts = (old scan).parts
+  spec used = (old scan).used
+  spec device = space.start / spacing
+  proved require board.is_space(device, space), scan.is_at(space.start, space.start + 1)
+  claim result == 0 or any range: Range {
+    is_room(board, parts, used, device, range) and range.size == result
+  }
 
-  space = board.space(device)
-  var scan = Scan.new(sights, used, device, proof_only(board), proof_only(copy parts))
+  claim every range: Range {
+    if is_room(board, parts, used, device, range) { range.size <= result }
+  }
+
   var start = space.start, longest: i128 = 0
-  while start + longest < space.end() {
-    invariant scan.is_of(board, parts, used)
-      and scan.is_at(start, start + longest + 1)
-      and longest >= 0
+  while longest < space.end() - start {
+    invariant scan.is_of(board, parts, used) and scan.is_at(start, start + longest + 1)
+    invariant space.start <= start and longest >= 0
+    invariant longest == 0 or any range: Range {
+      is_room(board, parts, used, device, range) and range.size == longest
+    }
+
+    invariant every range: Range {
+      if is_room(board, parts, used, device, range) and range.start < start {
+        range.size <= longest
+      }
+    }
 
     match scan.move_to(Range { start, size: longest + 1 }) {
       :blocked(until) => start = until
-      :clear(_, reach) => longest = reach - start
+      :clear(_, reach) => {
+        longest = reach - start
+        proof shifts_make_common(board, parts, scan.shifts, Range { start, size: longest })
+        prove is_room(board, parts, used, device, Range { start, size: longest })
+      }
     }
   }
 

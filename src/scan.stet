@@ -1,7 +1,7 @@
 // Moves a range up the devices, and keeps track of whether it's free and where some parties see it.
 part proofs/scan
 
-import ./board { Board, position_of, spacing }
+import ./board { Board, spacing }
 import ./buffer { sees_first, sees_whole }
 import ./notation { Range, are_apart }
 import ./sight {
@@ -149,19 +149,18 @@ pub spec fn Scan.is_at(self, start: Int, end: Int) -> Bool {
     and every i, cursor in @cursors { cursor.is_at(@board, @parts[i], start, end) }
 }
 
-// Starts at the first address of `first_part`.
+// `start` is the position of some part's first address.
 pub fn Scan.new(
   sights: [Frozen<Sight>],
   used: [Range],
-  first_part: Int,
+  start: i128,
   board: ProofOnly<Board>,
   parts: ProofOnly<List<Int>>,
 ) -> Scan {
   proved require parts.size > 0, are_sights(board, parts, sights), are_sorted_bytes(board, used)
-  claim result.is_of(board, parts, used)
-    and result.is_at(spacing * first_part, spacing * first_part + 1)
+  proved require start % spacing == 0
+  claim result.is_of(board, parts, used) and result.is_at(start, start + 1)
 
-  start = position_of(first_part, 0)
   var cursors = List<Cursor>()
   for i, sight in sights {
     cursors.push(Cursor.new(sight, start, board, proof_only(parts[i])))

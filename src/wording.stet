@@ -5,6 +5,8 @@ import ./address_map { Row, is_map }
 import ./board { Board, spacing }
 import ./buffer { Flaw, Run, Sighting, are_runs_of }
 import ./notation { Range, in_hex, size_text }
+import ./placement { Outcome }
+import ./plan { Request }
 import ./route { passes_bridges }
 import ./scan { Shared }
 
@@ -202,5 +204,38 @@ pub spec fn is_common_text(board: Board, parts: [Int], ranges: [Shared], text: [
     texts.size == ranges.size
       and text == texts.join("")
       and every i, found in ranges { is_common_range(board, parts, found.bytes, texts[i]) }
+  }
+}
+
+pub spec fn is_outcome(board: Board, request: Request, outcome: Outcome, text: [u8]) -> Bool {
+  opaque
+  match outcome {
+    :placed(found) => any rows: Text {
+      are_sightings(board, found.bytes, request.parties, rows)
+        and text
+          == request.name + " is " + range(board, found.bytes.start, found.bytes.size) + "\n" + rows
+    }
+    :no_place(longest) => text
+      == request.name
+        + " doesn't fit: "
+        + if longest == 0 {
+          "no free range\n"
+        } else {
+          "the longest free range is " + size_text(longest) + "\n"
+        }
+  }
+}
+
+pub spec fn is_plan_text(
+  board: Board,
+  requests: [Request],
+  outcomes: [Outcome],
+  text: [u8],
+) -> Bool {
+  opaque
+  outcomes.size == requests.size and any texts: List<Text> {
+    texts.size == requests.size
+      and text == texts.join("")
+      and every i, request in requests { is_outcome(board, request, outcomes[i], texts[i]) }
   }
 }

@@ -81,6 +81,16 @@ pub proof fn runs_are_in_devices(buffer: Buffer) {
   }
 }
 
+pub proof fn runs_have_the_bytes(buffer: Buffer, byte: Int) {
+  claim reaches(buffer.board, buffer.range, byte)
+    == any run in buffer.runs { run.bytes.holds(byte) }
+
+  tiles_are_in_order(buffer.runs, buffer.range.start, buffer.range.start + buffer.range.size)
+  if buffer.runs.first_where(one => one.bytes.holds(byte)) is some(run) {
+    prove buffer.board.wiring.destination(run.at + (byte - run.bytes.start)) == byte
+  }
+}
+
 proof fn run_is_inside(runs: [Run], start: Int, end: Int, i: Int) {
   require tile(runs, start, end), 0 <= i < runs.size
   claim start <= runs[i].at and runs[i].at + runs[i].bytes.size <= end

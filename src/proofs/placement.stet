@@ -1,0 +1,170 @@
+// Why no aligned place is skipped, and why the used ranges can be kept in any order.
+part of placement
+
+spec fn align_all(shifts: [i128], start: Int, align: Int) -> Bool {
+  every shift in shifts { is_multiple(start + shift, align) }
+}
+
+proof fn multiples_are_apart(lower: Int, upper: Int, align: Int) {
+  require 0 <= lower < upper, is_multiple(lower, align), is_multiple(upper, align)
+  claim lower + align <= upper
+
+  prove lower / align < upper / align
+}
+
+proof fn laps_keep_remainder(number: Int, laps: Int, align: Int) {
+  require number >= 0, laps >= 0, align > 0
+  decreases laps
+  claim (number + laps * align) % align == number % align
+
+  if laps > 0 { laps_keep_remainder(number, laps - 1, align) }
+}
+
+proof fn multiple_keeps_alignment(number: Int, step: Int, align: Int) {
+  require number >= 0, step >= 0, is_multiple(step, align)
+  claim is_multiple(number + step, align) == is_multiple(number, align)
+
+  laps_keep_remainder(number, step / align, align)
+}
+
+proof fn next_multiple(number: Int, align: Int) {
+  require number >= 0, align > 0
+  claim is_multiple(number + align - number % align, align)
+
+  laps_keep_remainder(0, number / align + 1, align)
+}
+
+proof fn first_is_aligned_too(shifts: [i128], start: Int, first: Int, other: Int, align: Int) {
+  require shifts.size > 0, every shift in shifts { start + shift >= 0 }
+  require start <= first < start + align, is_multiple(first + shifts[0], align)
+  require start <= other, align_all(shifts, other, align)
+  claim first <= other and align_all(shifts, first, align)
+
+  if other < first {
+    multiples_are_apart(other + shifts[0], first + shifts[0], align)
+  }
+
+  multiple_keeps_alignment(other - first, first + shifts[0], align)
+  prove every shift in shifts { is_multiple(first + shift, align) } by {
+    multiple_keeps_alignment(first + shift, other - first, align)
+  }
+}
+
+// Each part starts at a multiple of every alignment.
+proof fn position_aligns_as_address(position: Int, align: Int) {
+  require position >= 0, align > 0, address_count % align == 0
+  decreases position
+  claim is_multiple(position % spacing, align) == is_multiple(position, align)
+
+  if position >= spacing {
+    position_aligns_as_address(position - spacing, align)
+    multiple_keeps_alignment(address_count, address_count, align)
+    multiple_keeps_alignment(position - spacing, spacing, align)
+  }
+}
+
+proof fn first_is_unique(board: Board, part: Int, first: Int, range: Range, align: Int) {
+  require sees_first(board, part, first, range),
+    range.size > 0,
+    align > 0,
+    address_count % align == 0
+  claim first >= 0 and is_aligned(board, part, range, align) == is_multiple(first, align)
+
+  prove 0 <= first < line_size
+
+  position_aligns_as_address(first, align)
+}
+
+proof fn shifts_decide(board: Board, request: Request, shifts: [i128], range: Range) {
+  require are_shifts(board, request.parties, shifts, range)
+  claim is_common(board, request.parties, range)
+    and every shift in shifts { range.start + shift >= 0 }
+  claim align_all(shifts, range.start, request.align)
+    == every part in request.parties { is_aligned(board, part, range, request.align) }
+
+  shifts_make_common(board, request.parties, shifts, range)
+  prove every i in 0..shifts.size {
+    range.start + shifts[i] >= 0
+      and is_aligned(board, request.parties[i], range, request.align)
+        == is_multiple(range.start + shifts[i], request.align)
+  } by {
+    first_is_unique(board, request.parties[i], range.start + shifts[i], range, request.align)
+  }
+}
+
+spec fn have_same_ranges(a: [Range], b: [Range]) -> Bool {
+  every range: Range { a.has(range) == b.has(range) }
+}
+
+proof fn order_is_ignored(
+  outcome: Outcome,
+  board: Board,
+  request: Request,
+  used: [Range],
+  listed: [Range],
+) {
+  require outcome.is_right(board, request, used), have_same_ranges(used, listed)
+  claim outcome.is_right(board, request, listed)
+
+  prove every range: Range { is_free(used, range) == is_free(listed, range) }
+  prove every device: Int {
+    every range: Range {
+      is_room(board, request.parties, used, device, range)
+          == is_room(board, request.parties, listed, device, range)
+        and is_place(board, request, used, device, range)
+          == is_place(board, request, listed, device, range)
+    }
+  }
+}
+
+proof fn turn_is_right(
+  board: Board,
+  requests: [Request],
+  taken: [Range],
+  earlier: [Outcome],
+  outcome: Outcome,
+  used: [Range],
+) {
+  require earlier.size < requests.size, are_right(board, requests, taken, earlier)
+  require outcome.is_right(board, requests[earlier.size], used),
+    have_same_ranges(used, used_after(taken, earlier))
+  claim are_right(board, requests, taken, earlier + [outcome])
+  claim if outcome is :placed(found) { board.is_in_device(found.bytes.start, found.bytes.size) }
+
+  order_is_ignored(outcome, board, requests[earlier.size], used, used_after(taken, earlier))
+  prove every turn in 0..=earlier.size { (earlier + [outcome])[..turn] == earlier[..turn] }
+}
+
+proof fn free_is_untouched(
+  board: Board,
+  buffers: [Range],
+  taken: [Range],
+  earlier: [Outcome],
+  bytes: Range,
+) {
+  require are_bytes_of(board, buffers, taken), is_free(used_after(taken, earlier), bytes)
+  decreases earlier.size
+  claim is_untouched(board, buffers, earlier, bytes)
+
+  if earlier.size > 0 {
+    free_is_untouched(board, buffers, taken, earlier[..earlier.size - 1], bytes)
+  }
+}
+
+proof fn right_is_safe(board: Board, plan: Plan, taken: [Range], outcomes: [Outcome]) {
+  require are_bytes_of(board, plan.taken, taken), outcomes.size == plan.requests.size
+  require are_right(board, plan.requests, taken, outcomes)
+  claim are_safe(board, plan, outcomes)
+
+  prove every turn in 0..outcomes.size {
+    if outcomes[turn] is :placed(found) {
+      found.is_true(board, plan.requests[turn].parties)
+        and is_untouched(board, plan.taken, outcomes[..turn], found.bytes)
+    }
+  } by {
+    prove outcomes[turn].is_right(board, plan.requests[turn], used_after(taken, outcomes[..turn]))
+    if outcomes[turn] is :placed(one) {
+      free_is_untouched(board, plan.taken, taken, outcomes[..turn], one.bytes)
+    }
+  }
+}
