@@ -7,7 +7,7 @@ import ./board { Board, bytes_are_in_one_device, spacing }
 import ./notation { Range, are_apart }
 import ./route { follow }
 import ./view { View, is_lowest }
-import ./wiring { Wiring, destination_is_a_stop, destination_is_reached }
+import ./wiring { Wiring, destination_is_a_stop }
 
 // The buffer's positions from `at` stand for these consecutive bytes.
 pub data Run { at: i128, bytes: Range }

@@ -1,6 +1,4 @@
 // Finds all the memory that some parties can share.
-part proofs/common
-
 import ./board { Board }
 import ./notation { Range }
 import ./scan { Scan, Shared, is_common }
@@ -18,6 +16,7 @@ spec fn is_widest(board: Board, parts: [Int], range: Range) -> Bool {
   }
 }
 
+// Whether `found` has just the widest ranges, in order, and every shareable range is inside one.
 pub spec fn are_common_ranges(board: Board, parts: [Int], found: [Shared]) -> Bool {
   opaque
   (every one in found { one.is_true(board, parts) })
@@ -33,6 +32,16 @@ pub spec fn are_common_ranges(board: Board, parts: [Int], found: [Shared]) -> Bo
 spec fn is_inside(found: [Shared], range: Range) -> Bool {
   any one in found {
     one.bytes.start <= range.start and range.start + range.size <= one.bytes.start + one.bytes.size
+  }
+}
+
+// Whether both ends of each range are above those of the one before.
+spec fn both_ends_rise(found: [Shared]) -> Bool {
+  every j in 0..found.size {
+    every i in 0..j {
+      found[i].bytes.start < found[j].bytes.start
+        and found[i].bytes.start + found[i].bytes.size < found[j].bytes.start + found[j].bytes.size
+    }
   }
 }
 
@@ -52,6 +61,7 @@ pub fn common_ranges(board: Board, parts: [Int]) -> List<Shared> {
         and one.bytes.start + one.bytes.size < end
     }
 
+    // Every shareable range that the scan has left behind is inside one that was found.
     invariant every range: Range {
       if is_common(board, parts, range)
           and (range.start < start or range.start + range.size < end) {
@@ -72,8 +82,6 @@ pub fn common_ranges(board: Board, parts: [Int]) -> List<Shared> {
 
   prove every range: Range {
     is_widest(board, parts, range) == any one in found { one.bytes == range }
-  } by {
-    widest_is_listed(board, parts, found, range)
   }
 
   found

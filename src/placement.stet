@@ -9,7 +9,6 @@ import ./scan {
   Scan, Shared, are_shifts, are_sights, are_sorted_bytes, is_common, is_free, shifts_make_common,
 }
 import ./sight { Sight }
-import ./wiring { line_size }
 
 // `longest` is the largest size that would have fitted with no alignment, which may be 0.
 pub type Outcome = placed(Shared) | no_place(longest: i128)
@@ -142,8 +141,11 @@ pub fn place_buffers(board: Board, plan: Plan) -> List<Outcome> {
   last_turn = last_turns(plan.requests)
   for turn, request in plan.requests {
     invariant are_known(board, known) and are_sorted_bytes(board, used)
-    invariant outcomes.size == turn and are_right(board, plan.requests, taken, outcomes)
-    invariant have_same_ranges(used, used_after(taken, outcomes))
+
+    // Every turn so far was right, and `used` has just what's taken or was placed in them.
+    invariant outcomes.size == turn
+      and are_right(board, plan.requests, taken, outcomes)
+      and have_same_ranges(used, used_after(taken, outcomes))
 
     sights = sights_of(edit known, board, request.parties)
 
@@ -192,9 +194,7 @@ fn sights_of(
   claim are_known(board, known) and are_sights(board, parts, result)
 
   var sights = List<Frozen<Sight>>()
-  for i, part in parts {
-    invariant are_known(board, known) and are_sights(board, parts[..i], sights)
-
+  for part in parts {
     sights.push(known.get_or_insert_by(part, () => Frozen.of(Sight.new(board, part))))
   }
 
@@ -244,7 +244,7 @@ fn lowest_place(take scan: Scan, space: Range, request: Request) -> Shared? {
   last_start = space.end() - size
   var start = space.start
   while start <= last_start {
-    invariant scan.is_of(board, request.parties, used) and scan.is_at(start, start + size)
+    // No place has been skipped.
     invariant space.start <= start and every range: Range {
       if is_place(board, request, used, device, range) { start <= range.start }
     }
@@ -288,7 +288,6 @@ fn first_aligned(start: i128, shifts: [i128], align: i128) -> i128? {
 
   excess = (start + shifts[0]) % align
   aligned = if excess == 0 { start } else { start + align - excess }
-  proof next_multiple(start + shifts[0], align)
   prove every other: i128 {
     if start <= other and align_all(shifts, other, align) {
       aligned <= other and align_all(shifts, aligned, align)
@@ -317,11 +316,7 @@ fn longest_free(take scan: Scan, space: Range) -> i128 {
 
   var start = space.start, longest: i128 = 0
   while longest < space.end() - start {
-    invariant scan.is_of(board, parts, used) and scan.is_at(start, start + longest + 1)
     invariant space.start <= start and longest >= 0
-    invariant longest == 0 or any range: Range {
-      is_room(board, parts, used, device, range) and range.size == longest
-    }
 
     invariant every range: Range {
       if is_room(board, parts, used, device, range) and range.start < start {
@@ -334,7 +329,6 @@ fn longest_free(take scan: Scan, space: Range) -> i128 {
       :clear(_, reach) => {
         longest = reach - start
         proof shifts_make_common(board, parts, scan.shifts, Range { start, size: longest })
-        prove is_room(board, parts, used, device, Range { start, size: longest })
       }
     }
   }

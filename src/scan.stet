@@ -90,11 +90,7 @@ fn Cursor.move_to(
     is_unseen(board, part, range, result.1)
   }
 
-  proof stretches_are_in_order(@sight.value, board, part)
   while @sight.stretches.get(@next) is some(stretch) {
-    invariant is_heap(@open.items(), is_lower)
-    invariant is_open(@open.items(), @sight.stretches, @next, range.start, end)
-
     if stretch.end >= range.end() {
       if stretch.start > range.start { break }
       @open.push(stretch, is_lower)
@@ -196,11 +192,7 @@ pub fn Scan.move_to(edit self, range: Range) -> Outlook {
     }
   }
 
-  while @used.get(@passed) is some(below) and below.end() <= range.start {
-    invariant @is_at(range.start, end)
-
-    @passed += 1
-  }
+  while @used.get(@passed) is some(below) and below.end() <= range.start { @passed += 1 }
 
   var until = line_size, reach = line_size
   if @used.get(@passed) is some(next) {
@@ -211,7 +203,6 @@ pub fn Scan.move_to(edit self, range: Range) -> Outlook {
   spec free_end = reach
   for i in 0..@cursors.size {
     invariant @is_at(range.start, end) and range.start < until and reach <= free_end
-    invariant end <= reach
     invariant every j in 0..i { is_seen(@board, @parts[j], range, until, reach, @shifts[j]) }
 
     (lowest, next_start) = @cursors[i].move_to(range, @board, proof_only(@parts[i]))
@@ -237,6 +228,5 @@ pub fn Scan.shared(self, bytes: Range) -> Shared {
   proved require are_shifts(@board, @parts, @shifts, bytes)
   claim result.bytes == bytes and result.is_true(@board, @parts)
 
-  proof shifts_make_common(@board, @parts, @shifts, bytes)
   Shared { bytes, starts: @shifts.map(shift => bytes.start + shift) }
 }

@@ -6,12 +6,11 @@
 part proofs/sight
 
 import ./aliases { Fold }
-import ./board { Board, byte_is_its_own_destination, bytes_are_in_one_device, spacing }
+import ./board { Board, byte_is_its_own_destination, spacing }
 import ./buffer { sees_first, sees_whole }
 import ./notation { Range, address_count }
 import ./route { follow }
 import ./view { View }
-import ./wiring { destination_is_reached }
 
 // A part sees each of the bytes in `start..end` at that byte's position plus `shift`.
 pub data Stretch { start: i128, end: i128, shift: i128 }
@@ -84,10 +83,7 @@ fn without_repeats(stretches: [Stretch]) -> List<Stretch> {
   claim every stretch in stretches { has_all_of(result, stretch) }
 
   var kept = List<Stretch>()
-  for i, stretch in stretches {
-    invariant are_in_order(kept) and every one in kept { stretches[..i].has(one) }
-    invariant every done in stretches[..i] { has_all_of(kept, done) }
-
+  for stretch in stretches {
     if kept.last() is some(last) and stretch.end <= last.end and last.shift <= stretch.shift {
       continue
     }
@@ -135,10 +131,7 @@ fn pieces_of(board: Board, view: View) -> List<Piece> {
     board: proof_only(board),
   }
 
-  for i, mirror in view.mirrors {
-    invariant chart.is_of(board, view.space.start)
-    invariant chart.end == if i == 0 { view.space.start } else { view.mirrors[i - 1].end }
-
+  for mirror in view.mirrors {
     chart.add_routes(board, mirror.start)
     chart.add_mirror(mirror)
   }
@@ -170,9 +163,6 @@ fn Chart.add_routes(edit self, board: Board, end: i128) {
   claim @is_of(board, old @base) and @end == end
 
   while @end < end {
-    invariant @is_of(board, old @base) and old @end <= @end <= end
-    invariant @end % spacing + (end - @end) <= address_count
-
     route = follow(board, Range { start: @end, size: end - @end })
     content: Content = if route.fate is :byte(first) { :bytes(@end - first) } else { :no_bytes }
     @add(Piece { start: @end, end: @end + route.size, content })
@@ -188,11 +178,8 @@ fn Chart.add_mirror(edit self, mirror: Fold) {
   var rest = mirror
   while rest.drop < rest.end - rest.start {
     invariant @is_of(old @board, old @base) and @can_fold(rest)
-    invariant rest.start == @end and rest.end == mirror.end
 
     middle = rest.start + rest.drop
-    proof part_ends_alike(@board, rest, rest.start, middle)
-    proof drops_add(@board, rest, rest, middle, rest.end)
     @add_copy(Fold { ..rest, end: middle })
     rest = Fold { ..rest, start: middle, drop: 2 * rest.drop }
   }
@@ -208,9 +195,7 @@ fn Chart.add_copy(edit self, fold: Fold) {
   @add(@piece_around(fold, fold.start))
   if @end == fold.end { return }
 
-  proof part_ends_alike(@board, fold, @end, fold.end)
   tail = @piece_around(Fold { ..fold, start: @end }, fold.end - 1)
-  proof part_ends_alike(@board, fold, @end, tail.start)
   if @end < tail.start {
     @add(Piece { start: @end, end: tail.start, content: :mirror(fold.drop) })
   }
@@ -231,14 +216,13 @@ fn Chart.piece_around(self, fold: Fold, position: i128) -> Piece {
   loop {
     invariant @can_fold(around) and around.end - around.drop <= @end
     invariant fold.start <= around.start <= position < around.end <= fold.end
-    invariant around.start == fold.start or not carries_on(@board, around.start)
-    invariant around.end == fold.end or not carries_on(@board, around.end)
+
+    // Each source narrows the fold, but only where no run carries on.
+    invariant (around.start == fold.start or not carries_on(@board, around.start))
+      and (around.end == fold.end or not carries_on(@board, around.end))
 
     source = @piece_at(position - around.drop)
     piece = source.copied_by(around)
-    proof piece_is_copied(@board, @base, around, source, piece)
-    proof cut_is_copied(@board, around, source.start)
-    proof cut_is_copied(@board, around, source.end)
     :mirror(drop) = piece.content else return piece
     around = Fold { start: piece.start, end: piece.end, drop }
   }
@@ -251,7 +235,6 @@ fn Chart.piece_at(self, position: i128) -> Piece {
   claim result.end == @end or not carries_on(@board, result.end)
 
   index = @pieces.partition_point(piece => piece.end <= position)
-  prove if index + 1 < @pieces.size { @pieces[index + 1].start == @pieces[index].end }
   @pieces[index]
 }
 

@@ -74,6 +74,5 @@ pub proof fn bytes_are_in_one_device(board: Board, start: Int, size: Int) {
   require start >= 0, size > 0, every byte in start..start + size { board.is_byte(byte) }
   claim board.is_in_device(start, size)
 
-  prove board.is_byte(start)
   prove not board.is_byte(spacing * (start / spacing) + board.parts[start / spacing].size)
 }

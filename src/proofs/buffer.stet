@@ -67,11 +67,6 @@ proof fn run_is_in_device(board: Board, run: Run) {
   require run.is_true(board), run.bytes.size > 0
   claim board.is_in_device(run.bytes.start, run.bytes.size)
 
-  destination_is_reached(board.wiring, run.at)
-  prove every byte in run.bytes.start..run.bytes.start + run.bytes.size { board.is_byte(byte) } by {
-    prove board.wiring.destination(run.at + (byte - run.bytes.start)) == byte
-  }
-
   bytes_are_in_one_device(board, run.bytes.start, run.bytes.size)
 }
 

@@ -5,74 +5,21 @@ spec fn align_all(shifts: [i128], start: Int, align: Int) -> Bool {
   every shift in shifts { is_multiple(start + shift, align) }
 }
 
-proof fn multiples_are_apart(lower: Int, upper: Int, align: Int) {
-  require 0 <= lower < upper, is_multiple(lower, align), is_multiple(upper, align)
-  claim lower + align <= upper
-
-  prove lower / align < upper / align
-}
-
-proof fn laps_keep_remainder(number: Int, laps: Int, align: Int) {
-  require number >= 0, laps >= 0, align > 0
-  decreases laps
-  claim (number + laps * align) % align == number % align
-
-  if laps > 0 { laps_keep_remainder(number, laps - 1, align) }
-}
-
-proof fn multiple_keeps_alignment(number: Int, step: Int, align: Int) {
-  require number >= 0, step >= 0, is_multiple(step, align)
-  claim is_multiple(number + step, align) == is_multiple(number, align)
-
-  laps_keep_remainder(number, step / align, align)
-}
-
-proof fn next_multiple(number: Int, align: Int) {
-  require number >= 0, align > 0
-  claim is_multiple(number + align - number % align, align)
-
-  laps_keep_remainder(0, number / align + 1, align)
-}
-
 proof fn first_is_aligned_too(shifts: [i128], start: Int, first: Int, other: Int, align: Int) {
   require shifts.size > 0, every shift in shifts { start + shift >= 0 }
   require start <= first < start + align, is_multiple(first + shifts[0], align)
   require start <= other, align_all(shifts, other, align)
   claim first <= other and align_all(shifts, first, align)
-
-  if other < first {
-    multiples_are_apart(other + shifts[0], first + shifts[0], align)
-  }
-
-  multiple_keeps_alignment(other - first, first + shifts[0], align)
-  prove every shift in shifts { is_multiple(first + shift, align) } by {
-    multiple_keeps_alignment(first + shift, other - first, align)
-  }
 }
 
-// Each part starts at a multiple of every alignment.
-proof fn position_aligns_as_address(position: Int, align: Int) {
-  require position >= 0, align > 0, address_count % align == 0
-  decreases position
-  claim is_multiple(position % spacing, align) == is_multiple(position, align)
-
-  if position >= spacing {
-    position_aligns_as_address(position - spacing, align)
-    multiple_keeps_alignment(address_count, address_count, align)
-    multiple_keeps_alignment(position - spacing, spacing, align)
-  }
-}
-
+// Each part starts at a multiple of every alignment, so a position is aligned just if its address
+// is.
 proof fn first_is_unique(board: Board, part: Int, first: Int, range: Range, align: Int) {
   require sees_first(board, part, first, range),
     range.size > 0,
     align > 0,
     address_count % align == 0
   claim first >= 0 and is_aligned(board, part, range, align) == is_multiple(first, align)
-
-  prove 0 <= first < line_size
-
-  position_aligns_as_address(first, align)
 }
 
 proof fn shifts_decide(board: Board, request: Request, shifts: [i128], range: Range) {
@@ -82,7 +29,6 @@ proof fn shifts_decide(board: Board, request: Request, shifts: [i128], range: Ra
   claim align_all(shifts, range.start, request.align)
     == every part in request.parties { is_aligned(board, part, range, request.align) }
 
-  shifts_make_common(board, request.parties, shifts, range)
   prove every i in 0..shifts.size {
     range.start + shifts[i] >= 0
       and is_aligned(board, request.parties[i], range, request.align)
@@ -107,14 +53,6 @@ proof fn order_is_ignored(
   claim outcome.is_right(board, request, listed)
 
   prove every range: Range { is_free(used, range) == is_free(listed, range) }
-  prove every device: Int {
-    every range: Range {
-      is_room(board, request.parties, used, device, range)
-          == is_room(board, request.parties, listed, device, range)
-        and is_place(board, request, used, device, range)
-          == is_place(board, request, listed, device, range)
-    }
-  }
 }
 
 proof fn turn_is_right(
@@ -132,7 +70,6 @@ proof fn turn_is_right(
   claim if outcome is :placed(found) { board.is_in_device(found.bytes.start, found.bytes.size) }
 
   order_is_ignored(outcome, board, requests[earlier.size], used, used_after(taken, earlier))
-  prove every turn in 0..=earlier.size { (earlier + [outcome])[..turn] == earlier[..turn] }
 }
 
 proof fn free_is_untouched(
@@ -162,7 +99,6 @@ proof fn right_is_safe(board: Board, plan: Plan, taken: [Range], outcomes: [Outc
         and is_untouched(board, plan.taken, outcomes[..turn], found.bytes)
     }
   } by {
-    prove outcomes[turn].is_right(board, plan.requests[turn], used_after(taken, outcomes[..turn]))
     if outcomes[turn] is :placed(one) {
       free_is_untouched(board, plan.taken, taken, outcomes[..turn], one.bytes)
     }

@@ -76,10 +76,4 @@ proof fn lowest_is_seen(
 pub proof fn shifts_make_common(board: Board, parts: [Int], shifts: [i128], range: Range) {
   require are_shifts(board, parts, shifts, range)
   claim is_common(board, parts, range)
-
-  prove every i in 0..parts.size {
-    any start: i128 { sees_whole(board, parts[i], start, range) }
-  } by {
-    prove sees_whole(board, parts[i], range.start + shifts[i], range)
-  }
 }

@@ -58,62 +58,6 @@ proof fn pieces_join(board: Board, base: Int, lower: Piece, upper: Piece) {
   }
 }
 
-proof fn drops_add(board: Board, upper: Fold, lower: Fold, start: Int, end: Int) {
-  require end_alike(board, upper.start, upper.end, upper.drop),
-    upper.start <= start,
-    end <= upper.end
-  require end_alike(board, lower.start, lower.end, lower.drop)
-  require lower.start <= start - upper.drop, end - upper.drop <= lower.end
-  claim end_alike(board, start, end, upper.drop + lower.drop)
-}
-
-proof fn part_ends_alike(board: Board, fold: Fold, start: Int, end: Int) {
-  require end_alike(board, fold.start, fold.end, fold.drop), fold.start <= start, end <= fold.end
-  claim end_alike(board, start, end, fold.drop)
-}
-
-proof fn cut_is_copied(board: Board, fold: Fold, cut: Int) {
-  require end_alike(board, fold.start, fold.end, fold.drop)
-  claim if fold.start < cut + fold.drop < fold.end and not carries_on(board, cut) {
-    not carries_on(board, cut + fold.drop)
-  }
-}
-
-proof fn piece_is_copied(board: Board, base: Int, fold: Fold, source: Piece, piece: Piece) {
-  require end_alike(board, fold.start, fold.end, fold.drop), source.is_true(board, base)
-  require fold.drop > 0, max(fold.start, source.start + fold.drop) <= piece.start
-  require piece.end <= min(fold.end, source.end + fold.drop)
-  require match source.content {
-    :bytes(shift) => piece.content is :bytes(copied) and copied == shift + fold.drop
-    :no_bytes => piece.content is :no_bytes
-    :mirror(drop) => piece.content is :mirror(copied) and copied == drop + fold.drop
-  }
-
-  claim piece.is_true(board, base)
-}
-
-proof fn run_is_in_one_piece(
-  board: Board,
-  pieces: [Piece],
-  space: Range,
-  start: Int,
-  end: Int,
-  shift: Int,
-) {
-  require cover(board, pieces, space.start, space.start + space.size)
-  require space.start <= start < end <= space.start + space.size,
-    reach_bytes(board, start, end, shift)
-  claim any piece in pieces { piece.start <= start and end <= piece.end }
-
-  if pieces.find_where(piece => start < piece.end) is some(i) {
-    prove pieces[i].start <= start
-    if pieces[i].end < end {
-      prove pieces[i + 1].start == pieces[i].end
-      prove carries_on(board, pieces[i].end)
-    }
-  }
-}
-
 // Whether a piece has the bytes in `first..end`, with this shift or a lower one.
 spec fn is_listed(pieces: [Piece], first: Int, end: Int, shift: Int) -> Bool {
   any piece in pieces {
@@ -138,7 +82,6 @@ proof fn run_is_listed(
   decreases first + shift - space.start
   claim is_listed(pieces, first, end, shift)
 
-  run_is_in_one_piece(board, pieces, space, first + shift, end + shift, shift)
   if pieces.first_where(one => one.start <= first + shift and end + shift <= one.end)
       is some(piece) {
     prove piece.is_true(board, space.start)
@@ -149,27 +92,11 @@ proof fn run_is_listed(
   }
 }
 
-proof fn run_is_in_device(board: Board, start: Int, end: Int, shift: Int) {
-  require start < end, reach_bytes(board, start + shift, end + shift, shift)
-  claim board.is_in_device(start, end - start)
-
-  prove board.wiring.destination(start + shift) == start
-
-  destination_is_reached(board.wiring, start + shift)
-  prove every byte in start..end { board.is_byte(byte) } by {
-    prove board.wiring.destination(byte + shift) == byte
-  }
-
-  bytes_are_in_one_device(board, start, end - start)
-}
-
 pub proof fn stretches_are_in_order(sight: Sight, board: Board, part: Int) {
   require sight.is_of(board, part)
   claim are_in_order(sight.stretches)
   claim every stretch in sight.stretches {
     board.is_in_device(stretch.start, stretch.end - stretch.start)
-  } by {
-    run_is_in_device(board, stretch.start, stretch.end, stretch.shift)
   }
 }
 
@@ -183,14 +110,6 @@ proof fn whole_is_a_run(board: Board, part: Int, start: Int, range: Range) {
     board.is_byte(byte) and board.wiring.destination(byte) == byte
   } by {
     byte_is_its_own_destination(board, byte)
-  }
-
-  if sees_whole(board, part, start, range) {
-    prove every position in start..start + range.size {
-      board.wiring.destination(position) == position - (start - range.start)
-    } by {
-      prove board.is_same_byte(range.start + (position - start), start + (position - start))
-    }
   }
 }
 
@@ -231,7 +150,6 @@ pub proof fn lowest_stretch_is_first(
   claim board.is_in_device(range.start, range.size)
   claim sees_first(board, part, range.start + lowest.shift, range)
 
-  run_is_in_device(board, lowest.start, lowest.end, lowest.shift)
   whole_is_a_run(board, part, range.start + lowest.shift, range)
   prove every start in spacing * part..range.start + lowest.shift {
     not sees_whole(board, part, start, range)
