@@ -72,7 +72,10 @@ fn Cursor.new(
   Cursor { sight, next, open: Heap() }
 }
 
-fn is_lower(a: Stretch, b: Stretch) -> Bool { a.shift < b.shift }
+// Of two stretches with one shift, the earlier has ended, so it mustn't come first.
+fn is_lower(a: Stretch, b: Stretch) -> Bool {
+  a.shift < b.shift or (a.shift == b.shift and a.end > b.end)
+}
 
 // Returns the stretch that has `range` at the lowest address, and where the next stretch begins.
 fn Cursor.move_to(
@@ -90,20 +93,29 @@ fn Cursor.move_to(
     is_unseen(board, part, range, result.1)
   }
 
+  // Ended stretches go first, so that without aliases the heap never has two items to order.
+  while @open.peek() is some(lowest) and lowest.end < range.end() {
+    invariant is_heap(@open.items(), is_lower)
+    invariant is_open(@open.items(), @sight.stretches, @next, range.start, end)
+
+    @open.pop(is_lower)
+  }
+
   while @sight.stretches.get(@next) is some(stretch) {
+    invariant is_heap(@open.items(), is_lower)
+    invariant is_open(@open.items(), @sight.stretches, @next, range.start, end)
+
+    // No stretch that has ended is the lowest.
+    invariant every one in @open.items() {
+      one.end >= end or any other in @open.items() { other.end >= end and is_lower(other, one) }
+    }
+
     if stretch.end >= range.end() {
       if stretch.start > range.start { break }
       @open.push(stretch, is_lower)
     }
 
     @next += 1
-  }
-
-  while @open.peek() is some(lowest) and lowest.end < range.end() {
-    invariant is_heap(@open.items(), is_lower)
-    invariant is_open(@open.items(), @sight.stretches, @next, range.start, end)
-
-    @open.pop(is_lower)
   }
 
   until = @sight.stretches.get(@next)?.start else line_size
