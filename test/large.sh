@@ -81,8 +81,13 @@ expect_last "b499 doesn't fit: the longest free range is 1K" 1 wide place plan
 expect_last '  dma  0x0001_8f00_1900_0000..0x0001_8f00_190f_ffff' 0 wide common cpu dma
 [ "$(grep -c ' is 1M$' out)" = 160000 ]
 
-# With nothing taken, each of a thousand buffers has to try all 160,000 ranges.
-awk 'BEGIN { for (i = 1; i <= 1000; i++) print "buffer b" i " " i " align 2M in ram for cpu dma" }' > plan
+# With nothing taken, each of a thousand buffers has to try all 160,000 ranges. Most are too long
+# for any of them, and every fourth is never aligned.
+awk 'BEGIN {
+  for (i = 1; i <= 1000; i++) {
+    print "buffer b" i " " (i % 4 ? 1048576 + i : i " align 2M") " in ram for cpu dma"
+  }
+}' > plan
 expect_last "b1000 doesn't fit: the longest free range is 1M" 1 wide place plan
 
 # 50,000 aliases of a bus, which sees one range through 50,000 windows.
