@@ -1,7 +1,10 @@
 # Notes
 
 ## Open questions about the spec
-None. The owner has decided the earlier ones, which are under "Other rules".
+- **Does `place` have to take seconds however many parties a plan names?** Taken as no. Each party
+  costs about as much as its map, and each `taken` line as much as `locate` takes to follow it. So a
+  thousand cores that each see all 100,000 windows take nearly a minute (README.md has times). The
+  alternative is a redesign in which the cores on one bus share that work.
 
 ## Rules that must always hold
 1. A translated pointer always reaches the same physical byte as the original.

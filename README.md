@@ -2,7 +2,7 @@
 
 Composes the address windows between a board's cores, bridges and devices. It reports aliases, holes
 and loops, translates a pointer from one viewpoint to another, and finds where a buffer appears to
-each part.
+each part. It also lists the memory that parties share, and places buffers in it.
 
 Build it with `stet build -o tmp/whosees`.
 
@@ -58,8 +58,49 @@ unless they alone take more routes than that. Then the row says `with loops thro
 that any of its looping addresses passes. It lists no other bridges, and `trace` gives them for any
 one address.
 
-The exit code is 1 if the answer is no, or a map shows a loop, and 2 for a mistake in the board or
-the question.
+The exit code is 1 if the answer is no, a map shows a loop, there's nothing in common or a buffer
+doesn't fit. It's 2 for a mistake in the board, the plan or the question.
+
+## Laying out buffers
+
+`common` lists each range of a single device that `share` would call shareable among the parties, and
+that can't grow at either end. They're ordered by device and then by start, and may touch or overlap.
+
+    $ tmp/whosees examples/kestrel.board common sensor copy
+    sram:0x0001_0000..0x0001_ffff is 64K
+      sensor  0x0008_0000..0x0008_ffff
+      copy    0x0003_0000..0x0003_ffff
+    sram:0x0002_0000..0x0003_ffff is 128K
+      sensor  0x0009_0000..0x000a_ffff
+      copy    0x0000_0000..0x0001_ffff
+
+`place` reads a plan, whose comments, names and numbers are written as a board's are. It has two kinds
+of line:
+
+    taken BUFFER
+    buffer NAME SIZE [align N] in DEVICE[,DEVICE...] for PARTY...
+
+`taken` marks memory that's in use, from any viewpoint, for the whole plan. One that `locate` would
+refuse is a mistake. Buffers are placed in order, and never moved. Each goes in the first of its
+devices that has a place for it, at the lowest address where it's shareable among its parties, has no
+byte that's taken or in an earlier buffer, and starts at a multiple of N for every party. N is a power
+of two, or 1 if it's left out.
+
+    $ cat plan
+    taken main:0x6000_0000+32K
+    buffer frame 128K align 64K in sram,dram for main copy
+    buffer log 96K in sram for main sensor
+    $ tmp/whosees examples/kestrel.board place plan
+    frame is sram:0x0002_0000..0x0003_ffff
+      main  0x2002_0000..0x2003_ffff
+      copy  0x0000_0000..0x0001_ffff
+    log doesn't fit: the longest free range is 64K
+
+The longest free range is the largest size that would have fitted at that turn, ignoring alignment.
+
+**Higher aliases aren't tried for alignment.** Only the address that `share` prints counts, which is
+the lowest from which the party sees the whole buffer. So a buffer may not fit even though a higher
+alias of some place is aligned. The device's own address has to be aligned only if it's a party.
 
 ## Speed
 
@@ -76,9 +117,23 @@ number of bits in their addresses.
 | A bridge whose 100 uneven windows shuffle its own addresses | `map` | 8 s, or 2 minutes for 300 |
 | A bridge that shuffles its own 30,000 pages | `map` | 70 s |
 | Ten mirrors with 20,000 loops each | `map` | 0.7 s |
+| 40,000 aliases that slide along a bus, 10,000 deep | `common` or `place` | 40 s |
 | 3,000 cores on a bus of 3,000 devices | `locate` | 3 s |
 
 On those shuffles, `translate` and `trace` took under 0.1 s.
+
+`common` and `place` do about a map's work for each party that's named. `place` then passes at most
+twice over its parties' ranges for each buffer, and follows each `taken` line as `locate` does. These
+times are for a bus of 100,000 windows that lead to separate pages, all of which each core sees.
+
+| Question | Time |
+|-|-|
+| `common` for two cores, or placing 1,000 buffers that fit | 0.3 s |
+| 1,000 buffers that are too long for every page | 3 s for two cores each, or 5 s for eight |
+| 1,000 buffers that fit every page, but are never aligned | 10 s for two cores each, or 25 s for eight |
+| 1,000 buffers among 100 cores | 6 s and 800 MB |
+| 1,000 buffers, each for a different core | 50 s |
+| 1,000 `taken` lines that each span 75,000 of the windows | 25 s |
 
 ## What's proved
 
@@ -102,18 +157,29 @@ of its addresses ([src/wording.stet](src/wording.stet)).
 - A mirror row's addresses end as the ones that it names do. It says `with loops` if and only if some
   of them loop, and then names just the bridges that those pass through. A map's answer is bad if and
   only if one of its addresses loops.
+- `common` prints just the shareable ranges of one device that can't grow, once each and in order.
+  Every shareable range of one device is inside one of them, and it says `nothing in common` only if
+  there's none.
+- Each range that `common` lists or `place` gives is shareable among its parties, and each party's
+  row has the lowest address from which it sees the range whole.
+- No placed buffer has a byte that another has, or that a taken buffer reaches.
+- `place` puts each buffer in the first of its devices that has a place, at the lowest one. It says
+  that a buffer doesn't fit only if none has, and then gives the true longest free range. Its answer
+  is good if and only if every buffer is placed.
 
-The proofs start from a board and a question that have been read, and end with the answer's text and
-whether it's a yes. They take the layout of columns from a library. They cover the calls that return,
-so it isn't proved that a command ends or never panics. That windows don't overlap, and fit their
-parts, is checked at run time as each board is read.
+The proofs start from a board and a question or a plan that have been read, and end with the
+answer's text and whether it's a yes. They take the layout of columns from a library. They cover the
+calls that return, so it isn't proved that a command ends or never panics. That windows don't overlap,
+fit their parts and don't belong to devices is checked at run time as each board is read.
 
 ## What's only tested
 
 - reading a board, a pointer, a buffer or a name, choosing the parts that `map` and `locate` list,
   writing the answer out, and the exit code
+- reading a plan, which includes finding its mistakes and heeding each of its lines
 - that bridges are listed once each, in the order first passed
-- the lines of `trace` above its last, and a map's column of sizes
+- the lines of `trace` above its last, a map's column of sizes, and how `common` and `place` spell a
+  size
 - that the hole or the missed byte that's named is a buffer's first
 - which mirrors are spelled out, and which rows are joined
 - the running time, by test/large.sh and by tests that would never end if a command took a step for
@@ -121,4 +187,5 @@ parts, is checked at run time as each board is read.
 
 Small random boards are compared with a slow model, address by address. Random boards that use all 64
 bits go from their description to each command's text, which is compared with a second model's. On
-those that creep too long for it to follow, the commands are only checked against each other.
+those that creep too long for it to follow, the commands are only checked against each other. On
+64-bit boards, `common` and `place` are checked against `share`.
