@@ -1,25 +1,26 @@
 # Notes
 
 ## Open questions about the spec
-- **Does `place` have to take seconds however many parties a plan names?** Taken as no. Each party
-  costs about as much as its map, and each `taken` line as much as `locate` takes to follow it. So a
-  thousand cores that each see all 100,000 windows take nearly a minute (README.md has times). The
-  alternative is a redesign in which the cores on one bus share that work.
+None.
 
 ## Rules that must always hold
-1. A translated pointer always reaches the same physical byte as the original.
+1. A translated pointer always reaches the same physical byte as the original, whichever repeat of a
+   wrapping window it lies in.
 2. A buffer is called shareable only if every named party sees all of it contiguously.
 3. Nobody is told that they can't see a pointer or a buffer that they can see.
 4. An address that loops forever is reported with the bridges it passes through, and one that gets
    out in the end is never called a loop.
 5. A map accounts for every address exactly once, and tells the truth about it.
-6. The running time depends on the number of windows, whatever their size. For `place` it also
-   depends on the number of the plan's lines, whatever their sizes and alignments.
+6. The running time depends on the number of windows, whatever their size and however often they
+   wrap. For `place` it also depends on the number of the plan's lines, whatever their sizes and
+   alignments.
 7. Every range that `common` lists or `place` gives is shareable among its parties, at the addresses
    printed.
 8. No placed buffer shares a physical byte with another, or with anything taken.
 9. `common` leaves no range out, and a buffer is said not to fit only if the rules for placing it
    leave it no place.
+10. Every address of a wrapping window ends where it would if each repeat had a window of its own,
+    and passes the same bridges.
 
 ## Other rules
 Decided by the owner:
@@ -34,10 +35,16 @@ Decided by the owner:
 - `map` doesn't report a loop that no core reaches, unless it's asked for one of the loop's bridges.
 - Rule 6 rules out a step for each address or each route, but doesn't ask for time in proportion to
   the windows. A tangled board may take minutes to map.
+- `place` needn't take seconds for a plan with very many parties or `taken` lines. Each party costs
+  about as much as its map, and each `taken` line as much as `locate` takes to follow it.
 
 The rest:
 - A window may run past the end of its target, which makes a hole. One that runs past the end of its
   owner, or shifts an address beyond 64 bits, is refused.
+- A trace names a wrapping window once, as it does any other, even if the pointer comes back to
+  another of its repeats. It shows a `wrap` that's as large as its window too.
+- In a map, each repeat of a window that has up to 16 is an alias of its own, as if it had its own
+  line. With more, those after the first count together against `--unfold`.
 - A pointer or a buffer that's outside its part's size is a mistake, and not a hole.
 - A name has letters, digits, `_`, `.` and `-`, doesn't start with `-`, and may be used before it's
   declared.
