@@ -72,6 +72,16 @@ fn link(edit pending: Heap<Fold>, a: i128, b: i128, size: i128) {
   }
 }
 
+// A window's first repeat shares the fates of its target, and each other those of the one before.
+fn link_window(edit pending: Heap<Fold>, window: Window) {
+  size = window.repeat_size()
+  link(edit pending, window.start, window.start + window.shift, size)
+  second = window.start + size
+  if second < window.end {
+    link(edit pending, second, window.start, window.end - second)
+  }
+}
+
 // Returns folds that say the same as the pending ones, but don't overlap, from highest to lowest.
 fn sweep(take pending: Heap<Fold>) -> List<Fold> {
   proved require is_heap(pending.items(), is_before), all_below(pending.items(), line_size)
@@ -192,7 +202,7 @@ pub fn Aliases.new(wiring: ProofOnly<Wiring>, windows: [Window], goals: [Range])
       labels.fit(pending.items()) == labels.fit_board(windows[..i], [])
     }
 
-    link(edit pending, window.start, window.start + window.shift, window.end - window.start)
+    link_window(edit pending, window)
   }
 
   for i, goal in goals {

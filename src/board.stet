@@ -27,7 +27,7 @@ fn fits(parts: [Part], window: Window) -> Bool {
   size = window.end - window.start
   owner.kind != :device
     and address_of(window.start) + size <= owner.size
-    and address_of(window.start + window.shift) + size <= address_count
+    and address_of(window.start + window.shift) + window.repeat_size() <= address_count
 }
 
 pub spec fn Board.is_byte(self, position: Int) -> Bool {

@@ -1,10 +1,10 @@
 // Reads a board's description:
 //
-//     core main 4G                        # a part, and how many addresses it has
-//       0x2000_0000+256K -> axi:0x8000    # a window of the part above
-//     bridge axi                          # with no size, it has all 2^64
-//       0x8000..0x4_7fff -> sram:0
-//     device sram 256K
+//     core main 4G                           # a part, and how many addresses it has
+//       0x2000_0000+256K -> axi:0x8000       # a window of the part above
+//     bridge axi                             # with no size, it has all 2^64
+//       0x8000..0x4_7fff -> sram:0 wrap 64K  # the same 64K, four times over
+//     device sram 64K
 import ./board { Board, Kind, Part, position_of }
 import ./notation { Mistake, address_count, parse_address, parse_range, parse_size }
 import ./wiring { Window, Wiring }
@@ -117,8 +117,9 @@ fn parse_window(board: Board, line: WindowLine) -> Window {
   }
 
   range = board.place(line.owner, parse_range(line.range))
-  (name, some(address_text)) = line.target.cut(':')
-    else fail Mistake { message: "expected NAME:ADDRESS, but found '{line.target}'" }
+  (pointer, wrap) = cut_wrap(line.target)
+  (name, some(address_text)) = pointer.cut(':')
+    else fail Mistake { message: "expected NAME:ADDRESS, but found '{pointer}'" }
 
   target = board.find(name)
   if board.parts[target].kind == :core {
@@ -126,9 +127,26 @@ fn parse_window(board: Board, line: WindowLine) -> Window {
   }
 
   address = parse_address(address_text)
-  if address + range.size > address_count {
+  shift = position_of(target, address) - range.start
+  window = Window { start: range.start, end: range.end(), shift, wrap }
+  if window.repeat_size() > range.size {
+    fail Mistake { message: "a wrap can't be larger than its window" }
+  }
+
+  if address + window.repeat_size() > address_count {
     fail Mistake { message: "this window shifts addresses beyond 64 bits" }
   }
 
-  Window { start: range.start, end: range.end(), shift: position_of(target, address) - range.start }
+  window
+}
+
+// Splits what follows a window's arrow into its NAME:ADDRESS, and the size after any `wrap`.
+fn cut_wrap(target: Str) -> (Str, i128?) {
+  match target.words().list()[..] {
+    [pointer, "wrap", size] => (pointer, parse_size(size))
+    [_, "wrap", ..] => fail Mistake {
+      message: "expected NAME:ADDRESS wrap SIZE, but found '{target}'",
+    }
+    else => (target, none)
+  }
 }

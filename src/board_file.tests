@@ -58,6 +58,25 @@ test complaint {
   "bridge a; 4+4 -> a:0; 0+5 -> a:0" => "3: this window overlaps the one on line 2"
 }
 
+fn wrap_complaint(target: Str) -> Text { complaint("bridge wrap; 0+8K -> {target}") }
+
+test wrap_complaint {
+  "wrap:0"                             => "none"
+  "wrap:0 wrap 1"                      => "none"
+  "wrap:0\twrap  0x1_001 # odd"        => "none"
+  "wrap:0 wrap 8K"                     => "none"
+  "wrap:0 wrap 8193"                   => "2: a wrap can't be larger than its window"
+  "wrap:0 wrap 0"                      => "2: a size can't be 0"
+  "wrap:0 wrap 17E"                    => "2: 17E doesn't fit in 64 bits"
+  "wrap:0 wrap -1"                     => "2: expected a number such as 4096, 0x1000 or 4K, but found '-1'"
+  "wrap:0 wrap # 4K"                   => "2: expected NAME:ADDRESS wrap SIZE, but found 'wrap:0 wrap'"
+  "wrap:0 wrap 4 K"                    => "2: expected NAME:ADDRESS wrap SIZE, but found 'wrap:0 wrap 4 K'"
+  "wrap 4K"                            => "2: expected NAME:ADDRESS, but found 'wrap 4K'"
+  "wrap:0xffff_ffff_ffff_f000 wrap 4K" => "none"
+  "wrap:0xffff_ffff_ffff_f001 wrap 4K" => "2: this window shifts addresses beyond 64 bits"
+  "wrap:0 wrap 1K; 7K+1 -> wrap:0"     => "3: this window overlaps the one on line 2"
+}
+
 test "a comment that ends with a lone CR doesn't hide the window after it" {
   expect complaint("core a 8; 0+4 -> ram:0 # low\r4+4 -> ram:4; device ram 8")
     == "2: a line has to end with LF or CR LF, but this one is broken by U+000D"

@@ -11,6 +11,7 @@ import ./plan { Plan, Request }
 import ./route { Route, follow, passes_along, windows_give_bridges, windows_of }
 import ./scan { Shared, is_common }
 import ./view { View, is_translation }
+import ./wiring { Window }
 import ./wording
 
 // `is_good` is false if the answer is a no, or shows a fault.
@@ -63,6 +64,11 @@ fn route_sentence(board: Board, start: i128, route: Route) -> Text {
   "{pointer_text(board, start)} {ending}{through(board, bridges)}"
 }
 
+fn window_text(window: Window) -> Text {
+  range = addresses(Range { start: window.start, size: window.end - window.start })
+  if window.wrap is some(wrap) { "{range} wrap {size_text(wrap)}" } else { range }
+}
+
 pub fn trace_pointer(board: Board, pointer: Str) -> Answer {
   // The last line says where the pointer ends, and which bridges it passes through.
   claim if succeeds and board.parse_pointer(pointer) returns start {
@@ -77,12 +83,11 @@ pub fn trace_pointer(board: Board, pointer: Str) -> Answer {
   route = follow(board, Range { start, size: 1 })
   var rows = List<List<Text>>()
   for i, hop in route.hops {
-    window = Range { start: hop.window.start, size: hop.window.end - hop.window.start }
-    out = hop.at + hop.window.shift
+    out = hop.window.send(Range { start: hop.at, size: 1 }).start
     rows.push([
       pointer_text(board, hop.at),
       "-> {pointer_text(board, out)}",
-      "by the window {addresses(window)}",
+      "by the window {window_text(hop.window)}",
     ])
 
     next = route.hops.get(i + 1)?.at else route.fate.stop()

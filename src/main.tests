@@ -30,6 +30,16 @@ const overlapping = """
   device ram 64
   """
 
+const wrapping = """
+  core main 4G
+    0x2000_0000+256K -> sram:0 wrap 64K
+  core copy 1M
+    0x4_0000+128K -> bus:0x100
+  bridge bus 1M
+    0x100+100K -> sram:0x4000 wrap 48K   # the third repeat is cut short
+  device sram 64K
+  """
+
 // The core sees nine devices and a loop directly, and again through `debug`.
 fn debugged() -> Text {
   var text = "core cpu 128K\n0+64K -> bus:0\n64K+64K -> debug:0\nbridge debug\n0+64K -> bus:0\n"
@@ -46,6 +56,7 @@ fn with_boards(scene: fn()) {
     ("kestrel", kestrel),
     ("mirrored", mirrored.bytes),
     ("overlapping", overlapping.bytes),
+    ("wrapping", wrapping.bytes),
     ("coreless", "bridge a\n".bytes),
     ("broken", "core a\n  0+1 -> b:0\n".bytes),
   ]
@@ -374,5 +385,58 @@ test "a mistake in a plan names its line, and nothing is placed" with scenarios 
       == complains("plan:3: an alignment has to be a power of two, but found '24'")
     expect place("broken", plan) == complains("broken:2: the board has nothing named 'b'")
     expect run_command("kestrel place absent") == complains("absent: no such file or folder")
+  })
+}
+
+// Asks about a board whose lines are separated by semicolons.
+fn ask(description: Str, question: Str) -> CommandResult {
+  write_file("a.board", description.replace("; ", "\n"))
+  run_command("a.board {question}")
+}
+
+test "a pass through a wrapping window is one step, which names it as declared" with scenarios {
+  with_boards(() => {
+    expect run_command("wrapping trace copy:0x5_8010") == prints(0, """
+      copy:0x0005_8010  -> bus:0x0001_8110   by the window 0x0004_0000..0x0005_ffff
+      bus:0x0001_8110   -> sram:0x0000_4010  by the window 0x0000_0100..0x0001_90ff wrap 48K
+      copy:0x0005_8010 reaches sram:0x0000_4010 through bus
+      """)
+    expect ask("core a; 0+4K -> ram:0 wrap 0x1000; device ram 1K", "trace a:1K") == prints(1, """
+      a:0x0000_0400  -> ram:0x0000_0400  by the window 0x0000_0000..0x0000_0fff wrap 4K
+      a:0x0000_0400 falls into a hole at ram:0x0000_0400
+      """)
+  })
+}
+
+test "a pointer or a taken buffer may lie in any repeat" with scenarios {
+  with_boards(() => {
+    expect run_command("wrapping translate main:0x2003_4fff copy") == prints(0, """
+      copy:0x0004_0fff
+      also copy:0x0004_cfff
+      also copy:0x0005_8fff
+      """)
+    topmost = "core main 64K; 0+16K -> bus:0xffff_ffff_ffff_f000 wrap 4K; "
+      + "bridge bus; 0xffff_ffff_ffff_f000+4K -> rom:0; device rom 4K"
+    expect ask(topmost, "translate main:0x3ffc rom") == prints(0, "rom:0x0000_0ffc")
+    plan = """
+      taken main:0x2002_4000+4K
+      buffer ring 8K align 8K in sram for main copy
+      buffer frame 64K in sram for main copy
+      """
+    expect place("wrapping", plan) == prints(1, """
+      ring is sram:0x0000_6000..0x0000_7fff
+        main  0x2000_6000..0x2000_7fff
+        copy  0x0004_2000..0x0004_3fff
+      frame doesn't fit: the longest free range is 32K
+      """)
+  })
+}
+
+test "a wrap of nothing, or of more than its window, is a mistake on its line" with scenarios {
+  with_boards(() => {
+    expect ask("core main 4G; 0+64K -> sram:0 wrap 0; device sram 64K", "map")
+      == complains("a.board:2: a size can't be 0")
+    expect ask("device sram 256K; core main 4G; 0+64K -> sram:0 wrap 128K", "map")
+      == complains("a.board:3: a wrap can't be larger than its window")
   })
 }

@@ -3,7 +3,16 @@
 import random
 
 pub data ModelPart { kind: Text, size: Int }
-pub data ModelWindow { owner: Int, start: Int, size: Int, target: Int, address: Int }
+
+pub data ModelWindow {
+  owner: Int,
+  start: Int,
+  size: Int,
+  target: Int,
+  address: Int,
+  wrap: Int? = none,
+}
+
 pub data Model { parts: List<ModelPart>, windows: List<ModelWindow> }
 
 // Up to nine parts, in any order. There's always a bridge and a device, but maybe no core.
@@ -18,6 +27,17 @@ fn random_parts(edit rng: random.Rng) -> List<ModelPart> {
     usual_size = if kind == "device" { 16 } else { 40 }
     ModelPart { kind, size: if rng.below(2) == 0 { usual_size } else { 1 + rng.below(48) } }
   })
+}
+
+// Leaves half of all boards as they are. In the rest, some windows wrap, often many times.
+fn Model.with_wraps(take self, edit rng: random.Rng) -> Model {
+  if rng.below(2) == 0 { return self }
+  for edit window in @windows {
+    if rng.below(2) == 0 { continue }
+    window.wrap = 1 + rng.below(min([2, window.size][rng.below(2)], window.size))
+  }
+
+  self
 }
 
 pub fn random_model(seed: u64) -> Model {
@@ -46,7 +66,7 @@ pub fn random_model(seed: u64) -> Model {
     }
   }
 
-  Model { parts, windows }
+  Model { parts, windows }.with_wraps(edit rng)
 }
 
 pub fn Model.description(self) -> Text {
@@ -54,7 +74,8 @@ pub fn Model.description(self) -> Text {
   for index, part in @parts {
     text.add("{part.kind} p{index} {part.size}\n")
     for window in @windows.filter(each_one => each_one.owner == index) {
-      text.add("{window.start}+{window.size} -> p{window.target}:{window.address}\n")
+      wrap = if window.wrap is some(size) { " wrap {size}" } else { "" }
+      text.add("{window.start}+{window.size} -> p{window.target}:{window.address}{wrap}\n")
     }
   }
 
@@ -64,12 +85,12 @@ pub fn Model.description(self) -> Text {
 pub fn Model.sizes(self) -> List<Int> { @parts.map(part => part.size) }
 
 // `stop` is a part and an address, or none if the access never stops. `steps` has the window that
-// it takes each time, until it stops or is back where it has been.
+// it takes each time, and which repeat of it, until it stops or is back where it has been.
 pub data Access {
   stop: (Int, Int)?,
   is_byte: Bool = false,
   bridges: List<Int>,
-  steps: List<ModelWindow>,
+  steps: List<(ModelWindow, Int)>,
 }
 
 // Whether two neighbors go side by side all the way, and so share a route.
@@ -83,7 +104,7 @@ pub fn Access.byte(self) -> (Int, Int)? {
 
 pub fn Model.access(self, first_part: Int, first_address: Int) -> Access {
   var part = first_part, address = first_address
-  var seen = List<(Int, Int)>(), bridges = List<Int>(), steps = List<ModelWindow>()
+  var seen = List<(Int, Int)>(), bridges = List<Int>(), steps = List<(ModelWindow, Int)>()
   while not seen.has((part, address)) {
     seen.push((part, address))
     window = @windows.first_where(
@@ -94,8 +115,9 @@ pub fn Model.access(self, first_part: Int, first_address: Int) -> Access {
     }
 
     if @parts[part].kind == "bridge" { bridges.push_unique(part) }
-    steps.push(window)
-    (part, address) = (window.target, address - window.start + window.address)
+    (offset, wrap) = (address - window.start, window.wrap else window.size)
+    steps.push((window, offset / wrap))
+    (part, address) = (window.target, window.address + offset % wrap)
   }
 
   Access { stop: none, bridges, steps }
@@ -127,7 +149,7 @@ fn aliased_model(edit rng: random.Rng) -> Model {
     }
   }
 
-  Model { parts, windows }
+  Model { parts, windows }.with_wraps(edit rng)
 }
 
 // Returns a board of either kind.

@@ -197,9 +197,17 @@ fn walk(wiring: Wiring, range: Range, patience: Size) -> Route {
       proof trail_jumps(wiring, hops, hops[circling_from..], range.start, at, size, next, together)
       (at, size) = (next, together)
     } else {
-      together = min(size, window.end - at)
-      proof trail_steps(wiring, earlier_hops, hops, range.start, Hop { window, at }, size, together)
-      (at, size) = (at + window.shift, together)
+      sent = window.send(Range { start: at, size })
+      proof trail_steps(
+        wiring,
+        earlier_hops,
+        hops,
+        range.start,
+        Hop { window, at },
+        size,
+        sent.size,
+      )
+      (at, size) = (sent.start, sent.size)
     }
   }
 }

@@ -68,3 +68,14 @@ test "two windows that take turns irregularly are followed exactly" {
   expect route_of(board, "a:123456").0 == :byte(position_of(1, 0))
   expect route_of(board, "a:123457").0 == :loops
 }
+
+// Each pass adds 1, until the address comes to the second repeat, which sends it back to 1.
+test "a window that wraps into itself makes a loop of 2^63 steps" {
+  expect route_of("bridge a; 0+16E -> a:1 wrap 8E", "a:15E") == (:loops, [0])
+}
+
+test "an address that creeps through a late repeat 2^60 times gets out" {
+  board = "bridge a; 0+16E -> b:0 wrap 2E; bridge b; 0+1E -> a:0xe000_0000_0000_0001; "
+    + "1E+1 -> ram:5; device ram 8"
+  expect route_of(board, "a:4E") == (:byte(position_of(2, 5)), [0, 1])
+}

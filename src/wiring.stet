@@ -12,11 +12,25 @@ pub fn is_on_line(range: Range) -> Bool {
   0 <= range.start and 0 < range.size <= line_size - range.start
 }
 
-// Sends each position in `start..end` on to that position plus `shift`.
-pub data Window { start: i128, end: i128, shift: i128 }
+// Sends each position in `start..end` on to that position plus `shift`. With a `wrap`, that's true
+// of only so many, and each later repeat of that size goes where they do.
+pub data Window { start: i128, end: i128, shift: i128, wrap: i128? = none }
+
+// A window that doesn't wrap is a single repeat.
+pub fn Window.repeat_size(self) -> i128 { @wrap else (@end - @start) }
 
 pub fn Window.is_on_line(self) -> Bool {
-  0 <= @start < @end <= line_size and -@start <= @shift <= line_size - @end
+  0 <= @start < @end <= line_size
+    and 0 < @repeat_size() <= @end - @start
+    and -@start <= @shift <= line_size - @start - @repeat_size()
+}
+
+// Returns where the window sends `range`, or as much of its front as lies in one repeat.
+pub fn Window.send(self, range: Range) -> Range {
+  size = min(range.size, @end - range.start)
+  wrap = @wrap else return Range { start: range.start + @shift, size }
+  offset = (range.start - @start) % wrap
+  Range { start: @start + @shift + offset, size: min(size, wrap - offset) }
 }
 
 // The windows are in order, and no two overlap.
@@ -54,6 +68,15 @@ pub fn Wiring.index_from(self, position: i128) -> Size {
 
 pub spec fn Window.holds(self, position: Int) -> Bool { @start <= position < @end }
 
+// Where the window sends a position that it holds.
+pub spec fn Window.onward(self, position: Int) -> Int {
+  if @wrap is some(wrap) and wrap > 0 {
+    @start + @shift + (position - @start) % wrap
+  } else {
+    position + @shift
+  }
+}
+
 pub spec fn includes(windows: [Window], others: [Window]) -> Bool {
   every window in others { windows.has(window) }
 }
@@ -65,7 +88,7 @@ pub spec fn Wiring.is_stop(self, position: Int) -> Bool {
 pub spec fn Wiring.step(self, position: Int) -> Int {
   window =
     @windows.first_where(each_one => each_one.start <= position < each_one.end) else return position
-  position + window.shift
+  window.onward(position)
 }
 
 pub spec fn Wiring.after(self, position: Int, steps: Int) -> Int {
