@@ -22,6 +22,12 @@ fn written_range(start: i128, size: i128) -> Text {
   "{written(start)}..{written(start + size - 1)}"
 }
 
+fn written_size(size: i128) -> Text {
+  var number = size, unit = 0
+  while number % 1024 == 0 { (number, unit) = (number / 1024, unit + 1) }
+  "{number}{["", "K", "M", "G", "T", "P", "E"][unit]}"
+}
+
 fn written_place(place: Place) -> Text { "p{place.part}:{written(place.address)}" }
 
 fn written_bridges(bridges: [Int]) -> Text {
@@ -93,10 +99,11 @@ test "trace prints the model's windows and ending" (seed: u64) {
 
       found = index else break
       window = model.windows[found]
-      next = Place { part: window.target, address: at.address - window.start + window.address }
+      next = Place { part: window.target, address: window.address + window.offset_of(at.address) }
       if taken.add(found) {
         range = written_range(window.start, window.size)
-        lines.push("{written_place(at)} -> {written_place(next)} by the window {range}")
+        wrap = if window.wrap is some(size) { " wrap {written_size(size)}" } else { "" }
+        lines.push("{written_place(at)} -> {written_place(next)} by the window {range}{wrap}")
         shown = next
       }
 

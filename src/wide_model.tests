@@ -6,8 +6,11 @@ import ./model { random_model }
 pub const top: i128 = 0x1_0000_0000_0000_0000
 
 pub data WidePart { kind: Text, size: i128 }
-pub data WideWindow { owner: Int, start: i128, size: i128, target: Int, address: i128 }
+pub data WideWindow { owner: Int, start: i128, size: i128, target: Int, address: i128, wrap: i128? }
 pub data WideModel { parts: List<WidePart>, windows: List<WideWindow> }
+
+// How far into its repeat one of the window's addresses is.
+pub fn WideWindow.offset_of(self, address: i128) -> i128 { (address - @start) % (@wrap else @size) }
 
 // A number from 0 to `most`, which is often at one end, or just short of a power of two.
 pub fn up_to(edit rng: random.Rng, most: i128) -> i128 {
@@ -24,7 +27,8 @@ pub fn stretched_model(edit rng: random.Rng) -> WideModel {
   small = random_model(u64(rng.below(1 << 40)))
   var blocks = small.sizes()
   for window in small.windows {
-    blocks[window.target] = max(blocks[window.target], window.address + window.size)
+    blocks[window.target] =
+      max(blocks[window.target], window.address + (window.wrap else window.size))
   }
 
   scale = 1 + up_to(edit rng, top / (blocks.max() else 1) - 1)
@@ -40,7 +44,17 @@ pub fn stretched_model(edit rng: random.Rng) -> WideModel {
       size: window.size * scale,
       target: window.target,
       address: bases[window.target] + window.address * scale,
+      wrap: window.wrap.map(size => size * scale),
     }),
+  }
+}
+
+// It makes a few dozen repeats at most, or else any number.
+fn some_wrap(edit rng: random.Rng, size: i128) -> i128? {
+  match rng.below(4) {
+    0 => 1 + (size - 1) / (1 + rng.below(40))
+    1 => 1 + up_to(edit rng, size - 1)
+    else => none
   }
 }
 
@@ -50,6 +64,7 @@ pub fn ragged_model(edit rng: random.Rng) -> WideModel {
   rng.shuffle(edit kinds)
   parts = kinds.map(kind => WidePart { kind, size: top - up_to(edit rng, top / 2) })
   targets = List.filled_by(parts.size, part => part).filter(part => kinds[part] != "core")
+  has_wraps = rng.below(2) == 0
   var windows = List<WideWindow>()
   for owner, part in parts {
     if part.kind == "device" { continue }
@@ -60,8 +75,9 @@ pub fn ragged_model(edit rng: random.Rng) -> WideModel {
       if rng.below(5) == 0 { continue }
       (start, size) = (edges[i - 1], edges[i] - edges[i - 1])
       target = targets[rng.below(targets.size)]
-      address = if rng.below(3) == 0 { start } else { up_to(edit rng, top - size) }
-      windows.push(WideWindow { owner, start, size, target, address })
+      wrap = if has_wraps { some_wrap(edit rng, size) } else { none }
+      address = if rng.below(3) == 0 { start } else { up_to(edit rng, top - (wrap else size)) }
+      windows.push(WideWindow { owner, start, size, target, address, wrap })
     }
   }
 
@@ -73,7 +89,8 @@ pub fn WideModel.description(self) -> Text {
   for index, part in @parts {
     text.add("{part.kind} p{index} {part.size}\n")
     for window in @windows.filter(each_one => each_one.owner == index) {
-      text.add("{window.start}+{window.size} -> p{window.target}:{window.address}\n")
+      wrap = if window.wrap is some(size) { " wrap {size}" } else { "" }
+      text.add("{window.start}+{window.size} -> p{window.target}:{window.address}{wrap}\n")
     }
   }
 
@@ -108,8 +125,10 @@ fn WideModel.first_piece(self, part: Int, start: i128) -> Piece? {
     }
 
     if owner.kind == "bridge" { bridges.push_unique(at.part) }
+    offset = window.offset_of(at.address)
     size = min(size, window.start + window.size - at.address)
-    at = Place { part: window.target, address: at.address - window.start + window.address }
+    if window.wrap is some(wrap) { size = min(size, wrap - offset) }
+    at = Place { part: window.target, address: window.address + offset }
   }
 
   Piece { start, size, stop: none, bridges }
