@@ -72,13 +72,28 @@ fn link(edit pending: Heap<Fold>, a: i128, b: i128, size: i128) {
   }
 }
 
-// A window's first repeat shares the fates of its target, and each other those of the one before.
+// A window with up to this many repeats gives the same facts as a window for each would, so a map
+// shows each as an alias of its own.
+const few_repeats = 16
+
+fn has_many_repeats(window: Window) -> Bool {
+  window.end - window.start > few_repeats * window.repeat_size()
+}
+
+// Adds the facts that each of a window's repeats shares the fates of its target. If there are many,
+// a single fact links each later one to the one before.
 fn link_window(edit pending: Heap<Fold>, window: Window) {
-  size = window.repeat_size()
-  link(edit pending, window.start, window.start + window.shift, size)
-  second = window.start + size
-  if second < window.end {
-    link(edit pending, second, window.start, window.end - second)
+  (target, size) = (window.start + window.shift, window.repeat_size())
+  link(edit pending, window.start, target, size)
+  var start = window.start + size
+  if has_many_repeats(window) {
+    link(edit pending, start, window.start, window.end - start)
+    return
+  }
+
+  while start < window.end {
+    link(edit pending, start, target, min(size, window.end - start))
+    start += size
   }
 }
 

@@ -5,7 +5,7 @@ import ./board_file
 import ./notation { parse_address, parse_range, parse_size }
 import ./plan_file
 import ./wide_model {
-  Piece, Place, Span, Survey, ragged_model, stretched_model, surveyed_model, up_to,
+  Piece, Place, Span, Survey, WideModel, ragged_model, stretched_model, surveyed_model, up_to,
 }
 
 fn written(address: i128) -> Text {
@@ -278,6 +278,21 @@ test "a map prints the model's addresses" (seed: u64) {
 
     expect start == mapped.size
   }
+}
+
+// Returns every part's map, without the bridges after `with loops`, which are in no set order.
+fn all_maps(model: WideModel, unfold: Size) -> List<Text> {
+  parts = List.filled_by(model.parts.size, part => "p{part}")
+  lines_of(map(board_file.parse(model.description()), parts, unfold))
+    .map(line => "{line.cut_text(" loops through ").0}")
+}
+
+// A surveyed part has at most 400 routes, so this spells out no mirror, or else all of them.
+test "a window with up to 16 repeats has the same map as a window for each" (seed: u64) {
+  var rng = random.new(seed)
+  (model, _) = surveyed_model(edit rng)
+  unfold = each(0, 400)
+  expect all_maps(model, unfold) == all_maps(model.written_out(16), unfold)
 }
 
 // The model can't follow an address that creeps round 2^60 times. The proofs cover such boards, but

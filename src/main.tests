@@ -440,3 +440,30 @@ test "a wrap of nothing, or of more than its window, is a mistake on its line" w
       == complains("a.board:3: a wrap can't be larger than its window")
   })
 }
+
+test "map shows a window's repeats as aliases, each with its holes and loops" with scenarios {
+  with_boards(() => {
+    expect run_command("wrapping map main") == prints(0, """
+      core main
+        0x0000_0000..0x1fff_ffff      512M  hole    at main:0x0000_0000..0x1fff_ffff
+        0x2000_0000..0x2000_ffff       64K  device  sram:0x0000_0000..0x0000_ffff
+        0x2001_0000..0x2001_ffff       64K  alias   sram:0x0000_0000..0x0000_ffff, also at 0x2000_0000
+        0x2002_0000..0x2002_ffff       64K  alias   sram:0x0000_0000..0x0000_ffff, also at 0x2000_0000
+        0x2003_0000..0x2003_ffff       64K  alias   sram:0x0000_0000..0x0000_ffff, also at 0x2000_0000
+        0x2004_0000..0xffff_ffff  3669760K  hole    at main:0x2004_0000..0xffff_ffff
+      """)
+    looping = "core main 64K; 0+24K -> wrap:0x1000 wrap 12K; "
+      + "bridge wrap 64K; 0x1000+8K -> uart:0; 0x3000+4K -> back:0; "
+      + "bridge back 4K; 0+4K -> wrap:0x3000; device uart 4K"
+    expect ask(looping, "map") == prints(1, """
+      core main
+        0x0000_0000..0x0000_0fff   4K  device  uart:0x0000_0000..0x0000_0fff through wrap
+        0x0000_1000..0x0000_1fff   4K  hole    at uart:0x0000_1000..0x0000_1fff through wrap
+        0x0000_2000..0x0000_2fff   4K  loop    forever through wrap, back
+        0x0000_3000..0x0000_3fff   4K  alias   uart:0x0000_0000..0x0000_0fff through wrap, also at 0x0000_0000
+        0x0000_4000..0x0000_4fff   4K  hole    at uart:0x0000_1000..0x0000_1fff through wrap
+        0x0000_5000..0x0000_5fff   4K  loop    forever through wrap, back
+        0x0000_6000..0x0000_ffff  40K  hole    at main:0x0000_6000..0x0000_ffff
+      """)
+  })
+}

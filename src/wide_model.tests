@@ -97,6 +97,26 @@ pub fn WideModel.description(self) -> Text {
   text
 }
 
+// Returns the same board, but with a window for each repeat where there are at most `most` of them.
+pub fn WideModel.written_out(self, most: Int) -> WideModel {
+  var windows = List<WideWindow>()
+  for window in @windows {
+    wrap = window.wrap else window.size
+    count = 1 + (window.size - 1) / wrap
+    if count > most {
+      windows.push(window)
+      continue
+    }
+
+    for i in 0..Int(count) {
+      size = min(wrap, window.size - i * wrap)
+      windows.push(WideWindow { ..window, start: window.start + i * wrap, size, wrap: none })
+    }
+  }
+
+  WideModel { parts: @parts, windows }
+}
+
 pub data Place { part: Int, address: i128 }
 
 // Some of a part's addresses that go side by side. `stop` is where the first one stops, if it does.
