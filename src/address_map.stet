@@ -1,11 +1,11 @@
 // A part's whole address space, as rows.
 part proofs/address_map
 
-import ./aliases { Fold }
+import ./aliases { Fold, has_many_repeats }
 import ./board { Board }
 import ./loops { Loops, all_stop, are_loop_bridges }
 import ./notation { Range }
-import ./route { Fate, follow, passes_bridges, windows_give_bridges, windows_of }
+import ./route { Fate, Route, follow, passes_bridges, windows_give_bridges, windows_of }
 import ./view { View, is_lowest, unfolded_is_lowest }
 
 // `alias_of` is a lower position in the same view that reaches the same byte, if there is one.
@@ -193,7 +193,12 @@ fn first_row(board: Board, view: View, start: i128, end: i128, mirror: Fold?) ->
   claim result.is_true(board, view.space)
 
   route = follow(board, Range { start, size: end - start })
-  alias_of = if route.fate is :byte(_) { mirror.map(fold => start - fold.drop) } else { none }
+  alias_of = if route.fate is :byte(_) {
+    mirror.map(fold => lower_alias(view, fold, start, route))
+  } else {
+    none
+  }
+
   path = Path { fate: route.fate, bridges: route.bridges(board), alias_of }
   prove every i in 0..route.size { path.is_true(board, view.space, start, i) } by {
     // Each position passes just the route's windows, and so just their bridges.
@@ -202,6 +207,20 @@ fn first_row(board: Board, view: View, start: i128, end: i128, mirror: Fold?) ->
   }
 
   Row { range: Range { start, size: route.size }, content: :path(path) }
+}
+
+// Returns a lower position from which the view reaches the bytes of the route that's at `start`. A
+// window's many repeats each mirror the one before, but should all name the same low address, as
+// they would with a window each.
+fn lower_alias(view: View, mirror: Fold, start: i128, route: Route) -> i128 {
+  repeats_itself = mirror.end - mirror.start > mirror.drop
+  if not (repeats_itself and route.hops.any(hop => has_many_repeats(hop.window))) {
+    return start - mirror.drop
+  }
+
+  lowest =
+    view.lowest(Range { start, size: route.size }) else panic("a view sees its own addresses")
+  if lowest.size == route.size { lowest.start } else { mirror.carry(start) }
 }
 
 // Makes the last row longer if the new one just carries it on.

@@ -111,3 +111,27 @@ test "a mirror of a few long loops is spelled out" {
   rows = rows_of(board, View.new(board, 0), 6)
   expect rows[0].content is :path(Path { fate: :loops, .. }) and rows[0].range.size == 112 * 1024
 }
+
+// Returns the `also at` of each row of the first part's map that has one.
+fn lower_aliases(description: Str) -> List<i128> {
+  board = board_file.parse(description.replace("; ", "\n"))
+  rows_of(board, View.new(board, 0), 100)
+    .filter_map(row => if row.content is :path(path) { path.alias_of } else { none })
+}
+
+test "a window's repeats all name the same lower address, however many there are" {
+  count = each(2, 16, 17, 18, 100)
+  window = "100+{4 * count - each(0, 3)} -> ram:0 wrap 4; device ram 4"
+  expect lower_aliases("core a; {window}") == List.filled(count - 1, i128(100))
+  expect lower_aliases("core a; 8+4 -> ram:0; {window}") == List.filled(count, i128(8))
+}
+
+test "a few of a huge window's repeats name the first that's seen whole" {
+  board = "core a; 0+18 -> bus:0x1002; bridge bus; 0+16E -> ram:0 wrap 4; device ram 4"
+  expect lower_aliases(board) == [0, 2, 2, 2]
+}
+
+test "a repeat doesn't name a lower address that has only some of its bytes" {
+  board = "core a; 8+2 -> ram:0; 100+80 -> ram:0 wrap 4; device ram 4"
+  expect lower_aliases(board) == [8] + List.filled(19, i128(100))
+}

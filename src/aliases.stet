@@ -76,7 +76,7 @@ fn link(edit pending: Heap<Fold>, a: i128, b: i128, size: i128) {
 // shows each as an alias of its own.
 const few_repeats = 16
 
-fn has_many_repeats(window: Window) -> Bool {
+pub fn has_many_repeats(window: Window) -> Bool {
   window.end - window.start > few_repeats * window.repeat_size()
 }
 

@@ -467,3 +467,21 @@ test "map shows a window's repeats as aliases, each with its holes and loops" wi
       """)
   })
 }
+
+test "a window with 2^52 repeats is answered as any other long mirror is" with scenarios {
+  with_boards(() => {
+    board = "core cpu; 0+16E -> bus:0; bridge bus; 0+16E -> ram:0 wrap 4K; device ram 4K"
+    write_file("plan", "taken cpu:15E+1K\nbuffer ring 2K align 2K in ram for cpu bus")
+    questions = [
+      "map",
+      "translate cpu:15E bus",
+      "share cpu:0xffff_f800+4K bus",
+      "locate cpu:1E+1E",
+      "common cpu bus",
+      "place plan",
+    ]
+    for question in questions {
+      expect ask(board, question) == run_command("mirrored {question}")
+    }
+  })
+}
