@@ -100,3 +100,35 @@ awk 'BEGIN {
 awk 'BEGIN { for (i = 0; i <= 1000; i++) print "buffer b" i " 50M in ram for cpu" }' > plan
 expect_last "b1000 doesn't fit: no free range" 1 aliased place plan
 expect_last '  cpu  0x0000_0000..0x000c_34ff_ffff' 0 aliased common cpu
+
+# 30,000 windows that wrap, of which a third have 16 repeats, a third 17 and a third about 2^38.
+awk 'BEGIN {
+  print "device ram 1G\ncore cpu\n0+16E -> bus:0 wrap 1E\ncore dma\n1M+1E -> bus:0\nbridge bus"
+  split("48 49 1T", sizes)
+  for (i = 0; i < 30000; i++) print i "T+" sizes[i % 3 + 1] " -> ram:" i "K wrap 3"
+}' > wrapping
+expect_last 'ram:0x0000_0801' 0 wrapping translate cpu:0xf000_0240_0000_0000 ram
+expect_last 'shareable' 0 wrapping share cpu:0xf000_0240_0000_0000+3 dma
+expect_last '  bus  0x0200_0000_0001..0x0200_0000_0003' 0 wrapping locate cpu:0xf000_0240_0000_0000+3
+expect_last '  dma  0x0075_2f00_0010_0000..0x0075_2f00_0010_0002' 0 wrapping common cpu dma
+[ "$(grep -c ' is 3$' out)" = 30000 ]
+echo 'buffer b 4 in ram for cpu dma' > plan
+expect_last "b doesn't fit: the longest free range is 3" 1 wrapping place plan
+timeout 60 "$PROGRAM" wrapping map cpu > out
+[ "$(grep -c ' device ' out)" = 30000 ]
+[ "$(grep -c ' alias ' out)" = 310000 ]
+[ "$(grep -c ' mirror ' out)" = 10015 ]  # the huge windows, and 15 repeats of the whole bus
+
+# 1,000 bridges in a row, each of which wraps round a little less than the last, and then a loop.
+awk 'BEGIN {
+  print "core cpu\n0+16E -> b0:0\ndevice ram 16"
+  for (i = 0; i < 1000; i++) printf "bridge b%d\n0+16E -> b%d:0 wrap %.0f\n", i, i + 1, 2^52 * 0.97^i
+  print "bridge b1000\n0+16 -> ram:0\n16+1 -> b1000:16"
+}' > nested
+bridges=$(awk 'BEGIN { for (i = 0; i <= 1000; i++) printf "%sb%d", i ? ", " : "", i }')
+expect_last "cpu:0xf000_0000_0000_0010 loops forever through $bridges" 1 nested trace cpu:0xf000_0000_0000_0010
+expect_last '  cpu  0x0000_0000..0x0000_000f' 0 nested common cpu
+code=0
+timeout 60 "$PROGRAM" nested map > out || code=$?
+[ "$code" = 1 ]
+[ "$(grep -c ' device ' out)" = 1 ]
