@@ -1,7 +1,7 @@
 // A part's whole address space, as rows.
 part proofs/address_map
 
-import ./aliases { Fold, has_many_repeats }
+import ./aliases { Fold, carry_keeps_destinations, has_many_repeats }
 import ./board { Board }
 import ./loops { Loops, all_stop, are_loop_bridges }
 import ./notation { Range }
@@ -193,8 +193,8 @@ fn first_row(board: Board, view: View, start: i128, end: i128, mirror: Fold?) ->
   claim result.is_true(board, view.space)
 
   route = follow(board, Range { start, size: end - start })
-  alias_of = if route.fate is :byte(_) {
-    mirror.map(fold => lower_alias(view, fold, start, route))
+  alias_of = if route.fate is :byte(_) and mirror is some(fold) {
+    lower_alias(view, fold, start, route, proof_only(board))
   } else {
     none
   }
@@ -212,7 +212,17 @@ fn first_row(board: Board, view: View, start: i128, end: i128, mirror: Fold?) ->
 // Returns a lower position from which the view reaches the bytes of the route that's at `start`. A
 // window's many repeats each mirror the one before, but should all name the same low address, as
 // they would with a window each.
-fn lower_alias(view: View, mirror: Fold, start: i128, route: Route) -> i128 {
+fn lower_alias(
+  view: View,
+  mirror: Fold,
+  start: i128,
+  route: Route,
+  board: ProofOnly<Board>,
+) -> i128 {
+  proved require view.is_of(board), is_inside(view, start, start + route.size, mirror)
+  proved require all_stop(board.wiring, start, start + route.size)
+  claim is_alias(board, view.space, start, result, route.size)
+
   repeats_itself = mirror.end - mirror.start > mirror.drop
   if not (repeats_itself and route.hops.any(hop => has_many_repeats(hop.window))) {
     return start - mirror.drop
@@ -220,6 +230,7 @@ fn lower_alias(view: View, mirror: Fold, start: i128, route: Route) -> i128 {
 
   lowest =
     view.lowest(Range { start, size: route.size }) else panic("a view sees its own addresses")
+  proof carry_keeps_destinations(board.wiring, mirror, start, route.size)
   if lowest.size == route.size { lowest.start } else { mirror.carry(start) }
 }
 

@@ -83,15 +83,41 @@ pub fn has_many_repeats(window: Window) -> Bool {
 // Adds the facts that each of a window's repeats shares the fates of its target. If there are many,
 // a single fact links each later one to the one before.
 fn link_window(edit pending: Heap<Fold>, window: Window) {
+  proved require is_heap(pending.items(), is_before), all_below(pending.items(), line_size)
+  proved require window.is_on_line()
+  claim is_heap(pending.items(), is_before) and all_below(pending.items(), line_size)
+  claim every labels: Labels {
+    labels.fit(pending.items())
+      == (labels.fit(old pending.items()) and labels.fit_window(window, window.end))
+  }
+
+  spec given = pending.items()
   (target, size) = (window.start + window.shift, window.repeat_size())
   link(edit pending, window.start, target, size)
+  proof next_repeat_starts(window, window.start)
+  proof one_repeat_fits(window, window.start, size)
   var start = window.start + size
   if has_many_repeats(window) {
     link(edit pending, start, window.start, window.end - start)
+    prove every labels: Labels {
+      labels.fit(pending.items()) == (labels.fit(given) and labels.fit_window(window, window.end))
+    } by {
+      all_repeats_fit(labels, window)
+    }
+
     return
   }
 
   while start < window.end {
+    invariant is_heap(pending.items(), is_before) and all_below(pending.items(), line_size)
+    invariant window.start < start and starts_a_repeat(window, start)
+    invariant every labels: Labels {
+      labels.fit(pending.items())
+        == (labels.fit(given) and labels.fit_window(window, min(start, window.end)))
+    }
+
+    proof next_repeat_starts(window, start)
+    proof one_repeat_fits(window, start, min(size, window.end - start))
     link(edit pending, start, target, min(size, window.end - start))
     start += size
   }

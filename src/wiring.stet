@@ -27,6 +27,13 @@ pub fn Window.is_on_line(self) -> Bool {
 
 // Returns where the window sends `range`, or as much of its front as lies in one repeat.
 pub fn Window.send(self, range: Range) -> Range {
+  claim if @is_on_line() and @holds(range.start) and range.size > 0 {
+    0 < result.size <= min(range.size, @end - range.start)
+      and result.start == @onward(range.start)
+      and 0 <= result.start <= line_size - result.size
+      and @keeps_together(range.start, result.size)
+  }
+
   size = min(range.size, @end - range.start)
   wrap = @wrap else return Range { start: range.start + @shift, size }
   offset = (range.start - @start) % wrap
@@ -70,11 +77,21 @@ pub spec fn Window.holds(self, position: Int) -> Bool { @start <= position < @en
 
 // Where the window sends a position that it holds.
 pub spec fn Window.onward(self, position: Int) -> Int {
+  opaque
+
+  claim if @is_on_line() and @holds(position) { 0 <= result - (@start + @shift) < @repeat_size() }
+
   if @wrap is some(wrap) and wrap > 0 {
     @start + @shift + (position - @start) % wrap
   } else {
     position + @shift
   }
+}
+
+// Whether it sends `size` positions from `start` on to consecutive ones.
+pub spec fn Window.keeps_together(self, start: Int, size: Int) -> Bool {
+  opaque
+  every i in 0..size { @onward(start + i) == @onward(start) + i }
 }
 
 pub spec fn includes(windows: [Window], others: [Window]) -> Bool {

@@ -10,6 +10,13 @@ spec fn is_inside(view: View, start: Int, end: Int, mirror: Fold?) -> Bool {
     }
 }
 
+// Whether `lower` is below `start` in `space`, and `size` positions from each end alike.
+spec fn is_alias(board: Board, space: Range, start: Int, lower: Int, size: Int) -> Bool {
+  space.start <= lower < start and every i in 0..size {
+    board.wiring.destination(start + i) == board.wiring.destination(lower + i)
+  }
+}
+
 proof fn route_gives_path(
   board: Board,
   view: View,
@@ -21,8 +28,8 @@ proof fn route_gives_path(
 ) {
   require view.is_of(board), is_inside(view, start, end, mirror), 0 <= i < end - start
   require path.fate.is_true(board, start, i), passes_bridges(board, start + i, path.bridges)
-  require if path.fate is :byte(_) and mirror is some(fold) {
-    path.alias_of == start - fold.drop
+  require if path.fate is :byte(_) and mirror is not none {
+    path.alias_of is some(lower) and is_alias(board, view.space, start, lower, i + 1)
   } else {
     path.alias_of is none
   }

@@ -44,10 +44,15 @@ spec fn Labels.fit(self, folds: [Fold]) -> Bool {
   every fold in folds { @fit_one(fold) }
 }
 
+// Whether each of the window's positions below `end` has the label of the one that it's sent to.
+spec fn Labels.fit_window(self, window: Window, end: Int) -> Bool {
+  opaque
+  every position in window.start..end { @of(position) == @of(window.onward(position)) }
+}
+
 spec fn Labels.fit_board(self, windows: [Window], goals: [Range]) -> Bool {
-  (every window in windows {
-    @agree(window.start, window.start + window.shift, window.end - window.start)
-  }) and every goal in goals { @agree(goal.start, goal.start - line_size, goal.size) }
+  (every window in windows { @fit_window(window, window.end) })
+    and every goal in goals { @agree(goal.start, goal.start - line_size, goal.size) }
 }
 
 spec fn Fold.is_below(self, limit: Int) -> Bool {
@@ -121,18 +126,94 @@ proof fn both_sides_carry(labels: Labels, carrier: Fold, fold: Fold) {
   carry_agrees(labels, carrier, lower, size)
 }
 
+// Whether one of the window's repeats begins at `start`.
+spec fn starts_a_repeat(window: Window, start: Int) -> Bool {
+  opaque
+  every i in 0..window.repeat_size() {
+    if start + i < window.end { window.onward(start + i) == window.start + window.shift + i }
+  }
+}
+
+proof fn next_repeat_starts(window: Window, start: Int) {
+  require window.is_on_line(), window.start <= start
+  require start == window.start or starts_a_repeat(window, start)
+  claim starts_a_repeat(window, start) and starts_a_repeat(window, start + window.repeat_size())
+
+  prove every i in 0..window.repeat_size() {
+    if start + window.repeat_size() + i < window.end {
+      window.onward(start + window.repeat_size() + i) == window.onward(start + i)
+    }
+  } by {
+    repeats_go_alike(window, start + window.repeat_size() + i)
+  }
+}
+
+proof fn repeats_go_alike(window: Window, position: Int) {
+  require window.is_on_line(), window.start + window.repeat_size() <= position < window.end
+  claim window.onward(position) == window.onward(position - window.repeat_size())
+}
+
+proof fn one_repeat_fits(window: Window, start: Int, size: Int) {
+  require window.is_on_line(), window.holds(start), starts_a_repeat(window, start)
+  require size == min(window.repeat_size(), window.end - start)
+  claim every labels: Labels {
+    labels.fit_window(window, start + size)
+      == (labels.fit_window(window, start)
+        and labels.agree(start, window.start + window.shift, size))
+  }
+}
+
+spec fn Labels.fit_repeats(self, window: Window) -> Bool {
+  second = window.start + window.repeat_size()
+  @agree(second, window.start, window.end - second)
+}
+
+proof fn later_position_fits(labels: Labels, window: Window, position: Int) {
+  require window.is_on_line(), window.holds(position), labels.fit_repeats(window)
+  require labels.fit_window(window, window.start + window.repeat_size())
+  decreases position - window.start
+  claim labels.of(position) == labels.of(window.onward(position))
+
+  if position >= window.start + window.repeat_size() {
+    repeats_go_alike(window, position)
+    later_position_fits(labels, window, position - window.repeat_size())
+  }
+}
+
+// Linking each repeat to the one before says just what linking each to the target does.
+proof fn all_repeats_fit(labels: Labels, window: Window) {
+  spec second = window.start + window.repeat_size()
+
+  require window.is_on_line()
+
+  claim labels.fit_window(window, window.end)
+    == (labels.fit_window(window, second) and labels.fit_repeats(window))
+
+  if labels.fit_window(window, window.end) {
+    prove every i in 0..window.end - second {
+      labels.of(second + i) == labels.of(window.start + i)
+    } by {
+      repeats_go_alike(window, second + i)
+    }
+  } else if labels.fit_window(window, second) and labels.fit_repeats(window) {
+    prove every position in window.start..window.end {
+      labels.of(position) == labels.of(window.onward(position))
+    } by {
+      later_position_fits(labels, window, position)
+    }
+  }
+}
+
 proof fn destinations_fit(wiring: Wiring, windows: [Window], goals: List<Range>) {
   require includes(wiring.windows, windows), every goal in goals { is_on_line(goal) }
   claim Labels.by_destination(wiring, goals).fit_board(windows, goals)
 
   labels = Labels.by_destination(wiring, goals)
-  prove every window in windows {
-    labels.agree(window.start, window.start + window.shift, window.end - window.start)
-  } by {
-    prove every i in 0..window.end - window.start {
-      labels.of(window.start + i) == labels.of(window.start + window.shift + i)
+  prove every window in windows { labels.fit_window(window, window.end) } by {
+    prove every position in window.start..window.end {
+      labels.of(position) == labels.of(window.onward(position))
     } by {
-      window_keeps_destination(wiring, window, window.start + i)
+      window_keeps_destination(wiring, window, position)
     }
   }
 }

@@ -17,13 +17,13 @@ proof fn holder_is_unique(wiring: Wiring, window: Window, position: Int) {
 
 pub proof fn window_leads(wiring: Wiring, windows: [Window], window: Window, start: Int, end: Int) {
   require wiring.windows.has(window), windows.has(window), window.holds(start)
-  require wiring.leads(windows, start + window.shift, end)
+  require wiring.leads(windows, window.onward(start), end)
   claim wiring.leads(windows, start, end)
 
   holder_is_unique(wiring, window, start)
-  step_is_a_shift(wiring, window, start)
+  step_goes_onward(wiring, window, start)
   prove every steps: Steps {
-    if wiring.leads_in(windows, start + window.shift, end, steps.count) {
+    if wiring.leads_in(windows, window.onward(start), end, steps.count) {
       wiring.leads(windows, start, end)
     }
   } by {
@@ -47,7 +47,7 @@ proof fn path_of_steps(wiring: Wiring, windows: [Window], start: Int, end: Int, 
   if steps > 0 and wiring.holder(start) is some(window) {
     window_keeps_destination(wiring, window, start)
     step_passes(wiring, window, start)
-    path_of_steps(wiring, windows, start + window.shift, end, steps - 1)
+    path_of_steps(wiring, windows, window.onward(start), end, steps - 1)
   }
 }
 
@@ -93,7 +93,7 @@ proof fn steps_join(
   claim wiring.leads(windows, a, c)
 
   if steps > 0 and wiring.holder(a) is some(window) {
-    steps_join(wiring, some_of, windows, a + window.shift, b, c, steps - 1)
+    steps_join(wiring, some_of, windows, window.onward(a), b, c, steps - 1)
     window_leads(wiring, windows, window, a, c)
   }
 }
@@ -145,11 +145,11 @@ proof fn lap_is_held(
 
 pub proof fn coming_back_circles(wiring: Wiring, windows: [Window], window: Window, position: Int) {
   require wiring.windows.has(window), windows.has(window), window.holds(position)
-  require wiring.leads(windows, position + window.shift, position)
+  require wiring.leads(windows, window.onward(position), position)
   claim wiring.circles(position, windows)
 
   prove every back: Steps {
-    if wiring.leads_in(windows, position + window.shift, position, back.count) {
+    if wiring.leads_in(windows, window.onward(position), position, back.count) {
       wiring.circles(position, windows)
     }
   } by {
@@ -196,7 +196,7 @@ proof fn circuit_holds(wiring: Wiring, circuit: Wiring, position: Int, steps: In
   if circuit.holder(position) is some(window) {
     window_keeps_destination(circuit, window, position)
     if steps > 0 {
-      circuit_holds(wiring, circuit, position + window.shift, steps - 1)
+      circuit_holds(wiring, circuit, window.onward(position), steps - 1)
     }
   }
 }

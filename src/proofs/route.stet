@@ -12,7 +12,7 @@ spec fn has_come(wiring: Wiring, hops: [Hop], start: Int, at: Int, i: Int) -> Bo
     wiring.windows.has(hop.window)
       and hop.window.holds(hop.at + i)
       and wiring.passes(start + i, hop.window)
-      and wiring.leads(windows_of(hops), hop.at + i + hop.window.shift, at + i)
+      and wiring.leads(windows_of(hops), hop.window.onward(hop.at + i), at + i)
   }
 }
 
@@ -34,13 +34,13 @@ proof fn goes_on(
   require wiring.leads(windows_of(hops), at + i, next + i)
   claim wiring.leads(windows_of(hops), start + i, next + i)
   claim every hop in before {
-    wiring.leads(windows_of(hops), hop.at + i + hop.window.shift, next + i)
+    wiring.leads(windows_of(hops), hop.window.onward(hop.at + i), next + i)
   } by {
     paths_join(
       wiring,
       windows_of(before),
       windows_of(hops),
-      hop.at + i + hop.window.shift,
+      hop.window.onward(hop.at + i),
       at + i,
       next + i,
     )
@@ -52,10 +52,11 @@ proof fn goes_on(
 proof fn takes_window(wiring: Wiring, before: [Hop], hops: [Hop], start: Int, hop: Hop, i: Int) {
   require has_come(wiring, before, start, hop.at, i)
   require wiring.windows.has(hop.window), hop.window.holds(hop.at + i)
+  require hop.window.onward(hop.at + i) == hop.window.onward(hop.at) + i
   require hops == before + [hop] or (hops == before and windows_of(hops).has(hop.window))
-  claim has_come(wiring, hops, start, hop.at + hop.window.shift, i)
+  claim has_come(wiring, hops, start, hop.window.onward(hop.at), i)
 
-  next = hop.at + hop.window.shift
+  next = hop.window.onward(hop.at)
   leads_to_itself(wiring, windows_of(hops), next + i)
   window_leads(wiring, windows_of(hops), hop.window, hop.at + i, next + i)
   goes_on(wiring, before, hops, start, hop.at, next, i)
@@ -74,11 +75,12 @@ proof fn trail_steps(
 ) {
   require is_trail(wiring, before, start, hop.at, size), kept <= size
   require wiring.windows.has(hop.window), hop.window.start <= hop.at <= hop.window.end - kept
+  require hop.window.keeps_together(hop.at, kept)
   require hops == before + [hop]
     or (hops == before and hops.any(other => other.window == hop.window))
-  claim is_trail(wiring, hops, start, hop.at + hop.window.shift, kept)
+  claim is_trail(wiring, hops, start, hop.window.onward(hop.at), kept)
 
-  prove every i in 0..kept { has_come(wiring, hops, start, hop.at + hop.window.shift, i) } by {
+  prove every i in 0..kept { has_come(wiring, hops, start, hop.window.onward(hop.at), i) } by {
     takes_window(wiring, before, hops, start, hop, i)
   }
 }

@@ -10,7 +10,7 @@ pub proof fn stop_is_its_own_destination(wiring: Wiring, position: Int) {
 
 pub proof fn window_keeps_destination(wiring: Wiring, window: Window, position: Int) {
   require wiring.windows.has(window), window.start <= position < window.end
-  claim wiring.destination(position) == wiring.destination(position + window.shift)
+  claim wiring.destination(position) == wiring.destination(window.onward(position))
 
   step_keeps_stop_below(wiring, position, line_size)
 }
@@ -79,10 +79,10 @@ proof fn step_keeps_stop_below(wiring: Wiring, position: Int, limit: Int) {
   }
 }
 
-pub proof fn step_is_a_shift(wiring: Wiring, window: Window, position: Int) {
+pub proof fn step_goes_onward(wiring: Wiring, window: Window, position: Int) {
   require wiring.windows.has(window), window.holds(position)
-  claim wiring.step(position) == position + window.shift and not wiring.is_stop(position)
-  claim 0 <= position < line_size and 0 <= position + window.shift < line_size
+  claim wiring.step(position) == window.onward(position) and not wiring.is_stop(position)
+  claim 0 <= position < line_size and 0 <= window.onward(position) < line_size
 }
 
 // Returns the window that holds a position.
@@ -118,10 +118,10 @@ pub proof fn stop_passes_nothing(wiring: Wiring, position: Int) {
 proof fn step_passes_one(wiring: Wiring, taken: Window, position: Int, window: Window) {
   require wiring.windows.has(taken), taken.holds(position), wiring.windows.has(window)
   claim wiring.passes(position, window)
-    == (window == taken or wiring.passes(position + taken.shift, window))
+    == (window == taken or wiring.passes(taken.onward(position), window))
 
-  next = position + taken.shift
-  step_is_a_shift(wiring, taken, position)
+  next = taken.onward(position)
+  step_goes_onward(wiring, taken, position)
   passes_after(wiring, position, taken, Steps { count: 0 })
   prove every steps: Steps {
     if window.holds(wiring.after(position, steps.count)) {
@@ -144,7 +144,7 @@ pub proof fn step_passes(wiring: Wiring, taken: Window, position: Int) {
   require wiring.windows.has(taken), taken.holds(position)
   claim every window in wiring.windows {
     wiring.passes(position, window)
-      == (window == taken or wiring.passes(position + taken.shift, window))
+      == (window == taken or wiring.passes(taken.onward(position), window))
   } by {
     step_passes_one(wiring, taken, position, window)
   }
