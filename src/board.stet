@@ -2,7 +2,10 @@
 part proofs/board
 
 import ./notation { Mistake, Range, address_count, hex, parse_address, parse_range }
-import ./wiring { Steps, Window, Wiring, stop_is_its_own_destination }
+import ./wiring {
+  Steps, Window, Wiring, line_size, repeats_keep_destination, repeats_take_the_same_steps,
+  stop_is_its_own_destination,
+}
 
 pub type Kind = core | bridge | device
 
@@ -45,6 +48,26 @@ pub spec fn Board.is_same_byte(self, a: Int, b: Int) -> Bool {
 pub spec fn Board.passes_bridge(self, position: Int, part: Int) -> Bool {
   @parts.get(part)?.kind == :bridge and any window in @wiring.windows {
     window.start / spacing == part and @wiring.passes(position, window)
+  }
+}
+
+// Every address ends where it would if each repeat had a window of its own, and passes the same
+// bridges.
+pub proof fn repeats_act_as_windows(board: Board, plain: Board, position: i128) {
+  require plain.parts == board.parts, board.wiring.is_written_out_as(plain.wiring)
+  claim board.wiring.destination(position) == plain.wiring.destination(position)
+  claim every part: Int {
+    board.passes_bridge(position, part) == plain.passes_bridge(position, part)
+  } by {
+    same_steps_pass_same_bridge(board, plain, position, part)
+    same_steps_pass_same_bridge(plain, board, position, part)
+  }
+
+  repeats_keep_destination(board.wiring, plain.wiring, position)
+  prove every steps: Steps {
+    board.wiring.after(position, steps.count) == plain.wiring.after(position, steps.count)
+  } by {
+    repeats_take_the_same_steps(board.wiring, plain.wiring, position, steps.count)
   }
 }
 

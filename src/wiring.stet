@@ -1,7 +1,7 @@
 // A board's windows, with the names left out. Every part's addresses are laid along one line, so a
-// single number, a position, says both which part and which address. A window then just adds its
-// shift to a position, and a position that no window holds is where an access stops.
-part proofs/wiring, proofs/paths
+// single number, a position, says both which part and which address. A window then just sends one
+// position to another, and a position that no window holds is where an access stops.
+part proofs/wiring, proofs/paths, proofs/repeats
 
 import ./notation { Range }
 
@@ -100,6 +100,25 @@ pub spec fn includes(windows: [Window], others: [Window]) -> Bool {
 
 pub spec fn Wiring.is_stop(self, position: Int) -> Bool {
   every window in @windows { not window.start <= position < window.end }
+}
+
+// Whether `repeat` is one of this window's repeats, as a window of its own. The last may be cut
+// short.
+pub spec fn Window.has_repeat(self, repeat: Window) -> Bool {
+  wrap = @wrap else return repeat == self
+  wrap > 0
+    and @holds(repeat.start)
+    and (repeat.start - @start) % wrap == 0
+    and repeat.end == min(repeat.start + wrap, @end)
+    and repeat.start + repeat.shift == @start + @shift
+    and repeat.wrap is none
+}
+
+// Whether `plain` has a window for each repeat of each of these windows, and no others.
+pub spec fn Wiring.is_written_out_as(self, plain: Wiring) -> Bool {
+  (every repeat in plain.windows {
+    any window in @windows { window.has_repeat(repeat) }
+  }) and every position in 0..line_size { @is_stop(position) == plain.is_stop(position) }
 }
 
 pub spec fn Wiring.step(self, position: Int) -> Int {

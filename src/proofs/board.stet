@@ -76,3 +76,23 @@ pub proof fn bytes_are_in_one_device(board: Board, start: Int, size: Int) {
 
   prove not board.is_byte(spacing * (start / spacing) + board.parts[start / spacing].size)
 }
+
+proof fn same_steps_pass_same_bridge(a: Board, b: Board, position: Int, part: Int) {
+  require a.parts == b.parts,
+    every at in 0..line_size { a.wiring.is_stop(at) == b.wiring.is_stop(at) }
+  require every steps: Steps {
+    a.wiring.after(position, steps.count) == b.wiring.after(position, steps.count)
+  }
+
+  claim if a.passes_bridge(position, part) { b.passes_bridge(position, part) }
+
+  prove every window in a.wiring.windows {
+    every steps: Steps {
+      if window.holds(a.wiring.after(position, steps.count)) {
+        b.wiring.holder(b.wiring.after(position, steps.count)) is some(other)
+          and other.start / spacing == window.start / spacing
+          and b.wiring.passes(position, other)
+      }
+    }
+  }
+}
