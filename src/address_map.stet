@@ -242,9 +242,7 @@ fn add(edit rows: List<Row>, take row: Row, board: ProofOnly<Board>, space: Proo
   claim cover(board, space, rows, space.start, (old row).range.start + (old row).range.size)
 
   if edit rows.last() is some(last) and carries_on(last, row) {
-    spec lower = last
     last.range.size += row.range.size
-    proof rows_join(board, space, lower, row, last)
   } else {
     rows.push(row)
   }

@@ -95,7 +95,6 @@ fn link_window(edit pending: Heap<Fold>, window: Window) {
   (target, size) = (window.start + window.shift, window.repeat_size())
   link(edit pending, window.start, target, size)
   proof next_repeat_starts(window, window.start)
-  proof one_repeat_fits(window, window.start, size)
   var start = window.start + size
   if has_many_repeats(window) {
     link(edit pending, start, window.start, window.end - start)
@@ -109,15 +108,12 @@ fn link_window(edit pending: Heap<Fold>, window: Window) {
   }
 
   while start < window.end {
-    invariant is_heap(pending.items(), is_before) and all_below(pending.items(), line_size)
     invariant window.start < start and starts_a_repeat(window, start)
     invariant every labels: Labels {
       labels.fit(pending.items())
         == (labels.fit(given) and labels.fit_window(window, min(start, window.end)))
     }
 
-    proof next_repeat_starts(window, start)
-    proof one_repeat_fits(window, start, min(size, window.end - start))
     link(edit pending, start, target, min(size, window.end - start))
     start += size
   }

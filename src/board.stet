@@ -59,10 +59,12 @@ pub proof fn repeats_act_as_windows(board: Board, plain: Board, position: i128) 
   claim every part: Int {
     board.passes_bridge(position, part) == plain.passes_bridge(position, part)
   } by {
+    // Neither board passes a bridge that the other doesn't.
     same_steps_pass_same_bridge(board, plain, position, part)
     same_steps_pass_same_bridge(plain, board, position, part)
   }
 
+  // An access is at the same position on both boards after each step.
   repeats_keep_destination(board.wiring, plain.wiring, position)
   prove every steps: Steps {
     board.wiring.after(position, steps.count) == plain.wiring.after(position, steps.count)

@@ -96,7 +96,6 @@ fn Cursor.move_to(
   // Ended stretches go first, so that without aliases the heap never has two items to order.
   while @open.peek() is some(lowest) and lowest.end < range.end() {
     invariant is_heap(@open.items(), is_lower)
-    invariant is_open(@open.items(), @sight.stretches, @next, range.start, end)
 
     @open.pop(is_lower)
   }

@@ -54,22 +54,6 @@ spec fn is_carried_on(lower: Row, upper: Row) -> Bool {
     and if below.alias_of is some(a) { above.alias_of == a + size } else { above.alias_of is none }
 }
 
-proof fn rows_join(board: Board, space: Range, lower: Row, upper: Row, joined: Row) {
-  require lower.is_true(board, space), upper.is_true(board, space), is_carried_on(lower, upper)
-  require upper.range.start == lower.range.start + lower.range.size,
-    joined.range.start == lower.range.start
-  require joined.range.size == lower.range.size + upper.range.size, joined.content == lower.content
-  claim joined.is_true(board, space)
-
-  if (lower.content, upper.content) is (:path(below), :path(above)) {
-    prove every i in 0..joined.range.size { below.is_true(board, space, lower.range.start, i) } by {
-      if i >= lower.range.size {
-        prove above.is_true(board, space, upper.range.start, i - lower.range.size)
-      }
-    }
-  }
-}
-
 pub proof fn loops_are_shown(board: Board, space: Range, rows: [Row], start: Int, end: Int) {
   require cover(board, space, rows, start, end)
   decreases rows.size

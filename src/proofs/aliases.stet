@@ -69,11 +69,6 @@ spec fn is_settled(folds: [Fold]) -> Bool {
   }
 }
 
-proof fn agree_at(labels: Labels, a: Int, b: Int, size: Int, i: Int) {
-  require labels.agree(a, b, size), 0 <= i < size
-  claim labels.of(a + i) == labels.of(b + i)
-}
-
 // What `carry` does in one division, done one lap at a time.
 pub spec fn carried(fold: Fold, position: Int) -> Int {
   decreases max(position - fold.start + 1, 0)
@@ -138,29 +133,11 @@ proof fn next_repeat_starts(window: Window, start: Int) {
   require window.is_on_line(), window.start <= start
   require start == window.start or starts_a_repeat(window, start)
   claim starts_a_repeat(window, start) and starts_a_repeat(window, start + window.repeat_size())
-
-  prove every i in 0..window.repeat_size() {
-    if start + window.repeat_size() + i < window.end {
-      window.onward(start + window.repeat_size() + i) == window.onward(start + i)
-    }
-  } by {
-    repeats_go_alike(window, start + window.repeat_size() + i)
-  }
 }
 
 proof fn repeats_go_alike(window: Window, position: Int) {
   require window.is_on_line(), window.start + window.repeat_size() <= position < window.end
   claim window.onward(position) == window.onward(position - window.repeat_size())
-}
-
-proof fn one_repeat_fits(window: Window, start: Int, size: Int) {
-  require window.is_on_line(), window.holds(start), starts_a_repeat(window, start)
-  require size == min(window.repeat_size(), window.end - start)
-  claim every labels: Labels {
-    labels.fit_window(window, start + size)
-      == (labels.fit_window(window, start)
-        and labels.agree(start, window.start + window.shift, size))
-  }
 }
 
 spec fn Labels.fit_repeats(self, window: Window) -> Bool {
@@ -196,6 +173,7 @@ proof fn all_repeats_fit(labels: Labels, window: Window) {
       repeats_go_alike(window, second + i)
     }
   } else if labels.fit_window(window, second) and labels.fit_repeats(window) {
+    // Each position is carried down to the first repeat, one repeat at a time.
     prove every position in window.start..window.end {
       labels.of(position) == labels.of(window.onward(position))
     } by {
@@ -304,14 +282,6 @@ proof fn folded_copy_is_goal(aliases: Aliases, fold: Fold, position: Int) {
   claim is_among(aliases.goals, position) and is_among(aliases.goals, position - fold.drop)
   claim aliases.wiring.destination(position) == aliases.wiring.destination(position - fold.drop)
 
-  labels = Labels.by_destination(aliases.wiring, aliases.goals)
-  agree_at(
-    labels,
-    fold.start,
-    fold.start - fold.drop,
-    fold.end - fold.start,
-    position - line_size - fold.start,
-  )
   destination_is_reached(aliases.wiring, position)
 }
 

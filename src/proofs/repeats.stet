@@ -4,11 +4,6 @@ part of wiring
 proof fn repeat_goes_onward(window: Window, repeat: Window, position: Int) {
   require window.is_on_line(), window.has_repeat(repeat), repeat.holds(position)
   claim window.holds(position) and window.onward(position) == repeat.onward(position)
-
-  if window.wrap is some(wrap) {
-    laps = (repeat.start - window.start) / wrap
-    division_is_unique(position - window.start, wrap, laps, position - repeat.start)
-  }
 }
 
 pub proof fn repeats_take_the_same_steps(wiring: Wiring, plain: Wiring, position: Int, steps: Int) {
@@ -21,7 +16,6 @@ pub proof fn repeats_take_the_same_steps(wiring: Wiring, plain: Wiring, position
         and wiring.windows.first_where(each_one => each_one.has_repeat(repeat)) is some(window) {
       repeat_goes_onward(window, repeat, position)
       step_goes_onward(wiring, window, position)
-      step_goes_onward(plain, repeat, position)
     }
 
     repeats_take_the_same_steps(wiring, plain, wiring.step(position), steps - 1)
@@ -40,7 +34,6 @@ proof fn repeats_keep_stop_below(wiring: Wiring, plain: Wiring, position: Int, l
       repeats_take_the_same_steps(wiring, plain, position, steps.count)
     }
 
-    prove wiring.stops_at(position, limit - 1) == plain.stops_at(position, limit - 1)
     repeats_keep_stop_below(wiring, plain, position, limit - 1)
   }
 }
