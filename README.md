@@ -18,6 +18,15 @@ A window belongs to the core or bridge above it, and leads to a bridge or a devi
 or decimal with an optional K, M, G, T, P or E. [examples/kestrel.board](examples/kestrel.board) is a
 whole board.
 
+Any window may end with `wrap SIZE`, for a range that's only partly decoded:
+
+    0x2000_0000+256K -> sram:0 wrap 64K   # the same 64K, four times over
+
+The address that lies K bytes into the window goes to the target's address plus the remainder of K
+divided by SIZE. SIZE may be anything from 1 to the window's size, so the last repeat may be cut
+short. Only the SIZE addresses that it leads to have to fit in 64 bits. Every command treats the
+repeats as aliases, and `trace` shows a pass through the window as one step.
+
 ## Asking about it
 
 Any core, bridge or device can be a viewpoint.
@@ -57,6 +66,9 @@ row, whose addresses end as the lower ones that it names do. Its loops still get
 unless they alone take more routes than that. Then the row says `with loops through` every bridge
 that any of its looping addresses passes. It lists no other bridges, and `trace` gives them for any
 one address.
+
+If a window wraps to make up to 16 repeats, the routes of each are counted apart, as if it had its own
+line. With more, those after the first are counted together, and may be one `mirror` row.
 
 The exit code is 1 if the answer is no, a map shows a loop, there's nothing in common or a buffer
 doesn't fit. It's 2 for a mistake in the board, the plan or the question.
@@ -106,7 +118,7 @@ alias of some place is aligned. The device's own address has to be aligned only 
 
 No command takes a step for each address, even when an address goes through one window 2^63 times
 before it gets out ([src/aliases.stet](src/aliases.stet) says how). On a tree of a million windows,
-`translate` took 1.5 s and 200 MB, and `map` 4 s and 800 MB.
+`translate` took 1.5 s and 250 MB, and `map` 4 s and 800 MB.
 
 Tangled boards take more than linear time in their number of windows, and it can also grow with the
 number of bits in their addresses.
@@ -121,6 +133,15 @@ number of bits in their addresses.
 | 3,000 cores on a bus of 3,000 devices | `locate` | 3 s |
 
 On those shuffles, `translate` and `trace` took under 0.1 s.
+
+A window with up to 16 repeats costs about as much as that many windows. One with more counts as two,
+except that `common` and `place` take a step each time that its repeats double.
+
+| 100,000 windows, each with | `translate` | `map` | `common` |
+|-|-|-|-|
+| no wrap | 0.1 s | 0.2 s | 0.3 s |
+| 16 repeats | 2 s | 5 s and 700 MB | 4 s |
+| 2^28 repeats | 0.2 s | 0.4 s | 2 s and 700 MB |
 
 `common` and `place` do about a map's work for each party that's named. `place` then passes at most
 twice over its parties' ranges for each buffer, and follows each `taken` line as `locate` does. These
@@ -141,6 +162,8 @@ These hold for every board, against a definition that follows an access one wind
 ([src/wiring.stet](src/wiring.stet)). They reach as far as the text of each answer, down to the digits
 of its addresses ([src/wording.stet](src/wording.stet)).
 
+- Every address of a board ends where it would if each repeat of its wrapping windows had a window of
+  its own, and passes the same bridges.
 - A question that can be read gets an answer, and is never called a mistake.
 - `translate` prints the party's eight lowest addresses for the pointer's byte, or all if there are
   fewer, and no others. It says no only if the party has none.
@@ -170,22 +193,24 @@ of its addresses ([src/wording.stet](src/wording.stet)).
 The proofs start from a board and a question or a plan that have been read, and end with the
 answer's text and whether it's a yes. They take the layout of columns from a library. They cover the
 calls that return, so it isn't proved that a command ends or never panics. That windows don't overlap,
-fit their parts and don't belong to devices is checked at run time as each board is read.
+fit their parts, wrap within their own size and don't belong to devices is checked at run time as each
+board is read.
 
 ## What's only tested
 
-- reading a board, a pointer, a buffer or a name, choosing the parts that `map` and `locate` list,
-  writing the answer out, and the exit code
+- reading a board (its wraps too), a pointer, a buffer or a name, choosing the parts that `map` and
+  `locate` list, writing the answer out, and the exit code
 - reading a plan, which includes finding its mistakes and heeding each of its lines
 - that bridges are listed once each, in the order first passed
 - the lines of `trace` above its last, a map's column of sizes, and how `common` and `place` spell a
   size
 - that the hole or the missed byte that's named is a buffer's first
-- which mirrors are spelled out, and which rows are joined
+- which mirrors are spelled out, which rows are joined, and which lower address `also at` names
 - the running time, by test/large.sh and by tests that would never end if a command took a step for
   each address or each route
 
 Small random boards are compared with a slow model, address by address. Random boards that use all 64
 bits go from their description to each command's text, which is compared with a second model's. On
 those that creep too long for it to follow, the commands are only checked against each other. On
-64-bit boards, `common` and `place` are checked against `share`.
+64-bit boards, `common` and `place` are checked against `share`. About half of the random boards have
+windows that wrap.
