@@ -159,42 +159,47 @@ times are for a bus of 100,000 windows that lead to separate pages, all of which
 ## What's proved
 
 These hold for every board, against a definition that follows an access one window at a time
-([src/wiring.stet](src/wiring.stet)). They reach as far as the text of each answer, down to the digits
-of its addresses ([src/wording.stet](src/wording.stet)).
+([src/wiring.stet](src/wiring.stet)). They cover the text of each answer, down to the digits of its
+addresses ([src/wording.stet](src/wording.stet)). The sizes that are printed, and the steps of a
+`trace`, are only tested.
 
 - Every address of a board ends where it would if each repeat of its wrapping windows had a window of
   its own, and passes the same bridges.
-- A question that can be read gets an answer, and is never called a mistake.
+- A question that can be read is never called a mistake.
 - `translate` prints the party's eight lowest addresses for the pointer's byte, or all if there are
   fewer, and no others. It says no only if the party has none.
 - `share` says yes if and only if the buffer has no byte twice, and each named party has a run of its
   own addresses that reaches all of the buffer's bytes in order.
-- `share` and `locate` print the bytes that a buffer really has, and the lowest address from which
+- `share` and `locate` refuse a buffer that has a hole, a loop or a byte twice, and the reason that
+  they give is true.
+- For any other buffer, they print the bytes that it really has, and the lowest address from which
   each part sees it whole. A part is said to miss a byte only if it does, and to see the buffer in
-  pieces only if it sees every byte but never the whole. They refuse a buffer that has a hole, a loop
-  or a byte twice, and a flaw that they give is a real one.
+  pieces only if it sees every byte but never the whole.
 - An address is said to loop only if it never stops, and otherwise to stop where it does. The bridges
   that are listed for it are just those that it passes through.
-- A map's rows have each address once, in order, and what they say of it is true. A byte is called an
-  `alias` only if the `also at` address reaches it too, and a `device` only if no lower address does.
+- A map's rows have each address once, in order, and say truly where it ends. A row says `alias` only
+  if the `also at` address reaches the same byte, and `device` only if no lower address does.
 - A mirror row's addresses end as the ones that it names do. It says `with loops` if and only if some
-  of them loop, and then names just the bridges that those pass through. A map's answer is bad if and
-  only if one of its addresses loops.
+  of them loop, and then names just the bridges that those pass through.
+- `map` reports failure if and only if one of the mapped addresses loops, and `place` if and only if a
+  buffer doesn't fit.
 - `common` prints just the shareable ranges of one device that can't grow, once each and in order.
   Every shareable range of one device is inside one of them, and it says `nothing in common` only if
   there's none.
 - Each range that `common` lists or `place` gives is shareable among its parties, and each party's
   row has the lowest address from which it sees the range whole.
 - No placed buffer has a byte that another has, or that a taken buffer reaches.
-- `place` puts each buffer in the first of its devices that has a place, at the lowest one. It says
-  that a buffer doesn't fit only if none has, and then gives the true longest free range. Its answer
-  is good if and only if every buffer is placed.
+- `place` puts each buffer at the lowest place that the rules above allow, in the first of its devices
+  that has one. It says that a buffer doesn't fit only if none has, and then finds the true longest
+  free range.
 
-The proofs start from a board and a question or a plan that have been read, and end with the
-answer's text and whether it's a yes. They take the layout of columns from a library. They cover the
-calls that return, so it isn't proved that a command ends or never panics. That windows don't overlap,
-fit their parts, wrap within their own size and don't belong to devices is checked at run time as each
-board is read.
+It isn't proved that a command finishes, or that it never crashes. The proofs say that an answer is
+right if there is one. They start once the board, the question and any plan have been read, and end
+before the answer is written out and turned into an exit code. They trust a library to line up the
+columns.
+
+The proofs rely on checks that are made each time a board is read: every window fits its part, wraps
+within its own size, belongs to a core or a bridge, and overlaps no other.
 
 ## What's only tested
 
