@@ -75,3 +75,65 @@ number. It's as slow if each window leads to a looping page of its own. On 30,00
   `help` and `map`, odd spaces and bytes, an empty board, a board from a pipe, a folder or a board
   as the plan, extreme `--unfold`s, and a full or closed output. Each got a right answer, or a
   message and exit code 2.
+
+## 2027-01-07, a second review, at f019ee5
+
+One more bug was found, again in the running time. No wrong answer and no panic was seen. The code
+hasn't changed since the review above, so that one's bug is still open.
+
+### Bug: `share` and `locate` take minutes when many aliases show most of a buffer
+
+The input is a bridge that maps the first 256M of a RAM page by page. A core sees the bridge through
+1,000 wrapping windows, and the whole RAM through one plain window:
+
+    awk 'BEGIN {
+      print "device ram 512M\nbridge iommu"
+      for (i = 0; i < 65536; i++) print 4 * i "K+4K -> ram:" 4 * i "K"
+      print "core dma\n8T+512M -> ram:0"
+      for (i = 0; i < 1000; i++) print 8 * i "G+4G -> iommu:0 wrap 256M"
+    }' > slow.board
+    tmp/main slow.board share ram:0+257M dma
+
+It should take seconds. NOTES.md says that rule 6 "rules out a step for each address or each route".
+The owner allowed minutes to map a tangled board, but here nothing loops, and no address passes more
+than two windows. README.md gives no slow case for `share`.
+
+The program rightly said `shareable`, after 320 s.
+
+| Question | Time |
+|-|-|
+| `share ram:0+257M dma` | 320 s |
+| `locate ram:0+257M` | 338 s |
+| that `share`, with 100 wrapping windows | 34 s |
+| that `share`, with 1,000 plain windows of 256M in place of the wrapping ones | 22 s |
+| `share ram:0+256M dma` | 0.2 s |
+| `place`, which gives `dma` the same 257M at the same address | 0.2 s |
+| `common dma`, `translate` or `map` | 0.3 s or less |
+
+It doesn't need `wrap`, and a "no" is as slow. Take N plain aliases of a bridge with N pages, and a
+buffer that has one more page, which the core sees elsewhere. `share` took 5 s for N = 5,000 and 90 s
+for 20,000. For 50,000 it was stopped at 500 s, though `map` took 0.6 s.
+
+### For the owner to decide
+
+- **`place` takes time as the square of the number of buffers, even on a tiny board.** On
+  examples/kestrel.board, lines of `buffer bN 100 align 256 in dram for main copy` took 0.1 s for
+  1,000, 2 s for 10,000 and 193 s for 100,000. The ticket asked only for a thousand, so it isn't
+  counted as a bug. But the owner's decision on large plans covers only parties and `taken` lines, and
+  README.md doesn't give this cost.
+
+### What was tried
+
+- 111,000 random boards with wraps and loops, whose numbers mix scales from 1 to 2^64, against a new
+  model at 4.4 million sampled addresses. Addresses that take over 1,500 steps were left out. It
+  checked a map's rows, sizes, `also at` and order of bridges, and every step of a trace. `common` was
+  checked against `share`, and `place` for size, alignment, overlap and a `taken` line anywhere in the
+  plan. All agreed.
+- A search that kept changing boards of 40 windows to make `map`, `common`, `trace` or `locate` slower.
+  None reached a second.
+- Large boards that were shaped as page tables (shuffled, overlapping, looping, or with one page
+  mapped nearly everywhere), aliases that nearly hold a buffer, 100,000 devices, and plans of 100,000
+  lines. Those found the slow cases above.
+- Plans with keywords as names, misplaced words, byte-order marks, NULs, lone CRs and Latin-1, and with
+  taken holes and loops. Also a board through a link, a link to itself, and odd arguments. Each got a
+  right answer, or a message and exit code 2.
