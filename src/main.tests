@@ -485,3 +485,44 @@ test "a window with 2^52 repeats is answered as any other long mirror is" with s
     }
   })
 }
+
+// `dma` has three windows with these terms, and `iommu` shows four pages from `first_page`.
+fn paged(first_page: Int, terms: Str) -> Text {
+  var text = "device ram 32K; bridge iommu; "
+  for i in 0..4 { text.add("{4 * i}K+4K -> ram:{4 * (first_page + i)}K; ") }
+  text + "core dma; 0K+{terms}; 128K+{terms}; 256K+{terms}"
+}
+
+test "a buffer that several aliases nearly show is found where it's whole" with scenarios {
+  with_boards(() => {
+    wraps = "64K -> iommu:0 wrap 16K"
+    board = "{paged(0, wraps)}; 1M+32K -> ram:0"
+    question = "share ram:0+17K dma"
+    expect ask(board, question) == prints(0, """
+      ram:0x0000_0000..0x0000_43ff is ram:0x0000_0000..0x0000_43ff
+        dma  0x0010_0000..0x0010_43ff
+      shareable
+      """)
+    expect ask(board, "locate ram:0+17K") == prints(0, """
+      ram:0x0000_0000..0x0000_43ff is ram:0x0000_0000..0x0000_43ff
+        ram    0x0000_0000..0x0000_43ff
+        iommu  doesn't see the byte at ram:0x0000_4000
+        dma    0x0010_0000..0x0010_43ff
+      """)
+    expect ask(paged(0, "16K -> iommu:0") + "; 1M+4K -> ram:16K", question) == prints(1, """
+      ram:0x0000_0000..0x0000_43ff is ram:0x0000_0000..0x0000_43ff
+        dma  sees every byte, but not contiguously
+      not shareable
+      """)
+    expect ask("{board}; 192K+4K -> ram:16K", question) == prints(0, """
+      ram:0x0000_0000..0x0000_43ff is ram:0x0000_0000..0x0000_43ff
+        dma  0x0002_c000..0x0003_03ff
+      shareable
+      """)
+    expect ask("{paged(1, wraps)}; 1M+32K -> ram:0; 252K+4K -> ram:0", question) == prints(0, """
+      ram:0x0000_0000..0x0000_43ff is ram:0x0000_0000..0x0000_43ff
+        dma  0x0003_f000..0x0004_33ff
+      shareable
+      """)
+  })
+}

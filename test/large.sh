@@ -132,3 +132,23 @@ code=0
 timeout 60 "$PROGRAM" nested map > out || code=$?
 [ "$code" = 1 ]
 [ "$(grep -c ' device ' out)" = 1 ]
+
+# 1,000 wrapping windows show all but the last 1M of a buffer, through a bridge of 65,536 pages.
+awk 'BEGIN {
+  print "device ram 512M\nbridge iommu"
+  for (i = 0; i < 65536; i++) print 4 * i "K+4K -> ram:" 4 * i "K"
+  print "core dma\n8T+512M -> ram:0"
+  for (i = 0; i < 1000; i++) print 8 * i "G+4G -> iommu:0 wrap 256M"
+}' > paged
+expect_last 'shareable' 0 paged share ram:0+257M dma
+expect_last '  dma    0x0800_0000_0000..0x0800_100f_ffff' 0 paged locate ram:0+257M
+
+# 50,000 plain aliases show all but its last page, which is seen only on its own.
+awk 'BEGIN {
+  print "device ram 512M\nbridge iommu"
+  for (i = 0; i < 50000; i++) print 4 * i "K+4K -> ram:" 4 * i "K"
+  print "core dma\n1P+4K -> ram:200000K"
+  for (i = 0; i < 50000; i++) print i "G+200000K -> iommu:0"
+}' > paged
+expect_last 'not shareable' 1 paged share ram:0+200004K dma
+grep -q 'sees every byte, but not contiguously' out
