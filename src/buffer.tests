@@ -1,3 +1,4 @@
+import random
 import ./board { position_of }
 import ./board_file
 import ./model { random_model }
@@ -71,4 +72,41 @@ test "a huge mirror can hold a buffer that wraps, but isn't one itself" {
   board = "bridge a; 0+1T -> ram:0; 1T+15E -> a:0; device ram 1T"
   expect find(board, "a:{(1 << 60) - 5}+1T") == :whole((1 << 40) - 5)
   expect find(board, "a:0+15E") fails Flaw.same_byte(0, 0x100_0000_0000)
+}
+
+// Which of a bridge's pages an alias shows.
+type AliasShape = plain | wrapping | front | back | growing | sliding
+
+// `iommu` has a buffer's pages, in order or shuffled. Each of the core's many aliases lacks some,
+// and then one of them may get windows beside it for the rest. The work would be far more than a
+// test is allowed, if it took a step for each page of each alias.
+test "a buffer is found without a step for each route, however its aliases fall short" {
+  count = 20_000
+  shape = each(AliasShape.all)
+  var rng = random.new(u64(Int(shape))), pages = List.filled_by(count + 2, page => page)
+  if each(false, true) { rng.shuffle(edit pages) }
+  completed = each(none, rng.below(count))
+  var text = "core dma\n8E+1 -> iommu:0\n9E+{count + 1} -> iommu:1\n", expected = Sighting.scattered
+  for i in 0..count {
+    (first, size) = match shape {
+      :plain | :wrapping => (0, count)
+      :front => (0, 1 + rng.below(count))
+      :back => (count - i, i + 2)
+      :growing => (0, i + 1)
+      :sliding => (i / 2, count / 2)
+    }
+
+    start = i128(i + 1) << 46
+    end = start + if shape == :wrapping { size << 30 } else { size }
+    text.add("{start}..{end - 1} -> iommu:{first} wrap {size}\n")
+    if i == completed {
+      if first > 0 { text.add("{start - first}+{first} -> iommu:0\n") }
+      text.add("{end}+{count + 2} -> iommu:{first + size}\n")
+      expected = :whole(end - size - first)
+    }
+  }
+
+  text.add("bridge iommu\n")
+  for i, page in pages { text.add("{i}+1 -> ram:{page}\n") }
+  expect find(text + "device ram 1M", "iommu:0+{count + 2}") == expected
 }
