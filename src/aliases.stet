@@ -41,6 +41,13 @@ pub fn Fold.carry(self, position: i128) -> i128 {
   @start - @drop + if offset < @drop { offset } else { offset % @drop }
 }
 
+// A fold that's longer than its drop repeats itself. Returns the repeat that has `position`, as a
+// fold that leads straight to the positions below this one.
+pub fn Fold.lap_at(self, position: i128) -> Fold {
+  drop = position - @carry(position)
+  Fold { start: @start - @drop + drop, end: min(@end, @start + drop), drop }
+}
+
 // The order of the sweep: the highest end first, and of those the longest, and then the steepest.
 fn is_before(a: Fold, b: Fold) -> Bool {
   if a.end != b.end { return a.end > b.end }

@@ -5,7 +5,7 @@
 // new. So the rest of each mirror is skipped.
 part proofs/sight
 
-import ./aliases { Fold }
+import ./aliases { Fold, carried }
 import ./board { Board, byte_is_its_own_destination, spacing }
 import ./buffer { sees_first, sees_whole }
 import ./notation { Range, address_count }
@@ -169,35 +169,23 @@ fn Chart.add_routes(edit self, board: Board, end: i128) {
   }
 }
 
-// A mirror that repeats itself is added as copies of all that it has repeated so far. Each is twice
-// as long as the last, so there are at most 64.
+// Adds the runs at a mirror's two ends, and a single piece for all that's between them.
 fn Chart.add_mirror(edit self, mirror: Fold) {
   proved require @can_fold(mirror), mirror.start == @end
   claim @is_of(old @board, old @base) and @end == mirror.end
 
-  var rest = mirror
-  while rest.drop < rest.end - rest.start {
-    invariant @is_of(old @board, old @base) and @can_fold(rest)
+  proof laps_are_alike(@board, mirror, mirror.start)
+  head = @piece_around(mirror.lap_at(mirror.start), mirror.start)
+  prove head.end == mirror.end or not carries_on(@board, head.end)
+  @add(head)
+  if @end == mirror.end { return }
 
-    middle = rest.start + rest.drop
-    @add_copy(Fold { ..rest, end: middle })
-    rest = Fold { ..rest, start: middle, drop: 2 * rest.drop }
-  }
-
-  @add_copy(rest)
-}
-
-// Adds a fold of positions that the chart already has.
-fn Chart.add_copy(edit self, fold: Fold) {
-  proved require @can_fold(fold), fold.start == @end, fold.end - fold.drop <= @end
-  claim @is_of(old @board, old @base) and @end == fold.end
-
-  @add(@piece_around(fold, fold.start))
-  if @end == fold.end { return }
-
-  tail = @piece_around(Fold { ..fold, start: @end }, fold.end - 1)
+  // No run crosses from one lap of the rest into the next, since none crosses into its first.
+  rest = Fold { ..mirror, start: @end }
+  proof laps_are_alike(@board, rest, rest.end - 1)
+  tail = @piece_around(rest.lap_at(rest.end - 1), rest.end - 1)
   if @end < tail.start {
-    @add(Piece { start: @end, end: tail.start, content: :mirror(fold.drop) })
+    @add(Piece { start: @end, end: tail.start, content: :mirror(mirror.drop) })
   }
 
   @add(tail)
@@ -228,14 +216,20 @@ fn Chart.piece_around(self, fold: Fold, position: i128) -> Piece {
   }
 }
 
+// Returns the piece that has `position`, or just that lap of it if it's a mirror.
 fn Chart.piece_at(self, position: i128) -> Piece {
   proved require @base <= position < @end
   claim result.is_true(@board, @base) and @base <= result.start <= position < result.end <= @end
   claim result.start == @base or not carries_on(@board, result.start)
   claim result.end == @end or not carries_on(@board, result.end)
 
-  index = @pieces.partition_point(piece => piece.end <= position)
-  @pieces[index]
+  index = @pieces.partition_point(one => one.end <= position)
+  piece = @pieces[index]
+  :mirror(drop) = piece.content else return piece
+  mirror = Fold { start: piece.start, end: piece.end, drop }
+  proof laps_are_alike(@board, mirror, position)
+  lap = mirror.lap_at(position)
+  Piece { start: lap.start, end: lap.end, content: :mirror(lap.drop) }
 }
 
 // Makes the last piece longer if the new one just carries it on.

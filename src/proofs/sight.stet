@@ -58,6 +58,22 @@ proof fn pieces_join(board: Board, base: Int, lower: Piece, upper: Piece) {
   }
 }
 
+// Each lap of a fold ends as the positions below the fold do, and joins the lap before it just as
+// the first joins those.
+proof fn laps_are_alike(board: Board, fold: Fold, position: Int) {
+  spec drop = position - carried(fold, position)
+  spec (start, end) = (fold.start - fold.drop + drop, min(fold.end, fold.start + drop))
+
+  require fold.drop > 0, fold.holds(position), end_alike(board, fold.start, fold.end, fold.drop)
+  decreases position - fold.start
+
+  claim fold.start <= start <= position < end and end_alike(board, start, end, drop)
+  claim carries_on(board, start) == carries_on(board, fold.start)
+  claim end == fold.end or carries_on(board, end) == carries_on(board, fold.start)
+
+  if position - fold.drop >= fold.start { laps_are_alike(board, fold, position - fold.drop) }
+}
+
 // Whether a piece has the bytes in `first..end`, with this shift or a lower one.
 spec fn is_listed(pieces: [Piece], first: Int, end: Int, shift: Int) -> Bool {
   any piece in pieces {
