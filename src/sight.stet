@@ -1,13 +1,9 @@
 // Works out which ranges of the devices a part sees in one piece, and at which of its addresses.
-//
-// A few windows can repeat a range 2^60 times, so those can't all be listed. But what lies inside a
-// mirror is also seen lower down, and only the runs at a mirror's two ends can be part of anything
-// new. So the rest of each mirror is skipped.
 part proofs/sight
 
-import ./aliases { Fold, carried }
 import ./board { Board, byte_is_its_own_destination, spacing }
 import ./buffer { sees_first, sees_whole }
+import ./chart { Chart, Content, Piece, Subject, cover, run_is_listed }
 import ./notation { Range, address_count }
 import ./route { follow }
 import ./view { View }
@@ -64,12 +60,12 @@ pub fn Sight.new(board: Board, part: Int) -> Sight {
 
   view = View.new(board, part)
   pieces = pieces_of(board, view)
-  var stretches = pieces.filter_map(piece => piece.stretch())
+  var stretches = pieces.filter_map(piece => stretch_of(piece))
   prove every stretch in stretches { stretch.is_true(board, part) }
   prove every seen: Stretch {
     if seen.is_true(board, part) { has_all_of(stretches, seen) }
   } by {
-    run_is_listed(board, pieces, view.space, seen.start, seen.end, seen.shift)
+    run_is_listed(devices_of(board), pieces, view.space, seen.start, seen.end, seen.shift)
   }
 
   stretches.sort_by(stretch => stretch.start)
@@ -94,159 +90,37 @@ fn without_repeats(stretches: [Stretch]) -> List<Stretch> {
   kept
 }
 
-// Each position reaches the byte that's `shift` below it, or reaches no byte, or ends as the
-// position that's `drop` below it does.
-type Content = bytes(shift: i128) | no_bytes | mirror(drop: i128)
-
-// Some of a part's positions. No run of consecutive bytes leads from one piece into the next.
-data Piece { start: i128, end: i128, content: Content }
-
-fn Piece.stretch(self) -> Stretch? {
-  :bytes(shift) = @content else return none
-  Stretch { start: @start - shift, end: @end - shift, shift }
-}
-
-// Returns those of the fold's positions that lead to this piece.
-fn Piece.copied_by(self, fold: Fold) -> Piece {
-  Piece {
-    start: max(fold.start, @start + fold.drop),
-    end: min(fold.end, @end + fold.drop),
-    content: match @content {
-      :bytes(shift) => :bytes(shift + fold.drop)
-      :no_bytes => :no_bytes
-      :mirror(drop) => :mirror(drop + fold.drop)
-    },
-  }
+fn stretch_of(piece: Piece) -> Stretch? {
+  :bytes(shift) = piece.content else return none
+  Stretch { start: piece.start - shift, end: piece.end - shift, shift }
 }
 
 // Returns pieces that cover the view's positions in order.
 fn pieces_of(board: Board, view: View) -> List<Piece> {
   proved require view.is_of(board)
-  claim cover(board, result, view.space.start, view.space.start + view.space.size)
+  claim cover(devices_of(board), result, view.space.start, view.space.start + view.space.size)
 
-  var chart = Chart {
-    pieces: [],
-    end: view.space.start,
-    base: proof_only(view.space.start),
-    board: proof_only(board),
-  }
-
+  var chart = Chart.new(proof_only(devices_of(board)), view.space.start)
   for mirror in view.mirrors {
-    chart.add_routes(board, mirror.start)
+    add_routes(edit chart, board, mirror.start)
     chart.add_mirror(mirror)
   }
 
-  chart.add_routes(board, view.space.end())
+  add_routes(edit chart, board, view.space.end())
   chart.pieces
 }
 
-// The pieces so far, which have the positions in `base..end`.
-type Chart { pieces: List<Piece>, end: i128, base: ProofOnly<i128>, board: ProofOnly<Board> }
-  claim cover(@board, @pieces, @base, @end)
-
-spec fn Chart.is_of(self, board: Board, base: Int) -> Bool {
-  identical(@board, board) and @base == base
-}
-
-// Whether the fold is true, and leads to positions that the chart has or will have.
-spec fn Chart.can_fold(self, fold: Fold) -> Bool {
-  fold.start < fold.end
-    and 0 < fold.drop <= fold.start - @base
-    and end_alike(@board, fold.start, fold.end, fold.drop)
-}
-
 // As in a map, the number of routes between two mirrors doesn't depend on their sizes.
-fn Chart.add_routes(edit self, board: Board, end: i128) {
-  proved require identical(@board, board),
-    @end <= end,
-    @end % spacing + (end - @end) <= address_count
-  claim @is_of(board, old @base) and @end == end
+fn add_routes(edit chart: Chart, board: Board, end: i128) {
+  proved require identical(chart.subject, devices_of(board)),
+    chart.end <= end,
+    chart.end % spacing + (end - chart.end) <= address_count
+  claim chart.is_of(devices_of(board), (old chart).base) and chart.end == end
 
-  while @end < end {
-    route = follow(board, Range { start: @end, size: end - @end })
-    content: Content = if route.fate is :byte(first) { :bytes(@end - first) } else { :no_bytes }
-    @add(Piece { start: @end, end: @end + route.size, content })
+  while chart.end < end {
+    start = chart.end
+    route = follow(board, Range { start, size: end - start })
+    content: Content = if route.fate is :byte(first) { :bytes(start - first) } else { :no_bytes }
+    chart.add(Piece { start, end: start + route.size, content })
   }
-}
-
-// Adds the runs at a mirror's two ends, and a single piece for all that's between them.
-fn Chart.add_mirror(edit self, mirror: Fold) {
-  proved require @can_fold(mirror), mirror.start == @end
-  claim @is_of(old @board, old @base) and @end == mirror.end
-
-  proof laps_are_alike(@board, mirror, mirror.start)
-  head = @piece_around(mirror.lap_at(mirror.start), mirror.start)
-  prove head.end == mirror.end or not carries_on(@board, head.end)
-  @add(head)
-  if @end == mirror.end { return }
-
-  // No run crosses from one lap of the rest into the next, since none crosses into its first.
-  rest = Fold { ..mirror, start: @end }
-  proof laps_are_alike(@board, rest, rest.end - 1)
-  tail = @piece_around(rest.lap_at(rest.end - 1), rest.end - 1)
-  if @end < tail.start {
-    @add(Piece { start: @end, end: tail.start, content: :mirror(mirror.drop) })
-  }
-
-  @add(tail)
-}
-
-// Returns all that the fold has of the run of bytes at `position`, or else a piece with no bytes.
-fn Chart.piece_around(self, fold: Fold, position: i128) -> Piece {
-  proved require @can_fold(fold), fold.holds(position), fold.end - fold.drop <= @end
-  claim result.is_true(@board, @base)
-    and fold.start <= result.start <= position < result.end <= fold.end
-  claim result.content is not :mirror(_)
-  claim result.start == fold.start or not carries_on(@board, result.start)
-  claim result.end == fold.end or not carries_on(@board, result.end)
-
-  var around = fold
-  loop {
-    invariant @can_fold(around) and around.end - around.drop <= @end
-    invariant fold.start <= around.start <= position < around.end <= fold.end
-
-    // Each source narrows the fold, but only where no run carries on.
-    invariant (around.start == fold.start or not carries_on(@board, around.start))
-      and (around.end == fold.end or not carries_on(@board, around.end))
-
-    source = @piece_at(position - around.drop)
-    piece = source.copied_by(around)
-    :mirror(drop) = piece.content else return piece
-    around = Fold { start: piece.start, end: piece.end, drop }
-  }
-}
-
-// Returns the piece that has `position`, or just that lap of it if it's a mirror.
-fn Chart.piece_at(self, position: i128) -> Piece {
-  proved require @base <= position < @end
-  claim result.is_true(@board, @base) and @base <= result.start <= position < result.end <= @end
-  claim result.start == @base or not carries_on(@board, result.start)
-  claim result.end == @end or not carries_on(@board, result.end)
-
-  index = @pieces.partition_point(one => one.end <= position)
-  piece = @pieces[index]
-  :mirror(drop) = piece.content else return piece
-  mirror = Fold { start: piece.start, end: piece.end, drop }
-  proof laps_are_alike(@board, mirror, position)
-  lap = mirror.lap_at(position)
-  Piece { start: lap.start, end: lap.end, content: :mirror(lap.drop) }
-}
-
-// Makes the last piece longer if the new one just carries it on.
-fn Chart.add(edit self, piece: Piece) {
-  proved require piece.is_true(@board, @base), piece.start == @end, piece.start < piece.end
-  proved require if piece.content is :mirror(_) {
-    not carries_on(@board, piece.start) and not carries_on(@board, piece.end)
-  }
-
-  claim @is_of(old @board, old @base) and @end == piece.end
-
-  proof if @pieces.size > 0 { pieces_join(@board, @base, @pieces[@pieces.size - 1], piece) }
-  if edit @pieces.last() is some(last) and last.content == piece.content {
-    last.end = piece.end
-  } else {
-    @pieces.push(piece)
-  }
-
-  @end = piece.end
 }
