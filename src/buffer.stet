@@ -2,11 +2,11 @@
 part proofs/buffer
 
 import sorted { SortedMap }
-import ./aliases { Fold }
 import ./board { Board, bytes_are_in_one_device, spacing }
+import ./chart { Chart, Piece, Subject, carries_on, cover, is_run, run_is_listed }
 import ./notation { Range, are_apart }
 import ./route { follow }
-import ./view { View, is_lowest }
+import ./view { View, is_lowest, unfolded_is_lowest }
 import ./wiring { Wiring, destination_is_a_stop }
 
 // The buffer's positions from `at` stand for these consecutive bytes.
@@ -191,24 +191,19 @@ fn Buffer.sighting(self, board: Board, part: Int) -> Sighting {
   view = View.new(board, part)
   seen = @runs_in(view) catch Unseen { at } { return :misses(at) }
 
-  // The lowest appearance can't lie inside one mirror, or there would be a lower one. So it starts
-  // at the first byte's lowest position, or else it has some mirror's last position in it.
+  // A buffer is usually whole at its first byte's lowest position, and then needs no chart.
   first = seen[0].bytes.start
   proof all_are_seen(self, view, part, seen)
   if @appears_at(board, part, first) { return :whole(first) }
-  starts = @starts_across_mirrors(view, seen)
-  for i, start in starts {
-    // The starts are in order, so the first that fits is the lowest.
-    invariant every tried in starts[..i] { not sees_whole(board, part, tried, @range) }
 
-    if @appears_at(board, part, start) {
-      proof no_appearance_below(self, view, part, first, starts, start)
-      return :whole(start)
-    }
-  }
+  pieces = @pieces_in(board, view, seen)
+  found = pieces.find_where(piece => is_run_of_size(piece, @range.size))
+  proof first_full_run_is_lowest(self, view.space, part, pieces, found else pieces.size)
+  if found is some(index) { :whole(pieces[index].start) } else { :scattered }
+}
 
-  proof no_appearance_below(self, view, part, first, starts, spacing * (part + 1))
-  :scattered
+fn is_run_of_size(piece: Piece, size: i128) -> Bool {
+  piece.content is :bytes(_) and piece.end - piece.start == size
 }
 
 // The buffer's position `at` stands for a byte that a view doesn't see.
@@ -245,32 +240,72 @@ fn Buffer.runs_in(self, view: View) -> List<Run> fails Unseen {
   seen
 }
 
-// Returns, in order, where the buffer would start if it had a mirror's last position in it. The
-// byte there comes at most once in the buffer, so each mirror leaves at most one choice.
-fn Buffer.starts_across_mirrors(self, view: View, take seen: List<Run>) -> List<i128> {
+// Returns pieces that cover the view's positions in order, and say where it sees runs of the
+// buffer.
+fn Buffer.pieces_in(self, board: Board, view: View, take seen: List<Run>) -> List<Piece> {
+  proved require identical(@board, board)
   proved require view.is_of(@board), are_seen(self, view, seen, @range.start + @range.size)
-  claim result.is_sorted()
-    and every mirror in view.mirrors { has_start_across(self, mirror, result) }
+  claim cover(@subject(), result, view.space.start, view.space.start + view.space.size)
 
   proof seen_runs_are_apart(self, view, seen)
   seen.sort_by(run => run.bytes.start)
   prove is_lookup(self, view, seen)
-  var starts = List<i128>()
+  var chart = Chart.new(proof_only(@subject()), view.space.start)
   for i, mirror in view.mirrors {
-    invariant every done in view.mirrors[..i] { has_start_across(self, done, starts) }
+    invariant chart.end == if i == 0 { view.space.start } else { view.mirrors[i - 1].end }
 
-    last = mirror.end - 1
-    byte = view.lowest(Range { start: last, size: 1 }) else panic("a view sees its own addresses")
-    index = seen.partition_point(run => run.bytes.end() <= byte.start)
-    proof lookup_finds_the_byte(self, view, seen, last, byte.start, index)
-    if seen.get(index) is some(run) and run.bytes.start <= byte.start {
-      starts.push(last - (run.position_of(byte.start) - @range.start))
+    @add_runs(edit chart, seen, mirror.start, proof_only(view))
+    if @may_carry_on(board, chart.pieces[chart.pieces.size - 1], chart.base) {
+      chart.add_mirror(mirror)
+    } else {
+      chart.add_unjoined_mirror(mirror)
     }
   }
 
-  starts.sort()
-  starts.dedup()
-  starts
+  @add_runs(edit chart, seen, view.space.end(), proof_only(view))
+  chart.pieces
+}
+
+// False if no run leads on from `piece`. That saves looking up the start of the next mirror, which
+// may lead through thousands of others.
+fn Buffer.may_carry_on(self, board: Board, piece: Piece, base: ProofOnly<i128>) -> Bool {
+  proved require identical(@board, board), piece.is_true(@subject(), base), piece.start < piece.end
+  claim result or not carries_on(@subject(), piece.end)
+
+  :bytes(shift) = piece.content else return piece.content != :no_bytes
+  proof label_is_same_byte(self, piece.end, piece.end - shift)
+  theirs = follow(board, Range { start: piece.end, size: 1 })
+  theirs.fate == follow(board, Range { start: piece.end - shift, size: 1 }).fate
+}
+
+// Charts the positions up to `end`, which are in no mirror. So each is the lowest with its fate,
+// and is in `seen` if it reaches one of the buffer's bytes.
+fn Buffer.add_runs(self, edit chart: Chart, seen: [Run], end: i128, view: ProofOnly<View>) {
+  proved require view.is_of(@board), is_lookup(self, view, seen)
+  proved require chart.is_of(@subject(), view.space.start), is_unmirrored(view, chart.end, end)
+  claim chart.is_of(@subject(), view.space.start) and chart.end == end
+
+  while chart.end < end {
+    invariant is_unmirrored(view, chart.end, end)
+
+    start = chart.end
+    index = seen.partition_point(run => run.bytes.end() <= start)
+    next = seen.get(index)
+    piece = if next is some(run) and run.bytes.start <= start {
+      Piece { start, end: min(run.bytes.end(), end), content: :bytes(run.bytes.start - run.at) }
+    } else {
+      Piece { start, end: min(next?.bytes.start else end, end), content: :no_bytes }
+    }
+
+    prove every position in start..piece.end {
+      @subject().label(position)
+        == if piece.content is :bytes(shift) { position - shift } else { none }
+    } by {
+      lookup_gives_label(self, view, seen, position)
+    }
+
+    chart.add(piece)
+  }
 }
 
 // Whether the part's positions from `start` reach the buffer's bytes, in order.

@@ -88,10 +88,11 @@ test "a buffer is found without a step for each route, however its aliases fall 
   completed = each(none, rng.below(count))
   var text = "core dma\n8E+1 -> iommu:0\n9E+{count + 1} -> iommu:1\n", expected = Sighting.scattered
   for i in 0..count {
+    cut = 1 + rng.below(count)
     (first, size) = match shape {
       :plain | :wrapping => (0, count)
-      :front => (0, 1 + rng.below(count))
-      :back => (count - i, i + 2)
+      :front => (0, cut)
+      :back => (cut, count + 2 - cut)
       :growing => (0, i + 1)
       :sliding => (i / 2, count / 2)
     }

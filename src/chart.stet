@@ -91,12 +91,17 @@ pub fn Chart.add_mirror(edit self, mirror: Fold) {
   head = @piece_around(mirror.lap_at(mirror.start), mirror.start)
   prove head.end == mirror.end or not carries_on(@subject, head.end)
   @add(head)
-  if @end == mirror.end { return }
+  if @end < mirror.end { @add_unjoined_mirror(Fold { ..mirror, start: @end }) }
+}
 
-  // No run crosses from one lap of the rest into the next, since none crosses into its first.
-  rest = Fold { ..mirror, start: @end }
-  proof laps_are_alike(@subject, rest, rest.end - 1)
-  tail = @piece_around(rest.lap_at(rest.end - 1), rest.end - 1)
+// Like `add_mirror`, if no run leads into the mirror. Then none leads into any of its laps, and
+// only the run at its end has to be looked up.
+pub fn Chart.add_unjoined_mirror(edit self, mirror: Fold) {
+  proved require @can_fold(mirror), mirror.start == @end, not carries_on(@subject, @end)
+  claim @is_of(old @subject, old @base) and @end == mirror.end
+
+  proof laps_are_alike(@subject, mirror, mirror.end - 1)
+  tail = @piece_around(mirror.lap_at(mirror.end - 1), mirror.end - 1)
   if @end < tail.start {
     @add(Piece { start: @end, end: tail.start, content: :mirror(mirror.drop) })
   }

@@ -3,6 +3,10 @@ part of buffer
 
 spec fn Run.has(self, position: Int) -> Bool { @at <= position < @at + @bytes.size }
 
+spec fn Run.is_inside(self, range: Range) -> Bool {
+  range.start <= @at < @at + @bytes.size <= range.start + range.size
+}
+
 // Whether the entries are runs that hold the positions in `start..end`, each under its first byte.
 spec fn is_index(board: Board, entries: [sorted.Entry<i128, Run>], start: Int, end: Int) -> Bool {
   (every entry in entries {
@@ -139,7 +143,7 @@ proof fn seen_runs_are_apart(buffer: Buffer, view: View, seen: [Run]) {
     any run in seen { run.has(position) }
   }
 
-  claim every run in seen { run.bytes.size > 0 }
+  claim every run in seen { run.is_inside(buffer.range) }
 
   tiles_are_in_order(seen, buffer.range.start, buffer.range.start + buffer.range.size)
   prove every j in 0..seen.size {
@@ -161,7 +165,7 @@ proof fn two_runs_are_apart(buffer: Buffer, view: View, lower: Run, upper: Run) 
 
 // Whether these runs have all of the buffer's bytes, in the order of their lowest positions.
 spec fn is_lookup(buffer: Buffer, view: View, runs: [Run]) -> Bool {
-  (every run in runs { run.bytes.size > 0 and run.is_seen(buffer, view) })
+  (every run in runs { run.is_inside(buffer.range) and run.is_seen(buffer, view) })
     and (every j in 0..runs.size {
       every i in 0..j {
         runs[i].bytes.start + runs[i].bytes.size <= runs[j].bytes.start
@@ -172,89 +176,109 @@ spec fn is_lookup(buffer: Buffer, view: View, runs: [Run]) -> Bool {
     }
 }
 
-proof fn lookup_finds_the_byte(
-  buffer: Buffer,
-  view: View,
-  runs: [Run],
-  last: Int,
-  lowest: Int,
-  index: Int,
-) {
-  require view.is_of(buffer.board),
-    is_lookup(buffer, view, runs),
-    view.space.holds(last),
-    view.finds(last, lowest)
-  require 0 <= index <= runs.size,
-    index == 0 or runs[index - 1].bytes.start + runs[index - 1].bytes.size <= lowest,
-    index == runs.size or runs[index].bytes.start + runs[index].bytes.size > lowest
-  claim every position in buffer.range.start..buffer.range.start + buffer.range.size {
-    if buffer.board.is_same_byte(position, last) {
-      index < runs.size
-        and runs[index].bytes.start <= lowest
-        and position == runs[index].at + (lowest - runs[index].bytes.start)
-    }
-  }
+spec fn Buffer.subject(self) -> Subject { Subject { board: @board, buffer: @range } }
+
+// Whether the positions in `start..end` are the view's, and are in none of its mirrors.
+spec fn is_unmirrored(view: View, start: Int, end: Int) -> Bool {
+  view.space.start <= start <= end <= view.space.start + view.space.size
+    and every mirror in view.mirrors { mirror.end <= start or end <= mirror.start }
 }
 
-// Whether `starts` has each start that would put one of the buffer's bytes at the mirror's end.
-spec fn has_start_across(buffer: Buffer, mirror: Fold, starts: [i128]) -> Bool {
-  every position in buffer.range.start..buffer.range.start + buffer.range.size {
-    if buffer.board.is_same_byte(position, mirror.end - 1) {
-      any start in starts { start == mirror.end - 1 - (position - buffer.range.start) }
-    }
-  }
+proof fn label_is_same_byte(buffer: Buffer, position: Int, at: Int) {
+  claim (buffer.subject().label(position) == at)
+    == (buffer.range.holds(at) and buffer.board.is_same_byte(at, position))
 }
 
-proof fn no_appearance_at(
-  buffer: Buffer,
-  view: View,
-  part: Int,
-  first: Int,
-  starts: [i128],
-  start: Int,
-) {
-  require view.is_of(buffer.board), buffer.board.is_space(part, view.space)
-  require is_seen_at(buffer, view, buffer.range.start, first),
-    not sees_whole(buffer.board, part, first, buffer.range)
-  require every mirror in view.mirrors { has_start_across(buffer, mirror, starts) }
-  require every tried in starts {
-    tried > start or not sees_whole(buffer.board, part, tried, buffer.range)
-  }
-
-  decreases max(start - view.space.start + 1, 0)
-  claim not sees_whole(buffer.board, part, start, buffer.range)
-
-  (board, range) = (buffer.board, buffer.range)
-  if sees_whole(board, part, start, range) and board.wiring.destination(range.start) is some(byte) {
-    if view.mirrors.first_where(each_one => each_one.holds(start)) is some(mirror) {
-      if start + range.size <= mirror.end {
-        no_appearance_at(buffer, view, part, first, starts, start - mirror.drop)
-      }
+proof fn lookup_gives_label(buffer: Buffer, view: View, runs: [Run], position: Int) {
+  require view.is_of(buffer.board), is_lookup(buffer, view, runs)
+  require is_unmirrored(view, position, position + 1)
+  claim every run in runs {
+    if run.bytes.holds(position) {
+      buffer.subject().label(position) == run.at + (position - run.bytes.start)
     }
-  }
-}
-
-proof fn no_appearance_below(
-  buffer: Buffer,
-  view: View,
-  part: Int,
-  first: Int,
-  starts: [i128],
-  limit: Int,
-) {
-  require view.is_of(buffer.board), buffer.board.is_space(part, view.space)
-  require is_seen_at(buffer, view, buffer.range.start, first),
-    not sees_whole(buffer.board, part, first, buffer.range)
-  require every mirror in view.mirrors { has_start_across(buffer, mirror, starts) }
-  require every tried in starts {
-    tried >= limit or not sees_whole(buffer.board, part, tried, buffer.range)
-  }
-
-  claim not_whole_below(buffer.board, part, limit, buffer.range)
-
-  prove every start in spacing * part..limit {
-    not sees_whole(buffer.board, part, start, buffer.range)
   } by {
-    no_appearance_at(buffer, view, part, first, starts, start)
+    prove is_seen_at(buffer, view, run.at + (position - run.bytes.start), position)
+    label_is_same_byte(buffer, position, run.at + (position - run.bytes.start))
+  }
+
+  claim buffer.subject().label(position) is none or any run in runs { run.bytes.holds(position) }
+
+  if buffer.subject().label(position) is some(at) {
+    label_is_same_byte(buffer, position, at)
+    if buffer.board.wiring.destination(position) is some(byte) {
+      unfolded_is_lowest(view, buffer.board, position, byte)
+    }
+  }
+}
+
+proof fn whole_is_a_run(buffer: Buffer, part: Int, start: Int) {
+  claim sees_whole(buffer.board, part, start, buffer.range)
+    == (buffer.board.has_positions(part, start, buffer.range.size)
+      and is_run(buffer.subject(), start, start + buffer.range.size, start - buffer.range.start))
+
+  prove every i in 0..buffer.range.size {
+    (buffer.subject().label(start + i) == buffer.range.start + i)
+      == buffer.board.is_same_byte(buffer.range.start + i, start + i)
+  } by {
+    label_is_same_byte(buffer, start + i, buffer.range.start + i)
+  }
+}
+
+spec fn is_full_run(buffer: Buffer, piece: Piece) -> Bool {
+  piece.content is :bytes(_) and piece.end - piece.start == buffer.range.size
+}
+
+proof fn run_is_in_buffer(buffer: Buffer, piece: Piece, base: Int) {
+  require piece.is_true(buffer.subject(), base), piece.start < piece.end
+  claim if piece.content is :bytes(shift) {
+    buffer.range.holds(piece.start - shift) and buffer.range.holds(piece.end - 1 - shift)
+  }
+
+  if piece.content is :bytes(shift) {
+    label_is_same_byte(buffer, piece.start, piece.start - shift)
+    label_is_same_byte(buffer, piece.end - 1, piece.end - 1 - shift)
+  }
+}
+
+// `first` is the index of the first piece that has the whole buffer, or else the number of pieces.
+proof fn first_full_run_is_lowest(
+  buffer: Buffer,
+  space: Range,
+  part: Int,
+  pieces: [Piece],
+  first: Int,
+) {
+  spec (board, range) = (buffer.board, buffer.range)
+  spec limit = pieces.get(first)?.start else (spacing * (part + 1))
+
+  require board.is_space(part, space)
+  require cover(buffer.subject(), pieces, space.start, space.start + space.size)
+  require 0 <= first <= pieces.size, every i in 0..first { not is_full_run(buffer, pieces[i]) }
+  require first == pieces.size or is_full_run(buffer, pieces[first])
+
+  claim first == pieces.size or sees_whole(board, part, limit, range)
+  claim not_whole_below(board, part, limit, range)
+
+  prove every piece in pieces {
+    if piece.content is :bytes(shift) {
+      range.holds(piece.start - shift) and range.holds(piece.end - 1 - shift)
+    }
+  } by {
+    run_is_in_buffer(buffer, piece, space.start)
+  }
+
+  whole_is_a_run(buffer, part, limit)
+  prove every start in spacing * part..limit { not sees_whole(board, part, start, range) } by {
+    if sees_whole(board, part, start, range) {
+      whole_is_a_run(buffer, part, start)
+      run_is_listed(
+        buffer.subject(),
+        pieces,
+        space,
+        range.start,
+        range.start + range.size,
+        start - range.start,
+      )
+    }
   }
 }

@@ -2,11 +2,11 @@
 part of chart
 
 // Whether a position reaches the byte after the one that the position below it does.
-spec fn carries_on(subject: Subject, position: Int) -> Bool {
+pub spec fn carries_on(subject: Subject, position: Int) -> Bool {
   subject.label(position) is some(label) and subject.label(position - 1) == label - 1
 }
 
-spec fn is_run(subject: Subject, start: Int, end: Int, shift: Int) -> Bool {
+pub spec fn is_run(subject: Subject, start: Int, end: Int, shift: Int) -> Bool {
   every position in start..end { subject.label(position) == position - shift }
 }
 
