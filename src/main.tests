@@ -526,3 +526,36 @@ test "a buffer that several aliases nearly show is found where it's whole" with 
       """)
   })
 }
+
+test "map names the bridges of each wrapping window's own loops" with scenarios {
+  with_boards(() => {
+    one_loop = "device ram 4K; bridge bus; 0+4K -> ram:0; 4K+4K -> bus:4K; "
+      + "core cpu 4G; 0G+1G -> bus:0 wrap 8K; 1G+1G -> bus:0 wrap 8K"
+    expect ask(one_loop, "map") == prints(1, """
+      core cpu
+        0x0000_0000..0x0000_0fff        4K  device  ram:0x0000_0000..0x0000_0fff through bus
+        0x0000_1000..0x0000_1fff        4K  loop    forever through bus
+        0x0000_2000..0x3fff_ffff  1048568K  mirror  of 0x0000_0000..0x0000_1fff, over and over, with loops through bus
+        0x4000_0000..0x4000_0fff        4K  alias   ram:0x0000_0000..0x0000_0fff through bus, also at 0x0000_0000
+        0x4000_1000..0x4000_1fff        4K  loop    forever through bus
+        0x4000_2000..0x7fff_ffff  1048568K  mirror  of 0x4000_0000..0x4000_1fff, over and over, with loops through bus
+        0x8000_0000..0xffff_ffff        2G  hole    at cpu:0x8000_0000..0xffff_ffff
+      """)
+    two_loops = "device ram 12K; bridge bus; 0+4K -> ram:0; 4K+4K -> east:0; 8K+4K -> ram:4K; "
+      + "12K+4K -> west:0; 16K+4K -> ram:8K; bridge east; 0+4K -> bus:4K; "
+      + "bridge west; 0+4K -> bus:12K; core cpu 3G; 0G+1G -> bus:0K wrap 8K; "
+      + "1G+1G -> bus:8K wrap 8K; 2G+1G -> bus:16K wrap 8K"
+    expect ask(two_loops, "map") == prints(1, """
+      core cpu
+        0x0000_0000..0x0000_0fff        4K  device  ram:0x0000_0000..0x0000_0fff through bus
+        0x0000_1000..0x0000_1fff        4K  loop    forever through bus, east
+        0x0000_2000..0x3fff_ffff  1048568K  mirror  of 0x0000_0000..0x0000_1fff, over and over, with loops through bus, east
+        0x4000_0000..0x4000_0fff        4K  device  ram:0x0000_1000..0x0000_1fff through bus
+        0x4000_1000..0x4000_1fff        4K  loop    forever through bus, west
+        0x4000_2000..0x7fff_ffff  1048568K  mirror  of 0x4000_0000..0x4000_1fff, over and over, with loops through bus, west
+        0x8000_0000..0x8000_0fff        4K  device  ram:0x0000_2000..0x0000_2fff through bus
+        0x8000_1000..0x8000_1fff        4K  hole    at bus:0x0000_5000..0x0000_5fff
+        0x8000_2000..0xbfff_ffff  1048568K  mirror  of 0x8000_0000..0x8000_1fff, over and over
+      """)
+  })
+}

@@ -152,3 +152,18 @@ awk 'BEGIN {
 }' > paged
 expect_last 'not shareable' 1 paged share ram:0+200004K dma
 grep -q 'sees every byte, but not contiguously' out
+
+# 20,000 wrapping windows repeat one loop, or each a loop of its own.
+for pages in 1 20000; do
+  awk -v pages="$pages" 'BEGIN {
+    print "device ram 4K\nbridge bus"
+    for (i = 0; i < 8 * pages; i += 8) print i "K+4K -> ram:0\n" i + 4 "K+4K -> bus:" i + 4 "K"
+    print "core cpu"
+    for (i = 0; i < 20000; i++) print i "G+1G -> bus:" 8 * (i % pages) "K wrap 8K"
+  }' > repeating
+  code=0
+  timeout 60 "$PROGRAM" repeating map > out || code=$?
+  [ "$code" = 1 ]
+  [ "$(wc -l < out)" -eq 60002 ]
+  [ "$(grep -c 'over and over, with loops through bus$' out)" = 20000 ]
+done
