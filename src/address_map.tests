@@ -11,7 +11,7 @@ fn is_fate_of(fate: Fate, access: Access) -> Bool {
 fn loop_bridges(accesses: [Access]) -> List<Int>? {
   looping = accesses.filter(access => access.stop is none)
   if looping.is_empty() { return none }
-  Set.of(looping.flat_map(access => access.bridges)).keys().sorted()
+  Set.of(looping.flat_map(access => access.bridges)).keys()
 }
 
 test "a map has every address once, as the model sees it" (seed: u64) {
@@ -24,8 +24,7 @@ test "a map has every address once, as the model sees it" (seed: u64) {
     for row in rows_of(board, View.new(board, part), unfold) {
       expect row.range.start == position_of(part, address) and row.range.size > 0
       if row.content is :mirror(mirror) {
-        expect mirror.loop_bridges?.sorted()
-          == loop_bridges(accesses[address..][..Int(row.range.size)])
+        expect mirror.loop_bridges == loop_bridges(accesses[address..][..Int(row.range.size)])
       }
 
       for i in 0..Int(row.range.size) {
@@ -134,4 +133,56 @@ test "a few of a huge window's repeats name the first that's seen whole" {
 test "a repeat doesn't name a lower address that has only some of its bytes" {
   board = "core a; 8+2 -> ram:0; 100+80 -> ram:0 wrap 4; device ram 4"
   expect lower_aliases(board) == [8] + List.filled(19, i128(100))
+}
+
+// How each of many windows comes to repeat a bus: by being one of its aliases, by wrapping, or by
+// leading to a bridge of its own that wraps, or that steps each address down until it's low enough.
+type Repetition = alias | wrap | wrapping_bridge | stepping_bridge
+
+// The windows take turns between two buses, whose every other address loops. The core sees them all
+// twice, so its last row has all of their bridges. The work would be far more than a test is
+// allowed, if it took a step for each loop of each window, or for each pair of windows.
+test "loops are mapped without a step for each route, however they're repeated" {
+  count = 4000
+  (repetition, size) = (each(Repetition.all), each(2, 8000))
+  var text = "device ram 1\nbridge top\n", others = ""
+  for i in 0..count {
+    bus = "bus{i % 2}:0"
+    text.add(match repetition {
+      :alias => "{i}G+{size} -> {bus}\n"
+      :wrap => "{i}G+1G -> {bus} wrap {size}\n"
+      :wrapping_bridge | :stepping_bridge => "{i}G+1G -> own{i}:0\n"
+    })
+
+    others.add(match repetition {
+      :alias | :wrap => ""
+      :wrapping_bridge => "bridge own{i}\n0+1G -> {bus} wrap {size}\n"
+      :stepping_bridge => "bridge own{i}\n0+{size} -> {bus}\n{size}+1G -> own{i}:0\n"
+    })
+
+    if i < 2 {
+      others.add("bridge bus{i}\n")
+      for at in 1..size by 2 { others.add("{at}+1 -> bus{i}:{at}\n") }
+    }
+  }
+
+  board = board_file.parse("core cpu 2P\n0+1P -> top:0\n1P+1P -> top:0\n{text}{others}")
+  rows = rows_of(board, View.new(board, 0), 16)
+  looping = rows.filter(row => row.has_loops())
+  expect looping.size > count
+  for row in looping {
+    bridges = match row.content {
+      :path(path) => path.bridges
+      :mirror(mirror) => mirror.loop_bridges else []
+    }
+
+    i = row.range.start >> 30
+    own = if repetition is :alias | :wrap { "" } else { "own{i} " }
+    expect bridges
+      == if i < count {
+        "top {own}bus{i % 2}".words().map(name => board.find(name))
+      } else {
+        copy board.every_part()[2..]
+      }
+  }
 }
