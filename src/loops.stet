@@ -1,10 +1,10 @@
 // Finds the addresses of a view that loop, and their bridges, however often a mirror repeats them.
 part proofs/loops
 
-import ./aliases { Aliases, Fold, carry_keeps_destinations, is_folded }
+import ./aliases { Aliases, Fold, carry_keeps_destinations, is_folded, is_in_order }
 import ./board { Board }
 import ./notation { Range }
-import ./route { Hop, are_bridges_of, bridges_of, follow, passes_along, windows_of }
+import ./route { Hop, Route, are_bridges_of, bridges_of, follow, passes_along, windows_of }
 import ./view { View }
 import ./wiring {
   Window, Wiring, circuit_circles, circuit_leads_out, destination_is_reached, includes, is_on_line,
@@ -174,6 +174,23 @@ fn LoopIndex.next(self, start: i128, end: i128) -> i128 {
   }
 }
 
+// Like `next`, but skips the positions that are in these mirrors.
+fn LoopIndex.next_outside(self, mirrors: [Fold], start: i128, end: i128) -> i128 {
+  proved require @covers(start, end), is_in_order(mirrors)
+  proved require every mirror in mirrors { mirror.start < mirror.end <= end }
+  claim start <= result <= end and (result == end or @board.wiring.destination(result) is none)
+  claim every position in start..result {
+    @board.wiring.destination(position) is not none or is_folded(mirrors, position)
+  }
+
+  var at = @next(start, end)
+  loop {
+    mirror = mirrors.get(mirrors.partition_point(one => one.end <= at)) else return at
+    if at < mirror.start { return at }
+    at = @next(mirror.end, end)
+  }
+}
+
 // It stops early if it finds all of `possible`.
 fn LoopIndex.bridges(self, board: Board, range: Range, possible: read Set<Int>?) -> List<Int> {
   proved require identical(@board, board), @covers(range.start, range.start + range.size)
@@ -206,23 +223,19 @@ fn LoopIndex.add_windows(self, edit known: Set<Window>, board: Board, range: Ran
   claim result or hold_all_loops(board.wiring, range, known.keys())
 
   circuit = Wiring.of(known.keys())
-  mirrors = Aliases.new(proof_only(circuit), circuit.windows, [range]).folds_among_goals()
-  var at = @next(range.start, range.end()), wasted = 0, has_grown = false
+  mirrors = mirrors_of(circuit, range)
+  var at = @next_outside(mirrors, range.start, range.end()), wasted = 0, has_grown = false
+  var last_through = Map<Window, i128>()
   while at < range.end() {
     invariant has_grown
       or (includes(circuit.windows, known.keys()) and every position in range.start..at {
         is_accounted_for(board.wiring, circuit, mirrors, position)
       })
 
-    index = mirrors.partition_point(mirror => mirror.end <= at)
-    if mirrors.get(index) is some(mirror) and mirror.start <= at {
-      at = @next(mirror.end, range.end())
-      continue
-    }
-
     route = follow(board, Range { start: at, size: range.end() - at })
     proof route_is_on_a_loop(board.wiring, range, at, route.hops, route.size)
-    if add_all(edit known, route.hops) {
+    is_new = add_all(edit known, route.hops)
+    if is_new {
       has_grown = true
     } else if has_grown {
       wasted += route.hops.size
@@ -233,7 +246,16 @@ fn LoopIndex.add_windows(self, edit known: Set<Window>, board: Board, range: Ran
     // New windows can bring new mirrors, so it starts again once it has wasted as much as that
     // costs.
     if has_grown and wasted >= circuit.windows.size { break }
-    at = @next(at + route.size, range.end())
+
+    // Until then it skips what it can, or each repeated loop would use up all of that allowance.
+    var end = at + route.size
+    if has_grown and not is_new {
+      earlier = route.hops.filter_map(hop => last_through.get(hop.window)).min() else at
+      end = @next_outside(mirrors_between(board, range, route, earlier), end, range.end())
+    }
+
+    for hop in route.hops { last_through[hop.window] = at }
+    at = @next_outside(mirrors, end, range.end())
   }
 
   proof if not has_grown {
@@ -241,6 +263,21 @@ fn LoopIndex.add_windows(self, edit known: Set<Window>, board: Board, range: Ran
   }
 
   has_grown
+}
+
+// Returns the mirrors that `range` would have if the board had only these windows.
+fn mirrors_of(circuit: Wiring, range: Range) -> List<Fold> {
+  require is_on_line(range), range.end() < line_size
+  claim is_in_order(result) and every mirror in result { mirror.is_mirror(circuit, range) }
+
+  Aliases.new(proof_only(circuit), circuit.windows, [range]).folds_among_goals()
+}
+
+// A route with no new window repeats an earlier one. The windows of just those two are usually
+// enough to show how far that goes on, however large the rest of the board is.
+fn mirrors_between(board: Board, range: Range, route: Route, earlier: i128) -> List<Fold> {
+  hops = route.hops + follow(board, Range { start: earlier, size: 1 }).hops
+  mirrors_of(Wiring.of(Set.of(hops.map(hop => hop.window)).keys()), range)
 }
 
 // Returns whether any of their windows was new.
