@@ -86,7 +86,7 @@ pub fn rows_of(board: Board, view: View, unfold: Size) -> List<Row> {
   // A map accounts for every address exactly once, and tells the truth about it.
   claim is_map(board, view.space, result)
 
-  loops = Loops.new(board, view)
+  var loops = Loops.new(board, view)
   var rows = List<Row>(), at = view.space.start, fate_count: i128 = 0
   for i, mirror in view.mirrors {
     invariant at == if i == 0 { view.space.start } else { view.mirrors[i - 1].end }

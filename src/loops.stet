@@ -2,13 +2,13 @@
 part proofs/loops
 
 import ./aliases { Aliases, Fold, carry_keeps_destinations, is_folded, is_in_order }
-import ./board { Board }
+import ./board { Board, spacing }
 import ./notation { Range }
 import ./route { Hop, Route, are_bridges_of, bridges_of, follow, passes_along, windows_of }
 import ./view { View }
 import ./wiring {
   Window, Wiring, circuit_circles, circuit_leads_out, destination_is_reached, includes, is_on_line,
-  line_size, path_keeps_fate, step_passes, stop_is_its_own_destination,
+  line_size, path_keeps_fate, step_passes, stop_is_its_own_destination, window_keeps_destination,
 }
 
 pub spec fn all_stop(wiring: Wiring, start: Int, end: Int) -> Bool {
@@ -36,7 +36,14 @@ pub spec fn are_loop_bridges(board: Board, range: Range, bridges: [Int]) -> Bool
 
 // Covers a view as far as the end of its last mirror. `fate_count` is how many different ways there
 // are to loop in that range, and `all_bridges` has the bridges that any of its loops pass through.
-pub type Loops { index: LoopIndex, fate_count: i128, all_bridges: Set<Int> }
+// `searched` has what's been found of the ranges that mirrors lead to.
+pub type Loops {
+  index: LoopIndex,
+  fate_count: i128,
+  all_bridges: Set<Int>,
+  searched: Map<Range, Findings>,
+}
+  claim every range, findings in @searched { findings.are_true(@index.board, range) }
   claim @fate_count >= 0
   claim every part: Int {
     if loops_through(@index.board, @index.covered, part) { @all_bridges.has(part) }
@@ -65,8 +72,13 @@ pub fn Loops.new(board: Board, view: View) -> Loops {
     index.add_mirror(mirror)
   }
 
-  bridges = if index.covered.size > 0 { index.bridges(board, index.covered, none) } else { [] }
-  Loops { index, fate_count, all_bridges: Set.of(bridges) }
+  bridges = if index.covered.size > 0 {
+    Search { index, range: index.covered, shift: 0 }.bridges(board, [], none).bridges
+  } else {
+    []
+  }
+
+  Loops { index, fate_count, all_bridges: Set.of(bridges), searched: Map() }
 }
 
 // Returns the first position in `start..end` that loops, or else `end`.
@@ -77,12 +89,50 @@ pub fn Loops.next(self, start: i128, end: i128) -> i128 {
   @index.next(start, end)
 }
 
-// Returns every bridge that a looping position of `range` passes through.
-pub fn Loops.bridges(self, board: Board, range: Range) -> List<Int> {
+// Returns every bridge that a looping position of `range` passes through. Many aliases may lead to
+// one range with many loops, so that's only searched once.
+pub fn Loops.bridges(edit self, board: Board, range: Range) -> List<Int> {
   proved require identical(@board(), board), @covers(range.start, range.start + range.size)
-  claim are_loop_bridges(board, range, result)
+  proved require not all_stop(board.wiring, range.start, range.start + range.size)
+  claim identical(@index, old @index) and are_loop_bridges(board, range, result)
 
-  @index.bridges(board, range, @all_bridges)
+  (windows, image) = shared_way(board, range)
+  passed = bridges_of(board, windows)
+  if @searched.get(image) is some(earlier) and earlier.are_enough(passed, @all_bridges) {
+    return Set.of(passed + earlier.bridges).keys()
+  }
+
+  search = Search { index: @index, range: image, shift: image.start - range.start }
+  findings = search.bridges(board, passed, @all_bridges)
+  @searched[image] = findings
+  Set.of(passed + findings.bridges).keys()
+}
+
+// Returns the windows that all of `range` goes through before it splits, and where they send it.
+fn shared_way(board: Board, range: Range) -> (List<Window>, Range) {
+  proved require not all_stop(board.wiring, range.start, range.start + range.size)
+  claim is_sent_to(board, range, result.0, result.1)
+
+  var windows = Set<Window>(), image = range
+  while board.wiring.windows.get(board.wiring.index_from(image.start)) is some(window) {
+    invariant is_sent_to(board, range, windows.keys(), image)
+
+    if image.start < window.start or image.end() > window.end or windows.has(window) { break }
+    passage = all_passes(window)
+    sent = passage.send(image)
+    if sent.size < min(image.size, passage.repeat_size()) { break }
+    proof window_sends_loops(board, window, image, sent)
+    windows.add(window)
+    image = sent
+  }
+
+  (windows.keys(), image)
+}
+
+// A window that steps its own addresses down until they're below it does just what a wrap would.
+fn all_passes(window: Window) -> Window {
+  steps_down = window.wrap is none and 0 < -window.shift < window.end - window.start
+  if steps_down { Window { ..window, wrap: -window.shift } } else { window }
 }
 
 // False if the loops in `range` are sure to take more than `most` routes. Addresses that go side by
@@ -174,66 +224,92 @@ fn LoopIndex.next(self, start: i128, end: i128) -> i128 {
   }
 }
 
+// Some of the bridges that a range's loops pass through, or all of them.
+data Findings { bridges: List<Int>, is_complete: Bool }
+
+spec fn Findings.are_true(self, board: Board, range: Range) -> Bool {
+  (every part in @bridges { loops_through(board, range, part) })
+    and if @is_complete { are_loop_bridges(board, range, @bridges) }
+}
+
+// Whether there's no need to look further, given the bridges that were passed on the way.
+fn Findings.are_enough(self, passed: [Int], possible: read Set<Int>?) -> Bool {
+  @is_complete or (possible is some(all) and Set.of(passed + @bridges).has_all(all))
+}
+
+// A search for the bridges of a range, whose positions end as the index's do that are `shift`
+// lower.
+type Search { index: read LoopIndex, range: Range, shift: i128 }
+  claim @index.covers(@range.start - @shift, @range.start - @shift + @range.size)
+  claim agree(@index.board.wiring, @range.start - @shift, @range.start, @range.size)
+
+// Returns the range's first position from `start` that loops, or else its end.
+fn Search.next(self, start: i128) -> i128 {
+  proved require @range.start <= start <= @range.start + @range.size
+  claim is_next_loop(@index.board.wiring, start, @range.start + @range.size, result)
+
+  @index.next(start - @shift, @range.end() - @shift) + @shift
+}
+
 // Like `next`, but skips the positions that are in these mirrors.
-fn LoopIndex.next_outside(self, mirrors: [Fold], start: i128, end: i128) -> i128 {
-  proved require @covers(start, end), is_in_order(mirrors)
+fn Search.next_outside(self, mirrors: [Fold], start: i128) -> i128 {
+  spec wiring = @index.board.wiring
+  spec end = @range.start + @range.size
+  proved require @range.start <= start <= end, is_in_order(mirrors)
   proved require every mirror in mirrors { mirror.start < mirror.end <= end }
-  claim start <= result <= end and (result == end or @board.wiring.destination(result) is none)
+  claim start <= result <= end and (result == end or wiring.destination(result) is none)
   claim every position in start..result {
-    @board.wiring.destination(position) is not none or is_folded(mirrors, position)
+    wiring.destination(position) is not none or is_folded(mirrors, position)
   }
 
-  var at = @next(start, end)
+  var at = @next(start)
   loop {
     mirror = mirrors.get(mirrors.partition_point(one => one.end <= at)) else return at
     if at < mirror.start { return at }
-    at = @next(mirror.end, end)
+    at = @next(mirror.end)
   }
 }
 
-// It stops early if it finds all of `possible`.
-fn LoopIndex.bridges(self, board: Board, range: Range, possible: read Set<Int>?) -> List<Int> {
-  proved require identical(@board, board), @covers(range.start, range.start + range.size)
-  proved require if possible is some(all) {
-    every part: Int {
-      if loops_through(board, range, part) { all.has(part) }
-    }
-  }
-
-  claim are_loop_bridges(board, range, result)
+// It stops early if what it finds and `passed` make up all of `possible`.
+fn Search.bridges(self, board: Board, passed: [Int], possible: read Set<Int>?) -> Findings {
+  proved require identical(@index.board, board)
+  claim result.are_true(board, @range)
+  claim result.is_complete
+    or (possible is some(all)
+      and every part in all.keys() { passed.has(part) or result.bridges.has(part) })
 
   var windows = Set<Window>()
   loop {
-    has_grown = @add_windows(edit windows, board, range)
-    found = bridges_of(board, windows.keys())
-    proof bridges_are_on_loops(board, range, windows.keys(), found)
-    if not has_grown or (possible is some(all) and Set.of(found).has_all(all)) { return found }
+    has_grown = @add_windows(edit windows, board)
+    findings = Findings { bridges: bridges_of(board, windows.keys()), is_complete: not has_grown }
+    proof bridges_are_on_loops(board, @range, windows.keys(), findings.bridges)
+    if findings.are_enough(passed, possible) { return findings }
   }
 }
 
-// Adds windows that looping positions of `range` pass through, and returns false if none was left.
+// Adds windows that the range's looping positions pass through, and returns false if none was left.
 //
 // There may be 2^60 routes. But if the board had only the known windows, a position that shared a
 // lower one's fate would also stray from them only if that one did, so it needn't be followed.
-fn LoopIndex.add_windows(self, edit known: Set<Window>, board: Board, range: Range) -> Bool {
-  require is_on_line(range), range.end() < line_size
-  proved require identical(@board, board), @covers(range.start, range.start + range.size)
-  proved require are_on_loops(board.wiring, range, known.keys())
-  claim are_on_loops(board.wiring, range, known.keys())
-  claim result or hold_all_loops(board.wiring, range, known.keys())
+fn Search.add_windows(self, edit known: Set<Window>, board: Board) -> Bool {
+  require is_on_line(@range), @range.end() < line_size
+  proved require identical(@index.board, board)
+  proved require are_on_loops(board.wiring, @range, known.keys())
+  claim are_on_loops(board.wiring, @range, known.keys())
+  claim result or hold_all_loops(board.wiring, @range, known.keys())
 
   circuit = Wiring.of(known.keys())
-  mirrors = mirrors_of(circuit, range)
-  var at = @next_outside(mirrors, range.start, range.end()), wasted = 0, has_grown = false
+  mirrors = mirrors_of(circuit, @range)
+  var at = @next_outside(mirrors, @range.start), wasted = 0, has_grown = false
   var last_through = Map<Window, i128>()
-  while at < range.end() {
+  while at < @range.end() {
     invariant has_grown
-      or (includes(circuit.windows, known.keys()) and every position in range.start..at {
+      or (includes(circuit.windows, known.keys()) and every position in @range.start..at {
         is_accounted_for(board.wiring, circuit, mirrors, position)
       })
 
-    route = follow(board, Range { start: at, size: range.end() - at })
-    proof route_is_on_a_loop(board.wiring, range, at, route.hops, route.size)
+    route = follow(board, Range { start: at, size: @range.end() - at })
+    proof route_is_on_a_loop(board.wiring, @range, at, route.hops, route.size)
     is_new = add_all(edit known, route.hops)
     if is_new {
       has_grown = true
@@ -251,15 +327,15 @@ fn LoopIndex.add_windows(self, edit known: Set<Window>, board: Board, range: Ran
     var end = at + route.size
     if has_grown and not is_new {
       earlier = route.hops.filter_map(hop => last_through.get(hop.window)).min() else at
-      end = @next_outside(mirrors_between(board, range, route, earlier), end, range.end())
+      end = @next_outside(mirrors_between(board, @range, route, earlier), end)
     }
 
     for hop in route.hops { last_through[hop.window] = at }
-    at = @next_outside(mirrors, end, range.end())
+    at = @next_outside(mirrors, end)
   }
 
   proof if not has_grown {
-    circuit_holds_all_loops(board.wiring, circuit, mirrors, range, known.keys())
+    circuit_holds_all_loops(board.wiring, circuit, mirrors, @range, known.keys())
   }
 
   has_grown
