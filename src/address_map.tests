@@ -186,3 +186,15 @@ test "loops are mapped without a step for each route, however they're repeated" 
       }
   }
 }
+
+// Each window is larger than the last, and so mirrors it. Their loops are those of one bus, or of
+// more and more of its repeats.
+test "a loop is found without a step for each mirror in a long chain" {
+  count = 20_000
+  target = each("bus", "repeats")
+  var text = "core cpu {count}G\n"
+  for i in 0..count { text.add("{i}G+1G -> {target}:0 wrap {100 + 4 * i}\n") }
+  board = board_file.parse(text + "bridge repeats\n0+1G -> bus:0 wrap 4\nbridge bus\n1+2 -> bus:1")
+  rows = rows_of(board, View.new(board, 0), 16)
+  expect rows.count(row => row.has_loops() and row.range.end() % (1 << 30) == 0) == count
+}

@@ -185,14 +185,69 @@ fn LoopIndex.add_mirror(edit self, mirror: Fold) {
     and @covered.start == old @covered.start
     and @end() == mirror.end
 
+  while @covered.end() < mirror.end { @add_front(Fold { ..mirror, start: @covered.end() }) }
+}
+
+// Covers as much of the mirror as one stretch does. Aliases may each mirror the one before, so that
+// stretch is chosen to keep them from making a long chain for `next` to walk.
+fn LoopIndex.add_front(edit self, mirror: Fold) {
+  proved require mirror.is_true(@board.wiring),
+    @end() == mirror.start < mirror.end,
+    mirror.start - mirror.drop >= @covered.start
+  claim identical(@board, old @board)
+    and @covered.start == old @covered.start
+    and mirror.start < @end() <= mirror.end
+
   source_end = min(mirror.start, mirror.end - mirror.drop)
   source = @next(mirror.start - mirror.drop, source_end)
   proof mirror_loops_as_its_source(@board.wiring, mirror, source_end, source)
+  var end = mirror.end
   if source < source_end {
-    @stretches.push(Fold { ..mirror, start: source + mirror.drop + 1 })
+    stretch = @shortcut(@front_of(Fold { ..mirror, start: source + mirror.drop + 1 }))
+    @stretches.push(stretch)
+    end = stretch.end
   }
 
-  @covered.size += mirror.end - mirror.start
+  @covered.size += end - mirror.start
+}
+
+// Cuts a fold short where it stops leading to its first stretch, if that has most of its loops.
+fn LoopIndex.front_of(self, fold: Fold) -> Fold {
+  claim result == fold
+    or (result == Fold { ..fold, end: result.end } and fold.start <= result.end <= fold.end)
+
+  (start, end) = (fold.start - fold.drop, fold.end - fold.drop)
+  first = @stretch_at(start) else return fold
+  if not first.end < end <= @covered.end() { return fold }
+  last = @stretches[@stretches.partition_point(stretch => stretch.start <= end) - 1]
+  has_most = first.end - start >= min(last.end, end) - first.end
+  if has_most { Fold { ..fold, end: first.end + fold.drop } } else { fold }
+}
+
+// While all of a fold leads to one stretch, makes it lead straight to where that does.
+fn LoopIndex.shortcut(self, fold: Fold) -> Fold {
+  proved require fold.is_true(@board.wiring), fold.start - fold.drop >= @covered.start
+  claim result.is_true(@board.wiring) and result.start - result.drop >= @covered.start
+  claim result.start == fold.start and result.end == fold.end
+
+  size = fold.end - fold.start
+  var source = fold.start - fold.drop
+  while @stretch_at(source) is some(stretch) and source + size <= stretch.end {
+    invariant @covered.start <= source < fold.start
+      and agree(@board.wiring, fold.start, source, size)
+
+    proof carry_keeps_destinations(@board.wiring, stretch, source, size)
+    source = stretch.carry(source)
+  }
+
+  Fold { ..fold, drop: fold.start - source }
+}
+
+fn LoopIndex.stretch_at(self, position: i128) -> Fold? {
+  claim if result is some(stretch) { @stretches.has(stretch) and stretch.holds(position) }
+
+  stretch = try @stretches.get(@stretches.partition_point(one => one.end <= position))
+  if stretch.start <= position { stretch } else { none }
 }
 
 fn LoopIndex.next(self, start: i128, end: i128) -> i128 {
