@@ -559,3 +559,39 @@ test "map names the bridges of each wrapping window's own loops" with scenarios 
       """)
   })
 }
+
+test "a pool's buffers pass over the gaps that other buffers may still use" with scenarios {
+  with_boards(() => {
+    write_file(
+      "plan",
+      """
+        buffer b0 100 align 256 in dram for main copy
+        buffer b1 100 align 256 in dram for main copy
+        buffer big 157 in dram for main copy
+        buffer small 156 in dram for main copy
+        buffer b2 100 align 256 in dram for main copy
+        buffer b3 100 align 256 in dram for main copy
+        """,
+    )
+    board = "device dram 1K; core main 4G; 0x6000_0000+1K -> dram:0; "
+      + "core copy 1M; 0x1000+1K -> dram:0"
+    expect ask(board, "place plan") == prints(1, """
+      b0 is dram:0x0000_0000..0x0000_0063
+        main  0x6000_0000..0x6000_0063
+        copy  0x0000_1000..0x0000_1063
+      b1 is dram:0x0000_0100..0x0000_0163
+        main  0x6000_0100..0x6000_0163
+        copy  0x0000_1100..0x0000_1163
+      big is dram:0x0000_0164..0x0000_0200
+        main  0x6000_0164..0x6000_0200
+        copy  0x0000_1164..0x0000_1200
+      small is dram:0x0000_0064..0x0000_00ff
+        main  0x6000_0064..0x6000_00ff
+        copy  0x0000_1064..0x0000_10ff
+      b2 is dram:0x0000_0300..0x0000_0363
+        main  0x6000_0300..0x6000_0363
+        copy  0x0000_1300..0x0000_1363
+      b3 doesn't fit: the longest free range is 255
+      """)
+  })
+}

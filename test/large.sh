@@ -167,3 +167,11 @@ for pages in 1 20000; do
   [ "$(wc -l < out)" -eq 60002 ]
   [ "$(grep -c 'over and over, with loops through bus$' out)" = 20000 ]
 done
+
+# A pool of 200,000 packet buffers, each of which leaves a gap with no aligned address.
+printf 'device dram 1G\ncore main 4G\n2G+1G -> dram:0\ncore copy 4G\n1G+1G -> dram:0\n' > small
+awk 'BEGIN {
+  for (i = 0; i < 200000; i++) print "buffer b" i " 100 align 256 in dram for main copy"
+}' > plan
+expect_last '  copy  0x430d_3f00..0x430d_3f63' 0 small place plan
+grep -q '^b99999 is dram:0x0186_9f00' out
