@@ -60,6 +60,8 @@ test "each buffer goes where a search of every address puts it" (seed: u64) {
     })
   }
 
+  // Some of them are asked for again and again, until well after they've stopped fitting.
+  for _ in 0..40 { plan.requests.push(plan.requests[rng.below(3)]) }
   expect place_buffers(board, plan) == plan.requests.map(request => placer.place(request))
 }
 
@@ -86,4 +88,36 @@ test "a size and an alignment may each be 2^64" {
 
 test "a higher alias isn't tried for its alignment" {
   expect place_one("core a; 1+8 -> ram:0; 16+8 -> ram:0; device ram 8", 4, 16) == :no_place(8)
+}
+
+// The plan takes turns among a few random kinds of buffer, and one that's too long ever to fit. The
+// others spill into a second device and then stop fitting too. The work would be far more than a
+// test is allowed, if each buffer took a step for each earlier one, or for each page.
+test "a long plan's buffers go where they would if the earlier ones were taken" {
+  count = 100_000
+  (seed, page_size) = (each(1, 2, 3), each(256, 1 << 22))
+  var rng = random.new(u64(seed)), text = "device fast 1G\ndevice slow 1G\nbridge bus\n"
+  for at in 0..1 << 22 by page_size {
+    text.add("{at}+{page_size} -> fast:{2 * at}\n{at + (1 << 22)}+{page_size} -> slow:{2 * at}\n")
+  }
+
+  board = board_file.parse(text + "core a\n1G+8M -> bus:0\ncore b\n0+6M -> bus:1M")
+  kinds = List.filled_by(6, i => Request {
+    name: "",
+    size: if i == 0 { 1 << 23 } else { 1 + rng.below(250) },
+    align: 1 << rng.below(9),
+    devices: [i % 2, 1 - i % 2],
+    parties: some_parties(edit rng, 3).map(party => party + 2),
+  })
+
+  var plan = Plan.new(board), lone = Plan.new(board)
+  plan.requests = List.filled_by(count, turn => Request { ..kinds[rng.below(6)], name: "b{turn}" })
+  for turn, outcome in place_buffers(board, plan) {
+    if turn % 5000 == 4999 {
+      lone.requests = [plan.requests[turn]]
+      expect place_buffers(board, lone) == [outcome]
+    }
+
+    if outcome is :placed(found) { lone.reserve(board, found.bytes) }
+  }
 }
