@@ -51,10 +51,10 @@ pub fn common_ranges(board: Board, parts: [Int]) -> List<Shared> {
   claim are_common_ranges(board, parts, result)
 
   sights = parts.map(part => Frozen.of(Sight.new(board, part)))
-  var scan = Scan.new(sights, [], 0, proof_only(board), proof_only(copy parts))
+  var scan = Scan.new(sights, 0, proof_only(board), proof_only(copy parts))
   var found = List<Shared>(), start: i128 = 0, end: i128 = 1
   while end <= line_size {
-    invariant scan.is_of(board, parts, []) and scan.is_at(start, end) and start < end
+    invariant scan.is_of(board, parts) and scan.is_at(start, end) and start < end
     invariant both_ends_rise(found) and every one in found {
       one.is_true(board, parts)
         and one.bytes.start <= start

@@ -3,12 +3,12 @@ part proofs/placement
 
 import ./board { Board, spacing }
 import ./buffer { reaches, sees_first }
+import ./free { Free, is_free, is_in_a_gap }
 import ./notation { Range, address_count, are_apart }
 import ./plan { Plan, Request, are_bytes_of }
-import ./scan {
-  Scan, Shared, are_shifts, are_sights, are_sorted_bytes, is_common, is_free, shifts_make_common,
-}
+import ./scan { Scan, Shared, are_shifts, are_sights, is_common, shifts_make_common }
 import ./sight { Sight }
+import ./wiring { line_size }
 
 // `longest` is the largest size that would have fitted with no alignment, which may be 0.
 pub type Outcome = placed(Shared) | no_place(longest: i128)
@@ -136,16 +136,16 @@ pub fn place_buffers(board: Board, plan: Plan) -> List<Outcome> {
   claim are_outcomes(board, plan, result)
   claim are_safe(board, plan, result)
 
-  var outcomes = List<Outcome>(), used = plan.taken_ranges(), known = Map<Int, Frozen<Sight>>()
-  spec taken = used
+  taken = plan.taken_ranges()
+  var outcomes = List<Outcome>(), free = Free.new(taken), known = Map<Int, Frozen<Sight>>()
   last_turn = last_turns(plan.requests)
   for turn, request in plan.requests {
-    invariant are_known(board, known) and are_sorted_bytes(board, used)
+    invariant are_known(board, known)
 
-    // Every turn so far was right, and `used` has just what's taken or was placed in them.
+    // Every turn so far was right, and what's used is just what's taken or was placed in them.
     invariant outcomes.size == turn
       and are_right(board, plan.requests, taken, outcomes)
-      and have_same_ranges(used, used_after(taken, outcomes))
+      and free.used == used_after(taken, outcomes)
 
     sights = sights_of(edit known, board, request.parties)
 
@@ -154,21 +154,14 @@ pub fn place_buffers(board: Board, plan: Plan) -> List<Outcome> {
       if last_turn.get(part) == turn { _ = known.swap_remove(part) }
     }
 
-    outcome = outcome_of(board, request, sights, used)
-    proof turn_is_right(board, plan.requests, taken, outcomes, outcome, used)
-    if outcome is :placed(found) { mark_used(edit used, found.bytes, proof_only(board)) }
+    outcome = outcome_of(board, request, sights, free)
+    proof turn_is_right(board, plan.requests, taken, outcomes, outcome)
+    if outcome is :placed(found) { free.mark_used(found.bytes) }
     outcomes.push(outcome)
   }
 
   proof right_is_safe(board, plan, taken, outcomes)
   outcomes
-}
-
-fn mark_used(edit used: List<Range>, bytes: Range, board: ProofOnly<Board>) {
-  proved require are_sorted_bytes(board, used), board.is_in_device(bytes.start, bytes.size)
-  claim are_sorted_bytes(board, used) and have_same_ranges(used, old used + [bytes])
-
-  used.insert(used.partition_point(range => range.start < bytes.start), bytes)
 }
 
 // Returns the index of the last request that names each party.
@@ -201,16 +194,17 @@ fn sights_of(
   sights
 }
 
-fn outcome_of(board: Board, request: Request, sights: [Frozen<Sight>], used: [Range]) -> Outcome {
-  proved require are_sights(board, request.parties, sights), are_sorted_bytes(board, used)
+fn outcome_of(board: Board, request: Request, sights: [Frozen<Sight>], free: Free) -> Outcome {
+  spec used = free.used
+  proved require are_sights(board, request.parties, sights)
   claim result.is_right(board, request, used)
 
   for i, device in request.devices {
     invariant every j in 0..i { has_no_place(board, request, used, request.devices[j]) }
 
     space = board.space(device)
-    scan = Scan.new(sights, used, space.start, proof_only(board), proof_only(request.parties))
-    if lowest_place(scan, space, request) is some(found) { return :placed(found) }
+    scan = Scan.new(sights, space.start, proof_only(board), proof_only(request.parties))
+    if lowest_place(scan, free, space, request) is some(found) { return :placed(found) }
   }
 
   var longest: i128 = 0
@@ -219,16 +213,16 @@ fn outcome_of(board: Board, request: Request, sights: [Frozen<Sight>], used: [Ra
       and is_longest(board, request.parties, used, request.devices[..i], longest)
 
     space = board.space(device)
-    scan = Scan.new(sights, used, space.start, proof_only(board), proof_only(request.parties))
-    longest = max(longest, longest_free(scan, space))
+    scan = Scan.new(sights, space.start, proof_only(board), proof_only(request.parties))
+    longest = max(longest, longest_free(scan, free, space))
   }
 
   :no_place(longest)
 }
 
-fn lowest_place(take scan: Scan, space: Range, request: Request) -> Shared? {
+fn lowest_place(take scan: Scan, free: Free, space: Range, request: Request) -> Shared? {
   spec board = (old scan).board
-  spec used = (old scan).used
+  spec used = free.used
   spec device = space.start / spacing
   proved require board.is_space(device, space),
     scan.parts == request.parties,
@@ -241,30 +235,66 @@ fn lowest_place(take scan: Scan, space: Range, request: Request) -> Shared? {
   }
 
   size = request.size
-  last_start = space.end() - size
   var start = space.start
-  while start <= last_start {
+  for entry in free.gaps.iter().greater_than(start) {
     // No place has been skipped.
     invariant space.start <= start and every range: Range {
-      if is_place(board, request, used, device, range) { start <= range.start }
+      if is_place(board, request, used, device, range) {
+        start <= range.start and is_in_a_gap(_rest.entries(), range)
+      }
+    }
+
+    start = max(start, entry.value.start)
+    if start + size > space.end() { break }
+    end = min(entry.value.end, space.end())
+    if first_place(edit scan, edit start, end, request) is some(found) { return found }
+  }
+
+  none
+}
+
+// Moves `start` up to the first range that suits the parties and ends by `end`, or else past them
+// all.
+fn first_place(edit scan: Scan, edit start: i128, end: i128, request: Request) -> Shared? {
+  spec board = (old scan).board
+  proved require scan.parts == request.parties,
+    scan.is_at(start, start + request.size),
+    end <= line_size
+  claim scan.is_of(board, request.parties) and scan.is_at(start, start + request.size)
+  claim old start <= start and every range: Range {
+    if old start <= range.start < start { not suits(board, request, range) }
+  }
+
+  claim if result is some(found) {
+    found.bytes.start == start <= end - request.size
+      and suits(board, request, found.bytes)
+      and found.is_true(board, request.parties)
+  } else {
+    start > end - request.size
+  }
+
+  size = request.size
+  while start <= end - size {
+    invariant old start <= start and every range: Range {
+      if old start <= range.start < start { not suits(board, request, range) }
     }
 
     match scan.move_to(Range { start, size }) {
       :blocked(until) => start = until
       :clear(until, reach) => {
-        limit = min(until, reach - size + 1)
+        limit = min(until, min(reach, end) - size + 1)
         proof shifts_decide(board, request, scan.shifts, Range { start, size })
         prove every range: Range {
           if range.size == size and start <= range.start < limit {
-            is_place(board, request, used, device, range)
-              == align_all(scan.shifts, range.start, request.align)
+            suits(board, request, range) == align_all(scan.shifts, range.start, request.align)
           }
         } by {
           shifts_decide(board, request, scan.shifts, range)
         }
 
         if first_aligned(start, scan.shifts, request.align) is some(aligned) and aligned < limit {
-          return scan.shared(Range { start: aligned, size })
+          start = aligned
+          return scan.shared(Range { start, size })
         }
 
         start = limit
@@ -300,10 +330,10 @@ fn first_aligned(start: i128, shifts: [i128], align: i128) -> i128? {
 }
 
 // Keeps looking for a range that's one byte longer than the longest so far.
-fn longest_free(take scan: Scan, space: Range) -> i128 {
+fn longest_free(take scan: Scan, free: Free, space: Range) -> i128 {
   spec board = (old scan).board
   spec parts = (old scan).parts
-  spec used = (old scan).used
+  spec used = free.used
   spec device = space.start / spacing
   proved require board.is_space(device, space), scan.is_at(space.start, space.start + 1)
   claim result == 0 or any range: Range {
@@ -315,20 +345,14 @@ fn longest_free(take scan: Scan, space: Range) -> i128 {
   }
 
   var start = space.start, longest: i128 = 0
-  while longest < space.end() - start {
-    invariant space.start <= start and longest >= 0
-
-    invariant every range: Range {
-      if is_room(board, parts, used, device, range) and range.start < start {
-        range.size <= longest
-      }
-    }
-
-    match scan.move_to(Range { start, size: longest + 1 }) {
-      :blocked(until) => start = until
-      :clear(_, reach) => {
-        longest = reach - start
-        proof shifts_make_common(board, parts, scan.shifts, Range { start, size: longest })
+  for entry in free.gaps.iter().greater_than(start) {
+    start = max(start, entry.value.start)
+    if start >= space.end() { break }
+    end = min(entry.value.end, space.end())
+    while longest < end - start {
+      match scan.move_to(Range { start, size: longest + 1 }) {
+        :blocked(until) => start = until
+        :clear(_, reach) => longest = min(reach, end) - start
       }
     }
   }

@@ -2,7 +2,6 @@
 import ./board { Board }
 import ./buffer { Buffer, Flaw, reaches, runs_are_in_devices, runs_have_the_bytes }
 import ./notation { Range, is_alignment }
-import ./scan { are_sorted_bytes }
 
 // `devices` are in the order of preference.
 pub data Request { name: Text, size: i128, align: i128, devices: List<Int>, parties: List<Int> }
@@ -25,6 +24,14 @@ pub spec fn are_bytes_of(board: Board, buffers: [Range], ranges: [Range]) -> Boo
     (any range in ranges { range.holds(byte) })
       == any buffer in buffers { reaches(board, buffer, byte) }
   }
+}
+
+// Whether each range lies in one device, and they're in the order of their starts.
+pub spec fn are_sorted_bytes(board: Board, ranges: [Range]) -> Bool {
+  (every range in ranges { board.is_in_device(range.start, range.size) })
+    and every j in 0..ranges.size {
+      every i in 0..j { ranges[i].start <= ranges[j].start }
+    }
 }
 
 pub fn Plan.new(board: Board) -> Plan {

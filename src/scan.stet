@@ -1,9 +1,9 @@
-// Moves a range up the devices, and keeps track of whether it's free and where some parties see it.
+// Moves a range up the devices, and keeps track of where some parties see it.
 part proofs/scan
 
 import ./board { Board, spacing }
 import ./buffer { sees_first, sees_whole }
-import ./notation { Range, are_apart }
+import ./notation { Range }
 import ./sight {
   Sight, Stretch, lowest_stretch_is_first, stretches_are_in_order, whole_is_in_a_stretch,
 }
@@ -15,18 +15,6 @@ pub spec fn is_common(board: Board, parts: [Int], range: Range) -> Bool {
   board.is_in_device(range.start, range.size) and every part in parts {
     any start: i128 { sees_whole(board, part, start, range) }
   }
-}
-
-pub spec fn is_free(used: [Range], range: Range) -> Bool {
-  every other in used { are_apart(other, range) }
-}
-
-// Whether each range lies in one device, and they're in the order of their starts.
-pub spec fn are_sorted_bytes(board: Board, ranges: [Range]) -> Bool {
-  (every range in ranges { board.is_in_device(range.start, range.size) })
-    and every j in 0..ranges.size {
-      every i in 0..j { ranges[i].start <= ranges[j].start }
-    }
 }
 
 pub spec fn are_sights(board: Board, parts: [Int], sights: [Frozen<Sight>]) -> Bool {
@@ -128,92 +116,67 @@ fn Cursor.move_to(
 }
 
 // What a scan knows of a range, and of each later one that starts below `until`. Either none of
-// them is free and shareable, or those that end by `reach` all are, with the same shifts.
+// them is shareable, or those that end by `reach` all are, with the same shifts.
 pub type Outlook = blocked(until: i128) | clear(until: i128, reach: i128)
 
-// It has moved past the first `passed` of the used ranges. After a clear outlook, `shifts` leads
-// from the range to each party's lowest position for it.
+// After a clear outlook, `shifts` leads from the range to each party's lowest position for it.
 pub type Scan {
   cursors: List<Cursor>,
-  pub readonly used: [Range],
-  passed: Size,
   pub readonly shifts: List<i128>,
   pub readonly board: ProofOnly<Board>,
   pub readonly parts: ProofOnly<List<Int>>,
 }
-  claim @parts.size > 0
-    and @cursors.size == @parts.size == @shifts.size
-    and are_sorted_bytes(@board, @used)
+  claim @parts.size > 0 and @cursors.size == @parts.size == @shifts.size
 
-pub spec fn Scan.is_of(self, board: Board, parts: [Int], used: [Range]) -> Bool {
-  identical(@board, board) and @parts == parts and @used == used
+pub spec fn Scan.is_of(self, board: Board, parts: [Int]) -> Bool {
+  identical(@board, board) and @parts == parts
 }
 
 // Whether it has moved no further than `start..end`.
 pub spec fn Scan.is_at(self, start: Int, end: Int) -> Bool {
-  @passed <= @used.size
-    and (every i in 0..@passed { @used[i].start + @used[i].size <= start })
-    and every i, cursor in @cursors { cursor.is_at(@board, @parts[i], start, end) }
+  every i, cursor in @cursors { cursor.is_at(@board, @parts[i], start, end) }
 }
 
 // `start` is the position of some part's first address.
 pub fn Scan.new(
   sights: [Frozen<Sight>],
-  used: [Range],
   start: i128,
   board: ProofOnly<Board>,
   parts: ProofOnly<List<Int>>,
 ) -> Scan {
-  proved require parts.size > 0, are_sights(board, parts, sights), are_sorted_bytes(board, used)
+  proved require parts.size > 0, are_sights(board, parts, sights)
   proved require start % spacing == 0
-  claim result.is_of(board, parts, used) and result.is_at(start, start + 1)
+  claim result.is_of(board, parts) and result.is_at(start, start + 1)
 
   var cursors = List<Cursor>()
   for i, sight in sights {
     cursors.push(Cursor.new(sight, start, board, proof_only(parts[i])))
   }
 
-  Scan {
-    cursors,
-    used,
-    passed: used.partition_point(range => range.start < start),
-    shifts: List.filled(sights.size, i128(0)),
-    board,
-    parts,
-  }
+  Scan { cursors, shifts: List.filled(sights.size, i128(0)), board, parts }
 }
 
 pub fn Scan.move_to(edit self, range: Range) -> Outlook {
   spec end = range.start + range.size
   proved require @is_at(range.start, end), range.start < end <= line_size
-  claim @is_of(old @board, old @parts, old @used) and @is_at(range.start, end)
+  claim @is_of(old @board, old @parts) and @is_at(range.start, end)
   claim if result is :blocked(until) {
     range.start < until and every later: Range {
-      if is_between(range, later, until) {
-        not (is_free(@used, later) and is_common(@board, @parts, later))
-      }
+      if is_between(range, later, until) { not is_common(@board, @parts, later) }
     }
   }
 
   claim if result is :clear(until, reach) {
     range.start < until and end <= reach and every later: Range {
       if is_between(range, later, until) and later.start + later.size <= reach {
-        is_free(@used, later) and are_shifts(@board, @parts, @shifts, later)
+        are_shifts(@board, @parts, @shifts, later)
       }
     }
   }
 
-  while @used.get(@passed) is some(below) and below.end() <= range.start { @passed += 1 }
-
   var until = line_size, reach = line_size
-  if @used.get(@passed) is some(next) {
-    if next.start < range.end() { return :blocked(next.end()) }
-    reach = next.start
-  }
-
-  spec free_end = reach
   for i in 0..@cursors.size {
-    invariant @is_at(range.start, end) and range.start < until and reach <= free_end
+    invariant @is_at(range.start, end) and range.start < until
     invariant every j in 0..i { is_seen(@board, @parts[j], range, until, reach, @shifts[j]) }
 
     (lowest, next_start) = @cursors[i].move_to(range, @board, proof_only(@parts[i]))

@@ -1,5 +1,13 @@
-// Why no aligned place is skipped, and why the used ranges can be kept in any order.
+// Why no aligned place is skipped, and why right outcomes are safe.
 part of placement
+
+// Whether `range` would be a place if it were free, and in the right device.
+spec fn suits(board: Board, request: Request, range: Range) -> Bool {
+  opaque
+  range.size == request.size
+    and is_common(board, request.parties, range)
+    and every part in request.parties { is_aligned(board, part, range, request.align) }
+}
 
 spec fn align_all(shifts: [i128], start: Int, align: Int) -> Bool {
   every shift in shifts { is_multiple(start + shift, align) }
@@ -38,38 +46,17 @@ proof fn shifts_decide(board: Board, request: Request, shifts: [i128], range: Ra
   }
 }
 
-spec fn have_same_ranges(a: [Range], b: [Range]) -> Bool {
-  every range: Range { a.has(range) == b.has(range) }
-}
-
-proof fn order_is_ignored(
-  outcome: Outcome,
-  board: Board,
-  request: Request,
-  used: [Range],
-  listed: [Range],
-) {
-  require outcome.is_right(board, request, used), have_same_ranges(used, listed)
-  claim outcome.is_right(board, request, listed)
-
-  prove every range: Range { is_free(used, range) == is_free(listed, range) }
-}
-
 proof fn turn_is_right(
   board: Board,
   requests: [Request],
   taken: [Range],
   earlier: [Outcome],
   outcome: Outcome,
-  used: [Range],
 ) {
   require earlier.size < requests.size, are_right(board, requests, taken, earlier)
-  require outcome.is_right(board, requests[earlier.size], used),
-    have_same_ranges(used, used_after(taken, earlier))
+  require outcome.is_right(board, requests[earlier.size], used_after(taken, earlier))
   claim are_right(board, requests, taken, earlier + [outcome])
   claim if outcome is :placed(found) { board.is_in_device(found.bytes.start, found.bytes.size) }
-
-  order_is_ignored(outcome, board, requests[earlier.size], used, used_after(taken, earlier))
 }
 
 proof fn free_is_untouched(

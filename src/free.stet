@@ -1,0 +1,101 @@
+// The memory that's neither taken nor placed, as the gaps that those leave along the line.
+import sorted { SortedMap }
+import ./notation { Range, are_apart }
+import ./wiring { line_size }
+
+pub spec fn is_free(used: [Range], range: Range) -> Bool {
+  every other in used { are_apart(other, range) }
+}
+
+pub data Gap { start: i128, end: i128 }
+
+pub spec fn Gap.holds(self, range: Range) -> Bool {
+  @start <= range.start and range.start + range.size <= @end
+}
+
+// Each gap is kept under its end. A range is free just if one of them has it all.
+pub type Free { pub readonly gaps: SortedMap<i128, Gap>, pub readonly used: ProofOnly<List<Range>> }
+  claim @gaps.is_valid() and are_gaps(@gaps.entries())
+  claim are_free(@gaps.entries(), @used) and hold_all_free(@gaps.entries(), @used)
+
+spec fn are_gaps(entries: [sorted.Entry<i128, Gap>]) -> Bool {
+  every a in entries {
+    0 <= a.value.start < a.value.end <= line_size and a.key == a.value.end and every b in entries {
+      if a.key < b.key { a.key <= b.value.start }
+    }
+  }
+}
+
+spec fn are_free(entries: [sorted.Entry<i128, Gap>], used: [Range]) -> Bool {
+  every entry in entries {
+    every range in used {
+      range.start + range.size <= entry.value.start or entry.value.end <= range.start
+    }
+  }
+}
+
+spec fn hold_all_free(entries: [sorted.Entry<i128, Gap>], used: [Range]) -> Bool {
+  every range: Range {
+    if 0 <= range.start < range.start + range.size <= line_size and is_free(used, range) {
+      is_in_a_gap(entries, range)
+    }
+  }
+}
+
+pub spec fn is_in_a_gap(entries: [sorted.Entry<i128, Gap>], range: Range) -> Bool {
+  any entry in entries { entry.value.holds(range) }
+}
+
+// The ranges may overlap.
+pub fn Free.new(used: [Range]) -> Free {
+  proved require every range in used { range.size > 0 }
+  claim result.used == used
+
+  var gaps = SortedMap<i128, Gap>()
+  _ = gaps.put(line_size, Gap { start: 0, end: line_size })
+  var free = Free { gaps, used: proof_only([]) }
+  for i, range in used {
+    invariant free.used == used[..i]
+
+    free.mark_used(range)
+  }
+
+  free
+}
+
+pub fn Free.mark_used(edit self, bytes: Range) {
+  proved require bytes.size > 0
+  claim @used == old @used + [bytes]
+
+  while gap_above(@gaps, bytes.start) is some(gap) and gap.start < bytes.end() {
+    invariant @gaps.is_valid() and are_gaps(@gaps.entries()) and are_free(@gaps.entries(), @used)
+    invariant hold_all_free(@gaps.entries(), @used + [bytes])
+
+    if bytes.end() < gap.end {
+      _ = @gaps.put(gap.end, Gap { ..gap, start: bytes.end() })
+    } else {
+      _ = @gaps.remove(gap.end)
+    }
+
+    if gap.start < bytes.start { _ = @gaps.put(bytes.start, Gap { ..gap, end: bytes.start }) }
+  }
+
+  @used = proof_only(@used + [bytes])
+}
+
+// Returns the first gap that ends above `position`.
+fn gap_above(gaps: SortedMap<i128, Gap>, position: i128) -> Gap? {
+  proved require gaps.is_valid()
+  claim if result is some(gap) {
+    any found in gaps.entries() {
+      found.value == gap
+        and found.key > position
+        and every entry in gaps.entries() { entry.key >= found.key or entry.key <= position }
+    }
+  } else {
+    every entry in gaps.entries() { entry.key <= position }
+  }
+
+  for entry in gaps.iter().greater_than(position) { return entry.value }
+  none
+}
