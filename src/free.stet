@@ -7,6 +7,10 @@ pub spec fn is_free(used: [Range], range: Range) -> Bool {
   every other in used { are_apart(other, range) }
 }
 
+pub spec fn is_within(range: Range, start: Int, end: Int) -> Bool {
+  start <= range.start < range.start + range.size <= end
+}
+
 pub data Gap { start: i128, end: i128 }
 
 pub spec fn Gap.holds(self, range: Range) -> Bool {
@@ -14,7 +18,7 @@ pub spec fn Gap.holds(self, range: Range) -> Bool {
 }
 
 // Each gap is kept under its end. A range is free just if one of them has it all.
-pub type Free { pub readonly gaps: SortedMap<i128, Gap>, pub readonly used: ProofOnly<List<Range>> }
+pub type Free { gaps: SortedMap<i128, Gap>, pub readonly used: ProofOnly<List<Range>> }
   claim @gaps.is_valid() and are_gaps(@gaps.entries())
   claim are_free(@gaps.entries(), @used) and hold_all_free(@gaps.entries(), @used)
 
@@ -36,13 +40,11 @@ spec fn are_free(entries: [sorted.Entry<i128, Gap>], used: [Range]) -> Bool {
 
 spec fn hold_all_free(entries: [sorted.Entry<i128, Gap>], used: [Range]) -> Bool {
   every range: Range {
-    if 0 <= range.start < range.start + range.size <= line_size and is_free(used, range) {
-      is_in_a_gap(entries, range)
-    }
+    if is_within(range, 0, line_size) and is_free(used, range) { is_in_a_gap(entries, range) }
   }
 }
 
-pub spec fn is_in_a_gap(entries: [sorted.Entry<i128, Gap>], range: Range) -> Bool {
+spec fn is_in_a_gap(entries: [sorted.Entry<i128, Gap>], range: Range) -> Bool {
   any entry in entries { entry.value.holds(range) }
 }
 
@@ -61,6 +63,12 @@ pub fn Free.new(used: [Range]) -> Free {
   }
 
   free
+}
+
+pub fn Free.has(self, range: Range) -> Bool {
+  claim if result { is_free(@used, range) }
+
+  gap_above(@gaps, range.start) is some(gap) and gap.start <= range.start and range.end() <= gap.end
 }
 
 pub fn Free.mark_used(edit self, bytes: Range) {
@@ -98,4 +106,47 @@ fn gap_above(gaps: SortedMap<i128, Gap>, position: i128) -> Gap? {
 
   for entry in gaps.iter().greater_than(position) { return entry.value }
   none
+}
+
+// Goes through the gaps in `start..end` in order, and cuts each down to that.
+pub type Gaps {
+  rest: sorted.Iter<i128, Gap>,
+  pub readonly start: i128,
+  pub readonly end: i128,
+  pub readonly used: ProofOnly<List<Range>>,
+}
+  claim @rest.is_valid() and not @rest.is_reversed()
+  claim are_gaps(@rest.entries()) and are_free(@rest.entries(), @used)
+  claim every entry in @rest.entries() { @start < entry.key }
+  claim every range: Range {
+    if is_within(range, @start, @end) and is_free(@used, range) {
+      is_in_a_gap(@rest.entries(), range)
+    }
+  }
+
+pub fn Free.gaps_in(self, start: i128, end: i128) -> Gaps {
+  proved require 0 <= start, end <= line_size
+  claim result.start == start and result.end == end and result.used == @used
+
+  Gaps { rest: @gaps.iter().greater_than(start), start, end, used: @used }
+}
+
+pub fn Gaps.next(edit self) -> Gap? {
+  claim @end == old @end and @used == old @used
+  claim if result is some(gap) {
+    old @start <= gap.start < gap.end <= min(@start, @end) and every range: Range {
+      if gap.holds(range) { is_free(@used, range) }
+    }
+  }
+
+  claim every range: Range {
+    if is_within(range, old @start, @end) and is_free(@used, range) {
+      result is some(gap) and (gap.holds(range) or @start <= range.start)
+    }
+  }
+
+  whole = (try @rest.next()).value
+  gap = Gap { start: max(@start, whole.start), end: min(@end, whole.end) }
+  @start = whole.end
+  if gap.start < gap.end { gap } else { none }
 }

@@ -3,22 +3,16 @@ part proofs/placement
 
 import ./board { Board, spacing }
 import ./buffer { reaches, sees_first }
-import ./free { Free, is_free, is_in_a_gap }
+import ./free { Free, is_free }
 import ./notation { Range, address_count, are_apart }
 import ./plan { Plan, Request, are_bytes_of }
-import ./scan { Scan, Shared, are_shifts, are_sights, is_common, shifts_make_common }
+import ./rooms { Pool, Rooms, is_longest, is_room, longest_free }
+import ./scan { Scan, Shared, are_shifts, are_sights, is_common }
 import ./sight { Sight }
 import ./wiring { line_size }
 
 // `longest` is the largest size that would have fitted with no alignment, which may be 0.
 pub type Outcome = placed(Shared) | no_place(longest: i128)
-
-// Whether `range` lies in the device, is shareable among the parts, and has no byte that's used.
-spec fn is_room(board: Board, parts: [Int], used: [Range], device: Int, range: Range) -> Bool {
-  board.has_positions(device, range.start, range.size)
-    and is_common(board, parts, range)
-    and is_free(used, range)
-}
 
 // Whether the lowest address from which `part` sees `range` whole is a multiple of `align`.
 spec fn is_aligned(board: Board, part: Int, range: Range, align: Int) -> Bool {
@@ -54,25 +48,6 @@ spec fn is_lowest_place(
   is_place(board, request, used, device, range) and every other: Range {
     if is_place(board, request, used, device, other) { range.start <= other.start }
   }
-}
-
-spec fn is_longest(
-  board: Board,
-  parts: [Int],
-  used: [Range],
-  devices: [Int],
-  longest: Int,
-) -> Bool {
-  (longest == 0 or any device in devices {
-    any range: Range {
-      is_room(board, parts, used, device, range) and range.size == longest
-    }
-  })
-    and every device in devices {
-      every range: Range {
-        if is_room(board, parts, used, device, range) { range.size <= longest }
-      }
-    }
 }
 
 spec fn Outcome.is_right(self, board: Board, request: Request, used: [Range]) -> Bool {
@@ -138,9 +113,10 @@ pub fn place_buffers(board: Board, plan: Plan) -> List<Outcome> {
 
   taken = plan.taken_ranges()
   var outcomes = List<Outcome>(), free = Free.new(taken), known = Map<Int, Frozen<Sight>>()
+  var progress = Progress.new(plan.requests)
   last_turn = last_turns(plan.requests)
   for turn, request in plan.requests {
-    invariant are_known(board, known)
+    invariant are_known(board, known) and progress.is_true(board, free.used)
 
     // Every turn so far was right, and what's used is just what's taken or was placed in them.
     invariant outcomes.size == turn
@@ -154,9 +130,13 @@ pub fn place_buffers(board: Board, plan: Plan) -> List<Outcome> {
       if last_turn.get(part) == turn { _ = known.swap_remove(part) }
     }
 
-    outcome = outcome_of(board, request, sights, free)
+    outcome = progress.outcome_of(board, request, sights, free)
     proof turn_is_right(board, plan.requests, taken, outcomes, outcome)
-    if outcome is :placed(found) { free.mark_used(found.bytes) }
+    if outcome is :placed(found) {
+      proof progress_stays_true(progress, board, free.used, found.bytes)
+      free.mark_used(found.bytes)
+    }
+
     outcomes.push(outcome)
   }
 
@@ -194,39 +174,154 @@ fn sights_of(
   sights
 }
 
-fn outcome_of(board: Board, request: Request, sights: [Frozen<Sight>], free: Free) -> Outcome {
+// Requests that differ only in name are of one kind.
+fn kind_of(request: Request) -> Request { Request { ..request, name: "" } }
+
+fn pool_of(request: Request) -> Pool { Pool { devices: request.devices, parties: request.parties } }
+
+// Memory is never given back, so what one turn has ruled out stays so. This keeps that for each
+// kind of buffer and each pool, while they have turns left. A kind has a search for each device it
+// has tried.
+type Progress {
+  searches: Map<Request, List<Search>> = Map(),
+  rooms: Map<Pool, Rooms> = Map(),
+  kind_turns: Map<Request, Int> = Map(),
+  pool_turns: Map<Pool, Int> = Map(),
+}
+
+spec fn Progress.is_true(self, board: Board, used: [Range]) -> Bool {
+  (every kind, searches in @searches { are_searches(board, kind, used, searches) })
+    and every pool, rooms in @rooms { rooms.are_of(board, pool, used) }
+}
+
+// A pool's rooms may be as large as the board, so they aren't made for just this many more turns.
+const few_turns = 16
+
+fn Progress.new(requests: [Request]) -> Progress {
+  claim result.searches.size == 0 and result.rooms.size == 0
+
+  var progress = Progress {}
+  for request in requests {
+    progress.kind_turns.increment(kind_of(request))
+    progress.pool_turns.increment(pool_of(request))
+  }
+
+  progress
+}
+
+fn Progress.outcome_of(
+  edit self,
+  board: Board,
+  request: Request,
+  sights: [Frozen<Sight>],
+  free: Free,
+) -> Outcome {
+  proved require are_sights(board, request.parties, sights), @is_true(board, free.used)
+  claim result.is_right(board, request, free.used) and @is_true(board, free.used)
+
+  (kind, pool) = (kind_of(request), pool_of(request))
+  var searches = @searches.swap_remove(kind) else []
+  place = preferred_place(edit searches, board, kind, sights, free)
+  if count_down(edit @kind_turns, kind) > 0 { @searches[kind] = searches }
+  proof name_is_ignored(board, request, free.used)
+
+  turns_left = count_down(edit @pool_turns, pool)
+  outcome: Outcome = if place is some(found) {
+    :placed(found)
+  } else if turns_left > few_turns or @rooms.has(pool) {
+    :no_place(@longest_room(board, pool, sights, free))
+  } else {
+    :no_place(longest_free(board, pool, sights, free))
+  }
+
+  if turns_left == 0 { _ = @rooms.swap_remove(pool) }
+  outcome
+}
+
+fn Progress.longest_room(
+  edit self,
+  board: Board,
+  pool: Pool,
+  sights: [Frozen<Sight>],
+  free: Free,
+) -> i128 {
+  proved require pool.parties.size > 0,
+    are_sights(board, pool.parties, sights),
+    @is_true(board, free.used)
+  claim is_longest(board, pool.parties, free.used, pool.devices, result)
+    and @is_true(board, free.used)
+
+  var rooms = @rooms.swap_remove(pool) else Rooms.new(board, pool, sights, free)
+  longest = rooms.longest(free, proof_only(board), proof_only(pool))
+  @rooms[pool] = rooms
+  longest
+}
+
+// Takes one of the key's turns, and returns how many are left.
+fn count_down<K: Key>(edit turns: Map<K, Int>, key: K) -> Int {
+  edit left = turns.get(key) else panic("every turn was counted")
+  left -= 1
+  left
+}
+
+// Returns the lowest place in the first of the devices that has one.
+fn preferred_place(
+  edit searches: List<Search>,
+  board: Board,
+  request: Request,
+  sights: [Frozen<Sight>],
+  free: Free,
+) -> Shared? {
   spec used = free.used
-  proved require are_sights(board, request.parties, sights)
-  claim result.is_right(board, request, used)
+  proved require are_sights(board, request.parties, sights),
+    are_searches(board, request, used, searches)
+  claim are_searches(board, request, used, searches)
+  claim if result is some(found) {
+    Outcome.placed(found).is_right(board, request, used)
+  } else {
+    every device in request.devices { has_no_place(board, request, used, device) }
+  }
 
   for i, device in request.devices {
+    invariant i <= searches.size and are_searches(board, request, used, searches)
     invariant every j in 0..i { has_no_place(board, request, used, request.devices[j]) }
 
     space = board.space(device)
-    scan = Scan.new(sights, space.start, proof_only(board), proof_only(request.parties))
-    if lowest_place(scan, free, space, request) is some(found) { return :placed(found) }
+    if i == searches.size {
+      scan = Scan.new(sights, space.start, proof_only(board), proof_only(request.parties))
+      searches.push(Search { scan, start: space.start })
+    }
+
+    if searches[i].lowest_place(free, space, request) is some(found) { return found }
   }
 
-  var longest: i128 = 0
-  for i, device in request.devices {
-    invariant longest >= 0
-      and is_longest(board, request.parties, used, request.devices[..i], longest)
-
-    space = board.space(device)
-    scan = Scan.new(sights, space.start, proof_only(board), proof_only(request.parties))
-    longest = max(longest, longest_free(scan, free, space))
-  }
-
-  :no_place(longest)
+  none
 }
 
-fn lowest_place(take scan: Scan, free: Free, space: Range, request: Request) -> Shared? {
-  spec board = (old scan).board
+// A device has no place below `start` for some kind of buffer.
+type Search { scan: Scan, start: i128 }
+
+spec fn Search.is_true(self, board: Board, request: Request, used: [Range], device: Int) -> Bool {
+  opaque
+  @scan.is_of(board, request.parties)
+    and @scan.is_at(@start, @start + request.size)
+    and spacing * device <= @start
+    and every range: Range {
+      if is_place(board, request, used, device, range) { @start <= range.start }
+    }
+}
+
+spec fn are_searches(board: Board, request: Request, used: [Range], searches: [Search]) -> Bool {
+  searches.size <= request.devices.size
+    and every i, search in searches { search.is_true(board, request, used, request.devices[i]) }
+}
+
+fn Search.lowest_place(edit self, free: Free, space: Range, request: Request) -> Shared? {
+  spec board = old @scan.board
   spec used = free.used
   spec device = space.start / spacing
-  proved require board.is_space(device, space),
-    scan.parts == request.parties,
-    scan.is_at(space.start, space.start + 1)
+  proved require board.is_space(device, space), @is_true(board, request, used, device)
+  claim @is_true(board, request, used, device)
   claim if result is some(found) {
     found.is_true(board, request.parties)
       and is_lowest_place(board, request, used, device, found.bytes)
@@ -234,20 +329,16 @@ fn lowest_place(take scan: Scan, free: Free, space: Range, request: Request) -> 
     has_no_place(board, request, used, device)
   }
 
-  size = request.size
-  var start = space.start
-  for entry in free.gaps.iter().greater_than(start) {
+  var gaps = free.gaps_in(@start, space.end())
+  while gaps.next() is some(gap) {
     // No place has been skipped.
-    invariant space.start <= start and every range: Range {
-      if is_place(board, request, used, device, range) {
-        start <= range.start and is_in_a_gap(_rest.entries(), range)
-      }
+    invariant @is_true(board, request, used, device) and every range: Range {
+      if is_place(board, request, used, device, range) { gaps.start <= range.start }
     }
 
-    start = max(start, entry.value.start)
-    if start + size > space.end() { break }
-    end = min(entry.value.end, space.end())
-    if first_place(edit scan, edit start, end, request) is some(found) { return found }
+    proof place_suits(board, request, used, device)
+    @start = max(@start, gap.start)
+    if @first_place(gap.end, request) is some(found) { return found }
   }
 
   none
@@ -255,49 +346,49 @@ fn lowest_place(take scan: Scan, free: Free, space: Range, request: Request) -> 
 
 // Moves `start` up to the first range that suits the parties and ends by `end`, or else past them
 // all.
-fn first_place(edit scan: Scan, edit start: i128, end: i128, request: Request) -> Shared? {
-  spec board = (old scan).board
-  proved require scan.parts == request.parties,
-    scan.is_at(start, start + request.size),
+fn Search.first_place(edit self, end: i128, request: Request) -> Shared? {
+  spec board = old @scan.board
+  proved require @scan.parts == request.parties,
+    @scan.is_at(@start, @start + request.size),
     end <= line_size
-  claim scan.is_of(board, request.parties) and scan.is_at(start, start + request.size)
-  claim old start <= start and every range: Range {
-    if old start <= range.start < start { not suits(board, request, range) }
+  claim @scan.is_of(board, request.parties) and @scan.is_at(@start, @start + request.size)
+  claim old @start <= @start and every range: Range {
+    if old @start <= range.start < @start { not suits(board, request, range) }
   }
 
   claim if result is some(found) {
-    found.bytes.start == start <= end - request.size
+    found.bytes.start == @start <= end - request.size
       and suits(board, request, found.bytes)
       and found.is_true(board, request.parties)
   } else {
-    start > end - request.size
+    @start > end - request.size
   }
 
   size = request.size
-  while start <= end - size {
-    invariant old start <= start and every range: Range {
-      if old start <= range.start < start { not suits(board, request, range) }
+  while @start <= end - size {
+    invariant old @start <= @start and every range: Range {
+      if old @start <= range.start < @start { not suits(board, request, range) }
     }
 
-    match scan.move_to(Range { start, size }) {
-      :blocked(until) => start = until
+    match @scan.move_to(Range { start: @start, size }) {
+      :blocked(until) => @start = until
       :clear(until, reach) => {
         limit = min(until, min(reach, end) - size + 1)
-        proof shifts_decide(board, request, scan.shifts, Range { start, size })
+        proof shifts_decide(board, request, @scan.shifts, Range { start: @start, size })
         prove every range: Range {
-          if range.size == size and start <= range.start < limit {
-            suits(board, request, range) == align_all(scan.shifts, range.start, request.align)
+          if range.size == size and @start <= range.start < limit {
+            suits(board, request, range) == align_all(@scan.shifts, range.start, request.align)
           }
         } by {
-          shifts_decide(board, request, scan.shifts, range)
+          shifts_decide(board, request, @scan.shifts, range)
         }
 
-        if first_aligned(start, scan.shifts, request.align) is some(aligned) and aligned < limit {
-          start = aligned
-          return scan.shared(Range { start, size })
+        if first_aligned(@start, @scan.shifts, request.align) is some(aligned) and aligned < limit {
+          @start = aligned
+          return @scan.shared(Range { start: @start, size })
         }
 
-        start = limit
+        @start = limit
       }
     }
   }
@@ -327,35 +418,4 @@ fn first_aligned(start: i128, shifts: [i128], align: i128) -> i128? {
   }
 
   if shifts.all(shift => (aligned + shift) % align == 0) { aligned } else { none }
-}
-
-// Keeps looking for a range that's one byte longer than the longest so far.
-fn longest_free(take scan: Scan, free: Free, space: Range) -> i128 {
-  spec board = (old scan).board
-  spec parts = (old scan).parts
-  spec used = free.used
-  spec device = space.start / spacing
-  proved require board.is_space(device, space), scan.is_at(space.start, space.start + 1)
-  claim result == 0 or any range: Range {
-    is_room(board, parts, used, device, range) and range.size == result
-  }
-
-  claim every range: Range {
-    if is_room(board, parts, used, device, range) { range.size <= result }
-  }
-
-  var start = space.start, longest: i128 = 0
-  for entry in free.gaps.iter().greater_than(start) {
-    start = max(start, entry.value.start)
-    if start >= space.end() { break }
-    end = min(entry.value.end, space.end())
-    while longest < end - start {
-      match scan.move_to(Range { start, size: longest + 1 }) {
-        :blocked(until) => start = until
-        :clear(_, reach) => longest = min(reach, end) - start
-      }
-    }
-  }
-
-  longest
 }

@@ -9,6 +9,34 @@ spec fn suits(board: Board, request: Request, range: Range) -> Bool {
     and every part in request.parties { is_aligned(board, part, range, request.align) }
 }
 
+proof fn place_suits(board: Board, request: Request, used: [Range], device: Int) {
+  claim every range: Range {
+    is_place(board, request, used, device, range)
+      == (suits(board, request, range)
+        and board.has_positions(device, range.start, range.size)
+        and is_free(used, range))
+  }
+}
+
+proof fn name_is_ignored(board: Board, request: Request, used: [Range]) {
+  claim every device in request.devices {
+    every range: Range {
+      is_place(board, request, used, device, range)
+        == is_place(board, kind_of(request), used, device, range)
+    }
+  }
+}
+
+// Using more memory makes no new place, and no new free range.
+proof fn progress_stays_true(progress: Progress, board: Board, used: [Range], bytes: Range) {
+  require progress.is_true(board, used)
+  claim progress.is_true(board, used + [bytes])
+
+  prove every range: Range {
+    if is_free(used + [bytes], range) { is_free(used, range) }
+  }
+}
+
 spec fn align_all(shifts: [i128], start: Int, align: Int) -> Bool {
   every shift in shifts { is_multiple(start + shift, align) }
 }

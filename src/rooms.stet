@@ -1,0 +1,283 @@
+// Keeps track of the longest free range that some parties can share, while memory is used up.
+import ./board { Board, spacing }
+import ./buffer { sees_whole }
+import ./free { Free, Gap, is_free, is_within }
+import ./notation { Range }
+import ./scan { Scan, are_shifts, are_sights, is_common, shifts_make_common }
+import ./sight { Sight }
+import ./wiring { line_size }
+
+// Whether `range` lies in the device, is shareable among the parts, and has no byte that's used.
+pub spec fn is_room(board: Board, parts: [Int], used: [Range], device: Int, range: Range) -> Bool {
+  board.has_positions(device, range.start, range.size)
+    and is_common(board, parts, range)
+    and is_free(used, range)
+}
+
+pub spec fn is_longest(
+  board: Board,
+  parts: [Int],
+  used: [Range],
+  devices: [Int],
+  longest: Int,
+) -> Bool {
+  (longest == 0 or any device in devices {
+    any range: Range {
+      is_room(board, parts, used, device, range) and range.size == longest
+    }
+  })
+    and every device in devices {
+      every range: Range {
+        if is_room(board, parts, used, device, range) { range.size <= longest }
+      }
+    }
+}
+
+// The memory of these devices that these parties can share.
+pub data Pool { devices: List<Int>, parties: List<Int> }
+
+// Whether `range` lies in one of the pool's devices, and is shareable among its parties.
+pub spec fn Pool.has(self, board: Board, range: Range) -> Bool {
+  is_common(board, @parties, range)
+    and any device in @devices { board.has_positions(device, range.start, range.size) }
+}
+
+// Stands for the ranges within `bytes` that start below `until`. Where two overlap, the later
+// takes over from the earlier, so that a used range only ever splits one of them.
+data Room { bytes: Range, until: i128 }
+
+spec fn is_part_of(range: Range, whole: Range) -> Bool {
+  is_within(range, whole.start, whole.start + whole.size)
+}
+
+spec fn Room.holds(self, range: Range) -> Bool {
+  is_part_of(range, @bytes) and range.start < @until
+}
+
+spec fn Room.is_in(self, board: Board, pool: Pool) -> Bool {
+  opaque
+  is_within(@bytes, 0, line_size) and every range: Range {
+    if is_part_of(range, @bytes) { pool.has(board, range) }
+  }
+}
+
+spec fn is_in_a_room(rooms: [Room], range: Range) -> Bool {
+  any room in rooms { room.holds(range) }
+}
+
+fn is_longer(a: Room, b: Room) -> Bool { a.bytes.size > b.bytes.size }
+
+// Some of a room may have been used since it was found, and it's only cut down if it's the longest.
+pub type Rooms { by_size: Heap<Room> }
+
+// Whether the rooms are in the pool, and have all of its free ranges.
+pub spec fn Rooms.are_of(self, board: Board, pool: Pool, used: [Range]) -> Bool {
+  is_heap(@by_size.items(), is_longer)
+    and (every room in @by_size.items() { room.is_in(board, pool) })
+    and every range: Range {
+      if pool.has(board, range) and is_free(used, range) { is_in_a_room(@by_size.items(), range) }
+    }
+}
+
+pub fn Rooms.new(board: Board, pool: Pool, sights: [Frozen<Sight>], free: Free) -> Rooms {
+  proved require pool.parties.size > 0, are_sights(board, pool.parties, sights)
+  claim result.are_of(board, pool, free.used)
+
+  var rooms = List<Room>()
+  for i, device in pool.devices {
+    invariant every room in rooms { room.is_in(board, pool) }
+    invariant every j in 0..i { have_all(board, pool, free.used, pool.devices[j], rooms) }
+
+    rooms.append(rooms_in(board, pool, sights, free, device))
+  }
+
+  Rooms { by_size: Heap.of(rooms, is_longer) }
+}
+
+spec fn have_all(board: Board, pool: Pool, used: [Range], device: Int, rooms: [Room]) -> Bool {
+  every range: Range {
+    if is_room(board, pool.parties, used, device, range) { is_in_a_room(rooms, range) }
+  }
+}
+
+fn rooms_in(
+  board: Board,
+  pool: Pool,
+  sights: [Frozen<Sight>],
+  free: Free,
+  device: Int,
+) -> List<Room> {
+  proved require pool.parties.size > 0,
+    are_sights(board, pool.parties, sights),
+    pool.devices.has(device)
+  claim every room in result { room.is_in(board, pool) }
+  claim have_all(board, pool, free.used, device, result)
+
+  space = board.space(device)
+  var scan = Scan.new(sights, space.start, proof_only(board), proof_only(pool.parties))
+  var gaps = free.gaps_in(space.start, space.end()), rooms = List<Room>()
+  var start = space.start, end = start + 1
+  while gaps.next() is some(gap) {
+    invariant scan.is_at(start, end) and start < end and space.start <= gaps.start
+    invariant every room in rooms { room.is_in(board, pool) }
+    invariant every range: Range {
+      if is_room(board, pool.parties, free.used, device, range) and not is_in_a_room(rooms, range) {
+        max(start, gaps.start) <= range.start and end <= range.start + range.size
+      }
+    }
+
+    (start, end) = (max(start, gap.start), max(end, gap.start + 1))
+    while end <= gap.end {
+      invariant scan.is_at(start, end) and gap.start <= start < end
+      invariant every room in rooms { room.is_in(board, pool) }
+
+      // Every free range that the scan has left behind is in a room.
+      invariant every range: Range {
+        if is_room(board, pool.parties, free.used, device, range)
+            and not is_in_a_room(rooms, range) {
+          start <= range.start
+            and end <= range.start + range.size
+            and (gap.holds(range) or gaps.start <= range.start)
+        }
+      }
+
+      match scan.move_to(Range { start, size: end - start }) {
+        :blocked(until) => (start, end) = (until, max(end, until + 1))
+        :clear(_, reach) => {
+          bytes = Range { start, size: min(reach, gap.end) - start }
+          proof common_is_a_room(board, pool, device, scan.shifts, bytes)
+          add_room(edit rooms, bytes)
+          end = bytes.end() + 1
+        }
+      }
+    }
+  }
+
+  rooms
+}
+
+fn add_room(edit rooms: List<Room>, bytes: Range) {
+  claim every room in rooms {
+    room.bytes == bytes or any earlier in old rooms { earlier.bytes == room.bytes }
+  }
+
+  claim every range: Range {
+    if is_part_of(range, bytes) or is_in_a_room(old rooms, range) { is_in_a_room(rooms, range) }
+  }
+
+  if edit rooms.last() is some(last) and last.bytes.end() <= bytes.end() {
+    last.until = min(last.until, bytes.start)
+  }
+
+  rooms.push(Room { bytes, until: bytes.end() })
+}
+
+// Any part of a shareable range is shareable too.
+proof fn common_is_a_room(board: Board, pool: Pool, device: Int, shifts: [i128], whole: Range) {
+  require are_shifts(board, pool.parties, shifts, whole), pool.devices.has(device)
+  require board.has_positions(device, whole.start, whole.size)
+  claim every range: Range {
+    if is_part_of(range, whole) { pool.has(board, range) }
+  } by {
+    prove every i, part in pool.parties { sees_whole(board, part, range.start + shifts[i], range) }
+  }
+}
+
+// Returns the size of the pool's longest free range, or 0 if it has none.
+pub fn Rooms.longest(
+  edit self,
+  free: Free,
+  board: ProofOnly<Board>,
+  pool: ProofOnly<Pool>,
+) -> i128 {
+  proved require @are_of(board, pool, free.used)
+  claim @are_of(board, pool, free.used)
+  claim is_longest(board, pool.parties, free.used, pool.devices, result)
+
+  while @by_size.peek() is some(room) {
+    invariant @are_of(board, pool, free.used)
+
+    prove pool.has(board, room.bytes)
+    if free.has(room.bytes) { return room.bytes.size }
+    @by_size.pop(is_longer)
+    var gaps = free.gaps_in(room.bytes.start, room.bytes.end())
+    while gaps.next() is some(gap) and gap.start < room.until {
+      invariant is_heap(@by_size.items(), is_longer) and room.bytes.start <= gaps.start
+      invariant every one in @by_size.items() { one.is_in(board, pool) }
+      invariant every range: Range {
+        if pool.has(board, range) and is_free(free.used, range) {
+          is_in_a_room(@by_size.items(), range) or (room.holds(range) and gaps.start <= range.start)
+        }
+      }
+
+      bytes = Range { start: gap.start, size: gap.end - gap.start }
+      @by_size.push(Room { ..room, bytes }, is_longer)
+    }
+  }
+
+  0
+}
+
+// Gives the same answer as new rooms would, in less time and with no memory.
+pub fn longest_free(board: Board, pool: Pool, sights: [Frozen<Sight>], free: Free) -> i128 {
+  proved require pool.parties.size > 0, are_sights(board, pool.parties, sights)
+  claim is_longest(board, pool.parties, free.used, pool.devices, result)
+
+  var longest: i128 = 0
+  for i, device in pool.devices {
+    invariant longest >= 0
+      and is_longest(board, pool.parties, free.used, pool.devices[..i], longest)
+
+    space = board.space(device)
+    scan = Scan.new(sights, space.start, proof_only(board), proof_only(pool.parties))
+    longest = max(longest, longest_in(scan, free, space))
+  }
+
+  longest
+}
+
+// Keeps looking for a range that's one byte longer than the longest so far.
+fn longest_in(take scan: Scan, free: Free, space: Range) -> i128 {
+  spec board = (old scan).board
+  spec parts = (old scan).parts
+  spec used = free.used
+  spec device = space.start / spacing
+  proved require board.is_space(device, space), scan.is_at(space.start, space.start + 1)
+  claim result == 0 or any range: Range {
+    is_room(board, parts, used, device, range) and range.size == result
+  }
+
+  claim every range: Range {
+    if is_room(board, parts, used, device, range) { range.size <= result }
+  }
+
+  var gaps = free.gaps_in(space.start, space.end()), start = space.start, longest: i128 = 0
+  while gaps.next() is some(gap) {
+    invariant scan.is_at(start, start + longest + 1) and space.start <= gaps.start and longest >= 0
+    invariant every range: Range {
+      if is_room(board, parts, used, device, range) and range.size > longest {
+        max(start, gaps.start) <= range.start
+      }
+    }
+
+    start = max(start, gap.start)
+    while longest < gap.end - start {
+      invariant scan.is_at(start, start + longest + 1) and gap.start <= start and longest >= 0
+      invariant every range: Range {
+        if is_room(board, parts, used, device, range) and range.size > longest {
+          start <= range.start and (gap.holds(range) or gaps.start <= range.start)
+        }
+      }
+
+      match scan.move_to(Range { start, size: longest + 1 }) {
+        :blocked(until) => start = until
+        :clear(_, reach) => {
+          longest = min(reach, gap.end) - start
+          proof shifts_make_common(board, parts, scan.shifts, Range { start, size: longest })
+        }
+      }
+    }
+  }
+
+  longest
+}
