@@ -249,7 +249,6 @@ fn Buffer.pieces_in(self, board: Board, view: View, take seen: List<Run>) -> Lis
 
   proof seen_runs_are_apart(self, view, seen)
   seen.sort_by(run => run.bytes.start)
-  prove is_lookup(self, view, seen)
   var chart = Chart.new(proof_only(@subject()), view.space.start)
   for i, mirror in view.mirrors {
     invariant chart.end == if i == 0 { view.space.start } else { view.mirrors[i - 1].end }
@@ -273,7 +272,6 @@ fn Buffer.may_carry_on(self, board: Board, piece: Piece, base: ProofOnly<i128>) 
   claim result or not carries_on(@subject(), piece.end)
 
   :bytes(shift) = piece.content else return piece.content != :no_bytes
-  proof label_is_same_byte(self, piece.end, piece.end - shift)
   theirs = follow(board, Range { start: piece.end, size: 1 })
   theirs.fate == follow(board, Range { start: piece.end - shift, size: 1 }).fate
 }

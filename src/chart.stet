@@ -89,6 +89,8 @@ pub fn Chart.add_mirror(edit self, mirror: Fold) {
 
   proof laps_are_alike(@subject, mirror, mirror.start)
   head = @piece_around(mirror.lap_at(mirror.start), mirror.start)
+
+  // A run that fills a whole lap ends there, since the next lap has the same bytes.
   prove head.end == mirror.end or not carries_on(@subject, head.end)
   @add(head)
   if @end < mirror.end { @add_unjoined_mirror(Fold { ..mirror, start: @end }) }

@@ -56,12 +56,7 @@ pub fn Free.new(used: [Range]) -> Free {
   var gaps = SortedMap<i128, Gap>()
   _ = gaps.put(line_size, Gap { start: 0, end: line_size })
   var free = Free { gaps, used: proof_only([]) }
-  for i, range in used {
-    invariant free.used == used[..i]
-
-    free.mark_used(range)
-  }
-
+  for range in used { free.mark_used(range) }
   free
 }
 

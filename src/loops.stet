@@ -233,9 +233,6 @@ fn LoopIndex.shortcut(self, fold: Fold) -> Fold {
   size = fold.end - fold.start
   var source = fold.start - fold.drop
   while @stretch_at(source) is some(stretch) and source + size <= stretch.end {
-    invariant @covered.start <= source < fold.start
-      and agree(@board.wiring, fold.start, source, size)
-
     proof carry_keeps_destinations(@board.wiring, stretch, source, size)
     source = stretch.carry(source)
   }

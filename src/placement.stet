@@ -131,7 +131,6 @@ pub fn place_buffers(board: Board, plan: Plan) -> List<Outcome> {
     }
 
     outcome = progress.outcome_of(board, request, sights, free)
-    proof turn_is_right(board, plan.requests, taken, outcomes, outcome)
     if outcome is :placed(found) {
       proof progress_stays_true(progress, board, free.used, found.bytes)
       free.mark_used(found.bytes)
@@ -336,7 +335,6 @@ fn Search.lowest_place(edit self, free: Free, space: Range, request: Request) ->
       if is_place(board, request, used, device, range) { gaps.start <= range.start }
     }
 
-    proof place_suits(board, request, used, device)
     @start = max(@start, gap.start)
     if @first_place(gap.end, request) is some(found) { return found }
   }
@@ -374,7 +372,6 @@ fn Search.first_place(edit self, end: i128, request: Request) -> Shared? {
       :blocked(until) => @start = until
       :clear(until, reach) => {
         limit = min(until, min(reach, end) - size + 1)
-        proof shifts_decide(board, request, @scan.shifts, Range { start: @start, size })
         prove every range: Range {
           if range.size == size and @start <= range.start < limit {
             suits(board, request, range) == align_all(@scan.shifts, range.start, request.align)

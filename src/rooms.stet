@@ -129,7 +129,6 @@ fn rooms_in(
     (start, end) = (max(start, gap.start), max(end, gap.start + 1))
     while end <= gap.end {
       invariant scan.is_at(start, end) and gap.start <= start < end
-      invariant every room in rooms { room.is_in(board, pool) }
 
       // Every free range that the scan has left behind is in a room.
       invariant every range: Range {
@@ -224,10 +223,7 @@ pub fn longest_free(board: Board, pool: Pool, sights: [Frozen<Sight>], free: Fre
   claim is_longest(board, pool.parties, free.used, pool.devices, result)
 
   var longest: i128 = 0
-  for i, device in pool.devices {
-    invariant longest >= 0
-      and is_longest(board, pool.parties, free.used, pool.devices[..i], longest)
-
+  for device in pool.devices {
     space = board.space(device)
     scan = Scan.new(sights, space.start, proof_only(board), proof_only(pool.parties))
     longest = max(longest, longest_in(scan, free, space))
@@ -254,11 +250,6 @@ fn longest_in(take scan: Scan, free: Free, space: Range) -> i128 {
   var gaps = free.gaps_in(space.start, space.end()), start = space.start, longest: i128 = 0
   while gaps.next() is some(gap) {
     invariant scan.is_at(start, start + longest + 1) and space.start <= gaps.start and longest >= 0
-    invariant every range: Range {
-      if is_room(board, parts, used, device, range) and range.size > longest {
-        max(start, gaps.start) <= range.start
-      }
-    }
 
     start = max(start, gap.start)
     while longest < gap.end - start {

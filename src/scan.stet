@@ -176,7 +176,6 @@ pub fn Scan.move_to(edit self, range: Range) -> Outlook {
 
   var until = line_size, reach = line_size
   for i in 0..@cursors.size {
-    invariant @is_at(range.start, end) and range.start < until
     invariant every j in 0..i { is_seen(@board, @parts[j], range, until, reach, @shifts[j]) }
 
     (lowest, next_start) = @cursors[i].move_to(range, @board, proof_only(@parts[i]))

@@ -196,9 +196,6 @@ proof fn lookup_gives_label(buffer: Buffer, view: View, runs: [Run], position: I
     if run.bytes.holds(position) {
       buffer.subject().label(position) == run.at + (position - run.bytes.start)
     }
-  } by {
-    prove is_seen_at(buffer, view, run.at + (position - run.bytes.start), position)
-    label_is_same_byte(buffer, position, run.at + (position - run.bytes.start))
   }
 
   claim buffer.subject().label(position) is none or any run in runs { run.bytes.holds(position) }
@@ -219,8 +216,6 @@ proof fn whole_is_a_run(buffer: Buffer, part: Int, start: Int) {
   prove every i in 0..buffer.range.size {
     (buffer.subject().label(start + i) == buffer.range.start + i)
       == buffer.board.is_same_byte(buffer.range.start + i, start + i)
-  } by {
-    label_is_same_byte(buffer, start + i, buffer.range.start + i)
   }
 }
 
@@ -232,11 +227,6 @@ proof fn run_is_in_buffer(buffer: Buffer, piece: Piece, base: Int) {
   require piece.is_true(buffer.subject(), base), piece.start < piece.end
   claim if piece.content is :bytes(shift) {
     buffer.range.holds(piece.start - shift) and buffer.range.holds(piece.end - 1 - shift)
-  }
-
-  if piece.content is :bytes(shift) {
-    label_is_same_byte(buffer, piece.start, piece.start - shift)
-    label_is_same_byte(buffer, piece.end - 1, piece.end - 1 - shift)
   }
 }
 

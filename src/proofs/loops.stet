@@ -205,8 +205,6 @@ proof fn passes_keep_fate(board: Board, window: Window, position: Int, part: Int
   if all_passes(window) != window and window.holds(next) {
     prove all_passes(window).onward(next) == exit
     passes_keep_fate(board, window, next, part)
-  } else {
-    prove next == exit
   }
 }
 

@@ -9,15 +9,6 @@ spec fn suits(board: Board, request: Request, range: Range) -> Bool {
     and every part in request.parties { is_aligned(board, part, range, request.align) }
 }
 
-proof fn place_suits(board: Board, request: Request, used: [Range], device: Int) {
-  claim every range: Range {
-    is_place(board, request, used, device, range)
-      == (suits(board, request, range)
-        and board.has_positions(device, range.start, range.size)
-        and is_free(used, range))
-  }
-}
-
 proof fn name_is_ignored(board: Board, request: Request, used: [Range]) {
   claim every device in request.devices {
     every range: Range {
@@ -31,10 +22,6 @@ proof fn name_is_ignored(board: Board, request: Request, used: [Range]) {
 proof fn progress_stays_true(progress: Progress, board: Board, used: [Range], bytes: Range) {
   require progress.is_true(board, used)
   claim progress.is_true(board, used + [bytes])
-
-  prove every range: Range {
-    if is_free(used + [bytes], range) { is_free(used, range) }
-  }
 }
 
 spec fn align_all(shifts: [i128], start: Int, align: Int) -> Bool {
@@ -72,19 +59,6 @@ proof fn shifts_decide(board: Board, request: Request, shifts: [i128], range: Ra
   } by {
     first_is_unique(board, request.parties[i], range.start + shifts[i], range, request.align)
   }
-}
-
-proof fn turn_is_right(
-  board: Board,
-  requests: [Request],
-  taken: [Range],
-  earlier: [Outcome],
-  outcome: Outcome,
-) {
-  require earlier.size < requests.size, are_right(board, requests, taken, earlier)
-  require outcome.is_right(board, requests[earlier.size], used_after(taken, earlier))
-  claim are_right(board, requests, taken, earlier + [outcome])
-  claim if outcome is :placed(found) { board.is_in_device(found.bytes.start, found.bytes.size) }
 }
 
 proof fn free_is_untouched(
