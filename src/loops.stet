@@ -376,10 +376,12 @@ fn Search.add_windows(self, edit known: Set<Window>, board: Board) -> Bool {
     if has_grown and wasted >= circuit.windows.size { break }
 
     // Until then it skips what it can, or each repeated loop would use up all of that allowance.
+    // The route that this one repeats is most likely the oldest that was the last through one of
+    // its windows.
     var end = at + route.size
     if has_grown and not is_new {
       earlier = route.hops.filter_map(hop => last_through.get(hop.window)).min() else at
-      end = @next_outside(mirrors_between(board, @range, route, earlier), end)
+      end = @next_outside(mirrors_of_pair(board, @range, route, earlier), end)
     }
 
     for hop in route.hops { last_through[hop.window] = at }
@@ -403,7 +405,7 @@ fn mirrors_of(circuit: Wiring, range: Range) -> List<Fold> {
 
 // A route with no new window repeats an earlier one. The windows of just those two are usually
 // enough to show how far that goes on, however large the rest of the board is.
-fn mirrors_between(board: Board, range: Range, route: Route, earlier: i128) -> List<Fold> {
+fn mirrors_of_pair(board: Board, range: Range, route: Route, earlier: i128) -> List<Fold> {
   hops = route.hops + follow(board, Range { start: earlier, size: 1 }).hops
   mirrors_of(Wiring.of(Set.of(hops.map(hop => hop.window)).keys()), range)
 }

@@ -26,14 +26,6 @@ pub spec fn are_bytes_of(board: Board, buffers: [Range], ranges: [Range]) -> Boo
   }
 }
 
-// Whether each range lies in one device, and they're in the order of their starts.
-pub spec fn are_sorted_bytes(board: Board, ranges: [Range]) -> Bool {
-  (every range in ranges { board.is_in_device(range.start, range.size) })
-    and every j in 0..ranges.size {
-      every i in 0..j { ranges[i].start <= ranges[j].start }
-    }
-}
-
 pub fn Plan.new(board: Board) -> Plan {
   Plan { requests: [], taken: proof_only([]), taken_bytes: Set(), board: proof_only(board) }
 }
@@ -63,9 +55,10 @@ pub fn Plan.reserve(edit self, board: Board, range: Range) fails Flaw {
   @taken = proof_only(@taken + [range])
 }
 
-// Returns the taken bytes, in the order of their starts.
+// Returns the taken bytes, in ranges that may overlap.
 pub fn Plan.taken_ranges(self) -> List<Range> {
-  claim are_sorted_bytes(@board, result) and are_bytes_of(@board, @taken, result)
+  claim every range in result { @board.is_in_device(range.start, range.size) }
+  claim are_bytes_of(@board, @taken, result)
 
-  @taken_bytes.keys().sorted_by(range => range.start)
+  @taken_bytes.keys()
 }
