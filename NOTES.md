@@ -37,14 +37,17 @@ Decided by the owner:
   the windows. A tangled board may take minutes to map.
 - `place` needn't take seconds for a plan with very many parties or `taken` lines. Each party costs
   about as much as its map, and each `taken` line as much as `locate` takes to follow it.
+- A long plan that takes turns among a few sizes, alignments and sets of parties takes seconds.
+  Another kind of long plan may be slow, if README.md gives its cost.
+- A trace names a wrapping window once, as it does any other, even if the pointer comes back to
+  another of its repeats.
+- A window with more than 16 repeats may be mapped with a `mirror` row.
+- A chain of thousands of wrapping bridges may be slow.
 
 The rest:
 - A window may run past the end of its target, which makes a hole. One that runs past the end of its
   owner, or shifts an address beyond 64 bits, is refused.
-- A trace names a wrapping window once, as it does any other, even if the pointer comes back to
-  another of its repeats. It shows a `wrap` that's as large as its window too.
-- In a map, each repeat of a window that has up to 16 is an alias of its own, as if it had its own
-  line. With more, those after the first count together against `--unfold`.
+- A trace shows a `wrap` even if it's as large as its window.
 - A pointer or a buffer that's outside its part's size is a mistake, and not a hole.
 - A name has letters, digits, `_`, `.` and `-`, doesn't start with `-`, and may be used before it's
   declared.
@@ -55,7 +58,8 @@ The rest:
 - A buffer that a party sees whole several times is shown at the lowest of those addresses.
 - A route's bridges are listed once each, in the order first passed, and a loop's include those on
   the way in. The bridge at which an address falls into a hole isn't one that it passed through.
-- The bridges after a mirror row's `with loops` belong to many routes, and are in no set order.
+- The bridges after a mirror row's `with loops` are in the order first passed, from its lowest
+  looping address up.
 - `locate` exits with 1 only if the buffer has a hole, a loop or the same byte twice.
 - A plan's list of devices is one word, as a range is, so it has no spaces around its commas.
 - A plan's words are known by their place in the line, so a buffer or a part may be named `in`, `for`

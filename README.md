@@ -126,22 +126,31 @@ number of bits in their addresses.
 | Board | Command | Time |
 |-|-|-|
 | 10,000 aliases of one memory, each around the last | `map` | 6 s, or 25 s for 20,000 |
+| The same | `share` | 15 s |
 | A bridge whose 100 uneven windows shuffle its own addresses | `map` | 8 s, or 2 minutes for 300 |
 | A bridge that shuffles its own 30,000 pages | `map` | 70 s |
-| Ten mirrors with 20,000 loops each | `map` | 0.7 s |
+| Ten mirrors with 20,000 loops each | `map` | 0.2 s |
+| 20,000 aliases that slide along a bus, with 2,000 loops in each | `map` | 2 s, or 2 minutes if another bridge loops too |
 | 40,000 aliases that slide along a bus, 10,000 deep | `common` or `place` | 40 s |
 | 3,000 cores on a bus of 3,000 devices | `locate` | 3 s |
 
 On those shuffles, `translate` and `trace` took under 0.1 s.
 
+Aliases don't multiply the cost of what's behind them. `share` and `locate` took 0.1 s where 20,000
+aliases each show all but one of a buffer's 20,000 pages. `map` took under 1 s where 20,000 wrapping
+windows each repeat one loop, or the same 2,000. But it may follow every loop of each different range
+that its mirror rows lead to.
+
 A window with up to 16 repeats costs about as much as that many windows. One with more counts as two,
-except that `common` and `place` take a step each time that its repeats double.
+except in a chain of thousands of wrapping bridges, whose time grows as the square of its length.
+`translate` took 2 s through 4,000 and 99 s through 30,000, and `share`, `common` and `map` are slow
+there too.
 
 | 100,000 windows, each with | `translate` | `map` | `common` |
 |-|-|-|-|
 | no wrap | 0.1 s | 0.2 s | 0.3 s |
 | 16 repeats | 2 s | 5 s and 700 MB | 4 s |
-| 2^28 repeats | 0.2 s | 0.4 s | 2 s and 700 MB |
+| 2^28 repeats | 0.2 s | 0.4 s | 0.3 s |
 
 `common` and `place` do about a map's work for each party that's named. `place` then passes at most
 twice over its parties' ranges for each buffer, and follows each `taken` line as `locate` does. These
@@ -155,6 +164,17 @@ times are for a bus of 100,000 windows that lead to separate pages, all of which
 | 1,000 buffers among 100 cores | 6 s and 800 MB |
 | 1,000 buffers, each for a different core | 50 s |
 | 1,000 `taken` lines that each span 75,000 of the windows | 25 s |
+
+Buffers are of one kind if they have the same size, alignment, devices and parties. All those of a
+kind make one pass together, over their parties' ranges and the gaps between earlier buffers. So a
+long plan's time is about its number of kinds times its number of gaps and ranges, whether or not its
+buffers fit. It's slow only if there are thousands of kinds.
+
+| 100,000 buffers that each leave a gap, on a small board | Time |
+|-|-|
+| of one kind, or taking turns among 60 | 0.3 s |
+| taking turns among 1,000 sizes | 5 s |
+| each of a different size | 3 minutes |
 
 ## What's proved
 
@@ -211,7 +231,7 @@ within its own size, belongs to a core or a bridge, and overlaps no other.
   size
 - that the hole or the missed byte that's named is a buffer's first
 - which mirrors are spelled out, which rows are joined, and which lower address `also at` names
-- the running time, by test/large.sh and by tests that would never end if a command took a step for
+- the running time, by test/large.sh and by tests that would run out of time if a command took a step for
   each address or each route
 
 Small random boards are compared with a slow model, address by address. Random boards that use all 64

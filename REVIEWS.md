@@ -1,5 +1,8 @@
 # Reviews
 
+The bugs below have been fixed, and so has `place` on a long plan of a few kinds of buffer. NOTES.md has
+the owner's decisions on the other questions.
+
 ## 2027-01-07, at 52d45bc
 
 One bug was found, in the running time. No wrong answer and no panic was seen.
