@@ -1,12 +1,31 @@
 # whosees
 
-Composes the address windows between a board's cores, bridges and devices. It reports aliases, holes
-and loops, translates a pointer from one viewpoint to another, and finds where a buffer appears to
-each part. It also lists the memory that parties share, and places buffers in it.
+On a board with several cores, each core may know the same memory by a different address, because the
+bridges between them shift addresses on the way. So a pointer that one core hands to another may reach
+the wrong byte, or none at all. `whosees` reads a description of the board, and works out who sees
+which address. You can use it to translate a pointer, to check that cores can share a buffer, to lay
+out their buffers, and to find the board's aliases, holes and loops.
 
-Build it with `stet build -o tmp/whosees`.
+## A first example
+
+Build the program with `stet build -o tmp/whosees`, in the project's top folder. Every example on this
+page runs from there, on the board in [examples/kestrel.board](examples/kestrel.board).
+
+Say that the main core has a 4K buffer at 0x2001_0000. This asks whether the sensor core and the copy
+engine can use it too:
+
+    $ tmp/whosees examples/kestrel.board share main:0x2001_0000+4K sensor copy
+    main:0x2001_0000..0x2001_0fff is sram:0x0001_0000..0x0001_0fff
+      sensor  0x0008_0000..0x0008_0fff
+      copy    0x0003_0000..0x0003_0fff
+    shareable
+
+The buffer is in the SRAM, and each of them sees all of it, at the addresses shown.
 
 ## Describing a board
+
+A board is made of *parts*. A core starts an access, a bridge passes it on, and a device holds the
+bytes. A *window* sends a range of one part's addresses on to another part.
 
     core main 4G                          # a part, and how many addresses it has
       0x2000_0000+256K -> axi:0x8000      # a window: START+SIZE -> where START goes
@@ -14,9 +33,12 @@ Build it with `stet build -o tmp/whosees`.
       0x8000..0x4_7fff -> sram:0          # or FIRST..LAST
     device sram 256K                      # only a device's addresses are physical bytes
 
-A window belongs to the core or bridge above it, and leads to a bridge or a device. A number is hex,
-or decimal with an optional K, M, G, T, P or E. [examples/kestrel.board](examples/kestrel.board) is a
-whole board.
+A window belongs to the core or bridge above it, and leads to a bridge or a device. A board with two
+overlapping windows is refused. A number is hex, or decimal with an optional K, M, G, T, P or E.
+
+An access goes from window to window until it reaches a device's byte. If it stops anywhere else, it
+falls into a *hole*, and if it never stops, it *loops*. Two of a part's addresses that reach the same
+byte are *aliases*.
 
 Any window may end with `wrap SIZE`, for a range that's only partly decoded:
 
@@ -29,7 +51,38 @@ repeats as aliases, and `trace` shows a pass through the window as one step.
 
 ## Asking about it
 
-Any core, bridge or device can be a viewpoint.
+A *party* is a part whose view you ask about, and may be any core, bridge or device. A pointer is
+written `PART:ADDRESS`, and a buffer is `PART:START+SIZE` or `PART:FIRST..LAST`.
+
+`translate` gives a party's addresses for the byte that a pointer reaches. It lists the lowest eight,
+and says if there are more.
+
+    $ tmp/whosees examples/kestrel.board translate copy:0x40 main
+    main:0x2002_0040
+    also main:0x4009_0040
+    also main:0x6002_0040
+
+`share` says whether a buffer is *shareable*, which means that each party sees all of its bytes in
+order, at consecutive addresses of its own. The bytes may lie in several devices. A buffer that has the
+same byte twice isn't shareable, even if it's a ring that's mapped twice on purpose.
+
+    $ tmp/whosees examples/kestrel.board share main:0x2001_f000+8K sensor copy
+    main:0x2001_f000..0x2002_0fff is sram:0x0001_f000..0x0002_0fff
+      sensor  0x0008_f000..0x0009_0fff
+      copy    sees every byte, but not contiguously
+    not shareable
+
+`locate BUFFER` prints the same table as `share`, for every part.
+
+`trace` shows the windows that a pointer passes through, and where it ends.
+
+    $ tmp/whosees examples/kestrel.board trace main:0x2800_0000
+    main:0x2800_0000        -> axi:0x8800_0000         by the window 0x2000_0000..0x3fff_ffff
+    axi:0x8800_0000         -> sensor_bus:0x000f_0000  by the window 0x8800_0000..0x8800_ffff
+    sensor_bus:0x000f_0000  -> axi:0x8800_0000         by the window 0x000f_0000..0x000f_ffff
+    main:0x2800_0000 loops forever through axi, sensor_bus
+
+`map` says where each of a party's addresses ends. With no names, it maps every core.
 
     $ tmp/whosees examples/kestrel.board map sensor
     core sensor
@@ -39,25 +92,6 @@ Any core, bridge or device can be a viewpoint.
       0x000b_0000..0x000e_ffff  256K  hole    at sensor_bus:0x000b_0000..0x000e_ffff
       0x000f_0000..0x000f_ffff   64K  loop    forever through sensor_bus, axi
       0x0010_0000..0x00ff_ffff   15M  hole    at sensor:0x0010_0000..0x00ff_ffff
-
-    $ tmp/whosees examples/kestrel.board trace main:0x2800_0000
-    main:0x2800_0000        -> axi:0x8800_0000         by the window 0x2000_0000..0x3fff_ffff
-    axi:0x8800_0000         -> sensor_bus:0x000f_0000  by the window 0x8800_0000..0x8800_ffff
-    sensor_bus:0x000f_0000  -> axi:0x8800_0000         by the window 0x000f_0000..0x000f_ffff
-    main:0x2800_0000 loops forever through axi, sensor_bus
-
-    $ tmp/whosees examples/kestrel.board translate copy:0x40 main
-    main:0x2002_0040
-    also main:0x4009_0040
-    also main:0x6002_0040
-
-    $ tmp/whosees examples/kestrel.board share main:0x2001_f000+8K sensor copy
-    main:0x2001_f000..0x2002_0fff is sram:0x0001_f000..0x0002_0fff
-      sensor  0x0008_f000..0x0009_0fff
-      copy    sees every byte, but not contiguously
-    not shareable
-
-`locate BUFFER` prints the same table as `share`, for every part. `map` with no names maps every core.
 
 In a map, an `alias` reaches bytes that a lower address reaches too. A few windows can repeat a range
 2^60 times, so a repeat is only sure to be spelled out if it takes up to 16 routes, where a route is
@@ -98,11 +132,11 @@ devices that has a place for it, at the lowest address where it's shareable amon
 byte that's taken or in an earlier buffer, and starts at a multiple of N for every party. N is a power
 of two, or 1 if it's left out.
 
-    $ cat plan
+    $ cat examples/kestrel.plan
     taken main:0x6000_0000+32K
     buffer frame 128K align 64K in sram,dram for main copy
     buffer log 96K in sram for main sensor
-    $ tmp/whosees examples/kestrel.board place plan
+    $ tmp/whosees examples/kestrel.board place examples/kestrel.plan
     frame is sram:0x0002_0000..0x0003_ffff
       main  0x2002_0000..0x2003_ffff
       copy  0x0000_0000..0x0001_ffff
@@ -116,65 +150,37 @@ alias of some place is aligned. The device's own address has to be aligned only 
 
 ## Speed
 
-No command takes a step for each address, even when an address goes through one window 2^63 times
-before it gets out ([src/aliases.stet](src/aliases.stet) says how). On a tree of a million windows,
-`translate` took 1.5 s and 250 MB, and `map` 4 s and 800 MB.
+The time depends on the number of windows, and not on their size. No command takes a step for each
+address, even when an address goes through one window 2^63 times before it gets out
+([src/aliases.stet](src/aliases.stet) says how).
 
-Tangled boards take more than linear time in their number of windows, and it can also grow with the
-number of bits in their addresses.
+Expect an answer in under a second on a board of 100,000 windows, however many plain aliases it has.
+On a million windows, `translate` took 1.5 s and 250 MB, and `map` took 4 s and 800 MB. A window with
+up to 16 repeats costs about as much as that many windows, and one with more counts as two.
 
-| Board | Command | Time |
-|-|-|-|
-| 10,000 aliases of one memory, each around the last | `map` | 6 s, or 25 s for 20,000 |
-| The same | `share` | 15 s |
-| A bridge whose 100 uneven windows shuffle its own addresses | `map` | 8 s, or 2 minutes for 300 |
-| A bridge that shuffles its own 30,000 pages | `map` | 70 s |
-| Ten mirrors with 20,000 loops each | `map` | 0.2 s |
-| 20,000 aliases that slide along a bus, with 2,000 loops in each | `map` | 2 s, or 2 minutes if another bridge loops too |
-| 40,000 aliases that slide along a bus, 10,000 deep | `common` or `place` | 40 s |
-| 3,000 cores on a bus of 3,000 devices | `locate` | 3 s |
+`common` and `place` do about a map's work for each party, and each `taken` line costs as much as
+`locate` takes to follow it. Buffers are of one *kind* if they have the same size, alignment, devices
+and parties. Each kind costs a pass or two over its parties' ranges and the gaps between earlier
+buffers, so 100,000 buffers of 60 kinds took 0.3 s.
 
-On those shuffles, `translate` and `trace` took under 0.1 s.
+These are the slow cases that are known. The first five are *tangled* boards, whose time grows faster
+than their number of windows, and can also grow with the number of bits in their addresses.
 
-Aliases don't multiply the cost of what's behind them. `share` and `locate` took 0.1 s where 20,000
-aliases each show all but one of a buffer's 20,000 pages. `map` took under 1 s where 20,000 wrapping
-windows each repeat one loop, or the same 2,000. But it may follow every loop of each different range
-that its mirror rows lead to.
-
-A window with up to 16 repeats costs about as much as that many windows. One with more counts as two,
-except in a chain of thousands of wrapping bridges, whose time grows as the square of its length.
-`translate` took 2 s through 4,000 and 99 s through 30,000, and `share`, `common` and `map` are slow
-there too.
-
-| 100,000 windows, each with | `translate` | `map` | `common` |
-|-|-|-|-|
-| no wrap | 0.1 s | 0.2 s | 0.3 s |
-| 16 repeats | 2 s | 5 s and 700 MB | 4 s |
-| 2^28 repeats | 0.2 s | 0.4 s | 0.3 s |
-
-`common` and `place` do about a map's work for each party that's named. `place` then passes at most
-twice over its parties' ranges for each buffer, and follows each `taken` line as `locate` does. These
-times are for a bus of 100,000 windows that lead to separate pages, all of which each core sees.
-
-| Question | Time |
+| Board or plan | Time |
 |-|-|
-| `common` for two cores, or placing 1,000 buffers that fit | 0.3 s |
-| 1,000 buffers that are too long for every page | 3 s for two cores each, or 5 s for eight |
-| 1,000 buffers that fit every page, but are never aligned | 10 s for two cores each, or 25 s for eight |
-| 1,000 buffers among 100 cores | 6 s and 800 MB |
-| 1,000 buffers, each for a different core | 50 s |
-| 1,000 `taken` lines that each span 75,000 of the windows | 25 s |
-
-Buffers are of one kind if they have the same size, alignment, devices and parties. All those of a
-kind make one pass together, over their parties' ranges and the gaps between earlier buffers. So a
-long plan's time is about its number of kinds times its number of gaps and ranges, whether or not its
-buffers fit. It's slow only if there are thousands of kinds.
-
-| 100,000 buffers that each leave a gap, on a small board | Time |
-|-|-|
-| of one kind, or taking turns among 60 | 0.3 s |
-| taking turns among 1,000 sizes | 5 s |
-| each of a different size | 3 minutes |
+| 10,000 aliases of one memory, each around the last | `share` 15 s, and `map` 6 s, or 25 s for 20,000 |
+| A bridge whose 100 uneven windows shuffle its own addresses | `map` 8 s, or 2 minutes for 300 |
+| A bridge that shuffles its own 30,000 pages | `map` 70 s |
+| 20,000 aliases that slide along a bus, with 2,000 loops in each | `map` 2 s, or 2 minutes if another bridge loops too |
+| 40,000 aliases that slide along a bus, 10,000 deep | `common` or `place` 40 s |
+| A chain of 4,000 wrapping bridges | `translate` 2 s, or 99 s for 30,000. `share`, `common` and `map` are slow too |
+| 100,000 windows with 16 repeats each | `translate` 2 s, `common` 4 s, and `map` 5 s and 700 MB |
+| 3,000 cores on a bus of 3,000 devices | `locate` 3 s |
+| 100,000 buffers of 1,000 sizes, which each leave a gap | `place` 5 s, or 3 minutes if every size is different |
+| 1,000 buffers that are too long for each of 100,000 pages | `place` 3 s for two cores each, or 5 s for eight |
+| 1,000 buffers that fit each of those pages, but are never aligned | `place` 10 s for two cores each, or 25 s for eight |
+| 1,000 buffers among 100 cores that all see those pages | `place` 6 s and 800 MB, or 50 s if each is for a different core |
+| 1,000 `taken` lines that each span 75,000 of those pages | `place` 25 s |
 
 ## What's proved
 
@@ -222,6 +228,8 @@ The proofs rely on checks that are made each time a board is read: every window 
 within its own size, belongs to a core or a bridge, and overlaps no other.
 
 ## What's only tested
+
+Tests are the only check on these:
 
 - reading a board (its wraps too), a pointer, a buffer or a name, choosing the parts that `map` and
   `locate` list, writing the answer out, and the exit code
