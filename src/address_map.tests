@@ -1,12 +1,7 @@
 import ./board { address_of, position_of }
 import ./board_file
+import ./helpers { board_of, fate_of }
 import ./model { Access, random_model }
-
-fn is_fate_of(fate: Fate, access: Access) -> Bool {
-  (part, address) = access.stop else return fate == :loops
-  at = position_of(part, address)
-  fate == if access.byte() is none { Fate.hole(at) } else { Fate.byte(at) }
-}
 
 fn loop_bridges(accesses: [Access]) -> List<Int>? {
   looping = accesses.filter(access => access.stop is none)
@@ -33,7 +28,7 @@ test "a map has every address once, as the model sees it" (seed: u64) {
           :mirror(Mirror { drop, .. }) =>
             expect drop > 0 and unfold < size and accesses[address - Int(drop)].stop == access.stop
           :path(path) => {
-            expect is_fate_of(path.fate.shifted(i), access) and path.bridges == access.bridges
+            expect path.fate.shifted(i) == fate_of(access) and path.bridges == access.bridges
             if path.alias_of is some(start) {
               lower = Int(start - position_of(part, 0)) + i
               expect lower < address and access.byte() is not none
@@ -113,7 +108,7 @@ test "a mirror of a few long loops is spelled out" {
 
 // Returns the `also at` of each row of the first part's map that has one.
 fn lower_aliases(description: Str) -> List<i128> {
-  board = board_file.parse(description.replace("; ", "\n"))
+  board = board_of(description)
   rows_of(board, View.new(board, 0), 100)
     .filter_map(row => if row.content is :path(path) { path.alias_of } else { none })
 }

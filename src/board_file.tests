@@ -1,4 +1,5 @@
 import random
+import ./helpers { board_of }
 import ./model { random_model }
 import ./notation { Range }
 
@@ -34,7 +35,7 @@ test "a pointer or a buffer has to be among its owner's addresses" {
 }
 
 fn complaint(lines: Str) -> Text {
-  _ = parse(lines.replace("; ", "\n")) catch e { return "{e.number}: {e.message}" }
+  _ = board_of(lines) catch e { return "{e.number}: {e.message}" }
   "none"
 }
 

@@ -1,6 +1,7 @@
 import random
 import ./board { position_of }
 import ./board_file
+import ./helpers { board_of }
 import ./model { random_model }
 
 // A byte is a part and an address, and an address that reaches none has none.
@@ -22,7 +23,7 @@ test "a buffer is found exactly where a search of every address finds it" (seed:
   model = random_model(seed)
   sizes = model.sizes()
   board = board_file.parse(model.description())
-  seen = List.filled_by(sizes.size, part => model.accesses(part).map(access => access.byte()))
+  seen = model.census().bytes
   size = each(1, 2, 3, 7)
   for owner in 0..sizes.size {
     for start in 0..=sizes[owner] - size {
@@ -54,7 +55,7 @@ test "a buffer is found exactly where a search of every address finds it" (seed:
 }
 
 fn find(description: Str, buffer: Str) -> Sighting {
-  board = board_file.parse(description.replace("; ", "\n"))
+  board = board_of(description)
   Buffer.new(board, board.parse_buffer(buffer)).sighting(board, 0)
 }
 

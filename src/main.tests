@@ -1,5 +1,6 @@
 // These tests run the real main on a simulated machine.
 import server/scenarios { CommandResult, run_command, write_file }
+import ./helpers { with_line_breaks }
 
 const kestrel: [u8] = embed "../examples/kestrel.board"
 
@@ -390,7 +391,7 @@ test "a mistake in a plan names its line, and nothing is placed" with scenarios 
 
 // Asks about a board whose lines are separated by semicolons.
 fn ask(description: Str, question: Str) -> CommandResult {
-  write_file("a.board", description.replace("; ", "\n"))
+  write_file("a.board", with_line_breaks(description))
   run_command("a.board {question}")
 }
 

@@ -1,6 +1,7 @@
 import random
 import ./board { position_of }
 import ./board_file
+import ./helpers { board_of }
 import ./model { Census, some_model, some_parties }
 
 // A slow model of placing, which tries every address and keeps each used byte.
@@ -67,7 +68,7 @@ test "each buffer goes where a search of every address puts it" (seed: u64) {
 
 // Places one buffer in the last part, for all the others.
 fn place_one(description: Str, size: i128, align: i128) -> Outcome {
-  board = board_file.parse(description.replace("; ", "\n"))
+  board = board_of(description)
   device = board.parts.size - 1
   parties = List.filled_by(device, part => part)
   var plan = Plan.new(board)

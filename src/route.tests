@@ -1,12 +1,7 @@
 import ./board { position_of }
 import ./board_file
-import ./model { Access, random_model }
-
-pub fn fate_of(access: Access) -> Fate {
-  (part, address) = access.stop else return :loops
-  at = position_of(part, address)
-  if access.byte() is none { :hole(at) } else { :byte(at) }
-}
+import ./helpers { board_of, fate_of }
+import ./model { random_model }
 
 test "every address on a route has the model's fate and bridges" (seed: u64) {
   model = random_model(seed)
@@ -43,7 +38,7 @@ test "a route has every address that goes side by side with its first" (seed: u6
 }
 
 fn route_of(description: Str, pointer: Str) -> (Fate, List<Int>) {
-  board = board_file.parse(description.replace("; ", "\n"))
+  board = board_of(description)
   route = follow(board, Range { start: board.parse_pointer(pointer), size: 1 })
   (route.fate, route.bridges(board))
 }

@@ -1,6 +1,7 @@
 import random
 import ./board { address_of, position_of }
 import ./board_file
+import ./helpers { board_of }
 import ./model { some_model }
 
 test "the stretches give each range's lowest address, as a search of them all does" (seed: u64) {
@@ -27,7 +28,7 @@ test "the stretches give each range's lowest address, as a search of them all do
 
 // Each of the first part's stretches, as its bytes' addresses and the part's first address.
 fn stretches_of(description: Str) -> List<Text> {
-  Sight.new(board_file.parse(description.replace("; ", "\n")), 0).stretches
+  Sight.new(board_of(description), 0).stretches
     .map(one => "{address_of(one.start)}..{address_of(one.end)} at {one.start + one.shift}")
 }
 

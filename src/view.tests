@@ -6,7 +6,7 @@ test "a translation gives exactly the lowest addresses that reach the same byte"
   model = random_model(seed)
   sizes = model.sizes()
   board = board_file.parse(model.description())
-  bytes = List.filled_by(sizes.size, part => model.accesses(part).map(access => access.byte()))
+  bytes = model.census().bytes
   most = each(2, 100)
   for viewer in 0..sizes.size {
     view = View.new(board, viewer)

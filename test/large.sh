@@ -3,14 +3,26 @@
 # An answer that took a step for each address would never come, so the time limit can be generous.
 set -eu
 
+# Usage: run EXIT_CODE ARGUMENTS...
+# Leaves what the program printed in the file `out`.
+run() {
+  expected_code=$1
+  shift
+  code=0
+  timeout 60 "$PROGRAM" "$@" > out || code=$?
+  if [ "$code" != "$expected_code" ]; then
+    echo "$*: expected the exit code $expected_code, but got $code"
+    exit 1
+  fi
+}
+
 # Usage: expect_last LINE EXIT_CODE ARGUMENTS...
 expect_last() {
   line=$1 expected_code=$2
   shift 2
-  code=0
-  timeout 60 "$PROGRAM" "$@" > out || code=$?
-  if [ "$code" != "$expected_code" ] || [ "$(tail -n 1 out)" != "$line" ]; then
-    echo "$*: expected '$line' and $expected_code, but got '$(tail -n 1 out)' and $code"
+  run "$expected_code" "$@"
+  if [ "$(tail -n 1 out)" != "$line" ]; then
+    echo "$*: expected '$line', but got '$(tail -n 1 out)'"
     exit 1
   fi
 }
@@ -27,7 +39,7 @@ awk 'BEGIN {
 expect_last 'dma:0x0001_8f00_0010_0005' 0 wide translate cpu:0x1_8f00_0000_0005 dma
 expect_last 'shareable' 0 wide share cpu:7T+400M dma
 expect_last "  bus399  0x0000_0000..0x18ff_ffff" 0 wide locate cpu:399T+400M
-timeout 60 "$PROGRAM" wide map cpu > out
+run 0 wide map cpu
 [ "$(grep -c ' device ' out)" = 160000 ]
 
 # 5,000 bridges in a row. Each steps an address up by 1 until it's 2^63, and then passes it on.
@@ -37,7 +49,7 @@ awk 'BEGIN {
 }' > creeping
 expect_last 'b5000:0x0000_0000' 0 creeping translate cpu:12345 b5000
 expect_last 'shareable' 0 creeping share cpu:1E+1 b2500
-timeout 60 "$PROGRAM" creeping map > out
+run 0 creeping map
 [ "$(wc -l < out)" -eq 3 ]
 
 # A ring of 50,000 bridges.
@@ -61,9 +73,7 @@ awk 'BEGIN {
     for (j = 0; j < 100; j++) print 2 * j "M+1M -> bus" i ":" 2 * j "M"
   }
 }' > looping
-code=0
-timeout 60 "$PROGRAM" looping map > out || code=$?
-[ "$code" = 1 ]
+run 1 looping map
 buses=$(awk 'BEGIN { for (i = 0; i < 200; i++) printf ", bus%d", i }')
 for i in 1 2 3 4 5 6 7 8 9 10; do grep -q "with loops through side$i, top$buses\$" out; done
 
@@ -114,7 +124,7 @@ expect_last '  dma  0x0075_2f00_0010_0000..0x0075_2f00_0010_0002' 0 wrapping com
 [ "$(grep -c ' is 3$' out)" = 30000 ]
 echo 'buffer b 4 in ram for cpu dma' > plan
 expect_last "b doesn't fit: the longest free range is 3" 1 wrapping place plan
-timeout 60 "$PROGRAM" wrapping map cpu > out
+run 0 wrapping map cpu
 [ "$(grep -c ' device ' out)" = 30000 ]
 [ "$(grep -c ' alias ' out)" = 310000 ]
 [ "$(grep -c ' mirror ' out)" = 10015 ]  # the huge windows, and 15 repeats of the whole bus
@@ -128,9 +138,7 @@ awk 'BEGIN {
 bridges=$(awk 'BEGIN { for (i = 0; i <= 1000; i++) printf "%sb%d", i ? ", " : "", i }')
 expect_last "cpu:0xf000_0000_0000_0010 loops forever through $bridges" 1 nested trace cpu:0xf000_0000_0000_0010
 expect_last '  cpu  0x0000_0000..0x0000_000f' 0 nested common cpu
-code=0
-timeout 60 "$PROGRAM" nested map > out || code=$?
-[ "$code" = 1 ]
+run 1 nested map
 [ "$(grep -c ' device ' out)" = 1 ]
 
 # 1,000 wrapping windows show all but the last 1M of a buffer, through a bridge of 65,536 pages.
@@ -161,9 +169,7 @@ for pages in 1 20000; do
     print "core cpu"
     for (i = 0; i < 20000; i++) print i "G+1G -> bus:" 8 * (i % pages) "K wrap 8K"
   }' > repeating
-  code=0
-  timeout 60 "$PROGRAM" repeating map > out || code=$?
-  [ "$code" = 1 ]
+  run 1 repeating map
   [ "$(wc -l < out)" -eq 60002 ]
   [ "$(grep -c 'over and over, with loops through bus$' out)" = 20000 ]
 done
