@@ -1,7 +1,8 @@
 import ./board { address_of, position_of }
 import ./board_file
 import ./helpers { board_of, fate_of }
-import ./model { Access, random_model }
+import ./model { Access, accesses_of }
+import ./random_boards { random_model }
 
 fn loop_bridges(accesses: [Access]) -> List<Int>? {
   looping = accesses.filter(access => access.stop is none)
@@ -14,7 +15,7 @@ test "a map has every address once, as the model sees it" (seed: u64) {
   board = board_file.parse(model.description())
   unfold = each(0, 3, 100)
   for part, size in model.sizes() {
-    accesses = model.accesses(part)
+    accesses = accesses_of(model, part)
     var address = 0
     for row in rows_of(board, View.new(board, part), unfold) {
       expect row.range.start == position_of(part, address) and row.range.size > 0
@@ -63,7 +64,7 @@ test "a mirror, or its loops, are spelled out if they take few enough routes" (s
   board = board_file.parse(model.description())
   unfold = each(1, 3, 16)
   for part in 0..model.parts.size {
-    accesses = model.accesses(part)
+    accesses = accesses_of(model, part)
     view = View.new(board, part)
     for row in rows_of(board, view, unfold).filter(each_one => each_one.content is :mirror(_)) {
       mirror = view.mirrors.first_where(fold => row.range.start < fold.end)

@@ -1,6 +1,6 @@
 import random
 import ./helpers { board_of }
-import ./model { random_model }
+import ./random_boards { random_model }
 import ./notation { Range }
 
 const sample = """

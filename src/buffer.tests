@@ -2,7 +2,8 @@ import random
 import ./board { position_of }
 import ./board_file
 import ./helpers { board_of }
-import ./model { random_model }
+import ./model { census_of }
+import ./random_boards { random_model }
 
 // A byte is a part and an address, and an address that reaches none has none.
 type Seen = List<(Int, Int)?>
@@ -23,7 +24,7 @@ test "a buffer is found exactly where a search of every address finds it" (seed:
   model = random_model(seed)
   sizes = model.sizes()
   board = board_file.parse(model.description())
-  seen = model.census().bytes
+  seen = census_of(model).bytes
   size = each(1, 2, 3, 7)
   for owner in 0..sizes.size {
     for start in 0..=sizes[owner] - size {

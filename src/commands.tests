@@ -4,9 +4,8 @@ import random
 import ./board_file
 import ./notation { parse_address, parse_range, parse_size }
 import ./plan_file
-import ./wide_model {
-  Piece, Place, Span, Survey, WideModel, ragged_model, stretched_model, surveyed_model, up_to,
-}
+import ./random_boards { Model, ragged_model, stretched_model, up_to }
+import ./wide_model { Piece, Place, Span, Survey, offset_in, survey_of, surveyed_model }
 
 fn written(address: i128) -> Text {
   var groups = List<Text>(), left = address
@@ -99,7 +98,7 @@ test "trace prints the model's windows and ending" (seed: u64) {
 
       found = index else break
       window = model.windows[found]
-      next = Place { part: window.target, address: window.address + window.offset_of(at.address) }
+      next = Place { part: window.target, address: window.address + offset_in(window, at.address) }
       if taken.add(found) {
         range = written_range(window.start, window.size)
         wrap = if window.wrap is some(size) { " wrap {written_size(size)}" } else { "" }
@@ -281,7 +280,7 @@ test "a map prints the model's addresses" (seed: u64) {
 }
 
 // Returns every part's map, without the bridges after `with loops`, which are in no set order.
-fn all_maps(model: WideModel, unfold: Size) -> List<Text> {
+fn all_maps(model: Model, unfold: Size) -> List<Text> {
   parts = List.filled_by(model.parts.size, part => "p{part}")
   lines_of(map(board_file.parse(model.description()), parts, unfold))
     .map(line => "{line.cut_text(" loops through ").0}")
@@ -299,7 +298,7 @@ test "a window with up to 16 repeats has the same map as a window for each" (see
 // only for calls that return, so this checks that they do, and that their answers fit together.
 test "the commands agree on boards that the model can't finish" (seed: u64) {
   var rng = random.new(seed), model = ragged_model(edit rng)
-  while model.survey() is not none { model = ragged_model(edit rng) }
+  while survey_of(model) is not none { model = ragged_model(edit rng) }
   board = board_file.parse(model.description())
   for part in 0..model.parts.size {
     lines = lines_of(map(board, ["p{part}"], 16))[1..]

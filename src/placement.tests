@@ -2,7 +2,8 @@ import random
 import ./board { position_of }
 import ./board_file
 import ./helpers { board_of }
-import ./model { Census, some_model, some_parties }
+import ./model { Census, census_of }
+import ./random_boards { some_model, some_parties }
 
 // A slow model of placing, which tries every address and keeps each used byte.
 data Placer { census: Census, used: Set<(Int, Int)> = Set() }
@@ -39,11 +40,11 @@ test "each buffer goes where a search of every address puts it" (seed: u64) {
   var rng = random.new(seed)
   model = some_model(edit rng)
   board = board_file.parse(model.description())
-  var placer = Placer { census: model.census() }, plan = Plan.new(board)
+  var placer = Placer { census: census_of(model) }, plan = Plan.new(board)
   for _ in 0..rng.below(6) {
     owner = rng.below(model.parts.size)
-    start = rng.below(model.parts[owner].size)
-    size = 1 + rng.below(min(4, model.parts[owner].size - start))
+    start = rng.below(model.sizes()[owner])
+    size = 1 + rng.below(min(4, model.sizes()[owner] - start))
     plan.reserve(board, Range { start: position_of(owner, start), size }) catch _ { continue }
     for byte in placer.census.bytes[owner][start..start + size] {
       placer.used.add(byte else panic("a taken buffer has only bytes"))

@@ -1,14 +1,15 @@
 import ./board { position_of }
 import ./board_file
 import ./helpers { board_of, fate_of }
-import ./model { random_model }
+import ./model { accesses_of }
+import ./random_boards { random_model }
 
 test "every address on a route has the model's fate and bridges" (seed: u64) {
   model = random_model(seed)
   board = board_file.parse(model.description())
   patience = each(0, 1, usual_patience)
   for part, size in model.sizes() {
-    accesses = model.accesses(part)
+    accesses = accesses_of(model, part)
     for address in 0..size {
       rest = Range { start: position_of(part, address), size: size - address }
       route = follow(board, rest, patience)
@@ -27,7 +28,7 @@ test "a route has every address that goes side by side with its first" (seed: u6
   board = board_file.parse(model.description())
   patience = each(0, 1, usual_patience)
   for part, size in model.sizes() {
-    accesses = model.accesses(part)
+    accesses = accesses_of(model, part)
     for address in 0..size {
       rest = Range { start: position_of(part, address), size: size - address }
       end = address + Int(follow(board, rest, patience).size)

@@ -2,20 +2,21 @@ import random
 import ./board { address_of, position_of }
 import ./board_file
 import ./helpers { board_of }
-import ./model { some_model }
+import ./model { census_of }
+import ./random_boards { some_model }
 
 test "the stretches give each range's lowest address, as a search of them all does" (seed: u64) {
   var rng = random.new(seed)
   model = some_model(edit rng)
-  census = model.census()
+  census = census_of(model)
   board = board_file.parse(model.description())
   for part in 0..model.parts.size {
     sight = Sight.new(board, part)
     expect sight.stretches.map(stretch => stretch.start).is_sorted()
     for device in model.devices() {
-      for first in 0..model.parts[device].size {
+      for first in 0..model.sizes()[device] {
         start = position_of(device, first)
-        for size in 1..=model.parts[device].size + 1 {
+        for size in 1..=model.sizes()[device] + 1 {
           around = sight.stretches.filter(one => one.start <= start and start + size <= one.end)
           expect around.map(one => start + one.shift).min()
             == census.lowest(part, device, first, size).map(address => position_of(part, address))

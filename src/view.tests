@@ -1,12 +1,13 @@
 import ./board { position_of }
 import ./board_file
-import ./model { random_model }
+import ./model { census_of }
+import ./random_boards { random_model }
 
 test "a translation gives exactly the lowest addresses that reach the same byte" (seed: u64) {
   model = random_model(seed)
   sizes = model.sizes()
   board = board_file.parse(model.description())
-  bytes = model.census().bytes
+  bytes = census_of(model).bytes
   most = each(2, 100)
   for viewer in 0..sizes.size {
     view = View.new(board, viewer)
