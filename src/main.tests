@@ -3,6 +3,7 @@ import server/scenarios { CommandResult, run_command }
 import ./helpers { with_line_breaks }
 
 const kestrel: Str = embed "../examples/kestrel.board"
+const kestrel_plan: Str = embed "../examples/kestrel.plan"
 
 // The bridge steps an address down by 4K until it's low enough, so 4K of RAM fills all 64 bits.
 const mirrored = """
@@ -94,6 +95,17 @@ test "a wrap of nothing, or of more than its window, is a mistake on its line" w
     == complains("a.board:2: a size can't be 0")
   expect ask("device sram 256K; core main 4G; 0+64K -> sram:0 wrap 128K", "map")
     == complains("a.board:3: a wrap can't be larger than its window")
+}
+
+test "two windows that overlap are a mistake on the later line" with scenarios {
+  board = """
+    core cpu 64K
+      4K+4K -> ram:0
+      # one byte too long
+      0+4097 -> ram:0
+    device ram 8K
+    """
+  expect ask(board, "map") == complains("a.board:4: this window overlaps the one on line 2")
 }
 
 // ---- map ----
@@ -199,6 +211,41 @@ test "map names the bridges of each wrapping window's own loops" with scenarios 
     """)
 }
 
+test "a mirror row's bridges are in the order first passed, from its lowest loop up"
+    with scenarios {
+  board = """
+    core cpu 24K
+      0+12K -> bus:0
+      12K+12K -> debug:0
+    bridge east
+      0+4K -> bus:8K
+    bridge west
+      0+4K -> bus:4K
+    bridge bus
+      0+4K -> ram:0
+      4K+4K -> west:0
+      8K+4K -> east:0
+    bridge debug
+      0+12K -> bus:0
+    device ram 4K
+    """
+  expect ask(board, "map --unfold 0") == prints(1, """
+    core cpu
+      0x0000_0000..0x0000_0fff   4K  device  ram:0x0000_0000..0x0000_0fff through bus
+      0x0000_1000..0x0000_1fff   4K  loop    forever through bus, west
+      0x0000_2000..0x0000_2fff   4K  loop    forever through bus, east
+      0x0000_3000..0x0000_5fff  12K  mirror  of 0x0000_0000..0x0000_2fff, with loops through debug, bus, west, east
+    """)
+}
+
+test "map doesn't report a loop that no core reaches" with scenarios {
+  board = "core cpu 4K; 0+4K -> bus:0; bridge bus 8K; 0+4K -> ram:0; 4K+4K -> bus:4K; device ram 4K"
+  expect ask(board, "map") == prints(0, """
+    core cpu
+      0x0000_0000..0x0000_0fff  4K  device  ram:0x0000_0000..0x0000_0fff through bus
+    """)
+}
+
 // ---- trace ----
 
 test "trace shows a pointer's windows, and where it ends" with scenarios {
@@ -236,6 +283,29 @@ test "a pass through a wrapping window is one step, which names it as declared" 
     """)
 }
 
+test "trace names a wrapping window once, even if it comes back to another repeat" with scenarios {
+  board = """
+    core c
+      0+4K -> bus:0
+    bridge bus
+      0+8K -> side:0 wrap 4K
+      16K+4K -> ram:0
+    bridge side
+      0+2K -> bus:6K
+      2K+2K -> bus:16K
+    device ram 4K
+    """
+  expect ask(board, "trace c:0") == prints(0, """
+    c:0x0000_0000     -> bus:0x0000_0000   by the window 0x0000_0000..0x0000_0fff
+    bus:0x0000_0000   -> side:0x0000_0000  by the window 0x0000_0000..0x0000_1fff wrap 4K
+    side:0x0000_0000  -> bus:0x0000_1800   by the window 0x0000_0000..0x0000_07ff
+    ...               -> side:0x0000_0800  by windows above, again
+    side:0x0000_0800  -> bus:0x0000_4000   by the window 0x0000_0800..0x0000_0fff
+    bus:0x0000_4000   -> ram:0x0000_0000   by the window 0x0000_4000..0x0000_4fff
+    c:0x0000_0000 reaches ram:0x0000_0000 through bus, side
+    """)
+}
+
 // ---- translate ----
 
 test "translate gives a byte's addresses, or says why there are none" with scenarios {
@@ -265,6 +335,21 @@ test "a pointer may lie in any repeat" with scenarios {
   topmost = "core main 64K; 0+16K -> bus:0xffff_ffff_ffff_f000 wrap 4K; "
     + "bridge bus; 0xffff_ffff_ffff_f000+4K -> rom:0; device rom 4K"
   expect ask(topmost, "translate main:0x3ffc rom") == prints(0, "rom:0x0000_0ffc")
+}
+
+test "translate lists a byte's eight lowest addresses, and says if there's a ninth" with scenarios {
+  board = "core cpu 256; 0+134 -> ram:0 wrap 16; device ram 16"
+  expect ask(board, "translate ram:5 cpu") == prints(0, """
+    cpu:0x0000_0005
+    also cpu:0x0000_0015
+    also cpu:0x0000_0025
+    also cpu:0x0000_0035
+    also cpu:0x0000_0045
+    also cpu:0x0000_0055
+    also cpu:0x0000_0065
+    also cpu:0x0000_0075
+    and at higher addresses too
+    """)
 }
 
 // ---- locate and share ----
@@ -351,6 +436,37 @@ test "a buffer that several aliases nearly show is found where it's whole" with 
     """)
 }
 
+test "a buffer that's longer than a repeat has the same byte twice" with scenarios {
+  board = "core cpu 256; 0+134 -> ram:0 wrap 16; device ram 16"
+  expect ask(board, "share cpu:8+17 cpu")
+    == prints(1, "not shareable: cpu:0x0000_0008 and cpu:0x0000_0018 are the same byte")
+}
+
+test "a buffer in two devices is found where a last repeat meets the next window" with scenarios {
+  board = """
+    core a 256
+      0+16 -> x:0
+      16+16 -> y:0
+    core b 256
+      0+16 -> y:0
+      64+48 -> x:0 wrap 16
+      112+8 -> y:0
+    core c 256
+      0+16 -> y:0
+      16+16 -> x:0
+    device x 16
+    device y 16
+    """
+  expect ask(board, "locate a:12+8") == prints(0, """
+    a:0x0000_000c..0x0000_0013 is x:0x0000_000c..0x0000_000f, then y:0x0000_0000..0x0000_0003
+      a  0x0000_000c..0x0000_0013
+      b  0x0000_006c..0x0000_0073
+      c  sees every byte, but not contiguously
+      x  doesn't see the byte at a:0x0000_0010
+      y  doesn't see the byte at a:0x0000_000c
+    """)
+}
+
 // ---- common ----
 
 test "common lists the ranges that can't grow, even if they touch or overlap" with scenarios {
@@ -383,6 +499,15 @@ test "common lists the ranges that can't grow, even if they touch or overlap" wi
 }
 
 // ---- place ----
+
+test "the example plan is placed as README.md shows" with scenarios {
+  expect place(kestrel, kestrel_plan) == prints(1, """
+    frame is sram:0x0002_0000..0x0003_ffff
+      main  0x2002_0000..0x2003_ffff
+      copy  0x0000_0000..0x0001_ffff
+    log doesn't fit: the longest free range is 64K
+    """)
+}
 
 test "place exits with 0 if every buffer fits" with scenarios {
   expect place(kestrel, "buffer ring 4K in sram for main")
@@ -521,6 +646,71 @@ test "a pool's buffers pass over the gaps that other buffers may still use" with
       main  0x6000_0300..0x6000_0363
       copy  0x0000_1300..0x0000_1363
     b3 doesn't fit: the longest free range is 255
+    """)
+}
+
+test "the longest free range shrinks as a long plan uses up overlapping aliases" with scenarios {
+  board = "core a 256; 0+40 -> ram:0; 128+40 -> ram:24; core b 256; 64+64 -> ram:0; device ram 64"
+  plan = """
+    taken b:124+4
+    buffer big0 48 in ram for a b
+    buffer small0 7 align 8 in ram for a b
+    buffer big1 48 in ram for a b
+    buffer small1 7 align 8 in ram for a b
+    buffer big2 48 in ram for a b
+    buffer own 48 in ram for b
+    buffer small2 7 align 8 in ram for a b
+    buffer big3 48 in ram for a b
+    buffer small3 7 align 8 in ram for a b
+    buffer big4 48 in ram for a b
+    buffer small4 7 align 8 in ram for a b
+    buffer big5 48 in ram for a b
+    buffer small5 7 align 8 in ram for a b
+    buffer big6 48 in ram for a b
+    buffer small6 7 align 8 in ram for a b
+    buffer big7 48 in ram for a b
+    buffer small7 7 align 8 in ram for a b
+    buffer big8 48 in ram for a b
+    buffer small8 7 align 8 in ram for a b
+    buffer big9 48 in ram for a b
+    buffer small9 7 align 8 in ram for a b
+    """
+  expect place(board, plan) == prints(1, """
+    big0 doesn't fit: the longest free range is 40
+    small0 is ram:0x0000_0000..0x0000_0006
+      a  0x0000_0000..0x0000_0006
+      b  0x0000_0040..0x0000_0046
+    big1 doesn't fit: the longest free range is 36
+    small1 is ram:0x0000_0008..0x0000_000e
+      a  0x0000_0008..0x0000_000e
+      b  0x0000_0048..0x0000_004e
+    big2 doesn't fit: the longest free range is 36
+    own doesn't fit: the longest free range is 45
+    small2 is ram:0x0000_0010..0x0000_0016
+      a  0x0000_0010..0x0000_0016
+      b  0x0000_0050..0x0000_0056
+    big3 doesn't fit: the longest free range is 36
+    small3 is ram:0x0000_0018..0x0000_001e
+      a  0x0000_0018..0x0000_001e
+      b  0x0000_0058..0x0000_005e
+    big4 doesn't fit: the longest free range is 29
+    small4 is ram:0x0000_0020..0x0000_0026
+      a  0x0000_0020..0x0000_0026
+      b  0x0000_0060..0x0000_0066
+    big5 doesn't fit: the longest free range is 21
+    small5 is ram:0x0000_0028..0x0000_002e
+      a  0x0000_0090..0x0000_0096
+      b  0x0000_0068..0x0000_006e
+    big6 doesn't fit: the longest free range is 13
+    small6 is ram:0x0000_0030..0x0000_0036
+      a  0x0000_0098..0x0000_009e
+      b  0x0000_0070..0x0000_0076
+    big7 doesn't fit: the longest free range is 5
+    small7 doesn't fit: the longest free range is 5
+    big8 doesn't fit: the longest free range is 5
+    small8 doesn't fit: the longest free range is 5
+    big9 doesn't fit: the longest free range is 5
+    small9 doesn't fit: the longest free range is 5
     """)
 }
 
