@@ -279,11 +279,9 @@ test "a map prints the model's addresses" (seed: u64) {
   }
 }
 
-// Returns every part's map, without the bridges after `with loops`, which are in no set order.
 fn all_maps(model: Model, unfold: Size) -> List<Text> {
   parts = List.filled_by(model.parts.size, part => "p{part}")
   lines_of(map(board_file.parse(model.description()), parts, unfold))
-    .map(line => "{line.cut_text(" loops through ").0}")
 }
 
 // A surveyed part has at most 400 routes, so this spells out no mirror, or else all of them.
