@@ -109,7 +109,7 @@ pub fn Board.parse_pointer(self, text: Str) -> i128 {
   (name, some(address)) = text.cut(':')
     else fail Mistake { message: "expected NAME:ADDRESS, but found '{text}'" }
 
-  @place(@find(name), Range { start: parse_address(address), size: 1 }).start
+  @positions_of(@find(name), Range { start: parse_address(address), size: 1 }).start
 }
 
 // Reads NAME:START+SIZE or NAME:FIRST..LAST, and returns its positions.
@@ -117,11 +117,11 @@ pub fn Board.parse_buffer(self, text: Str) -> Range {
   (name, some(range)) = text.cut(':')
     else fail Mistake { message: "expected NAME:START+SIZE, but found '{text}'" }
 
-  @place(@find(name), parse_range(range))
+  @positions_of(@find(name), parse_range(range))
 }
 
 // Returns the positions of some of a part's addresses, and fails if it doesn't have them all.
-pub fn Board.place(self, part: Int, addresses: Range) -> Range {
+pub fn Board.positions_of(self, part: Int, addresses: Range) -> Range {
   owner = @parts[part]
   if addresses.end() > owner.size {
     fail Mistake { message: "{owner.name} has no addresses above {hex(owner.size - 1)}" }

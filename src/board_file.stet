@@ -6,15 +6,13 @@
 //       0x8000..0x4_7fff -> sram:0 wrap 64K  # the same 64K, four times over
 //     device sram 64K
 import ./board { Board, Kind, Part, position_of }
-import ./notation { Mistake, address_count, parse_address, parse_range, parse_size }
+import ./lines { BadLine, content_of, lines_of }
+import ./notation { Mistake, address_count, check_name, parse_address, parse_range, parse_size }
+import ./phrases { addresses }
 import ./wiring { Window, Wiring }
-
-pub data BadLine { number: Int, message: Text }
 
 // A window's line is kept until every part is declared, since it may name a later one.
 data WindowLine { number: Int, owner: Int, range: Str, target: Str }
-
-const name_bytes = ascii_set_where(c => c is 'a'..='z' | 'A'..='Z' | '0'..='9' | '_' | '-' | '.')
 
 pub fn parse(text: Str) -> Board fails BadLine {
   var parts = List<Part>(), part_named = Map<Text, Int>()
@@ -39,28 +37,6 @@ pub fn parse(text: Str) -> Board fails BadLine {
   board
 }
 
-pub fn lines_of(text: Str) -> List<Str> { text.trim_prefix("\u{feff}").lines() }
-
-// Returns a line without its comment, or the space around it.
-pub fn content_of(number: Int, line: Str) -> Str {
-  check_unbroken(number, line.trim())
-  line.cut('#').0.trim()
-}
-
-// Only some editors start a new line at these, so there's no telling where a comment that has one
-// was meant to end.
-fn check_unbroken(number: Int, line: Str) {
-  for char in line.chars {
-    if char is '\r' | '\u{b}' | '\u{c}' | '\u{85}' | '\u{2028}' | '\u{2029}' {
-      code = "U+{Int(char).hex(4).upper_ascii()}"
-      fail BadLine {
-        number,
-        message: "a line has to end with LF or CR LF, but this one is broken by {code}",
-      }
-    }
-  }
-}
-
 fn declare(edit parts: List<Part>, edit part_named: Map<Text, Int>, line: Str) {
   words = line.words().list()
   kind = Kind.from_name(words[0])
@@ -76,12 +52,6 @@ fn declare(edit parts: List<Part>, edit part_named: Map<Text, Int>, line: Str) {
   if part_named.has(name) { fail Mistake { message: "{name} is already declared" } }
   part_named[name] = parts.size
   parts.push(Part { name, kind, size })
-}
-
-pub fn check_name(name: Str) {
-  if not name.bytes.all(byte => name_bytes.has(byte)) or name.starts_with("-") {
-    fail Mistake { message: "a name has only letters, digits, _, . and -, and can't start with -" }
-  }
 }
 
 fn wire(board: Board, lines: [WindowLine]) -> Wiring {
@@ -116,7 +86,7 @@ fn parse_window(board: Board, line: WindowLine) -> Window {
     fail Mistake { message: "a window has to be under a core or a bridge" }
   }
 
-  range = board.place(line.owner, parse_range(line.range))
+  range = board.positions_of(line.owner, parse_range(line.range))
   (pointer, wrap) = cut_wrap(line.target)
   (name, some(address_text)) = pointer.cut(':')
     else fail Mistake { message: "expected NAME:ADDRESS, but found '{pointer}'" }

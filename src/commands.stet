@@ -1,14 +1,19 @@
 // Each command's answer, in words. A command fails only if its question can't be read.
+// Each is followed by the helpers that only it uses, and those that they share are in phrases.stet.
 import unicode
-import ./address_map { Row }
+import ./address_map { Mirror, Path, Row, loops_are_shown, rows_of }
 import ./board { Board, address_of, spacing }
-import ./buffer { Buffer, Flaw, Sighting, is_one_to_one, is_shareable, not_whole_below, sees_whole }
+import ./buffer { Buffer, Flaw, is_one_to_one, is_shareable, not_whole_below, sees_whole }
 import ./common { are_common_ranges, common_ranges }
 import ./loops { all_stop }
 import ./notation { Mistake, Range, hex, size_text }
+import ./phrases {
+  addresses, flaw_sentence, party_rows, pointer_text, range_text, route_sentence, sightings_text,
+  through,
+}
 import ./placement { Outcome, are_outcomes, are_safe, place_buffers }
 import ./plan { Plan, Request }
-import ./route { Route, follow, passes_along, windows_give_bridges, windows_of }
+import ./route { follow }
 import ./scan { Shared, is_common }
 import ./view { View, is_translation }
 import ./wiring { Window }
@@ -16,58 +21,6 @@ import ./wording
 
 // `is_good` is false if the answer is a no, or shows a fault.
 pub data Answer { text: Text, is_good: Bool }
-
-fn pointer_text(board: Board, position: i128) -> Text {
-  claim result == wording.pointer(board, position)
-
-  "{board.part_at(position).name}:{hex(address_of(position))}"
-}
-
-fn addresses(positions: Range) -> Text {
-  claim result == wording.addresses(positions.start, positions.size)
-
-  Range { ..positions, start: address_of(positions.start) }.text()
-}
-
-fn range_text(board: Board, positions: Range) -> Text {
-  claim result == wording.range(board, positions.start, positions.size)
-
-  "{board.part_at(positions.start).name}:{addresses(positions)}"
-}
-
-fn through(board: Board, bridges: [Int]) -> Text {
-  claim result == wording.through(board, bridges)
-
-  var text = ""
-  for i, bridge in bridges {
-    text.add(if i == 0 { " through " } else { ", " })
-    text.add(board.parts[bridge].name)
-  }
-
-  text
-}
-
-// Says where the route that begins at `start` ends, and by which bridges.
-fn route_sentence(board: Board, start: i128, route: Route) -> Text {
-  proved require route.fate.is_true(board, start, 0),
-    passes_along(board.wiring, start, route.hops, 1)
-  claim wording.is_fate(board, start, result)
-
-  bridges = route.bridges(board)
-  proof windows_give_bridges(board, start + 0, windows_of(route.hops), bridges)
-  ending = match route.fate {
-    :byte(at) => "reaches {pointer_text(board, at)}"
-    :hole(at) => "falls into a hole at {pointer_text(board, at)}"
-    :loops => "loops forever"
-  }
-
-  "{pointer_text(board, start)} {ending}{through(board, bridges)}"
-}
-
-fn window_text(window: Window) -> Text {
-  range = addresses(Range { start: window.start, size: window.end - window.start })
-  if window.wrap is some(wrap) { "{range} wrap {size_text(wrap)}" } else { range }
-}
 
 pub fn trace_pointer(board: Board, pointer: Str) -> Answer {
   // The last line says where the pointer ends, and which bridges it passes through.
@@ -98,6 +51,11 @@ pub fn trace_pointer(board: Board, pointer: Str) -> Answer {
 
   text = unicode.format_table(rows, []) + route_sentence(board, start, route) + "\n"
   Answer { text, is_good: route.fate is :byte(_) }
+}
+
+fn window_text(window: Window) -> Text {
+  range = addresses(Range { start: window.start, size: window.end - window.start })
+  if window.wrap is some(wrap) { "{range} wrap {size_text(wrap)}" } else { range }
 }
 
 // A byte can have up to 2^64 addresses, so only the lowest few are listed.
@@ -181,8 +139,8 @@ fn map_of(board: Board, part: Int, unfold: Size) -> Answer {
   claim wording.is_map_text(board, part, result.text) and result.is_good == never_loops(board, part)
 
   view = View.new(board, part)
-  rows = address_map.rows_of(board, view, unfold)
-  proof address_map.loops_are_shown(
+  rows = rows_of(board, view, unfold)
+  proof loops_are_shown(
     board,
     view.space,
     rows,
@@ -208,7 +166,7 @@ fn row_cells(board: Board, row: Row) -> List<Text> {
   ["  {addresses(row.range)}", size_text(size), kind, details]
 }
 
-fn mirror_details(board: Board, mirror: address_map.Mirror, range: Range) -> Text {
+fn mirror_details(board: Board, mirror: Mirror, range: Range) -> Text {
   source = Range { start: range.start - mirror.drop, size: min(range.size, mirror.drop) }
   repeats = if range.size > mirror.drop { ", over and over" } else { "" }
   loops = if mirror.loop_bridges is some(bridges) {
@@ -220,7 +178,7 @@ fn mirror_details(board: Board, mirror: address_map.Mirror, range: Range) -> Tex
   "of {addresses(source)}{repeats}{loops}"
 }
 
-fn path_cells(board: Board, path: address_map.Path, size: i128) -> (Text, Text) {
+fn path_cells(board: Board, path: Path, size: i128) -> (Text, Text) {
   bridges = through(board, path.bridges)
   match path.fate {
     :loops => ("loop", "forever{bridges}")
@@ -318,54 +276,6 @@ fn verdict(board: Board, range: Range, parts: [Int]) -> Answer {
   Answer { text: report + if is_good { "shareable\n" } else { "not shareable\n" }, is_good }
 }
 
-pub fn flaw_sentence(board: Board, flaw: Flaw, range: ProofOnly<Range>) -> Text {
-  proved require flaw.is_true(board, range)
-  claim wording.is_flaw(board, range, result)
-
-  match flaw {
-    :no_byte(start) => route_sentence(board, start, follow(board, Range { start, size: 1 }))
-    :same_byte(a, b) => "{pointer_text(board, a)} and {pointer_text(board, b)} are the same byte"
-  }
-}
-
-fn sightings_text(board: Board, buffer: Buffer, parts: [Int], sightings: [Sighting]) -> Text {
-  proved require identical(buffer.board, board), sightings.size == parts.size
-  proved require every i, sighting in sightings { sighting.is_true(board, parts[i], buffer.range) }
-  claim wording.is_report(board, buffer.range, parts, result)
-
-  var bytes = ""
-  for i, run in buffer.runs {
-    invariant bytes == wording.bytes(board, buffer.runs[..i])
-
-    if i > 0 { bytes.add(", then ") }
-    bytes.add(range_text(board, run.bytes))
-  }
-
-  "{range_text(board, buffer.range)} is {bytes}\n{sighting_rows(board, buffer.range, parts, sightings)}"
-}
-
-fn sighting_rows(board: Board, range: Range, parts: [Int], sightings: [Sighting]) -> Text {
-  proved require sightings.size == parts.size
-  proved require every i, sighting in sightings { sighting.is_true(board, parts[i], range) }
-  claim wording.are_sightings(board, range, parts, result)
-
-  var rows = List<List<Text>>()
-  for i, sighting in sightings {
-    invariant rows.size == i
-      and every j in 0..i { wording.is_sighting(board, parts[j], range, rows[j]) }
-
-    seen = match sighting {
-      :whole(start) => addresses(Range { start, size: range.size })
-      :scattered => "sees every byte, but not contiguously"
-      :misses(at) => "doesn't see the byte at {pointer_text(board, at)}"
-    }
-
-    rows.push(["  {board.parts[parts[i]].name}", seen])
-  }
-
-  unicode.format_table(rows, [])
-}
-
 pub fn common(board: Board, parties: [Text]) -> Answer {
   require parties.size > 0
   claim if succeeds {
@@ -430,11 +340,4 @@ fn outcome_text(board: Board, request: Request, outcome: Outcome) -> Text {
     :no_place(0) => "{name} doesn't fit: no free range\n"
     :no_place(longest) => "{name} doesn't fit: the longest free range is {size_text(longest)}\n"
   }
-}
-
-fn party_rows(board: Board, parts: [Int], found: Shared) -> Text {
-  proved require found.is_true(board, parts)
-  claim wording.are_sightings(board, found.bytes, parts, result)
-
-  sighting_rows(board, found.bytes, parts, found.starts.map(start => Sighting.whole(start)))
 }

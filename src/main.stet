@@ -3,10 +3,11 @@ import cli
 import io
 import system
 import ./board { Board }
-import ./board_file { BadLine }
+import ./board_file
 import ./commands { Answer }
 import ./notation { Mistake }
 import ./plan_file
+import ./lines { BadLine }
 
 // Composes a board's address windows, and finds who sees which address.
 // A POINTER is NAME:ADDRESS, as in main:0x2000_0000.

@@ -1,4 +1,4 @@
-// How numbers and ranges are written, in a board's file, on the command line and in reports.
+// How numbers, ranges and names are written, in files, on the command line and in reports.
 
 // The number of addresses that 64 bits can name.
 pub const address_count: i128 = 0x1_0000_0000_0000_0000
@@ -150,4 +150,12 @@ pub fn size_text(size: i128) -> Text {
   }
 
   "{size}"
+}
+
+const name_bytes = ascii_set_where(c => c is 'a'..='z' | 'A'..='Z' | '0'..='9' | '_' | '-' | '.')
+
+pub fn check_name(name: Str) {
+  if not name.bytes.all(byte => name_bytes.has(byte)) or name.starts_with("-") {
+    fail Mistake { message: "a name has only letters, digits, _, . and -, and can't start with -" }
+  }
 }

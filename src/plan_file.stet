@@ -3,9 +3,9 @@
 //     taken main:0x6000_0000+32K
 //     buffer frame 128K align 64K in sram,dram for main copy
 import ./board { Board }
-import ./board_file { BadLine, check_name, content_of, lines_of }
-import ./commands { flaw_sentence }
-import ./notation { Mistake, parse_alignment, parse_size }
+import ./lines { BadLine, content_of, lines_of }
+import ./notation { Mistake, check_name, parse_alignment, parse_size }
+import ./phrases { flaw_sentence }
 import ./plan { Plan, Request }
 
 const request_form = "buffer NAME SIZE [align N] in DEVICE[,DEVICE...] for PARTY..."
