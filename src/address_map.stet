@@ -123,9 +123,7 @@ pub fn rows_of(board: Board, view: View, unfold: Size) -> List<Row> {
 // Outside the mirrors, no two addresses share a fate. So each window's edge splits them at most
 // once, and the number of routes here doesn't depend on the range's size.
 fn add_paths(edit rows: List<Row>, board: Board, view: View, start: i128, end: i128) {
-  proved require view.is_of(board),
-    view.space.start <= start <= end <= view.space.start + view.space.size
-  proved require every mirror in view.mirrors { mirror.end <= start or end <= mirror.start }
+  proved require view.is_of(board), view.is_unmirrored(start, end)
   proved require cover(board, view.space, rows, view.space.start, start)
   claim cover(board, view.space, rows, view.space.start, end)
 

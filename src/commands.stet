@@ -3,7 +3,7 @@
 import unicode
 import ./address_map { Mirror, Path, Row, loops_are_shown, rows_of }
 import ./board { Board, address_of, spacing }
-import ./buffer { Buffer, Flaw, is_one_to_one, is_shareable, not_whole_below, sees_whole }
+import ./buffer { Buffer, Flaw, is_one_to_one }
 import ./common { are_common_ranges, common_ranges }
 import ./loops { all_stop }
 import ./notation { Mistake, Range, hex, size_text }
@@ -15,6 +15,7 @@ import ./placement { Outcome, are_outcomes, are_safe, place_buffers }
 import ./plan { Plan, Request }
 import ./route { follow }
 import ./scan { Shared, is_common }
+import ./sighting { is_shareable, not_whole_below, sees_whole, sightings_of }
 import ./view { View, is_translation }
 import ./wiring { Window }
 import ./wording
@@ -214,7 +215,7 @@ pub fn locate(board: Board, buffer_text: Str) -> Answer {
 
   parts = board.every_part()
   Answer {
-    text: sightings_text(board, buffer, parts, buffer.sightings(board, parts)),
+    text: sightings_text(board, buffer, parts, sightings_of(buffer, board, parts)),
     is_good: true,
   }
 }
@@ -270,7 +271,7 @@ fn verdict(board: Board, range: Range, parts: [Int]) -> Answer {
     return Answer { text: "not shareable: {reason}\n", is_good: false }
   }
 
-  sightings = buffer.sightings(board, parts)
+  sightings = sightings_of(buffer, board, parts)
   is_good = is_shareable(sightings)
   report = sightings_text(board, buffer, parts, sightings)
   Answer { text: report + if is_good { "shareable\n" } else { "not shareable\n" }, is_good }

@@ -1,10 +1,11 @@
 // The phrases and tables that several answers share. Each is proved to match wording.stet.
 import unicode
 import ./board { Board, address_of }
-import ./buffer { Buffer, Flaw, Sighting }
+import ./buffer { Buffer, Flaw }
 import ./notation { Range, hex }
 import ./route { Route, follow, passes_along, windows_give_bridges, windows_of }
 import ./scan { Shared }
+import ./sighting { Sighting }
 import ./wording
 
 pub fn pointer_text(board: Board, position: i128) -> Text {

@@ -2,13 +2,14 @@
 part proofs/placement
 
 import ./board { Board, spacing }
-import ./buffer { reaches, sees_first }
+import ./buffer { reaches }
 import ./free { Free, is_free }
 import ./notation { Range, address_count, are_apart }
 import ./plan { Plan, Request, are_bytes_of }
 import ./rooms { Pool, Rooms, is_longest, is_room, longest_free }
 import ./scan { Scan, Shared, are_shifts, are_sights, is_common }
 import ./sight { Sight }
+import ./sighting { sees_first }
 import ./wiring { line_size }
 
 // `longest` is the largest size that would have fitted with no alignment, which may be 0.

@@ -1,10 +1,10 @@
 // Keeps track of the longest free range that some parties can share, while memory is used up.
 import ./board { Board, spacing }
-import ./buffer { sees_whole }
-import ./free { Free, Gap, is_free, is_within }
+import ./free { Free, is_free, is_within }
 import ./notation { Range }
 import ./scan { Scan, are_shifts, are_sights, is_common, shifts_make_common }
 import ./sight { Sight }
+import ./sighting { sees_whole }
 import ./wiring { line_size }
 
 // Whether `range` lies in the device, is shareable among the parts, and has no byte that's used.

@@ -2,11 +2,11 @@
 part proofs/scan
 
 import ./board { Board, spacing }
-import ./buffer { sees_first, sees_whole }
 import ./notation { Range }
 import ./sight {
   Sight, Stretch, lowest_stretch_is_first, stretches_are_in_order, whole_is_in_a_stretch,
 }
+import ./sighting { sees_first, sees_whole }
 import ./wiring { line_size }
 
 // Whether `range` lies in one device, and is shareable among the parts.

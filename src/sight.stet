@@ -2,10 +2,10 @@
 part proofs/sight
 
 import ./board { Board, byte_is_its_own_destination, spacing }
-import ./buffer { sees_first, sees_whole }
 import ./chart { Chart, Content, Piece, Subject, cover, run_is_listed }
 import ./notation { Range, address_count }
 import ./route { follow }
+import ./sighting { sees_first, sees_whole }
 import ./view { View }
 
 // A part sees each of the bytes in `start..end` at that byte's position plus `shift`.

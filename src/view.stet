@@ -33,6 +33,12 @@ pub spec fn View.is_of(self, board: Board) -> Bool {
   @aliases.wiring == board.wiring and board.is_space(@space.start / spacing, @space)
 }
 
+// Whether the positions in `start..end` are the view's, and are in none of its mirrors.
+pub spec fn View.is_unmirrored(self, start: Int, end: Int) -> Bool {
+  @space.start <= start <= end <= @space.start + @space.size
+    and every mirror in @mirrors { mirror.end <= start or end <= mirror.start }
+}
+
 pub fn View.new(board: Board, part: Int) -> View {
   claim result.is_of(board) and board.is_space(part, result.space)
 

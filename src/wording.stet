@@ -3,12 +3,13 @@
 import unicode
 import ./address_map { Row, is_map }
 import ./board { Board, spacing }
-import ./buffer { Flaw, Run, Sighting, are_runs_of }
+import ./buffer { Flaw, Run, are_runs_of }
 import ./notation { Range, in_hex, size_text }
 import ./placement { Outcome }
 import ./plan { Request }
 import ./route { passes_bridges }
 import ./scan { Shared }
+import ./sighting { Sighting }
 
 pub spec fn name_of(board: Board, part: Int) -> [u8] {
   if board.parts.get(part) is some(found) { found.name } else { [] }

@@ -6,7 +6,7 @@ spec fn is_inside(view: View, start: Int, end: Int, mirror: Fold?) -> Bool {
     and if mirror is some(fold) {
       view.mirrors.has(fold) and fold.start <= start and end <= fold.end
     } else {
-      every fold in view.mirrors { fold.end <= start or end <= fold.start }
+      view.is_unmirrored(start, end)
     }
 }
 

@@ -1,6 +1,7 @@
 import random
 import ./board { position_of }
 import ./board_file
+import ./buffer { Flaw }
 import ./helpers { board_of }
 import ./model { census_of }
 import ./random_boards { random_model }
@@ -41,7 +42,7 @@ test "a buffer is found exactly where a search of every address finds it" (seed:
       }
 
       expect is_buffer(bytes)
-      for viewer, sighting in buffer.sightings(board, board.every_part()) {
+      for viewer, sighting in sightings_of(buffer, board, board.every_part()) {
         expect sighting
           == if lowest_appearance(bytes, seen[viewer]) is some(at) {
             Sighting.whole(position_of(viewer, at))
@@ -57,7 +58,7 @@ test "a buffer is found exactly where a search of every address finds it" (seed:
 
 fn find(description: Str, buffer: Str) -> Sighting {
   board = board_of(description)
-  Buffer.new(board, board.parse_buffer(buffer)).sighting(board, 0)
+  sighting_of(Buffer.new(board, board.parse_buffer(buffer)), board, 0)
 }
 
 test "a buffer that's cut short at its lowest address is found at a higher one" {
