@@ -1,8 +1,10 @@
 // Finds all the memory that some parties can share.
 import ./board { Board }
+import ./free { Free }
 import ./notation { Range }
-import ./scan { Scan, Shared, is_common }
+import ./scan { Shared, is_common }
 import ./sight { Sight }
+import ./sweep { Sweep }
 import ./wiring { line_size }
 
 // Whether `range` is shareable, and no larger range of its device that has all of it is.
@@ -51,33 +53,25 @@ pub fn common_ranges(board: Board, parts: [Int]) -> List<Shared> {
   claim are_common_ranges(board, parts, result)
 
   sights = parts.map(part => Frozen.of(Sight.new(board, part)))
-  var scan = Scan.new(sights, 0, proof_only(board), proof_only(copy parts))
-  var found = List<Shared>(), start: i128 = 0, end: i128 = 1
-  while end <= line_size {
-    invariant scan.is_of(board, parts) and scan.is_at(start, end) and start < end
+  (free, line) = (Free.new([]), Range { start: 0, size: line_size })
+  var sweep = Sweep.new(sights, free, line, proof_only(board), proof_only(copy parts))
+  var found = List<Shared>()
+  while sweep.next_range() is some(bytes) {
+    invariant sweep.is_of(board, parts, [], line)
     invariant both_ends_rise(found) and every one in found {
       one.is_true(board, parts)
-        and one.bytes.start <= start
-        and one.bytes.start + one.bytes.size < end
+        and one.bytes.start <= sweep.start
+        and one.bytes.start + one.bytes.size < sweep.end
     }
 
-    // Every shareable range that the scan has left behind is inside one that was found.
+    // Every shareable range that the sweep has left behind is inside one that was found.
     invariant every range: Range {
-      if is_common(board, parts, range)
-          and (range.start < start or range.start + range.size < end) {
-        is_inside(found, range)
-      }
+      if is_common(board, parts, range) { is_inside(found, range) or sweep.has_ahead(range) }
     }
 
-    match scan.move_to(Range { start, size: end - start }) {
-      :blocked(until) => (start, end) = (until, max(end, until + 1))
-      :clear(_, reach) => {
-        // A party's higher alias may go further than its lowest, so a range can grow again.
-        if found.last()?.bytes.start == start { found.pop() }
-        found.push(scan.shared(Range { start, size: reach - start }))
-        end = reach + 1
-      }
-    }
+    // A party's higher alias may go further than its lowest, so a range can grow again.
+    if found.last()?.bytes.start == bytes.start { found.pop() }
+    found.push(sweep.scan.shared(bytes))
   }
 
   prove every range: Range {

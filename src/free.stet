@@ -11,6 +11,10 @@ pub spec fn is_within(range: Range, start: Int, end: Int) -> Bool {
   start <= range.start < range.start + range.size <= end
 }
 
+pub spec fn is_part_of(range: Range, whole: Range) -> Bool {
+  is_within(range, whole.start, whole.start + whole.size)
+}
+
 pub data Gap { start: i128, end: i128 }
 
 pub spec fn Gap.holds(self, range: Range) -> Bool {

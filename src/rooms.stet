@@ -1,10 +1,11 @@
 // Keeps track of the longest free range that some parties can share, while memory is used up.
-import ./board { Board, spacing }
-import ./free { Free, is_free, is_within }
+import ./board { Board }
+import ./free { Free, is_free, is_part_of, is_within }
 import ./notation { Range }
-import ./scan { Scan, are_shifts, are_sights, is_common, shifts_make_common }
+import ./scan { are_shifts, are_sights, is_common }
 import ./sight { Sight }
 import ./sighting { sees_whole }
+import ./sweep { Sweep }
 import ./wiring { line_size }
 
 // Whether `range` lies in the device, is shareable among the parts, and has no byte that's used.
@@ -45,10 +46,6 @@ pub spec fn Pool.has(self, board: Board, range: Range) -> Bool {
 // Stands for the ranges within `bytes` that start below `until`. Where two overlap, the later
 // takes over from the earlier, so that a used range only ever splits one of them.
 data Room { bytes: Range, until: i128 }
-
-spec fn is_part_of(range: Range, whole: Range) -> Bool {
-  is_within(range, whole.start, whole.start + whole.size)
-}
 
 spec fn Room.holds(self, range: Range) -> Bool {
   is_part_of(range, @bytes) and range.start < @until
@@ -114,42 +111,21 @@ fn rooms_in(
   claim have_all(board, pool, free.used, device, result)
 
   space = board.space(device)
-  var scan = Scan.new(sights, space.start, proof_only(board), proof_only(pool.parties))
-  var gaps = free.gaps_in(space.start, space.end()), rooms = List<Room>()
-  var start = space.start, end = start + 1
-  while gaps.next() is some(gap) {
-    invariant scan.is_at(start, end) and start < end and space.start <= gaps.start
+  var sweep = Sweep.new(sights, free, space, proof_only(board), proof_only(pool.parties))
+  var rooms = List<Room>()
+  while sweep.next_range() is some(bytes) {
+    invariant sweep.is_of(board, pool.parties, free.used, space)
     invariant every room in rooms { room.is_in(board, pool) }
+
+    // Every free range that the sweep has left behind is in a room.
     invariant every range: Range {
-      if is_room(board, pool.parties, free.used, device, range) and not is_in_a_room(rooms, range) {
-        max(start, gaps.start) <= range.start and end <= range.start + range.size
+      if is_room(board, pool.parties, free.used, device, range) {
+        is_in_a_room(rooms, range) or sweep.has_ahead(range)
       }
     }
 
-    (start, end) = (max(start, gap.start), max(end, gap.start + 1))
-    while end <= gap.end {
-      invariant scan.is_at(start, end) and gap.start <= start < end
-
-      // Every free range that the scan has left behind is in a room.
-      invariant every range: Range {
-        if is_room(board, pool.parties, free.used, device, range)
-            and not is_in_a_room(rooms, range) {
-          start <= range.start
-            and end <= range.start + range.size
-            and (gap.holds(range) or gaps.start <= range.start)
-        }
-      }
-
-      match scan.move_to(Range { start, size: end - start }) {
-        :blocked(until) => (start, end) = (until, max(end, until + 1))
-        :clear(_, reach) => {
-          bytes = Range { start, size: min(reach, gap.end) - start }
-          proof common_is_a_room(board, pool, device, scan.shifts, bytes)
-          add_room(edit rooms, bytes)
-          end = bytes.end() + 1
-        }
-      }
-    }
+    proof common_is_a_room(board, pool, device, sweep.scan.shifts, bytes)
+    add_room(edit rooms, bytes)
   }
 
   rooms
@@ -224,50 +200,35 @@ pub fn longest_free(board: Board, pool: Pool, sights: [Frozen<Sight>], free: Fre
 
   var longest: i128 = 0
   for device in pool.devices {
-    space = board.space(device)
-    scan = Scan.new(sights, space.start, proof_only(board), proof_only(pool.parties))
-    longest = max(longest, longest_in(scan, free, space))
+    longest = max(longest, longest_in(board, pool, sights, free, device))
   }
 
   longest
 }
 
-// Keeps looking for a range that's one byte longer than the longest so far.
-fn longest_in(take scan: Scan, free: Free, space: Range) -> i128 {
-  spec board = (old scan).board
-  spec parts = (old scan).parts
-  spec used = free.used
-  spec device = space.start / spacing
-  proved require board.is_space(device, space), scan.is_at(space.start, space.start + 1)
+// Keeps asking for a range that's one byte longer than the longest so far.
+fn longest_in(board: Board, pool: Pool, sights: [Frozen<Sight>], free: Free, device: Int) -> i128 {
+  proved require pool.parties.size > 0, are_sights(board, pool.parties, sights)
   claim result == 0 or any range: Range {
-    is_room(board, parts, used, device, range) and range.size == result
+    is_room(board, pool.parties, free.used, device, range) and range.size == result
   }
 
   claim every range: Range {
-    if is_room(board, parts, used, device, range) { range.size <= result }
+    if is_room(board, pool.parties, free.used, device, range) { range.size <= result }
   }
 
-  var gaps = free.gaps_in(space.start, space.end()), start = space.start, longest: i128 = 0
-  while gaps.next() is some(gap) {
-    invariant scan.is_at(start, start + longest + 1) and space.start <= gaps.start and longest >= 0
-
-    start = max(start, gap.start)
-    while longest < gap.end - start {
-      invariant scan.is_at(start, start + longest + 1) and gap.start <= start and longest >= 0
-      invariant every range: Range {
-        if is_room(board, parts, used, device, range) and range.size > longest {
-          start <= range.start and (gap.holds(range) or gaps.start <= range.start)
-        }
-      }
-
-      match scan.move_to(Range { start, size: longest + 1 }) {
-        :blocked(until) => start = until
-        :clear(_, reach) => {
-          longest = min(reach, gap.end) - start
-          proof shifts_make_common(board, parts, scan.shifts, Range { start, size: longest })
-        }
+  space = board.space(device)
+  var sweep = Sweep.new(sights, free, space, proof_only(board), proof_only(pool.parties))
+  var longest: i128 = 0
+  while sweep.next_range(longest + 1) is some(bytes) {
+    invariant sweep.is_of(board, pool.parties, free.used, space) and longest >= 0
+    invariant every range: Range {
+      if is_room(board, pool.parties, free.used, device, range) {
+        range.size <= longest or sweep.has_ahead(range)
       }
     }
+
+    longest = bytes.size
   }
 
   longest
