@@ -331,13 +331,13 @@ pub fn place(board: Board, plan: Plan) -> Answer {
 }
 
 fn outcome_text(board: Board, request: Request, outcome: Outcome) -> Text {
-  proved require if outcome is :placed(found) { found.is_true(board, request.parties) }
+  proved require if outcome is :placed(found) { found.is_true(board, request.kind.parties) }
   claim wording.is_outcome(board, request, outcome, result)
 
   name = request.name
   match outcome {
     :placed(found) =>
-      "{name} is {range_text(board, found.bytes)}\n{party_rows(board, request.parties, found)}"
+      "{name} is {range_text(board, found.bytes)}\n{party_rows(board, request.kind.parties, found)}"
     :no_place(0) => "{name} doesn't fit: no free range\n"
     :no_place(longest) => "{name} doesn't fit: the longest free range is {size_text(longest)}\n"
   }

@@ -5,7 +5,7 @@ import ./board { Board, spacing }
 import ./buffer { reaches }
 import ./free { Free, is_free }
 import ./notation { Range, address_count, are_apart }
-import ./plan { Plan, Request, are_bytes_of }
+import ./plan { BufferKind, Plan, Request, are_bytes_of }
 import ./rooms { Pool, Rooms, is_longest, is_room, longest_free }
 import ./scan { Scan, Shared, are_shifts, are_sights, is_common }
 import ./sight { Sight }
@@ -28,38 +28,38 @@ spec fn is_multiple(number: Int, align: Int) -> Bool {
   align > 0 and number % align == 0
 }
 
-spec fn is_place(board: Board, request: Request, used: [Range], device: Int, range: Range) -> Bool {
+spec fn is_place(board: Board, kind: BufferKind, used: [Range], device: Int, range: Range) -> Bool {
   opaque
-  range.size == request.size
-    and is_room(board, request.parties, used, device, range)
-    and every part in request.parties { is_aligned(board, part, range, request.align) }
+  range.size == kind.size
+    and is_room(board, kind.parties, used, device, range)
+    and every part in kind.parties { is_aligned(board, part, range, kind.align) }
 }
 
-spec fn has_no_place(board: Board, request: Request, used: [Range], device: Int) -> Bool {
-  every range: Range { not is_place(board, request, used, device, range) }
+spec fn has_no_place(board: Board, kind: BufferKind, used: [Range], device: Int) -> Bool {
+  every range: Range { not is_place(board, kind, used, device, range) }
 }
 
 spec fn is_lowest_place(
   board: Board,
-  request: Request,
+  kind: BufferKind,
   used: [Range],
   device: Int,
   range: Range,
 ) -> Bool {
-  is_place(board, request, used, device, range) and every other: Range {
-    if is_place(board, request, used, device, other) { range.start <= other.start }
+  is_place(board, kind, used, device, range) and every other: Range {
+    if is_place(board, kind, used, device, other) { range.start <= other.start }
   }
 }
 
-spec fn Outcome.is_right(self, board: Board, request: Request, used: [Range]) -> Bool {
+spec fn Outcome.is_right(self, board: Board, kind: BufferKind, used: [Range]) -> Bool {
   opaque
   match self {
-    :placed(found) => found.is_true(board, request.parties) and any i in 0..request.devices.size {
-      is_lowest_place(board, request, used, request.devices[i], found.bytes)
-        and every j in 0..i { has_no_place(board, request, used, request.devices[j]) }
+    :placed(found) => found.is_true(board, kind.parties) and any i in 0..kind.devices.size {
+      is_lowest_place(board, kind, used, kind.devices[i], found.bytes)
+        and every j in 0..i { has_no_place(board, kind, used, kind.devices[j]) }
     }
-    :no_place(longest) => is_longest(board, request.parties, used, request.devices, longest)
-      and every device in request.devices { has_no_place(board, request, used, device) }
+    :no_place(longest) => is_longest(board, kind.parties, used, kind.devices, longest)
+      and every device in kind.devices { has_no_place(board, kind, used, device) }
   }
 }
 
@@ -81,7 +81,7 @@ pub spec fn are_outcomes(board: Board, plan: Plan, outcomes: [Outcome]) -> Bool 
 spec fn are_right(board: Board, requests: [Request], taken: [Range], outcomes: [Outcome]) -> Bool {
   opaque
   outcomes.size <= requests.size and every turn, outcome in outcomes {
-    outcome.is_right(board, requests[turn], used_after(taken, outcomes[..turn]))
+    outcome.is_right(board, requests[turn].kind, used_after(taken, outcomes[..turn]))
   }
 }
 
@@ -90,7 +90,7 @@ spec fn are_right(board: Board, requests: [Request], taken: [Range], outcomes: [
 pub spec fn are_safe(board: Board, plan: Plan, outcomes: [Outcome]) -> Bool {
   outcomes.size == plan.requests.size and every turn, outcome in outcomes {
     if outcome is :placed(found) {
-      found.is_true(board, plan.requests[turn].parties)
+      found.is_true(board, plan.requests[turn].kind.parties)
         and is_untouched(board, plan.taken, outcomes[..turn], found.bytes)
     }
   }
@@ -124,14 +124,14 @@ pub fn place_buffers(board: Board, plan: Plan) -> List<Outcome> {
       and are_right(board, plan.requests, taken, outcomes)
       and free.used == used_after(taken, outcomes)
 
-    sights = sights_of(edit known, board, request.parties)
+    sights = sights_of(edit known, board, request.kind.parties)
 
     // Each sight may be as large as the board, so it's only kept while a later buffer needs it.
-    for part in request.parties {
+    for part in request.kind.parties {
       if last_turn.get(part) == turn { _ = known.swap_remove(part) }
     }
 
-    outcome = progress.outcome_of(board, request, sights, free)
+    outcome = progress.outcome_of(board, request.kind, sights, free)
     if outcome is :placed(found) {
       proof progress_stays_true(progress, board, free.used, found.bytes)
       free.mark_used(found.bytes)
@@ -148,7 +148,7 @@ pub fn place_buffers(board: Board, plan: Plan) -> List<Outcome> {
 fn last_turns(requests: [Request]) -> Map<Int, Int> {
   var last_turn = Map<Int, Int>()
   for turn, request in requests {
-    for part in request.parties { last_turn[part] = turn }
+    for part in request.kind.parties { last_turn[part] = turn }
   }
 
   last_turn
@@ -174,18 +174,15 @@ fn sights_of(
   sights
 }
 
-// Requests that differ only in name are of one kind.
-fn kind_of(request: Request) -> Request { Request { ..request, name: "" } }
-
-fn pool_of(request: Request) -> Pool { Pool { devices: request.devices, parties: request.parties } }
+fn pool_of(kind: BufferKind) -> Pool { Pool { devices: kind.devices, parties: kind.parties } }
 
 // Memory is never given back, so what one turn has ruled out stays so. This keeps that for each
 // kind of buffer and each pool, while they have turns left. A kind has a search for each device it
 // has tried.
 type Progress {
-  searches: Map<Request, List<Search>> = Map(),
+  searches: Map<BufferKind, List<Search>> = Map(),
   rooms: Map<Pool, Rooms> = Map(),
-  kind_turns: Map<Request, Int> = Map(),
+  kind_turns: Map<BufferKind, Int> = Map(),
   pool_turns: Map<Pool, Int> = Map(),
 }
 
@@ -202,8 +199,8 @@ fn Progress.new(requests: [Request]) -> Progress {
 
   var progress = Progress {}
   for request in requests {
-    progress.kind_turns.increment(kind_of(request))
-    progress.pool_turns.increment(pool_of(request))
+    progress.kind_turns.increment(request.kind)
+    progress.pool_turns.increment(pool_of(request.kind))
   }
 
   progress
@@ -212,18 +209,17 @@ fn Progress.new(requests: [Request]) -> Progress {
 fn Progress.outcome_of(
   edit self,
   board: Board,
-  request: Request,
+  kind: BufferKind,
   sights: [Frozen<Sight>],
   free: Free,
 ) -> Outcome {
-  proved require are_sights(board, request.parties, sights), @is_true(board, free.used)
-  claim result.is_right(board, request, free.used) and @is_true(board, free.used)
+  proved require are_sights(board, kind.parties, sights), @is_true(board, free.used)
+  claim result.is_right(board, kind, free.used) and @is_true(board, free.used)
 
-  (kind, pool) = (kind_of(request), pool_of(request))
+  pool = pool_of(kind)
   var searches = @searches.swap_remove(kind) else []
   place = preferred_place(edit searches, board, kind, sights, free)
   if count_down(edit @kind_turns, kind) > 0 { @searches[kind] = searches }
-  proof name_is_ignored(board, request, free.used)
 
   turns_left = count_down(edit @pool_turns, pool)
   outcome: Outcome = if place is some(found) {
@@ -268,31 +264,30 @@ fn count_down<K: Key>(edit turns: Map<K, Int>, key: K) -> Int {
 fn preferred_place(
   edit searches: List<Search>,
   board: Board,
-  request: Request,
+  kind: BufferKind,
   sights: [Frozen<Sight>],
   free: Free,
 ) -> Shared? {
   spec used = free.used
-  proved require are_sights(board, request.parties, sights),
-    are_searches(board, request, used, searches)
-  claim are_searches(board, request, used, searches)
+  proved require are_sights(board, kind.parties, sights), are_searches(board, kind, used, searches)
+  claim are_searches(board, kind, used, searches)
   claim if result is some(found) {
-    Outcome.placed(found).is_right(board, request, used)
+    Outcome.placed(found).is_right(board, kind, used)
   } else {
-    every device in request.devices { has_no_place(board, request, used, device) }
+    every device in kind.devices { has_no_place(board, kind, used, device) }
   }
 
-  for i, device in request.devices {
-    invariant i <= searches.size and are_searches(board, request, used, searches)
-    invariant every j in 0..i { has_no_place(board, request, used, request.devices[j]) }
+  for i, device in kind.devices {
+    invariant i <= searches.size and are_searches(board, kind, used, searches)
+    invariant every j in 0..i { has_no_place(board, kind, used, kind.devices[j]) }
 
     space = board.space(device)
     if i == searches.size {
-      scan = Scan.new(sights, space.start, proof_only(board), proof_only(request.parties))
+      scan = Scan.new(sights, space.start, proof_only(board), proof_only(kind.parties))
       searches.push(Search { scan, start: space.start })
     }
 
-    if searches[i].lowest_place(free, space, request) is some(found) { return found }
+    if searches[i].lowest_place(free, space, kind) is some(found) { return found }
   }
 
   none
@@ -301,43 +296,42 @@ fn preferred_place(
 // A device has no place below `start` for some kind of buffer.
 type Search { scan: Scan, start: i128 }
 
-spec fn Search.is_true(self, board: Board, request: Request, used: [Range], device: Int) -> Bool {
+spec fn Search.is_true(self, board: Board, kind: BufferKind, used: [Range], device: Int) -> Bool {
   opaque
-  @scan.is_of(board, request.parties)
-    and @scan.is_at(@start, @start + request.size)
+  @scan.is_of(board, kind.parties)
+    and @scan.is_at(@start, @start + kind.size)
     and spacing * device <= @start
     and every range: Range {
-      if is_place(board, request, used, device, range) { @start <= range.start }
+      if is_place(board, kind, used, device, range) { @start <= range.start }
     }
 }
 
-spec fn are_searches(board: Board, request: Request, used: [Range], searches: [Search]) -> Bool {
-  searches.size <= request.devices.size
-    and every i, search in searches { search.is_true(board, request, used, request.devices[i]) }
+spec fn are_searches(board: Board, kind: BufferKind, used: [Range], searches: [Search]) -> Bool {
+  searches.size <= kind.devices.size
+    and every i, search in searches { search.is_true(board, kind, used, kind.devices[i]) }
 }
 
-fn Search.lowest_place(edit self, free: Free, space: Range, request: Request) -> Shared? {
+fn Search.lowest_place(edit self, free: Free, space: Range, kind: BufferKind) -> Shared? {
   spec board = old @scan.board
   spec used = free.used
   spec device = space.start / spacing
-  proved require board.is_space(device, space), @is_true(board, request, used, device)
-  claim @is_true(board, request, used, device)
+  proved require board.is_space(device, space), @is_true(board, kind, used, device)
+  claim @is_true(board, kind, used, device)
   claim if result is some(found) {
-    found.is_true(board, request.parties)
-      and is_lowest_place(board, request, used, device, found.bytes)
+    found.is_true(board, kind.parties) and is_lowest_place(board, kind, used, device, found.bytes)
   } else {
-    has_no_place(board, request, used, device)
+    has_no_place(board, kind, used, device)
   }
 
   var gaps = free.gaps_in(@start, space.end())
   while gaps.next() is some(gap) {
     // No place has been skipped.
-    invariant @is_true(board, request, used, device) and every range: Range {
-      if is_place(board, request, used, device, range) { gaps.start <= range.start }
+    invariant @is_true(board, kind, used, device) and every range: Range {
+      if is_place(board, kind, used, device, range) { gaps.start <= range.start }
     }
 
     @start = max(@start, gap.start)
-    if @first_place(gap.end, request) is some(found) { return found }
+    if @first_place(gap.end, kind) is some(found) { return found }
   }
 
   none
@@ -345,28 +339,28 @@ fn Search.lowest_place(edit self, free: Free, space: Range, request: Request) ->
 
 // Moves `start` up to the first range that suits the parties and ends by `end`, or else past them
 // all.
-fn Search.first_place(edit self, end: i128, request: Request) -> Shared? {
+fn Search.first_place(edit self, end: i128, kind: BufferKind) -> Shared? {
   spec board = old @scan.board
-  proved require @scan.parts == request.parties,
-    @scan.is_at(@start, @start + request.size),
+  proved require @scan.parts == kind.parties,
+    @scan.is_at(@start, @start + kind.size),
     end <= line_size
-  claim @scan.is_of(board, request.parties) and @scan.is_at(@start, @start + request.size)
+  claim @scan.is_of(board, kind.parties) and @scan.is_at(@start, @start + kind.size)
   claim old @start <= @start and every range: Range {
-    if old @start <= range.start < @start { not suits(board, request, range) }
+    if old @start <= range.start < @start { not suits(board, kind, range) }
   }
 
   claim if result is some(found) {
-    found.bytes.start == @start <= end - request.size
-      and suits(board, request, found.bytes)
-      and found.is_true(board, request.parties)
+    found.bytes.start == @start <= end - kind.size
+      and suits(board, kind, found.bytes)
+      and found.is_true(board, kind.parties)
   } else {
-    @start > end - request.size
+    @start > end - kind.size
   }
 
-  size = request.size
+  size = kind.size
   while @start <= end - size {
     invariant old @start <= @start and every range: Range {
-      if old @start <= range.start < @start { not suits(board, request, range) }
+      if old @start <= range.start < @start { not suits(board, kind, range) }
     }
 
     match @scan.move_to(Range { start: @start, size }) {
@@ -375,13 +369,13 @@ fn Search.first_place(edit self, end: i128, request: Request) -> Shared? {
         limit = min(until, min(reach, end) - size + 1)
         prove every range: Range {
           if range.size == size and @start <= range.start < limit {
-            suits(board, request, range) == align_all(@scan.shifts, range.start, request.align)
+            suits(board, kind, range) == align_all(@scan.shifts, range.start, kind.align)
           }
         } by {
-          shifts_decide(board, request, @scan.shifts, range)
+          shifts_decide(board, kind, @scan.shifts, range)
         }
 
-        if first_aligned(@start, @scan.shifts, request.align) is some(aligned) and aligned < limit {
+        if first_aligned(@start, @scan.shifts, kind.align) is some(aligned) and aligned < limit {
           @start = aligned
           return @scan.shared(Range { start: @start, size })
         }

@@ -9,26 +9,26 @@ import ./random_boards { some_model, some_parties }
 data Placer { census: Census, used: Set<(Int, Int)> = Set() }
 
 // Returns the parties' addresses for a range that's free and shareable.
-fn Placer.starts(self, request: Request, device: Int, first: Int, size: Int) -> List<Int>? {
+fn Placer.starts(self, kind: BufferKind, device: Int, first: Int, size: Int) -> List<Int>? {
   for byte in first..first + size {
     if @used.has((device, byte)) { return none }
   }
 
-  @census.starts(request.parties, device, first, size)
+  @census.starts(kind.parties, device, first, size)
 }
 
-fn Placer.place(edit self, request: Request) -> Outcome {
-  size = Int(request.size)
+fn Placer.place(edit self, kind: BufferKind) -> Outcome {
+  size = Int(kind.size)
   var longest = 0
-  for device in request.devices {
+  for device in kind.devices {
     for first in 0..@census.bytes[device].size {
-      while @starts(request, device, first, longest + 1) is not none { longest += 1 }
-      starts = @starts(request, device, first, size) else continue
-      if starts.any(start => start % request.align != 0) { continue }
+      while @starts(kind, device, first, longest + 1) is not none { longest += 1 }
+      starts = @starts(kind, device, first, size) else continue
+      if starts.any(start => start % kind.align != 0) { continue }
       for byte in first..first + size { @used.add((device, byte)) }
       return :placed(Shared {
         bytes: Range { start: position_of(device, first), size },
-        starts: List.filled_by(starts.size, i => position_of(request.parties[i], starts[i])),
+        starts: List.filled_by(starts.size, i => position_of(kind.parties[i], starts[i])),
       })
     }
   }
@@ -53,18 +53,19 @@ test "each buffer goes where a search of every address puts it" (seed: u64) {
 
   devices = model.devices()
   for _ in 0..12 {
-    plan.requests.push(Request {
-      name: "buffer",
+    kind = BufferKind {
       size: 1 + rng.below([2, 5, 12][rng.below(3)]),
       align: 1 << rng.below(4),
       devices: List.filled_by(1 + rng.below(3), _ => devices[rng.below(devices.size)]),
       parties: some_parties(edit rng, model.parts.size),
-    })
+    }
+
+    plan.requests.push(Request { name: "buffer", kind })
   }
 
   // Some of them are asked for again and again, until well after they've stopped fitting.
   for _ in 0..40 { plan.requests.push(plan.requests[rng.below(3)]) }
-  expect place_buffers(board, plan) == plan.requests.map(request => placer.place(request))
+  expect place_buffers(board, plan) == plan.requests.map(request => placer.place(request.kind))
 }
 
 // Places one buffer in the last part, for all the others.
@@ -73,7 +74,8 @@ fn place_one(description: Str, size: i128, align: i128) -> Outcome {
   device = board.parts.size - 1
   parties = List.filled_by(device, part => part)
   var plan = Plan.new(board)
-  plan.requests.push(Request { name: "buffer", size, align, devices: [device], parties })
+  kind = BufferKind { size, align, devices: [device], parties }
+  plan.requests.push(Request { name: "buffer", kind })
   place_buffers(board, plan)[0]
 }
 
@@ -104,8 +106,7 @@ test "a long plan's buffers go where they would if the earlier ones were taken" 
   }
 
   board = board_file.parse(text + "core a\n1G+8M -> bus:0\ncore b\n0+6M -> bus:1M")
-  kinds = List.filled_by(6, i => Request {
-    name: "",
+  kinds = List.filled_by(6, i => BufferKind {
     size: if i == 0 { 1 << 23 } else { 1 + rng.below(250) },
     align: 1 << rng.below(9),
     devices: [i % 2, 1 - i % 2],
@@ -113,7 +114,8 @@ test "a long plan's buffers go where they would if the earlier ones were taken" 
   })
 
   var plan = Plan.new(board), lone = Plan.new(board)
-  plan.requests = List.filled_by(count, turn => Request { ..kinds[rng.below(6)], name: "b{turn}" })
+  plan.requests =
+    List.filled_by(count, turn => Request { name: "b{turn}", kind: kinds[rng.below(6)] })
   for turn, outcome in place_buffers(board, plan) {
     if turn % 5000 == 4999 {
       lone.requests = [plan.requests[turn]]

@@ -3,9 +3,11 @@ import ./board { Board }
 import ./buffer { Buffer, Flaw, reaches, runs_are_in_devices, runs_have_the_bytes }
 import ./notation { Range, is_alignment }
 
-// `devices` are in the order of preference.
-pub data Request { name: Text, size: i128, align: i128, devices: List<Int>, parties: List<Int> }
+// All that decides where a buffer may go. `devices` are in the order of preference.
+pub data BufferKind { size: i128, align: i128, devices: List<Int>, parties: List<Int> }
   where size > 0 and is_alignment(align) and parties.size > 0
+
+pub data Request { name: Text, kind: BufferKind }
 
 // `taken` has the taken buffers as they were given, and `taken_bytes` has the bytes that those
 // reach, in ranges that may overlap.

@@ -6,7 +6,7 @@ import ./board { Board }
 import ./lines { BadLine, content_of, lines_of }
 import ./notation { Mistake, check_name, parse_alignment, parse_size }
 import ./phrases { flaw_sentence }
-import ./plan { Plan, Request }
+import ./plan { BufferKind, Plan, Request }
 
 const request_form = "buffer NAME SIZE [align N] in DEVICE[,DEVICE...] for PARTY..."
 
@@ -43,17 +43,16 @@ fn add_line(edit plan: Plan, edit names: Set<Text>, board: Board, words: [Str]) 
         fail Mistake { message: "there's already a buffer named {name}" }
       }
 
-      plan.requests.push(parse_request(board, name, size, words[3..]))
+      plan.requests.push(Request { name, kind: parse_kind(board, size, words[3..]) })
     }
     else => fail Mistake { message: "expected taken BUFFER or {request_form}" }
   }
 }
 
-fn parse_request(board: Board, name: Str, size: Str, terms: [Str]) -> Request {
+fn parse_kind(board: Board, size: Str, terms: [Str]) -> BufferKind {
   (align, rest) = if terms is ["align", number, ..] { (number, terms[2..]) } else { ("1", terms) }
   ["in", devices, "for", _, ..] = rest else fail Mistake { message: "expected {request_form}" }
-  Request {
-    name,
+  BufferKind {
     size: parse_size(size),
     align: parse_alignment(align),
     devices: devices.split(',').map(device => find_device(board, device)),

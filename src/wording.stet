@@ -212,7 +212,7 @@ pub spec fn is_outcome(board: Board, request: Request, outcome: Outcome, text: [
   opaque
   match outcome {
     :placed(found) => any rows: Text {
-      are_sightings(board, found.bytes, request.parties, rows)
+      are_sightings(board, found.bytes, request.kind.parties, rows)
         and text
           == request.name + " is " + range(board, found.bytes.start, found.bytes.size) + "\n" + rows
     }

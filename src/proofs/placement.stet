@@ -2,20 +2,11 @@
 part of placement
 
 // Whether `range` would be a place if it were free, and in the right device.
-spec fn suits(board: Board, request: Request, range: Range) -> Bool {
+spec fn suits(board: Board, kind: BufferKind, range: Range) -> Bool {
   opaque
-  range.size == request.size
-    and is_common(board, request.parties, range)
-    and every part in request.parties { is_aligned(board, part, range, request.align) }
-}
-
-proof fn name_is_ignored(board: Board, request: Request, used: [Range]) {
-  claim every device in request.devices {
-    every range: Range {
-      is_place(board, request, used, device, range)
-        == is_place(board, kind_of(request), used, device, range)
-    }
-  }
+  range.size == kind.size
+    and is_common(board, kind.parties, range)
+    and every part in kind.parties { is_aligned(board, part, range, kind.align) }
 }
 
 // Using more memory makes no new place, and no new free range.
@@ -45,19 +36,18 @@ proof fn first_is_unique(board: Board, part: Int, first: Int, range: Range, alig
   claim first >= 0 and is_aligned(board, part, range, align) == is_multiple(first, align)
 }
 
-proof fn shifts_decide(board: Board, request: Request, shifts: [i128], range: Range) {
-  require are_shifts(board, request.parties, shifts, range)
-  claim is_common(board, request.parties, range)
-    and every shift in shifts { range.start + shift >= 0 }
-  claim align_all(shifts, range.start, request.align)
-    == every part in request.parties { is_aligned(board, part, range, request.align) }
+proof fn shifts_decide(board: Board, kind: BufferKind, shifts: [i128], range: Range) {
+  require are_shifts(board, kind.parties, shifts, range)
+  claim is_common(board, kind.parties, range) and every shift in shifts { range.start + shift >= 0 }
+  claim align_all(shifts, range.start, kind.align)
+    == every part in kind.parties { is_aligned(board, part, range, kind.align) }
 
   prove every i in 0..shifts.size {
     range.start + shifts[i] >= 0
-      and is_aligned(board, request.parties[i], range, request.align)
-        == is_multiple(range.start + shifts[i], request.align)
+      and is_aligned(board, kind.parties[i], range, kind.align)
+        == is_multiple(range.start + shifts[i], kind.align)
   } by {
-    first_is_unique(board, request.parties[i], range.start + shifts[i], range, request.align)
+    first_is_unique(board, kind.parties[i], range.start + shifts[i], range, kind.align)
   }
 }
 
@@ -84,7 +74,7 @@ proof fn right_is_safe(board: Board, plan: Plan, taken: [Range], outcomes: [Outc
 
   prove every turn in 0..outcomes.size {
     if outcomes[turn] is :placed(found) {
-      found.is_true(board, plan.requests[turn].parties)
+      found.is_true(board, plan.requests[turn].kind.parties)
         and is_untouched(board, plan.taken, outcomes[..turn], found.bytes)
     }
   } by {
