@@ -11,7 +11,8 @@ import ./phrases {
   addresses, flaw_sentence, party_rows, pointer_text, range_text, route_sentence, sightings_text,
   through,
 }
-import ./placement { Outcome, are_outcomes, are_safe, place_buffers }
+import ./place_rules { Outcome, are_outcomes, are_safe }
+import ./placement { place_buffers }
 import ./plan { Plan, Request }
 import ./route { follow }
 import ./scan { Shared, is_common }

@@ -4,6 +4,7 @@ import ./board_file
 import ./helpers { board_of }
 import ./model { Census, census_of }
 import ./random_boards { some_model, some_parties }
+import ./scan { Shared }
 
 // A slow model of placing, which tries every address and keeps each used byte.
 data Placer { census: Census, used: Set<(Int, Int)> = Set() }

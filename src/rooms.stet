@@ -2,37 +2,12 @@
 import ./board { Board }
 import ./free { Free, is_free, is_part_of, is_within }
 import ./notation { Range }
+import ./place_rules { is_longest, is_room }
 import ./scan { are_shifts, are_sights, is_common }
 import ./sight { Sight }
 import ./sighting { sees_whole }
 import ./sweep { Sweep }
 import ./wiring { line_size }
-
-// Whether `range` lies in the device, is shareable among the parts, and has no byte that's used.
-pub spec fn is_room(board: Board, parts: [Int], used: [Range], device: Int, range: Range) -> Bool {
-  board.has_positions(device, range.start, range.size)
-    and is_common(board, parts, range)
-    and is_free(used, range)
-}
-
-pub spec fn is_longest(
-  board: Board,
-  parts: [Int],
-  used: [Range],
-  devices: [Int],
-  longest: Int,
-) -> Bool {
-  (longest == 0 or any device in devices {
-    any range: Range {
-      is_room(board, parts, used, device, range) and range.size == longest
-    }
-  })
-    and every device in devices {
-      every range: Range {
-        if is_room(board, parts, used, device, range) { range.size <= longest }
-      }
-    }
-}
 
 // The memory of these devices that these parties can share.
 pub data Pool { devices: List<Int>, parties: List<Int> }

@@ -5,7 +5,7 @@ import ./address_map { Row, is_map }
 import ./board { Board, spacing }
 import ./buffer { Flaw, Run, are_runs_of }
 import ./notation { Range, in_hex, size_text }
-import ./placement { Outcome }
+import ./place_rules { Outcome }
 import ./plan { Request }
 import ./route { passes_bridges }
 import ./scan { Shared }
