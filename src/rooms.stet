@@ -7,6 +7,7 @@ import ./scan { are_shifts, are_sights, is_common }
 import ./sight { Sight }
 import ./sighting { sees_whole }
 import ./sweep { Sweep }
+import ./turn_cache { TurnCache }
 import ./wiring { line_size }
 
 // The memory of these devices that these parties can share.
@@ -16,6 +17,38 @@ pub data Pool { devices: List<Int>, parties: List<Int> }
 pub spec fn Pool.has(self, board: Board, range: Range) -> Bool {
   is_common(board, @parties, range)
     and any device in @devices { board.has_positions(device, range.start, range.size) }
+}
+
+pub spec fn are_rooms(board: Board, used: [Range], kept: Map<Pool, Rooms>) -> Bool {
+  every pool, rooms in kept { rooms.are_of(board, pool, used) }
+}
+
+const few_turns = 16
+
+// Returns the size of the pool's longest free range, or 0 if it has none.
+//
+// Speed needs two ways to find that. A sweep uses no memory, but passes over the whole pool each
+// time, which is too slow for thousands of buffers. Rooms are found once and then answer quickly,
+// but they take longer than a sweep, and may be as large as the board. So they're only made for a
+// pool that has more than a few turns to come.
+pub fn longest_free(
+  edit kept: TurnCache<Pool, Rooms>,
+  board: Board,
+  pool: Pool,
+  sights: [Frozen<Sight>],
+  free: Free,
+) -> i128 {
+  proved require pool.parties.size > 0, are_sights(board, pool.parties, sights)
+  proved require are_rooms(board, free.used, kept.values)
+  claim is_longest(board, pool.parties, free.used, pool.devices, result)
+  claim are_rooms(board, free.used, kept.values)
+
+  if kept.later_turns(pool) <= few_turns and not kept.values.has(pool) {
+    return longest_by_sweep(board, pool, sights, free)
+  }
+
+  edit rooms = kept.values.get_or_insert_by(pool, () => Rooms.new(board, pool, sights, free))
+  rooms.longest(free, proof_only(board), proof_only(pool))
 }
 
 // Stands for the ranges within `bytes` that start below `until`. Where two overlap, the later
@@ -51,7 +84,7 @@ pub spec fn Rooms.are_of(self, board: Board, pool: Pool, used: [Range]) -> Bool 
     }
 }
 
-pub fn Rooms.new(board: Board, pool: Pool, sights: [Frozen<Sight>], free: Free) -> Rooms {
+fn Rooms.new(board: Board, pool: Pool, sights: [Frozen<Sight>], free: Free) -> Rooms {
   proved require pool.parties.size > 0, are_sights(board, pool.parties, sights)
   claim result.are_of(board, pool, free.used)
 
@@ -133,13 +166,7 @@ proof fn common_is_a_room(board: Board, pool: Pool, device: Int, shifts: [i128],
   }
 }
 
-// Returns the size of the pool's longest free range, or 0 if it has none.
-pub fn Rooms.longest(
-  edit self,
-  free: Free,
-  board: ProofOnly<Board>,
-  pool: ProofOnly<Pool>,
-) -> i128 {
+fn Rooms.longest(edit self, free: Free, board: ProofOnly<Board>, pool: ProofOnly<Pool>) -> i128 {
   proved require @are_of(board, pool, free.used)
   claim @are_of(board, pool, free.used)
   claim is_longest(board, pool.parties, free.used, pool.devices, result)
@@ -168,8 +195,7 @@ pub fn Rooms.longest(
   0
 }
 
-// Gives the same answer as new rooms would, in less time and with no memory.
-pub fn longest_free(board: Board, pool: Pool, sights: [Frozen<Sight>], free: Free) -> i128 {
+fn longest_by_sweep(board: Board, pool: Pool, sights: [Frozen<Sight>], free: Free) -> i128 {
   proved require pool.parties.size > 0, are_sights(board, pool.parties, sights)
   claim is_longest(board, pool.parties, free.used, pool.devices, result)
 
