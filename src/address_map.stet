@@ -3,8 +3,11 @@ part proofs/address_map
 
 import ./aliases { Fold, carry_keeps_destinations, has_many_repeats }
 import ./board { Board }
-import ./loops { Loops, all_stop, are_loop_bridges }
+import ./loop_bridges { LoopBridges }
+import ./loop_index { LoopIndex, all_stop }
+import ./loop_search { are_loop_bridges }
 import ./notation { Range }
+import ./phrases { addresses }
 import ./route { Fate, Route, follow, passes_bridges, windows_give_bridges, windows_of }
 import ./view { View, is_lowest, unfolded_is_lowest }
 
@@ -86,7 +89,8 @@ pub fn rows_of(board: Board, view: View, unfold: Size) -> List<Row> {
   // A map accounts for every address exactly once, and tells the truth about it.
   claim is_map(board, view.space, result)
 
-  var loops = Loops.new(board, view)
+  loops = LoopIndex.new(board, view)
+  var loop_bridges = LoopBridges.new(board, loops)
   var rows = List<Row>(), at = view.space.start, fate_count: i128 = 0
   for i, mirror in view.mirrors {
     invariant at == if i == 0 { view.space.start } else { view.mirrors[i - 1].end }
@@ -100,7 +104,7 @@ pub fn rows_of(board: Board, view: View, unfold: Size) -> List<Row> {
     pieces = if cut_at_loops(board, view, loops, mirror, unfold) is some(cut) {
       if is_short { unfolded(board, view, mirror, unfold) else cut } else { cut }
     } else {
-      [mirror_row(mirror, loops.bridges(board, mirror.range()))]
+      [mirror_row(mirror, loop_bridges.of_range(board, mirror.range()))]
     }
 
     for done, row in pieces {
@@ -151,9 +155,15 @@ fn unfolded(board: Board, view: View, mirror: Fold, most: Size) -> List<Row>? {
 }
 
 // Spells out only a mirror's loops, unless those take more than `most` routes.
-fn cut_at_loops(board: Board, view: View, loops: Loops, mirror: Fold, most: Size) -> List<Row>? {
+fn cut_at_loops(
+  board: Board,
+  view: View,
+  loops: LoopIndex,
+  mirror: Fold,
+  most: Size,
+) -> List<Row>? {
   proved require view.is_of(board), view.mirrors.has(mirror)
-  proved require identical(loops.board(), board), loops.covers(mirror.start, mirror.end)
+  proved require identical(loops.board, board), loops.covers(mirror.start, mirror.end)
   claim if result is some(rows) {
     cover(board, view.space, rows, mirror.start, mirror.end)
   } else {

@@ -5,7 +5,7 @@ import ./address_map { Mirror, Path, Row, loops_are_shown, rows_of }
 import ./board { Board, address_of, spacing }
 import ./buffer { Buffer, Flaw, is_one_to_one }
 import ./common { are_common_ranges, common_ranges }
-import ./loops { all_stop }
+import ./loop_index { all_stop }
 import ./notation { Mistake, Range, hex, size_text }
 import ./phrases {
   addresses, flaw_sentence, party_rows, pointer_text, range_text, route_sentence, sightings_text,
