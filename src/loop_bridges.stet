@@ -4,7 +4,7 @@ part proofs/loop_bridges
 
 import ./board { Board, spacing }
 import ./loop_index { LoopIndex, agree, all_stop }
-import ./loop_search { Findings, IndexedRange, are_loop_bridges, loops_through }
+import ./loop_search { BridgeSearch, Findings, are_loop_bridges, loops_through }
 import ./notation { Range }
 import ./route { bridges_of }
 import ./wiring { Window, step_passes, window_keeps_destination }
@@ -28,13 +28,14 @@ pub fn LoopBridges.new(board: Board, index: LoopIndex) -> LoopBridges {
   proved require identical(index.board, board)
   claim result.are_of(index)
 
-  bridges = if index.covered.size > 0 {
-    IndexedRange.new(index, index.covered, 0).bridges(board, [], none).bridges
-  } else {
-    []
+  var search = BridgeSearch.new(board, index, index.covered, 0)
+  while not search.findings.is_complete {
+    invariant search.is_of(board, index.covered)
+
+    search.find_more(board)
   }
 
-  LoopBridges { index, all_bridges: Set.of(bridges), searched: Map() }
+  LoopBridges { index, all_bridges: Set.of(search.findings.bridges), searched: Map() }
 }
 
 // Returns every bridge that a looping position of `range` passes through. Many aliases may lead to
@@ -47,14 +48,29 @@ pub fn LoopBridges.of_range(edit self, board: Board, range: Range) -> List<Int> 
 
   (windows, image) = shared_way(board, range)
   passed = bridges_of(board, windows)
-  if @searched.get(image) is some(earlier) and earlier.are_enough(passed, @all_bridges) {
+  if @searched.get(image) is some(earlier) and @are_enough(passed, earlier) {
     return Set.of(passed + earlier.bridges).keys()
   }
 
-  search = IndexedRange.new(@index, image, image.start - range.start)
-  findings = search.bridges(board, passed, @all_bridges)
-  @searched[image] = findings
-  Set.of(passed + findings.bridges).keys()
+  var search = BridgeSearch.new(board, @index, image, image.start - range.start)
+  while not @are_enough(passed, search.findings) {
+    invariant search.is_of(board, image)
+
+    search.find_more(board)
+  }
+
+  @searched[image] = search.findings
+  Set.of(passed + search.findings.bridges).keys()
+}
+
+// Whether there's no need to look further, given the bridges that were passed on the way.
+fn LoopBridges.are_enough(self, passed: [Int], findings: Findings) -> Bool {
+  claim if result {
+    findings.is_complete
+      or every part in @all_bridges.keys() { passed.has(part) or findings.bridges.has(part) }
+  }
+
+  findings.is_complete or Set.of(passed + findings.bridges).has_all(@all_bridges)
 }
 
 // Returns the windows that all of `range` goes through before it splits, and where they send it.

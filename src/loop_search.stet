@@ -31,23 +31,55 @@ pub spec fn Findings.are_true(self, board: Board, range: Range) -> Bool {
     and if @is_complete { are_loop_bridges(board, range, @bridges) }
 }
 
-// Whether there's no need to look further, given the bridges that were passed on the way.
-pub fn Findings.are_enough(self, passed: [Int], possible: read Set<Int>?) -> Bool {
-  @is_complete or (possible is some(all) and Set.of(passed + @bridges).has_all(all))
+// A search for the windows on a range's loops. `findings` has the bridges of those that are known.
+pub type BridgeSearch { loops: IndexedRange, known: Set<Window>, pub readonly findings: Findings }
+  claim are_on_loops(@loops.index.board.wiring, @loops.range, @known.keys())
+  claim are_bridges_of(@loops.index.board, @findings.bridges, @known.keys())
+  claim @findings.are_true(@loops.index.board, @loops.range)
+
+pub spec fn BridgeSearch.is_of(self, board: Board, range: Range) -> Bool {
+  identical(@loops.index.board, board) and @loops.range == range
+}
+
+// The range's positions end as the index's do that are `shift` lower. This follows only its lowest
+// loop, since that often has every bridge that the caller is looking for.
+pub fn BridgeSearch.new(board: Board, index: LoopIndex, range: Range, shift: i128) -> BridgeSearch {
+  from index
+  proved require identical(index.board, board)
+  proved require index.covers(range.start - shift, range.start - shift + range.size)
+  proved require agree(board.wiring, range.start - shift, range.start, range.size)
+  claim result.is_of(board, range)
+
+  loops = IndexedRange { index, range, shift }
+  lowest = loops.route_at(board, loops.next(range.start))
+  var known = Set<Window>()
+  if lowest is some(route) { _ = add_all(edit known, route.hops) }
+  bridges = bridges_of(board, known.keys())
+  proof bridges_are_on_loops(board, range, known.keys(), bridges)
+  BridgeSearch { loops, known, findings: Findings { bridges, is_complete: lowest is none } }
+}
+
+// Finds at least one more window, or else that the findings are complete.
+pub fn BridgeSearch.find_more(edit self, board: Board) {
+  proved require identical(@loops.index.board, board)
+  claim @is_of(board, old @loops.range)
+
+  var walk = Walk.new(@loops, @known)
+  if walk.next_stray(board, @known) is some(stray) {
+    walk.add_windows(edit @known, board, stray)
+    @findings = Findings { bridges: bridges_of(board, @known.keys()), is_complete: false }
+  } else {
+    @findings.is_complete = true
+  }
+
+  proof bridges_are_on_loops(board, @loops.range, @known.keys(), @findings.bridges)
 }
 
 // A range whose positions end as the index's do that are `shift` lower, so its loops can be looked
 // up.
-pub type IndexedRange { index: read LoopIndex, range: Range, shift: i128 }
+type IndexedRange { index: read LoopIndex, range: Range, shift: i128 }
   claim @index.covers(@range.start - @shift, @range.start - @shift + @range.size)
   claim agree(@index.board.wiring, @range.start - @shift, @range.start, @range.size)
-
-pub fn IndexedRange.new(index: LoopIndex, range: Range, shift: i128) -> IndexedRange {
-  proved require index.covers(range.start - shift, range.start - shift + range.size)
-  proved require agree(index.board.wiring, range.start - shift, range.start, range.size)
-
-  IndexedRange { index, range, shift }
-}
 
 // Returns the range's first position from `start` that loops, or else its end.
 fn IndexedRange.next(self, start: i128) -> i128 {
@@ -76,82 +108,147 @@ fn IndexedRange.next_outside(self, mirrors: [Fold], start: i128) -> i128 {
   }
 }
 
-// It stops early if what it finds and `passed` make up all of `possible`.
-pub fn IndexedRange.bridges(
-  self,
-  board: Board,
-  passed: [Int],
-  possible: read Set<Int>?,
-) -> Findings {
-  proved require identical(@index.board, board)
-  claim result.are_true(board, @range)
-  claim result.is_complete
-    or (possible is some(all)
-      and every part in all.keys() { passed.has(part) or result.bridges.has(part) })
+// Whether `position` is one of the range's that loops, or else its end.
+spec fn IndexedRange.is_loop_or_end(self, position: Int) -> Bool {
+  position == @range.start + @range.size
+    or (@range.holds(position) and @index.board.wiring.destination(position) is none)
+}
 
-  var windows = Set<Window>()
-  loop {
-    has_grown = @add_windows(edit windows, board)
-    findings = Findings { bridges: bridges_of(board, windows.keys()), is_complete: not has_grown }
-    proof bridges_are_on_loops(board, @range, windows.keys(), findings.bridges)
-    if findings.are_enough(passed, possible) { return findings }
+// Whether `route` is that of the range's loop at `start`.
+spec fn IndexedRange.is_route_at(self, start: Int, route: Route) -> Bool {
+  0 < route.size <= @range.start + @range.size - start
+    and passes_along(@index.board.wiring, start, route.hops, route.size)
+    and are_on_loops(@index.board.wiring, @range, windows_of(route.hops))
+}
+
+// Returns the route of the loop at `start`, or none at the range's end.
+fn IndexedRange.route_at(self, board: Board, start: i128) -> Route? {
+  proved require identical(@index.board, board), @is_loop_or_end(start)
+  claim if result is some(route) {
+    @is_route_at(start, route)
+  } else {
+    start == @range.start + @range.size
+  }
+
+  if start == @range.end() { return none }
+  route = follow(board, Range { start, size: @range.end() - start })
+  proof route_is_on_a_loop(board.wiring, @range, start, route.hops, route.size)
+  route
+}
+
+// Goes up through a range's loops, a route at a time, and leaves out those in `mirrors`.
+//
+// There may be 2^60 routes. But these are the mirrors that the range would have if the board had
+// only the known windows, its `circuit`. A position in one of them strays from those windows only
+// if a lower one does, so it needn't be followed.
+type Walk {
+  loops: IndexedRange,
+  mirrors: List<Fold>,
+  at: i128,
+  last_through: Map<Window, i128>,  // where the latest route through each window started
+  circuit: ProofOnly<Wiring>,
+}
+  claim is_in_order(@mirrors)
+    and every mirror in @mirrors { mirror.is_mirror(@circuit, @loops.range) }
+  claim is_on_line(@loops.range) and @loops.is_loop_or_end(@at)
+
+// Whether no loop that the walk has left behind strays from the circuit, unless it's in a mirror.
+spec fn Walk.has_met_no_stray(self) -> Bool {
+  every position in @loops.range.start..@at {
+    is_accounted_for(@loops.index.board.wiring, @circuit, @mirrors, position)
   }
 }
 
-// Adds windows that the range's looping positions pass through, and returns false if none was left.
-//
-// There may be 2^60 routes. But if the board had only the known windows, a position that shared a
-// lower one's fate would also stray from them only if that one did, so it needn't be followed.
-fn IndexedRange.add_windows(self, edit known: Set<Window>, board: Board) -> Bool {
-  require is_on_line(@range), @range.end() < line_size
-  proved require identical(@index.board, board)
-  proved require are_on_loops(board.wiring, @range, known.keys())
-  claim are_on_loops(board.wiring, @range, known.keys())
-  claim result or hold_all_loops(board.wiring, @range, known.keys())
+spec fn Walk.knows_just(self, windows: [Window]) -> Bool {
+  includes(@circuit.windows, windows) and includes(windows, @circuit.windows)
+}
+
+fn Walk.new(loops: IndexedRange, known: Set<Window>) -> Walk {
+  from loops
+  claim identical(result.loops, loops)
+    and result.knows_just(known.keys())
+    and result.has_met_no_stray()
 
   circuit = Wiring.of(known.keys())
-  mirrors = mirrors_of(circuit, @range)
-  var at = @next_outside(mirrors, @range.start), wasted = 0, has_grown = false
-  var last_through = Map<Window, i128>()
-  while at < @range.end() {
-    invariant has_grown
-      or (includes(circuit.windows, known.keys()) and every position in @range.start..at {
-        is_accounted_for(board.wiring, circuit, mirrors, position)
-      })
+  mirrors = mirrors_of(circuit, loops.range)
+  at = loops.next_outside(mirrors, loops.range.start)
+  Walk { loops, mirrors, at, last_through: Map(), circuit: proof_only(circuit) }
+}
 
-    route = follow(board, Range { start: at, size: @range.end() - at })
-    proof route_is_on_a_loop(board.wiring, @range, at, route.hops, route.size)
-    is_new = add_all(edit known, route.hops)
-    if is_new {
-      has_grown = true
-    } else if has_grown {
-      wasted += route.hops.size
+// Goes on to the first route that strays from the known windows. If none does, they're all there
+// are.
+fn Walk.next_stray(edit self, board: Board, known: Set<Window>) -> Route? {
+  proved require identical(@loops.index.board, board), includes(board.wiring.windows, known.keys())
+  proved require @knows_just(known.keys()), @has_met_no_stray()
+  claim identical(@loops, old @loops)
+  claim if result is some(route) {
+    @loops.is_route_at(@at, route)
+  } else {
+    hold_all_loops(board.wiring, @loops.range, known.keys())
+  }
+
+  while @loops.route_at(board, @at) is some(route) {
+    invariant @has_met_no_stray()
+
+    if route.hops.any(hop => not known.has(hop.window)) { return route }
+    proof route_is_accounted_for(board.wiring, @circuit, @mirrors, @at, route.hops, route.size)
+    @move_past(route, @at + route.size)
+  }
+
+  proof circuit_holds_all_loops(board.wiring, @circuit, @mirrors, @loops.range, known.keys())
+  none
+}
+
+// Adds the windows of the route that the walk is at, and of some that follow.
+//
+// New windows can bring new mirrors, which only a new walk would leave out. That costs about a step
+// for each known window, so this stops once it has spent as much on routes that added nothing.
+fn Walk.add_windows(edit self, edit known: Set<Window>, board: Board, take first: Route) {
+  proved require identical(@loops.index.board, board), @loops.is_route_at(@at, first)
+  proved require are_on_loops(board.wiring, @loops.range, known.keys())
+  claim are_on_loops(board.wiring, old @loops.range, known.keys())
+
+  var route = first, budget = Int(known.size)
+  loop {
+    invariant @loops.is_route_at(@at, route)
+      and are_on_loops(board.wiring, @loops.range, known.keys())
+
+    if add_all(edit known, route.hops) {
+      @move_past(route, @at + route.size)
     } else {
-      proof route_is_accounted_for(board.wiring, circuit, mirrors, at, route.hops, route.size)
+      budget -= route.hops.size
+      if budget <= 0 { return }
+      @move_past(route, @end_of_repeats(board, route))
     }
 
-    // New windows can bring new mirrors, so it starts again once it has wasted as much as that
-    // costs.
-    if has_grown and wasted >= circuit.windows.size { break }
+    route = @loops.route_at(board, @at) else return
+  }
+}
 
-    // Until then it skips what it can, or each repeated loop would use up all of that allowance.
-    // The route that this one repeats is most likely the oldest that was the last through one of
-    // its windows.
-    var end = at + route.size
-    if has_grown and not is_new {
-      earlier = route.hops.filter_map(hop => last_through.get(hop.window)).min() else at
-      end = @next_outside(mirrors_of_pair(board, @range, route, earlier), end)
-    }
-
-    for hop in route.hops { last_through[hop.window] = at }
-    at = @next_outside(mirrors, end)
+// Leaves the route that the walk is at, for the next one from `end` on.
+fn Walk.move_past(edit self, route: Route, end: i128) {
+  proved require @loops.range.start <= end <= @loops.range.start + @loops.range.size
+  claim every position in end..@at {
+    is_accounted_for(@loops.index.board.wiring, @circuit, @mirrors, position)
   }
 
-  proof if not has_grown {
-    circuit_holds_all_loops(board.wiring, circuit, mirrors, @range, known.keys())
-  }
+  for hop in route.hops { @last_through[hop.window] = @at }
+  @at = @loops.next_outside(@mirrors, end)
+}
 
-  has_grown
+// A route with no new window repeats an earlier one. Returns how far that goes on, so that one
+// repeated loop doesn't use up a whole budget.
+//
+// The earlier route is most likely the oldest that was the last through one of its windows. The
+// windows of just those two are usually enough to show the repeats, however large the board is.
+fn Walk.end_of_repeats(self, board: Board, route: Route) -> i128 {
+  proved require @loops.is_route_at(@at, route)
+  claim @at < result <= @loops.range.start + @loops.range.size
+
+  earlier = route.hops.filter_map(hop => @last_through.get(hop.window)).min() else @at
+  hops = route.hops + follow(board, Range { start: earlier, size: 1 }).hops
+  pair = Wiring.of(Set.of(hops.map(hop => hop.window)).keys())
+  @loops.next_outside(mirrors_of(pair, @loops.range), @at + route.size)
 }
 
 // Returns the mirrors that `range` would have if the board had only these windows.
@@ -160,13 +257,6 @@ fn mirrors_of(circuit: Wiring, range: Range) -> List<Fold> {
   claim is_in_order(result) and every mirror in result { mirror.is_mirror(circuit, range) }
 
   Aliases.new(proof_only(circuit), circuit.windows, [range]).folds_among_goals()
-}
-
-// A route with no new window repeats an earlier one. The windows of just those two are usually
-// enough to show how far that goes on, however large the rest of the board is.
-fn mirrors_of_pair(board: Board, range: Range, route: Route, earlier: i128) -> List<Fold> {
-  hops = route.hops + follow(board, Range { start: earlier, size: 1 }).hops
-  mirrors_of(Wiring.of(Set.of(hops.map(hop => hop.window)).keys()), range)
 }
 
 // Returns whether any of their windows was new.
