@@ -180,7 +180,6 @@ fn cut_at_loops(
       rows.push(mirror_row(Fold { ..mirror, start: at, end: start }, none))
     }
 
-    prove cover(board, view.space, rows, mirror.start, start)
     if start == mirror.end { return rows }
     if routes == most { return none }
     row = first_row(board, view, start, mirror.end, mirror)

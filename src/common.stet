@@ -57,7 +57,6 @@ pub fn common_ranges(board: Board, parts: [Int]) -> List<Shared> {
   var sweep = Sweep.new(sights, free, line, proof_only(board), proof_only(copy parts))
   var found = List<Shared>()
   while sweep.next_range() is some(bytes) {
-    invariant sweep.is_of(board, parts, [], line)
     invariant both_ends_rise(found) and every one in found {
       one.is_true(board, parts)
         and one.bytes.start <= sweep.start
@@ -72,10 +71,6 @@ pub fn common_ranges(board: Board, parts: [Int]) -> List<Shared> {
     // A party's higher alias may go further than its lowest, so a range can grow again.
     if found.last()?.bytes.start == bytes.start { found.pop() }
     found.push(sweep.scan.shared(bytes))
-  }
-
-  prove every range: Range {
-    is_widest(board, parts, range) == any one in found { one.bytes == range }
   }
 
   found

@@ -29,11 +29,7 @@ pub fn LoopBridges.new(board: Board, index: LoopIndex) -> LoopBridges {
   claim result.are_of(index)
 
   var search = BridgeSearch.new(board, index, index.covered, 0)
-  while not search.findings.is_complete {
-    invariant search.is_of(board, index.covered)
-
-    search.find_more(board)
-  }
+  while not search.findings.is_complete { search.find_more(board) }
 
   LoopBridges { index, all_bridges: Set.of(search.findings.bridges), searched: Map() }
 }

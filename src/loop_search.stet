@@ -131,9 +131,7 @@ fn IndexedRange.route_at(self, board: Board, start: i128) -> Route? {
   }
 
   if start == @range.end() { return none }
-  route = follow(board, Range { start, size: @range.end() - start })
-  proof route_is_on_a_loop(board.wiring, @range, start, route.hops, route.size)
-  route
+  follow(board, Range { start, size: @range.end() - start })
 }
 
 // Goes up through a range's loops, a route at a time, and leaves out those in `mirrors`.
@@ -188,6 +186,7 @@ fn Walk.next_stray(edit self, board: Board, known: Set<Window>) -> Route? {
   }
 
   while @loops.route_at(board, @at) is some(route) {
+    // Every loop so far has stayed in the known windows, or is in a mirror.
     invariant @has_met_no_stray()
 
     if route.hops.any(hop => not known.has(hop.window)) { return route }

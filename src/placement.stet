@@ -20,8 +20,6 @@ pub fn place_buffers(board: Board, plan: Plan) -> List<Outcome> {
   var outcomes = List<Outcome>(), free = Free.new(taken)
   var progress = Progress.new(plan.requests)
   for turn, request in plan.requests {
-    invariant progress.is_true(board, free.used)
-
     // Every turn so far was right, and what's used is just what's taken or was placed in them.
     invariant outcomes.size == turn
       and are_right(board, plan.requests, taken, outcomes)

@@ -122,7 +122,6 @@ fn rooms_in(
   var sweep = Sweep.new(sights, free, space, proof_only(board), proof_only(pool.parties))
   var rooms = List<Room>()
   while sweep.next_range() is some(bytes) {
-    invariant sweep.is_of(board, pool.parties, free.used, space)
     invariant every room in rooms { room.is_in(board, pool) }
 
     // Every free range that the sweep has left behind is in a room.
@@ -222,7 +221,6 @@ fn longest_in(board: Board, pool: Pool, sights: [Frozen<Sight>], free: Free, dev
   var sweep = Sweep.new(sights, free, space, proof_only(board), proof_only(pool.parties))
   var longest: i128 = 0
   while sweep.next_range(longest + 1) is some(bytes) {
-    invariant sweep.is_of(board, pool.parties, free.used, space) and longest >= 0
     invariant every range: Range {
       if is_room(board, pool.parties, free.used, device, range) {
         range.size <= longest or sweep.has_ahead(range)

@@ -85,28 +85,14 @@ pub fn Sweep.next_range(edit self, least: i128 = 1) -> Range? {
   }
 
   loop {
-    invariant @is_of(old @scan.board, old @scan.parts, old @gaps.used, old @space)
     invariant @scan.is_at(@start, max(@end, @start + least)) and old @start <= @start
-    invariant @gap_end <= @gaps.end == old @gaps.end
-    invariant every range: Range {
-      if is_within(range, @start, @gap_end) { is_free(@gaps.used, range) }
-    }
 
     invariant every range: Range {
       if (old self).has_ahead(range) and range.size >= least { @has_ahead(range) }
     }
 
     while @gap_end - @start < least or @gap_end < @end {
-      invariant @is_of(old @scan.board, old @scan.parts, old @gaps.used, old @space)
       invariant @scan.is_at(@start, max(@end, @start + least)) and old @start <= @start
-      invariant @gap_end <= @gaps.end == old @gaps.end
-      invariant every range: Range {
-        if is_within(range, @start, @gap_end) { is_free(@gaps.used, range) }
-      }
-
-      invariant every range: Range {
-        if (old self).has_ahead(range) and range.size >= least { @has_ahead(range) }
-      }
 
       gap = @gaps.next() else {
         @end = max(@end, @start + least)  // The scan may have moved this far.

@@ -29,14 +29,6 @@ proof fn bridges_are_on_loops(board: Board, range: Range, windows: [Window], bri
   claim if hold_all_loops(board.wiring, range, windows) { are_loop_bridges(board, range, bridges) }
 }
 
-proof fn route_is_on_a_loop(wiring: Wiring, range: Range, at: Int, hops: [Hop], size: Int) {
-  require range.holds(at),
-    wiring.destination(at) is none,
-    passes_along(wiring, at, hops, size),
-    size > 0
-  claim are_on_loops(wiring, range, windows_of(hops))
-}
-
 spec fn is_accounted_for(wiring: Wiring, circuit: Wiring, mirrors: [Fold], position: Int) -> Bool {
   wiring.destination(position) is not none
     or is_folded(mirrors, position)

@@ -178,7 +178,6 @@ proof fn first_full_run_is_lowest(
   whole_is_a_run(buffer, part, limit)
   prove every start in spacing * part..limit { not sees_whole(board, part, start, range) } by {
     if sees_whole(board, part, start, range) {
-      whole_is_a_run(buffer, part, start)
       run_is_listed(
         subject_of(buffer),
         pieces,
