@@ -154,9 +154,9 @@ The time depends on the number of windows, and not on their size. No command tak
 address, even when an address goes through one window 2^63 times before it gets out
 ([src/aliases.stet](src/aliases.stet) says how).
 
-Expect an answer in under a second on a board of 100,000 windows, however many plain aliases it has.
-On a million windows, `translate` took 1.5 s and 250 MB, and `map` took 4 s and 800 MB. A window with
-up to 16 repeats costs about as much as that many windows, and one with more counts as two.
+Expect an answer in under a second on an ordinary board of 100,000 windows. On a million windows,
+`translate` took 1.5 s and 250 MB, and `map` took 4 s and 800 MB. A window with up to 16 repeats costs
+about as much as that many windows, and one with more usually counts as two.
 
 `common` and `place` do about a map's work for each party, and each `taken` line costs as much as
 `locate` takes to follow it. Buffers are of one *kind* if they have the same size, alignment, devices
@@ -247,3 +247,17 @@ bits go from their description to each command's text, which is compared with a 
 those that creep too long for it to follow, the commands are only checked against each other. On
 64-bit boards, `common` and `place` are checked against `share`. About half of the random boards have
 windows that wrap.
+
+## Where things are in src/
+
+| Job | Modules |
+|-|-|
+| Reading the command line, a board and a plan | main, board_file, plan_file, lines, notation |
+| Holding a board and a plan | board, wiring, plan |
+| Following addresses, and finding a part's aliases | route, aliases, view |
+| `map` | address_map, loop_index, loop_search, loop_bridges |
+| `share` and `locate` | buffer, sighting, chart |
+| `common`, and the shareable ranges that `place` uses | common, sight, scan, sweep |
+| `place` | placement, place_rules, place_search, rooms, free, turn_cache |
+| Putting an answer into words | commands, phrases, wording |
+| The tests' random boards, slow models and helpers | random_boards, model, wide_model, helpers |

@@ -1,5 +1,4 @@
-// Names the bridges of a mirror's loops, and remembers each search so that other mirrors can use
-// it.
+// Names the bridges of a mirror's loops, and remembers each search for the mirrors that follow.
 part proofs/loop_bridges
 
 import ./board { Board, spacing }
@@ -91,8 +90,7 @@ fn shared_way(board: Board, range: Range) -> (List<Window>, Range) {
 }
 
 // Returns a window that does in one pass what this one may take many to do. One that steps its own
-// addresses down until they're below it does just what a wrap would, and any other is left as it
-// is.
+// addresses down until they're below it does just what a wrap would, and any other is unchanged.
 fn one_pass_window(window: Window) -> Window {
   steps_down = window.wrap is none and 0 < -window.shift < window.end - window.start
   if steps_down { Window { ..window, wrap: -window.shift } } else { window }

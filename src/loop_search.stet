@@ -75,8 +75,7 @@ pub fn BridgeSearch.find_more(edit self, board: Board) {
   proof bridges_are_on_loops(board, @loops.range, @known.keys(), @findings.bridges)
 }
 
-// A range whose positions end as the index's do that are `shift` lower, so its loops can be looked
-// up.
+// A range whose loops can be looked up, since it ends as the index's positions `shift` lower do.
 type IndexedRange { index: read LoopIndex, range: Range, shift: i128 }
   claim @index.covers(@range.start - @shift, @range.start - @shift + @range.size)
   claim agree(@index.board.wiring, @range.start - @shift, @range.start, @range.size)
