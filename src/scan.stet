@@ -72,17 +72,19 @@ fn Cursor.move_to(
   board: ProofOnly<Board>,
   part: ProofOnly<Int>,
 ) -> (Stretch?, i128) {
-  spec end = range.start + range.size
-  proved require @is_at(board, part, range.start, end), range.start < line_size
-  claim @is_at(board, part, range.start, end) and range.start < result.1
+  proved require @is_at(board, part, range.start, range.start + range.size), range.start < line_size
+  claim @is_at(board, part, range.start, range.start + range.size) and range.start < result.1
   claim if result.0 is some(lowest) {
-    end <= lowest.end and is_seen(board, part, range, result.1, lowest.end, lowest.shift)
+    range.start + range.size <= lowest.end
+      and is_seen(board, part, range, result.1, lowest.end, lowest.shift)
   } else {
     is_unseen(board, part, range, result.1)
   }
 
+  end = range.end()
+
   // Ended stretches go first, so that without aliases the heap never has two items to order.
-  while @open.peek() is some(lowest) and lowest.end < range.end() {
+  while @open.peek() is some(lowest) and lowest.end < end {
     invariant is_heap(@open.items(), is_lower)
 
     @open.pop(is_lower)
@@ -97,7 +99,7 @@ fn Cursor.move_to(
       one.end >= end or any other in @open.items() { other.end >= end and is_lower(other, one) }
     }
 
-    if stretch.end >= range.end() {
+    if stretch.end >= end {
       if stretch.start > range.start { break }
       @open.push(stretch, is_lower)
     }

@@ -86,12 +86,11 @@ pub fn Sweep.next_range(edit self, least: i128 = 1) -> Range? {
 
   loop {
     invariant @scan.is_at(@start, max(@end, @start + least)) and old @start <= @start
-
     invariant every range: Range {
       if (old self).has_ahead(range) and range.size >= least { @has_ahead(range) }
     }
 
-    while @gap_end - @start < least or @gap_end < @end {
+    while @gap_end - @start < least {
       invariant @scan.is_at(@start, max(@end, @start + least)) and old @start <= @start
 
       gap = @gaps.next() else {
@@ -100,6 +99,12 @@ pub fn Sweep.next_range(edit self, least: i128 = 1) -> Range? {
       }
 
       (@start, @gap_end) = (max(@start, gap.start), gap.end)
+    }
+
+    // Nothing is left of a gap once a range has reached its end.
+    if @gap_end < @end {
+      @gap_end = @start
+      continue
     }
 
     match @scan.move_to(Range { start: @start, size: max(least, @end - @start) }) {
