@@ -86,13 +86,13 @@ pub fn Sweep.next_range(edit self, least: i128 = 1) -> Range? {
 
   loop {
     invariant @scan.is_at(@start, max(@end, @start + least)) and old @start <= @start
+
+    // So far, it has gone past no range that's long enough.
     invariant every range: Range {
       if (old self).has_ahead(range) and range.size >= least { @has_ahead(range) }
     }
 
     while @gap_end - @start < least {
-      invariant @scan.is_at(@start, max(@end, @start + least)) and old @start <= @start
-
       gap = @gaps.next() else {
         @end = max(@end, @start + least)  // The scan may have moved this far.
         return none
